@@ -1,0 +1,81 @@
+// A section's players, and what they have played so far.
+import json { Json }
+
+pub const max_players = 2000
+pub const max_score = 200
+
+pub type PlayerId = Text where 1 <= it.size <= 100
+
+pub type Score = Decimal(1)
+  where 0 <= it.units <= 10 * max_score and it.units % 5 == 0, "must be 0 to 200, in half points"
+
+pub type Color = white | black
+
+pub data Game { opponent: PlayerId, color: Color }
+
+pub data Player {
+  id: PlayerId,
+  score: Score,
+  games: List<Game> = [],  // oldest first
+  has_sat_out: Bool = false,
+  is_active: Bool = true,
+}
+
+pub Player is Json {
+  has_sat_out as "sat_out"
+  is_active as "active"
+}
+
+pub type Section {
+  pub readonly players: List<Player>,  // the active ones, highest score first
+}
+  claim @players.all_distinct(player => player.id)
+
+pub type Mistake =
+  | too_many_players
+  | listed_twice(PlayerId)
+  | not_listed(PlayerId)
+  | own_opponent(PlayerId)
+
+pub Mistake is Shown {
+  fn text(self) -> Text {
+    match self {
+      :too_many_players => "a section can list at most {max_players} players"
+      :listed_twice(id) => "{id} is listed twice"
+      :not_listed(id) => "{id} isn't in the list of players"
+      :own_opponent(id) => "{id} can't be their own opponent"
+    }
+  }
+}
+
+pub fn Section.new(take roster: List<Player>) -> Section fails Mistake {
+  // Exactly the active players take part.
+  claim if succeeds {
+    is_permutation(result.players, (old roster).filter(player => player.is_active))
+  }
+
+  check_roster(roster)
+  roster.retain(player => player.is_active)
+  roster.sort_by(player => -player.score.units)
+  Section { players: roster }
+}
+
+fn check_roster(roster: [Player]) fails Mistake {
+  claim if succeeds { roster.all_distinct(player => player.id) }
+
+  if roster.size > max_players { fail Mistake.too_many_players }
+
+  var ids = Set<PlayerId>()
+  for player in roster {
+    if not ids.add(player.id) { fail Mistake.listed_twice(player.id) }
+  }
+
+  for player in roster {
+    for game in player.games {
+      if game.opponent == player.id { fail Mistake.own_opponent(player.id) }
+
+      // Skipping an unknown name would let a misspelling cause a rematch.
+      if not ids.has(game.opponent) { fail Mistake.not_listed(game.opponent) }
+    }
+  }
+}
