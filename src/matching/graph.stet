@@ -32,6 +32,23 @@ pub spec fn is_perfect(graph: Graph, mates: [Vertex]) -> Bool {
     and every v in 0..mates.size { cost_of(graph, v, mates[v]) != no_edge }
 }
 
+// Each pair is counted from both ends.
+pub spec fn twice_total(graph: Graph, mates: [Vertex]) -> Int {
+  range_list(0, mates.size).sum(v => cost_of(graph, v, mate_of(mates, v)))
+}
+
+pub fn Graph.accepts(self, mates: [Vertex]) -> Bool {
+  claim result == is_perfect(self, mates)
+
+  if mates.size != @size() { return false }
+  for v, mate in mates {
+    if mate >= mates.size or mate == v or mates[mate] != v { return false }
+    if not @has_edge(v, mate) { return false }
+  }
+
+  true
+}
+
 // A closure that's passed to a lemma needs a value for every Int, so it can't index `mates`.
 pub spec fn mate_of(mates: [Vertex], v: Int) -> Int {
   if 0 <= v < mates.size { mates[v] } else { v }
@@ -108,4 +125,15 @@ pub proof fn sum_of_parts(xs: [Int], whole: fn(Int) -> Int, f: fn(Int) -> Int, g
 pub proof fn count_by_index<T: Exact>(xs: [T], test: fn(T) -> Bool, test_at: fn(Int) -> Bool) {
   require every at in 0..xs.size { test(xs[at]) == test_at(at) }
   claim xs.count(test) == range_list(0, xs.size).sum(at => Int(test_at(at)))
+}
+
+pub proof fn sum_is_less(size: Int, f: fn(Int) -> Int, g: fn(Int) -> Int) {
+  require every v in 0..size { f(v) <= g(v) }
+  decreases size
+  claim range_list(0, size).sum(f) <= range_list(0, size).sum(g)
+  claim if any v in 0..size { f(v) < g(v) } {
+    range_list(0, size).sum(f) < range_list(0, size).sum(g)
+  }
+
+  if size > 0 { sum_is_less(size - 1, f, g) }
 }

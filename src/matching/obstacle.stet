@@ -5,7 +5,7 @@
 // without. By Tutte's theorem, every graph that can't be paired off has such groups.
 import ./graph {
   Graph, Vertex, cost_of, count_by_index, is_perfect, mate_of, no_edge, odd_set_has_exit,
-  sum_over_mates,
+  sum_is_less, sum_over_mates,
 }
 
 pub type Role = group(Size) | outsider | bystander
@@ -126,15 +126,4 @@ proof fn each_group_takes_an_outsider(
       v => taken_by(roles, mates, count, v),
     )
   }
-}
-
-proof fn sum_is_less(size: Int, f: fn(Int) -> Int, g: fn(Int) -> Int) {
-  require every v in 0..size { f(v) <= g(v) }
-  decreases size
-  claim range_list(0, size).sum(f) <= range_list(0, size).sum(g)
-  claim if any v in 0..size { f(v) < g(v) } {
-    range_list(0, size).sum(f) < range_list(0, size).sum(g)
-  }
-
-  if size > 0 { sum_is_less(size - 1, f, g) }
 }
