@@ -26,6 +26,15 @@ pub Player is Json {
   is_active as "active"
 }
 
+pub fn Player.half_points(self) -> Int { @score.units / 5 }
+
+// A game counts even if only one of its players lists it.
+pub spec fn have_met(a: Player, b: Player) -> Bool { lists(a, b.id) or lists(b, a.id) }
+
+pub spec fn lists(player: Player, opponent: PlayerId) -> Bool {
+  any game in player.games { game.opponent == opponent }
+}
+
 pub type Section {
   pub readonly players: List<Player>,  // the active ones, highest score first
 }

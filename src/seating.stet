@@ -1,0 +1,102 @@
+// Turns a section into a graph. Each active player has a seat, numbered by rank. If there's an odd
+// number of them, one more seat stands for the sit-out, and whoever is paired with it sits out.
+import ./colors
+import ./matching/graph { Graph, Vertex, cost_of, is_perfect, no_edge, pairs_off }
+import ./section { Player, PlayerId, have_met, lists, max_players, max_score }
+
+pub type Seat = Vertex
+
+pub spec fn seat_count(players: [Player]) -> Int { players.size + players.size % 2 }
+
+pub spec fn may_meet(players: [Player], a: Int, b: Int) -> Bool {
+  match (players.get(a), players.get(b)) {
+    (some(one), some(other)) => a != b and not have_met(one, other)
+    (some(one), none) | (none, some(one)) => not one.has_sat_out
+    (none, none) => false
+  }
+}
+
+// The rules of a round, where `mates[seat]` is the seat across the board.
+pub spec fn is_legal(players: [Player], mates: [Seat]) -> Bool {
+  mates.size == seat_count(players)
+    and pairs_off(mates)
+    and every seat in 0..mates.size { may_meet(players, seat, mates[seat]) }
+}
+
+pub const max_boards = max_players / 2
+
+// A clash of colors has weight 1. Each other weight is more than a whole round can cost in the
+// things that matter less. The dearest round costs about 10^15.
+const gap_weight = max_boards * colors.urgent + 1
+const sit_out_weight = gap_weight * (max_boards * (2 * max_score).pow(2) + 1)
+
+pub fn graph_for(players: [Player]) -> Graph {
+  proved require players.all_distinct(player => player.id)
+  claim every mates: List<Seat> { is_perfect(result, mates) == is_legal(players, mates) }
+
+  listed = listed_opponents(players)
+  records = players.map(player => colors.Record(player.games))
+  size = players.size + players.size % 2
+  costs = List.filled_by(size, a => List.filled_by(size, b => {
+    if a == b {
+      no_edge
+    } else if max(a, b) == players.size {
+      sit_out_cost(players[min(a, b)])
+    } else if listed[a][b] or listed[b][a] {
+      no_edge
+    } else {
+      gap_weight * squared_gap(players[a], players[b]) + colors.clash(records[a], records[b])
+    }
+  }))
+
+  graph = Graph { costs }
+  prove every a in 0..size {
+    every b in 0..size { (cost_of(graph, a, b) != no_edge) == may_meet(players, a, b) }
+  }
+
+  graph
+}
+
+fn sit_out_cost(player: Player) -> Int {
+  if player.has_sat_out { no_edge } else { sit_out_weight * player.half_points() }
+}
+
+// It's squared so that one wide gap is worse than several narrow ones.
+pub fn squared_gap(a: Player, b: Player) -> Int {
+  claim result >= 0
+
+  gap = a.half_points() - b.half_points()
+  gap * gap
+}
+
+// `result[a][b]` says whether the player in seat a lists the one in seat b as an opponent.
+fn listed_opponents(players: [Player]) -> List<List<Bool>> {
+  proved require players.all_distinct(player => player.id)
+  claim result.size == players.size
+  claim every a, row in result {
+    row.size == players.size and every b, other in players { row[b] == lists(players[a], other.id) }
+  }
+
+  var seats = Map<PlayerId, Seat>()
+  for seat, player in players {
+    invariant every id, at in seats { at < seat and players[at].id == id }
+    invariant every at in 0..seat { seats.get(players[at].id) == at }
+
+    seats[player.id] = seat
+  }
+
+  players.map(player => {
+    var row = List.filled(players.size, false)
+    for done, game in player.games {
+      invariant row.size == players.size
+      invariant every b, other in players {
+        row[b] == any past in player.games[..done] { past.opponent == other.id }
+      }
+
+      // An opponent who is no longer active has no seat.
+      if seats.get(game.opponent) is some(seat) { row[seat] = true }
+    }
+
+    row
+  })
+}
