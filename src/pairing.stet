@@ -1,0 +1,69 @@
+// A round as the arbiter sees it: who plays whom with which color, and who sits out.
+import ./colors { Record }
+import ./seating { Seat, is_legal, may_meet }
+import ./section { Player, PlayerId, have_met }
+
+pub data Board { white: PlayerId, black: PlayerId }
+
+// The boards are in the order of their higher-ranked players.
+pub data Pairing { boards: List<Board>, sit_out: PlayerId? }
+
+spec fn places(pairing: Pairing, id: PlayerId) -> Int {
+  pairing.boards.count(board => board.white == id)
+    + pairing.boards.count(board => board.black == id)
+    + Int(pairing.sit_out == id)
+}
+
+spec fn is_first_meeting(players: [Player], board: Board) -> Bool {
+  any white in players {
+    any black in players {
+      white.id == board.white and black.id == board.black and not have_met(white, black)
+    }
+  }
+}
+
+spec fn is_first_sit_out(players: [Player], sit_out: PlayerId?) -> Bool {
+  id = sit_out else return true
+  players.size % 2 == 1 and any player in players { player.id == id and not player.has_sat_out }
+}
+
+// Rules 1 to 3 of NOTES.md.
+pub spec fn keeps_rules(players: [Player], pairing: Pairing) -> Bool {
+  (every player in players { places(pairing, player.id) == 1 })
+    and (every board in pairing.boards { is_first_meeting(players, board) })
+    and is_first_sit_out(players, pairing.sit_out)
+}
+
+pub fn Pairing.new(players: [Player], mates: [Seat]) -> Pairing {
+  proved require players.all_distinct(player => player.id), is_legal(players, mates)
+  claim keeps_rules(players, result)
+
+  var pairing = Pairing { boards: [], sit_out: none }
+  for seat, player in players {
+    invariant every at, each in players {
+      places(pairing, each.id) == Int(min(at, mates[at]) < seat)
+    }
+
+    invariant every board in pairing.boards { is_first_meeting(players, board) }
+    invariant is_first_sit_out(players, pairing.sit_out)
+    invariant if pairing.sit_out is not none { mates[players.size] < seat }
+
+    mate = mates[seat]
+    prove may_meet(players, seat, mate)
+    if mate == players.size {
+      pairing.sit_out = player.id
+    } else if seat < mate {
+      pairing.boards.push(board_for(player, players[mate]))
+    }
+  }
+
+  pairing
+}
+
+fn board_for(higher: Player, lower: Player) -> Board {
+  if colors.higher_gets_white(Record(higher.games), Record(lower.games)) {
+    Board { white: higher.id, black: lower.id }
+  } else {
+    Board { white: lower.id, black: higher.id }
+  }
+}
