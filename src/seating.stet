@@ -6,6 +6,9 @@ import ./section { Player, PlayerId, have_met, lists, max_players, max_score }
 
 pub type Seat = Vertex
 
+// It's none for the sit-out's seat.
+pub fn id_at(players: [Player], seat: Seat) -> PlayerId? { players.get(seat)?.id }
+
 pub spec fn seat_count(players: [Player]) -> Int { players.size + players.size % 2 }
 
 pub spec fn may_meet(players: [Player], a: Int, b: Int) -> Bool {

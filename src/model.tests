@@ -1,0 +1,93 @@
+// A slow model of README.md's rules, which tries every round. It calls none of the program's code.
+import random
+import ./pairing { Board, Pairing }
+import ./section { Color, Game, Player, Score }
+
+pub fn legal_rounds(roster: [Player]) -> List<Pairing> {
+  rounds_of(roster.filter(player => player.is_active))
+}
+
+fn rounds_of(left: [Player]) -> List<Pairing> {
+  first = left.first() else return [Pairing { boards: [], sit_out: none }]
+  var rounds = List<Pairing>()
+  if left.size % 2 == 1 and not first.has_sat_out {
+    for rest in rounds_of(left[1..]) { rounds.push(Pairing { ..rest, sit_out: first.id }) }
+  }
+
+  for other in left[1..] {
+    if has_played(first, other) or has_played(other, first) { continue }
+    for rest in rounds_of(left[1..].filter(player => player.id != other.id)) {
+      for board in [
+        Board { white: first.id, black: other.id },
+        Board { white: other.id, black: first.id },
+      ] {
+        rounds.push(Pairing { ..rest, boards: rest.boards + [board] })
+      }
+    }
+  }
+
+  rounds
+}
+
+fn has_played(a: Player, b: Player) -> Bool { a.games.any(game => game.opponent == b.id) }
+
+pub fn is_among(rounds: [Pairing], found: Pairing) -> Bool {
+  rounds.any(
+    round => round.sit_out == found.sit_out
+      and round.boards.size == found.boards.size
+      and round.boards.all(board => found.boards.has(board))
+  )
+}
+
+// The sitter's score, the squared gaps and the unmet needs for colors. Less is better.
+pub fn badness(roster: [Player], round: Pairing) -> (Int, Int, Int) {
+  var gaps = 0, unmet = 0
+  for board in round.boards {
+    white = named(roster, board.white)
+    black = named(roster, board.black)
+    gaps += (white.score.units - black.score.units).pow(2)
+    unmet += need_for(white, :black) + need_for(black, :white)
+  }
+
+  (if round.sit_out is some(id) { named(roster, id).score.units } else { 0 }, gaps, unmet)
+}
+
+fn named(roster: [Player], id: Str) -> read Player {
+  roster.first_where(player => player.id == id) else panic("no such player")
+}
+
+fn need_for(player: Player, color: Color) -> Int {
+  owed = player.games.sum(game => if game.color == color { -1 } else { 1 })
+  recently_owed = player.games.last_items(2).sum(game => if game.color == color { -1 } else { 1 })
+  if owed >= 2 { return 9 }
+  if owed <= -2 or recently_owed == -2 { return 0 }
+  if recently_owed == 2 { return 9 }
+  if owed == 1 { return 3 }
+  Int(owed == 0 and player.games.last() is some(game) and game.color != color)
+}
+
+// Up to eight players with uneven pasts. Some games are only listed by White.
+pub fn random_roster(edit rng: random.Rng) -> List<Player> {
+  var roster = List<Player>()
+  (size, score_count, density) = (rng.below(9), [2, 6, 401][rng.below(3)], rng.below(7))
+  for at in 0..size {
+    score = Score.units(5 * rng.below(score_count))
+    roster.push(Player {
+      id: "p{at}",
+      score,
+      has_sat_out: rng.below(3) == 0,
+      is_active: rng.below(8) > 0,
+    })
+
+    for other in 0..at {
+      if rng.below(10) > density { continue }
+      (white, black) = if rng.below(2) == 0 { (at, other) } else { (other, at) }
+      roster[white].games.push(Game { opponent: "p{black}", color: :white })
+      if rng.below(8) > 0 {
+        roster[black].games.push(Game { opponent: "p{white}", color: :black })
+      }
+    }
+  }
+
+  roster
+}

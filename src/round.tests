@@ -1,0 +1,62 @@
+import random
+import ./helpers { player }
+import ./model
+import ./pairing { Board }
+import ./section { Player }
+
+fn outcome_for(roster: List<Player>) -> Outcome {
+  var round = Round(Frozen.of(Section(roster)))
+  round.advance(Int.max_value())
+  round.outcome()
+}
+
+test "it finds a round as good as the best of all the legal ones, or there are none" {
+  var rng = random.new(3), impossible = 0
+  for _ in 0..1500 {
+    roster = model.random_roster(edit rng)
+    legal = model.legal_rounds(roster)
+    outcome = outcome_for(roster)
+    if outcome is :paired(found) {
+      expect model.is_among(legal, found)
+      expect legal.map(round => model.badness(roster, round)).min() == model.badness(roster, found)
+    } else {
+      expect outcome is :impossible(_) and legal.is_empty()
+      impossible += 1
+    }
+  }
+
+  expect impossible > 100
+}
+
+test "an empty section has no boards, and a lone player sits out" {
+  expect outcome_for([]) == :paired(Pairing { boards: [], sit_out: none })
+  expect outcome_for([player("ann", 0)]) == :paired(Pairing { boards: [], sit_out: "ann" })
+}
+
+test "the lowest score sits out, even if that widens a gap" {
+  expect outcome_for([
+    player("ann", 9),
+    player("bob", 0, "w:cy"),
+    player("cy", 9, "b:bob"),
+    player("di", 0.5),
+    player("ed", 9),
+  ]) is :paired(Pairing { sit_out: some("bob"), .. })
+}
+
+test "a shortage names the players who can't all be paired" {
+  (roster, message) = each(
+    (
+      [player("ann", 1, "w:bob"), player("bob", 0)][..],
+      "The odd-sized group (ann) has nobody left to play outside it.",
+    ),
+    (
+      [player("ann", 1, has_sat_out: true)][..],
+      "The odd-sized group (ann) has nobody left to play outside it. Nobody in a group may sit out again.",
+    ),
+    (
+      [player("ann", 1, "w:bob"), player("bob", 1, "w:cy"), player("cy", 1, "w:ann")][..],
+      "The 2 odd-sized groups (ann), (bob) each need an opponent from outside, and only have 1 to share: the sit-out.",
+    ),
+  )
+  expect outcome_for(copy roster) is :impossible(why) and why.message == message
+}
