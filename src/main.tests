@@ -1,4 +1,5 @@
 // These tests run the real main on a simulated network and clock.
+import tasks
 import server/scenarios { checkpoint, send_sigterm, write_bytes }
 
 fn with_server(scenario: fn()) {
@@ -13,6 +14,58 @@ fn send(connection: Str, call: Str) -> Text {
   write_bytes(connection, one_line(call), 1s).bytes().utf8_lossy()
 }
 
+const five_players = `
+  "players":[
+  {"id":"ann","score":1,"games":[{"opponent":"bob","color":"white"}]},
+  {"id":"bob","score":0,"games":[{"opponent":"ann","color":"black"}]},
+  {"id":"cy","score":0.5,"games":[{"opponent":"di","color":"white"}]},
+  {"id":"di","score":0.5,"games":[{"opponent":"cy","color":"black"}]},
+  {"id":"ed","score":1,"sat_out":true},
+  {"id":"flo","score":0,"active":false}]
+  `
+
+fn call_with(fields: Str) -> Text { `{` + fields + "," + five_players + `}` }
+
+const best_of_five =
+  `"boards":[{"white":"di","black":"ann"},{"white":"ed","black":"cy"}],"sit_out":"bob"`
+
+test "a section is paired" with scenarios {
+  with_server(() => {
+    expect send("a", call_with(`"call":"pair","section":"A"`))
+      == one_line(`{"status":"paired","section":"A",` + best_of_five + `}`)
+  })
+}
+
+test "having no pairing and running out of time get different replies" with scenarios {
+  rematch = `"players":[{"id":"ann","score":1,"games":[{"opponent":"bob","color":"white"}]},{"id":"bob","score":0}]}`
+  with_server(() => {
+    expect send("a", `{"call":"pair","section":"A",` + rematch) == one_line(`
+      {"status":"impossible","section":"A",
+      "message":"The odd-sized group (ann) has nobody left to play outside it.",
+      "groups":[["ann"]],"outsiders":[]}
+      `)
+    expect send("a", `{"call":"pair","section":"A","deadline_ms":0,` + rematch)
+      == one_line(`{"status":"out_of_time","section":"A","stage":"any_pairing"}`)
+  })
+}
+
+test "arbiters who call at once each get their own section's answer" with scenarios {
+  with_server(() => {
+    replies = simulate(only: [], () => tasks.map_index(3, i => {
+      send(
+        "arbiter-{i}",
+        `{"call":"pair","section":"S#","players":[{"id":"p#","score":0}]}`.replace("#", "{i}"),
+      )
+    }))
+
+    for i, reply in replies {
+      expect reply == one_line(
+        `{"status":"paired","section":"S#","boards":[],"sit_out":"p#"}`.replace("#", "{i}")
+      )
+    }
+  })
+}
+
 test "a mistake in a section is named, and the connection stays open" with scenarios {
   with_server(() => {
     call = `
@@ -22,7 +75,7 @@ test "a mistake in a section is named, and the connection stays open" with scena
       {"status":"error","section":"A","code":"bad_section","message":"ann is listed twice"}
       `)
     expect send("a", `{"call":"pair","section":"B","players":[]}`)
-      == one_line(`{"status":"ranked","section":"B","players":[]}`)
+      == one_line(`{"status":"paired","section":"B","boards":[]}`)
   })
 }
 

@@ -1,21 +1,42 @@
 // The calls and replies that cross the wire, each as one line of JSON.
 import format
 import json { Json }
-import ./section { Player, PlayerId }
+import ./pairing { Pairing }
+import ./section { Player }
+import ./shortage { Shortage }
 
 pub type SectionName = Text where 1 <= it.size <= 200
+pub type DeadlineMs = Int where 0 <= it <= 3_600_000
 
-pub data PairCall { section: SectionName, players: List<Player> }
+const default_deadline_ms = 30_000
+
+pub data PairCall {
+  section: SectionName,
+  players: List<Player>,
+  deadline_ms: DeadlineMs = default_deadline_ms,
+}
 
 pub type Call = pair(PairCall)
 pub Call is Json { tag = :member("call") }
 
-pub type ErrorCode = bad_call | bad_section | too_long | busy | shutting_down | internal_error
+pub type ErrorCode = bad_call | bad_section | too_long | busy | shutting_down
 pub data Refusal { code: ErrorCode, message: Text }
 
-pub data Ranking { players: List<PlayerId> }
+pub type Stage = any_pairing | best_pairing
 
-pub type Reply = ranked(Ranking) | error(Refusal)
+// `placed` counts up to `players` in each stage.
+pub data Progress { stage: Stage, placed: Int, players: Int, elapsed_ms: Int }
+
+pub data OutOfTime { stage: Stage, best_so_far: Pairing? }
+
+// A call gets any number of progress reports, and then one of the others.
+pub type Reply =
+  | progress(Progress)
+  | paired(Pairing)
+  | impossible(Shortage)
+  | out_of_time(OutOfTime)
+  | error(Refusal)
+
 pub Reply is Json { tag = :member("status") }
 
 data Envelope is Json { section: SectionName?, reply: format.Flat<Reply> }

@@ -17,7 +17,12 @@ pub fn Round.new(section: Frozen<Section>) -> Round {
   Round { section, search: Search(seating.graph_for(section.players)) }
 }
 
-pub fn Round.advance(edit self, work_limit: Int) { @search.advance(work_limit) }
+// It works on a copy, so that a slice which is cut off leaves the round as it was.
+pub fn Round.advanced(self, work_limit: Int) -> Round {
+  var next = @search
+  next.advance(work_limit)
+  Round { ..self, search: next }
+}
 
 pub fn Round.outcome(self) -> Outcome {
   claim if result is :paired(found) | :searching(some(found)) {

@@ -5,9 +5,7 @@ import ./pairing { Board }
 import ./section { Player }
 
 fn outcome_for(roster: List<Player>) -> Outcome {
-  var round = Round(Frozen.of(Section(roster)))
-  round.advance(Int.max_value())
-  round.outcome()
+  Round(Frozen.of(Section(roster))).advanced(Int.max_value()).outcome()
 }
 
 test "it finds a round as good as the best of all the legal ones, or there are none" {

@@ -1,10 +1,12 @@
 // Handles one connection: it reads each call, and sends the replies.
+import cores
 import json
 import net
 import tasks
 import server/listener
-import ./protocol { Call, PairCall, Ranking, Reply }
-import ./section { Section }
+import ./desk
+import ./protocol { Call }
+import ./timer { Timer }
 
 const max_line_size = 16 << 20
 
@@ -18,19 +20,29 @@ pub fn handle_connection(edit connection: listener.Connection) {
   loop {
     connection.mark_idle()  // A shutdown doesn't wait for a connection that is between calls.
     line = connection.read_line(max_line_size)
+    arrived = Clock.monotonic()
 
-    // A bad line closes the connection, since the client may be speaking some other protocol.
-    :pair(call) = json.decode_strict<Call>(line) catch e {
+    decoded = cores.compute(() => json.decode_strict<Call>(line)) catch e {
+      // A bad line closes the connection, since the client may be speaking some other protocol.
       return connection.send(protocol.error(:bad_call, "{e}").line())
     }
 
-    connection.send(answer(call).line(call.section))
+    serve_call(edit connection, decoded else fail listener.EndReason.draining, arrived)
   }
 }
 
-fn answer(call: PairCall) -> Reply {
-  ranked = Section(call.players) catch mistake { return protocol.error(:bad_section, "{mistake}") }
-  :ranked(Ranking { players: ranked.players.map(player => player.id) })
+fn serve_call(edit connection: listener.Connection, call: Call, arrived: MonotonicTime) {
+  :pair(asked) = call
+  var clock = Timer(arrived, Duration.from_ms(asked.deadline_ms))
+  reply = desk.pair(asked.players, edit clock, progress => {
+    connection.send(protocol.Reply.progress(progress).line(asked.section))
+    connection.flush()  // If the arbiter has hung up, this soon fails and ends the search.
+  }) catch timer.Interruption(why) {
+    connection.mark_idle()
+    fail if why is :overloaded { listener.EndReason.full } else { listener.EndReason.draining }
+  }
+
+  connection.send(reply.line(asked.section))
 }
 
 // The listener calls this whenever a connection ends, unless handle_connection returned normally.

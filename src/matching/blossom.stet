@@ -41,6 +41,8 @@ internal fn Blossom.move_base(edit self, edit mates: List<Vertex?>, base: Vertex
   if @base == base { return }
   @base = base
   first = @petal_with(base)
+
+  // allow(may-not-terminate): each call is on a petal, which has at least two members fewer.
   @petals[first].move_base(edit mates, base)
   count = @petals.size
   for offset in 1..count by 2 {

@@ -42,8 +42,10 @@ pub fn Search.new(take graph: Graph) -> Search {
 
 pub fn Search.is_finished(self) -> Bool { @finding is :cheapest(_) | :impossible(_) }
 
-// How many vertices have a mate in the matching that's being built.
-pub fn Search.paired_count(self) -> Size { @matching.mates.count(mate => mate is not none) }
+// How many of the first `count` vertices have a mate in the matching that's being built.
+pub fn Search.paired_among(self, count: Size) -> Size {
+  @matching.mates[..count].count(mate => mate is not none)
+}
 
 // Goes on until it's finished, or has looked at about `work_limit` edges.
 pub fn Search.advance(edit self, work_limit: Int) {

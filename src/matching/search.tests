@@ -61,7 +61,7 @@ test "it knows of some matching before it knows the cheapest" {
   var search = Search(graph_of(4, [(0, 1, 1), (2, 3, 9), (0, 2, 2), (1, 3, 2)]))
   expect search.finding == :nothing_yet
   search.advance(1)
-  expect search.finding == :possible([1, 0, 3, 2]) and search.paired_count() == 2
+  expect search.finding == :possible([1, 0, 3, 2]) and search.paired_among(4) == 2
   search.advance(1000)
   expect search.finding == :cheapest([2, 3, 0, 1])
 }
