@@ -1,15 +1,11 @@
 // Answers a call by running its search a slice at a time, until it ends or the deadline comes.
 import ./protocol { OutOfTime, Progress, Reply, Stage }
+import ./request { Request }
 import ./round { Round }
-import ./section { Player, Section }
 import ./timer { Timer }
 
-pub fn pair<E>(roster: [Player], edit clock: Timer, report: fn(Progress) fails E) -> Reply {
-  ranked = Frozen.of(Section(copy roster)) catch mistake {
-    return protocol.error(:bad_section, "{mistake}")
-  }
-
-  started = clock.compute(() => Round(ranked))
+pub fn answer<E>(asked: Request, edit clock: Timer, report: fn(Progress) fails E) -> Reply {
+  started = clock.compute(() => Round(asked.section))
     else return :out_of_time(OutOfTime { stage: :any_pairing, best_so_far: none })
   reply_for(run(started, edit clock, report))
 }

@@ -3,6 +3,7 @@ import sim
 import tasks
 import ./helpers { player }
 import ./model
+import ./section { Player, Section }
 import ./timer { Pace }
 
 // Work takes no time in a test. So these use the smallest slices, and take a second over each
@@ -14,7 +15,8 @@ fn slow_timer(allowed: Duration) -> Timer {
 
 fn pair_slowly(roster: [Player], allowed: Duration) -> (List<Progress>, Reply) {
   var clock = slow_timer(allowed), reports = List<Progress>()
-  reply = pair(roster, edit clock, progress => {
+  asked = Request { name: "A", section: Frozen.of(Section(copy roster)), deadline: allowed }
+  reply = answer(asked, edit clock, progress => {
     reports.push(progress)
     _ = tasks.sleep(1s)
   })

@@ -1,19 +1,26 @@
 // Handles one connection: it reads each call, and sends the replies.
 import cores
-import json
 import net
 import tasks
 import server/listener
 import ./desk
-import ./protocol { Call }
-import ./timer { Timer }
+import ./protocol
+import ./request { Fault, Request }
+import ./timer { Pace, Timer }
 
 const max_line_size = 16 << 20
+
+// Calls up to these sizes take about a millisecond, so they don't queue for a helper thread behind
+// the awkward ones.
+const max_short_line_size = 64 << 10
+const max_small_section_size = 128
 
 pub const options: listener.Options = listener.Options {
   shutdown_timeout: 4s,
   limits: tasks.Limits { cpu: :per_slice(10s), memory: 512 << 20 },
   files_per_connection: 0,
+  // Otherwise an easy section on a new connection waits for seconds behind a flood of awkward ones.
+  queues_new_callers: false,
 }
 
 pub fn handle_connection(edit connection: listener.Connection) {
@@ -22,27 +29,45 @@ pub fn handle_connection(edit connection: listener.Connection) {
     line = connection.read_line(max_line_size)
     arrived = Clock.monotonic()
 
-    decoded = cores.compute(() => json.decode_strict<Call>(line)) catch e {
+    asked = read_request(edit connection, line) catch Fault(fault) {
+      connection.send(fault.line())
+
       // A bad line closes the connection, since the client may be speaking some other protocol.
-      return connection.send(protocol.error(:bad_call, "{e}").line())
+      if fault is :bad_call(_) { return } else { continue }
     }
 
-    serve_call(edit connection, decoded else fail listener.EndReason.draining, arrived)
+    serve_request(edit connection, asked, arrived)
   }
 }
 
-fn serve_call(edit connection: listener.Connection, call: Call, arrived: MonotonicTime) {
-  :pair(asked) = call
-  var clock = Timer(arrived, Duration.from_ms(asked.deadline_ms))
-  reply = desk.pair(asked.players, edit clock, progress => {
-    connection.send(protocol.Reply.progress(progress).line(asked.section))
+fn read_request(edit connection: listener.Connection, take line: List<u8>) -> Request {
+  if line.size <= max_short_line_size { return Request.decode(line) }
+  connection.reserve_memory(4 * line.size)
+  cores.compute(() => Request.decode(line)) else fail listener.EndReason.draining
+}
+
+fn serve_request(edit connection: listener.Connection, asked: Request, arrived: MonotonicTime) {
+  pace = Pace { uses_helpers: asked.section.players.size > max_small_section_size }
+  var clock = Timer(arrived, asked.deadline, pace)
+
+  // If the deadline passes during this wait, the desk says so without starting a search.
+  tasks.limit_waits(
+    clock.left(),
+    () => connection.reserve_memory(asked.memory_needed()),
+  ) catch why {
+    if clock.left() > 0s { fail why }
+  }
+
+  reply = desk.answer(asked, edit clock, progress => {
+    connection.send(protocol.Reply.progress(progress).line(asked.name))
     connection.flush()  // If the arbiter has hung up, this soon fails and ends the search.
   }) catch timer.Interruption(why) {
     connection.mark_idle()
     fail if why is :overloaded { listener.EndReason.full } else { listener.EndReason.draining }
   }
 
-  connection.send(reply.line(asked.section))
+  connection.send(reply.line(asked.name))
+  connection.flush()  // The answer mustn't wait for the search of a call that's queued behind it.
 }
 
 // The listener calls this whenever a connection ends, unless handle_connection returned normally.

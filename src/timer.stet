@@ -5,6 +5,7 @@ import tasks
 pub data Pace {
   slice_work: Int = 2_000_000,  // about 10 ms
   report_every: Duration = 250ms,
+  uses_helpers: Bool = true,  // whether work runs on a helper thread, so that other calls go on
 }
 
 pub type Timer {
@@ -22,6 +23,8 @@ pub fn Timer.new(started: MonotonicTime, allowed: Duration, pace: Pace = Pace {}
 
 pub fn Timer.elapsed(self) -> Duration { Clock.monotonic() - @started }
 
+pub fn Timer.left(self) -> Duration { @allowed - @elapsed() }
+
 // Returns true at most once in each `report_every`.
 pub fn Timer.take_report_turn(edit self) -> Bool {
   now = @elapsed()
@@ -30,12 +33,12 @@ pub fn Timer.take_report_turn(edit self) -> Bool {
   true
 }
 
-// Runs `work` on a helper thread, so that other calls go on. Returns none if the deadline comes
-// first, and for no other reason.
+// Runs `work`. Returns none if the deadline comes first, and for no other reason.
 pub fn Timer.compute<R: Copy + Owned>(self, work: pure fn() -> R) -> R? fails Interruption {
-  left = @allowed - @elapsed()
+  left = @left()
   if left <= 0s { return none }
+  if not @pace.uses_helpers { return work() }
   done = tasks.limit_waits(left, () => cores.compute(work))
-  if done is not none or @elapsed() >= @allowed { return done }
+  if done is not none or @left() <= 0s { return done }
   fail if tasks.is_canceled() { Interruption.canceled } else { Interruption.overloaded }
 }
