@@ -39,6 +39,18 @@ pub fn is_among(rounds: [Pairing], found: Pairing) -> Bool {
   )
 }
 
+pub fn has_pair(round: Pairing, a: Str, b: Str) -> Bool {
+  round.boards.any(
+    board => (board.white == a and board.black == b) or (board.white == b and board.black == a)
+  )
+}
+
+// How many of a round's boards, and its sit-out, aren't in `usual`.
+pub fn novelty(usual: Pairing, round: Pairing) -> Int {
+  round.boards.count(board => not has_pair(usual, board.white, board.black))
+    + Int(round.sit_out != usual.sit_out)
+}
+
 // The sitter's score, the squared gaps and the unmet needs for colors. Less is better.
 pub fn badness(roster: [Player], round: Pairing) -> (Int, Int, Int) {
   var gaps = 0, unmet = 0

@@ -34,9 +34,18 @@ pub spec fn keeps_rules(players: [Player], pairing: Pairing) -> Bool {
     and is_first_sit_out(players, pairing.sit_out)
 }
 
+// Whether the players in two seats share a board. It's true if either seat has no player.
+pub spec fn has_board(players: [Player], pairing: Pairing, a: Int, b: Int) -> Bool {
+  one = players.get(a) else return true
+  other = players.get(b) else return true
+  pairing.boards.has(Board { white: one.id, black: other.id })
+    or pairing.boards.has(Board { white: other.id, black: one.id })
+}
+
 pub fn Pairing.new(players: [Player], mates: [Seat]) -> Pairing {
   proved require players.all_distinct(player => player.id), is_legal(players, mates)
   claim keeps_rules(players, result)
+  claim every seat in 0..players.size { has_board(players, result, seat, mates[seat]) }
 
   var pairing = Pairing { boards: [], sit_out: none }
   for seat, player in players {
@@ -45,6 +54,10 @@ pub fn Pairing.new(players: [Player], mates: [Seat]) -> Pairing {
     }
 
     invariant every board in pairing.boards { is_first_meeting(players, board) }
+    invariant every at in 0..players.size {
+      if min(at, mates[at]) < seat { has_board(players, pairing, at, mates[at]) }
+    }
+
     invariant is_first_sit_out(players, pairing.sit_out)
     invariant if pairing.sit_out is not none { mates[players.size] < seat }
 

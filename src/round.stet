@@ -1,20 +1,54 @@
 // The search for one section's next round.
 import ./matching/graph { is_perfect }
 import ./matching/search { Search }
-import ./pairing { Pairing, keeps_rules }
+import ./pairing { Pairing, has_board, keeps_rules }
 import ./seating { Seat, is_legal }
-import ./section { Section }
+import ./section { Player, Section }
 import ./shortage { Shortage }
 
-pub type Round { pub readonly section: Frozen<Section>, pub readonly search: Search }
+pub data Pair { one: Seat, other: Seat }
+
+pub type Round {
+  pub readonly section: Frozen<Section>,
+  pub readonly forced: Pair?,
+  pub readonly search: Search,
+}
   claim every mates: List<Seat> {
-    is_perfect(@search.graph.value, mates) == is_legal(@section.players, mates)
+    is_perfect(@search.graph.value, mates) == is_allowed(@section.players, @forced, mates)
   }
+
+spec fn is_allowed(players: [Player], forced: Pair?, mates: [Seat]) -> Bool {
+  is_legal(players, mates)
+    and if forced is some(pair) { mates.get(pair.one) == pair.other } else { true }
+}
+
+pub spec fn is_impossible(players: [Player], forced: Pair?) -> Bool {
+  every mates: List<Seat> { not is_allowed(players, forced, mates) }
+}
+
+pub spec fn is_answer(players: [Player], forced: Pair?, found: Pairing) -> Bool {
+  keeps_rules(players, found)
+    and if forced is some(pair) { has_board(players, found, pair.one, pair.other) } else { true }
+}
 
 pub type Outcome = searching(best_so_far: Pairing?) | paired(Pairing) | impossible(Shortage)
 
 pub fn Round.new(section: Frozen<Section>) -> Round {
-  Round { section, search: Search(seating.graph_for(section.players)) }
+  Round { section, forced: none, search: Search(seating.graph_for(section.players)) }
+}
+
+// The seats' mates in the best round, once the search has found it.
+pub fn Round.best(self) -> [Seat]? {
+  if @search.finding is :cheapest(mates) { mates } else { none }
+}
+
+// Starts a search for the best round that has `pair`, and otherwise changes this one the least.
+pub fn Round.forcing(self, pair: Pair) -> Round {
+  require @forced is none, pair.one < @section.players.size, pair.other < @section.players.size
+
+  usual = @best() else panic("a pair is only forced on a round that has been paired")
+  narrowed = seating.forcing(@search.graph.value, pair.one, pair.other, usual)
+  Round { section: @section, forced: pair, search: Search(narrowed) }
 }
 
 // It works on a copy, so that a slice which is cut off leaves the round as it was.
@@ -26,12 +60,10 @@ pub fn Round.advanced(self, work_limit: Int) -> Round {
 
 pub fn Round.outcome(self) -> Outcome {
   claim if result is :paired(found) | :searching(some(found)) {
-    keeps_rules(@section.players, found)
+    is_answer(@section.players, @forced, found)
   }
 
-  claim if result is :impossible(_) {
-    every mates: List<Seat> { not is_legal(@section.players, mates) }
-  }
+  claim if result is :impossible(_) { is_impossible(@section.players, @forced) }
 
   players = @section.players
   match @search.finding {

@@ -58,3 +58,29 @@ test "a shortage names the players who can't all be paired" {
   )
   expect outcome_for(copy roster) is :impossible(why) and why.message == message
 }
+
+test "a forced pair gets the best round that has it, and of those the one that changes least" {
+  var rng = random.new(5), possible = 0
+  for _ in 0..1500 {
+    roster = model.random_roster(edit rng)
+    usual = Round(Frozen.of(Section(roster))).advanced(Int.max_value())
+    :paired(before) = usual.outcome() else continue
+    ids = usual.section.players.map(entry => entry.id)
+    if ids.is_empty() { continue }
+
+    pair = Pair { one: rng.below(ids.size), other: rng.below(ids.size) }
+    legal = model.legal_rounds(roster)
+      .filter(round => model.has_pair(round, ids[pair.one], ids[pair.other]))
+    outcome = usual.forcing(pair).advanced(Int.max_value()).outcome()
+    if outcome is :paired(found) {
+      expect model.is_among(legal, found)
+      expect legal.map(round => (model.badness(roster, round), model.novelty(before, round))).min()
+        == (model.badness(roster, found), model.novelty(before, found))
+      possible += 1
+    } else {
+      expect outcome is :impossible(_) and legal.is_empty()
+    }
+  }
+
+  expect possible > 200
+}

@@ -60,6 +60,36 @@ pub fn graph_for(players: [Player]) -> Graph {
   graph
 }
 
+// The same graph, except that seats a and b can only be paired with each other. Ties go to the
+// matching that keeps the most pairs of `usual`. That raises the dearest round to about 6 * 10^17,
+// and the search needs an Int to hold eight times as much.
+pub fn forcing(graph: Graph, a: Seat, b: Seat, usual: [Seat]) -> Graph {
+  require a < graph.size(), b < graph.size()
+  claim every mates: List<Seat> {
+    is_perfect(result, mates) == (is_perfect(graph, mates) and mates[a] == b)
+  }
+
+  size = graph.size()
+  costs = List.filled_by(size, u => List.filled_by(size, v => {
+    splits_pair = (u == a or u == b) != (v == a or v == b)
+    if splits_pair or not graph.has_edge(u, v) {
+      no_edge
+    } else {
+      (max_boards + 1) * graph.costs[u][v] + Int(usual[u] != v)
+    }
+  }))
+
+  forced = Graph { costs }
+  prove every u in 0..size {
+    every v in 0..size {
+      (cost_of(forced, u, v) != no_edge)
+        == (cost_of(graph, u, v) != no_edge and (u == a or u == b) == (v == a or v == b))
+    }
+  }
+
+  forced
+}
+
 fn sit_out_cost(player: Player) -> Int {
   if player.has_sat_out { no_edge } else { sit_out_weight * player.half_points() }
 }
