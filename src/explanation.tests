@@ -1,0 +1,26 @@
+import ./helpers { player }
+
+test "a comparison measures both rounds, and lists just the players whose places differ" {
+  players = [
+    player("ann", 3),
+    player("bob", 3),
+    player("cy", 2, "w:x"),
+    player("di", 1.5),
+    player("ed", 0.5, "w:x w:y"),
+  ]
+  best = Pairing(players, [1, 0, 3, 2, 5, 4])
+  forced = Pairing(players, [1, 0, 4, 5, 2, 3])
+  told = comparing(players, ["cy", "ed"], best, forced)
+
+  expect told.message
+    == "cy and ed could be paired, but a player with a higher score would sit out."
+  expect told.best?.measures
+    == Measures { sit_out_score: 0.5, squared_gaps: 0.25, color_clashes: 0 }
+  expect told.forced?.measures
+    == Measures { sit_out_score: 1.5, squared_gaps: 2.25, color_clashes: 3 }
+
+  changes = told.changes else panic("a comparison has changes")
+  expect changes.map(change => change.player) == ["cy", "di", "ed"]
+  expect changes[1].before == Place { opponent: "cy", color: :white }
+    and changes[1].after == Place {}
+}
