@@ -1,9 +1,9 @@
 import random
 import sim
 import tasks
-import ./helpers { player }
+import ./helpers { player, withdrawn }
 import ./model
-import ./section { Player, Section }
+import ./section { Player }
 import ./timer { Pace }
 
 // Work takes no time in a test. So these use the smallest slices, and take a second over each
@@ -13,9 +13,9 @@ fn slow_timer(allowed: Duration) -> Timer {
   Timer(Clock.monotonic(), allowed, Pace { slice_work: 1, report_every: 0s })
 }
 
-fn pair_slowly(roster: [Player], allowed: Duration) -> (List<Progress>, Reply) {
+fn ask_slowly(roster: [Player], allowed: Duration, pair: Names? = none) -> (List<Progress>, Reply) {
   var clock = slow_timer(allowed), reports = List<Progress>()
-  asked = Request { name: "A", section: Frozen.of(Section(copy roster)), deadline: allowed }
+  asked = Request("A", copy roster, pair, allowed.ms())
   reply = answer(asked, edit clock, progress => {
     reports.push(progress)
     _ = tasks.sleep(1s)
@@ -27,7 +27,7 @@ fn pair_slowly(roster: [Player], allowed: Duration) -> (List<Progress>, Reply) {
 fn newcomers(count: Size) -> List<Player> { List.filled_by(count, i => player("p{i}", 0)) }
 
 test "an awkward section reports progress until its deadline, and then offers what it has" {
-  (reports, reply) = pair_slowly(newcomers(8), 2.5s)
+  (reports, reply) = ask_slowly(newcomers(8), 2.5s)
   expect reports.map(report => (report.placed, report.elapsed_ms)) == [(2, 0), (4, 1000), (6, 2000)]
   expect reply is :out_of_time(OutOfTime { stage: :best_pairing, best_so_far: some(found) })
     and model.is_among(model.legal_rounds(newcomers(8)), found)
@@ -37,17 +37,70 @@ test "wherever the deadline falls, the reply is the full answer or says that tim
   var rng = random.new(4)
   for trial in 0..400 {
     roster = model.random_roster(edit rng)
-    (_, reply) = pair_slowly(roster, 500ms * (trial % 8))
+    (_, reply) = ask_slowly(roster, 500ms * (trial % 8))
     if reply is :out_of_time(late) {
       if late.best_so_far is some(found) {
         expect model.is_among(model.legal_rounds(roster), found)
       }
     } else {
-      expect reply == pair_slowly(roster, 1h).1
+      expect reply == ask_slowly(roster, 1h).1
     }
   }
 }
 
 test "a call that's canceled isn't said to have run out of time" {
-  expect tasks.limit_waits(1.5s, () => pair_slowly(newcomers(8), 1h)) fails :canceled
+  expect tasks.limit_waits(1.5s, () => ask_slowly(newcomers(8), 1h)) fails :canceled
+}
+
+fn reason_for(roster: [Player], pair: Names) -> explanation.Reason? {
+  if ask_slowly(roster, 1h, pair).1 is :explained(told) { told.reason } else { none }
+}
+
+test "a pair that the rules forbid is explained, even with no time to search" {
+  roster = [player("ann", 1, "w:bob"), player("bob", 0), withdrawn("cy")]
+  expect reason_for(roster, ["ann", "cy"]) == :inactive
+  expect ask_slowly(roster, 0s, ["bob", "ann"]).1 is :explained(told) and told.reason == :rematch
+}
+
+test "a pair has to be two players from the list" {
+  roster = [player("ann", 1), withdrawn("cy")]
+  expect reason_for(roster, ["ann", "ann"]) fails :bad_section(_, :own_opponent("ann"))
+  expect reason_for(roster, ["cy", "zed"]) fails :bad_section(_, :not_listed("zed"))
+}
+
+test "the reason for not pairing two players is the one that trying every round gives" {
+  var rng = random.new(6), seen = Set<explanation.Reason>()
+  for _ in 0..1500 {
+    roster = model.random_roster(edit rng)
+    if roster.size < 2 { continue }
+    :paired(best) = ask_slowly(roster, 1h).1 else continue
+    expected = model.reason_against(roster, best, roster[0], roster[1])
+    expect reason_for(roster, ["p0", "p1"]) == expected
+    seen.add(expected)
+  }
+
+  expect seen.size == explanation.Reason.all.size
+}
+
+test "a what-if that runs out of time only offers a round that has the pair" {
+  // p4 to p7 have all met, and so have b and d. So both searches start with players stranded.
+  roster = newcomers(4) + [
+    player("p4", 0, "w:p5 w:p6 w:p7"),
+    player("p5", 0, "w:p6 w:p7"),
+    player("p6", 0, "w:p7"),
+    player("p7", 0),
+    player("a", 9),
+    player("b", 9, "w:d"),
+    player("c", 5),
+    player("d", 5),
+  ]
+  var stages = Set<Stage>()
+  for seconds in 0..25 {
+    :out_of_time(late) = ask_slowly(roster, 1s * seconds, ["a", "c"]).1 else continue
+    stages.add(late.stage)
+    expect (late.best_so_far is not none) == (late.stage is :best_forced_pairing)
+    if late.best_so_far is some(found) { expect model.has_pair(found, "a", "c") }
+  }
+
+  expect stages.size == 4
 }

@@ -36,6 +36,32 @@ test "a section is paired" with scenarios {
   })
 }
 
+test "a what-if shows what forcing a pair does to everyone else" with scenarios {
+  with_server(() => {
+    expect send("a", call_with(`"call":"what_if","section":"A","pair":["ann","ed"]`)) == one_line(`
+      {"status":"explained","section":"A","reason":"higher_sit_out",
+      "message":"ann and ed could be paired, but a player with a higher score would sit out.",
+      "best":{
+        "pairing":{
+          "boards":[{"white":"di","black":"ann"},{"white":"ed","black":"cy"}],"sit_out":"bob"},
+        "measures":{"sit_out_score":0.0,"squared_gaps":0.50,"color_clashes":0}},
+      "forced":{
+        "pairing":{
+          "boards":[{"white":"ed","black":"ann"},{"white":"bob","black":"cy"}],"sit_out":"di"},
+        "measures":{"sit_out_score":0.5,"squared_gaps":0.25,"color_clashes":0}},
+      "changes":[
+        {"player":"ann",
+          "before":{"opponent":"di","color":"black"},"after":{"opponent":"ed","color":"black"}},
+        {"player":"ed",
+          "before":{"opponent":"cy","color":"white"},"after":{"opponent":"ann","color":"white"}},
+        {"player":"cy",
+          "before":{"opponent":"ed","color":"black"},"after":{"opponent":"bob","color":"black"}},
+        {"player":"di","before":{"opponent":"ann","color":"white"},"after":{}},
+        {"player":"bob","before":{},"after":{"opponent":"cy","color":"white"}}]}
+      `)
+  })
+}
+
 test "having no pairing and running out of time get different replies" with scenarios {
   rematch = `"players":[{"id":"ann","score":1,"games":[{"opponent":"bob","color":"white"}]},{"id":"bob","score":0}]}`
   with_server(() => {

@@ -1,6 +1,7 @@
 // The calls and replies that cross the wire, each as one line of JSON.
 import format
 import json { Json }
+import ./explanation { Explanation, Names }
 import ./pairing { Pairing }
 import ./section { Player }
 import ./shortage { Shortage }
@@ -16,13 +17,20 @@ pub data PairCall {
   deadline_ms: DeadlineMs = default_deadline_ms,
 }
 
-pub type Call = pair(PairCall)
+pub data WhatIfCall {
+  section: SectionName,
+  players: List<Player>,
+  pair: Names,
+  deadline_ms: DeadlineMs = default_deadline_ms,
+}
+
+pub type Call = pair(PairCall) | what_if(WhatIfCall)
 pub Call is Json { tag = :member("call") }
 
 pub type ErrorCode = bad_call | bad_section | too_long | busy | shutting_down
 pub data Refusal { code: ErrorCode, message: Text }
 
-pub type Stage = any_pairing | best_pairing
+pub type Stage = any_pairing | best_pairing | any_forced_pairing | best_forced_pairing
 
 // `placed` counts up to `players` in each stage.
 pub data Progress { stage: Stage, placed: Int, players: Int, elapsed_ms: Int }
@@ -33,6 +41,7 @@ pub data OutOfTime { stage: Stage, best_so_far: Pairing? }
 pub type Reply =
   | progress(Progress)
   | paired(Pairing)
+  | explained(Explanation)
   | impossible(Shortage)
   | out_of_time(OutOfTime)
   | error(Refusal)

@@ -1,9 +1,19 @@
 // A call that has been read and checked.
 import json
-import ./protocol { Call, SectionName }
-import ./section { Mistake, Section }
+import ./explanation { Names, Reason }
+import ./protocol { Call, DeadlineMs, SectionName }
+import ./round { Pair }
+import ./section { Mistake, Player, Section }
 
-pub data Request { name: SectionName, section: Frozen<Section>, deadline: Duration }
+pub data Request {
+  name: SectionName,
+  section: Frozen<Section>,
+  question: Question,
+  deadline: Duration,
+}
+
+// A pair that the rules forbid outright is explained without a search.
+pub type Question = best_round | what_if(Names, Pair) | forbidden(Names, Reason)
 
 pub type Fault = bad_call(Text) | bad_section(SectionName, Mistake)
 
@@ -15,14 +25,48 @@ pub fn Fault.line(self) -> Text {
 }
 
 pub fn Request.decode(line: [u8]) -> Request fails Fault {
-  :pair(call) = json.decode_strict<Call>(line) catch why { fail Fault.bad_call("{why}") }
-  ranked = Section(call.players) catch mistake { fail Fault.bad_section(call.section, mistake) }
-  Request {
-    name: call.section,
-    section: Frozen.of(ranked),
-    deadline: Duration.from_ms(call.deadline_ms),
+  call = json.decode_strict<Call>(line) catch why { fail Fault.bad_call("{why}") }
+  match take call {
+    :pair(sent) => Request(sent.section, sent.players, none, sent.deadline_ms)
+    :what_if(sent) => Request(sent.section, sent.players, sent.pair, sent.deadline_ms)
   }
 }
 
-// In bytes: a cost for every two players, and as much again to work in.
-pub fn Request.memory_needed(self) -> Int { 16 * @section.players.size.pow(2) }
+pub fn Request.new(
+  name: SectionName,
+  take roster: List<Player>,
+  pair: Names?,
+  deadline_ms: DeadlineMs,
+) -> Request fails Fault {
+  {
+    ranked = Section(roster)
+    question: Question = if pair is some(names) {
+      question_about(names, ranked)
+    } else {
+      :best_round
+    }
+
+    Request { name, section: Frozen.of(ranked), question, deadline: Duration.from_ms(deadline_ms) }
+  } catch mistake {
+    fail Fault.bad_section(name, mistake)
+  }
+}
+
+fn question_about(names: Names, ranked: Section) -> Question fails Mistake {
+  if names[0] == names[1] { fail Mistake.own_opponent(names[0]) }
+  (some(one), some(other)) =
+    (ranked.rank_of(names[0]), ranked.rank_of(names[1])) else return :forbidden(names, :inactive)
+  if ranked.players[one].has_met(ranked.players[other]) { return :forbidden(names, :rematch) }
+  :what_if(names, Pair { one, other })
+}
+
+// In bytes: a cost for every two players in each search, and as much again to work in.
+pub fn Request.memory_needed(self) -> Int {
+  search_count = match @question {
+    :forbidden(_, _) => 0
+    :best_round => 1
+    :what_if(_, _) => 2
+  }
+
+  search_count * 16 * @section.players.size.pow(2)
+}

@@ -35,9 +35,14 @@ pub spec fn lists(player: Player, opponent: PlayerId) -> Bool {
   any game in player.games { game.opponent == opponent }
 }
 
-pub type Section {
-  pub readonly players: List<Player>,  // the active ones, highest score first
+pub fn Player.has_met(self, other: Player) -> Bool {
+  claim result == have_met(self, other)
+
+  @games.any(game => game.opponent == other.id) or other.games.any(game => game.opponent == @id)
 }
+
+// `players` has the active ones, highest score first.
+pub type Section { pub readonly players: List<Player>, inactive: List<PlayerId> }
   claim @players.all_distinct(player => player.id)
 
 pub type Mistake =
@@ -64,9 +69,18 @@ pub fn Section.new(take roster: List<Player>) -> Section fails Mistake {
   }
 
   check_roster(roster)
+  inactive = roster.filter(player => not player.is_active).map(player => player.id)
   roster.retain(player => player.is_active)
   roster.sort_by(player => -player.score.units)
-  Section { players: roster }
+  Section { players: roster, inactive }
+}
+
+// A listed player's index in `players`, or none if they aren't active.
+pub fn Section.rank_of(self, id: PlayerId) -> Size? fails Mistake {
+  claim if succeeds and result is some(rank) { @players.get(rank)?.id == id }
+
+  if @inactive.has(id) { return none }
+  @players.find_where(player => player.id == id) else fail Mistake.not_listed(id)
 }
 
 fn check_roster(roster: [Player]) fails Mistake {
