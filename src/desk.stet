@@ -3,11 +3,37 @@ import ./explanation { Names }
 import ./pairing { Pairing }
 import ./protocol { OutOfTime, Progress, Reply, Stage }
 import ./request { Request }
-import ./round { Pair, Round }
-import ./section { Section }
+import ./round { Pair, Round, is_answer, is_impossible }
+import ./section { Player, Section }
 import ./timer { Timer }
 
+// Rules 1 to 4 and 6 of NOTES.md, for every pairing and every "impossible" that a reply can hold.
+spec fn is_honest(reply: Reply, players: [Player], forced: Pair?) -> Bool {
+  match reply {
+    :paired(found) => is_answer(players, forced, found)
+    :impossible(_) => is_impossible(players, none)
+    :out_of_time(late) => is_none_or_answer(players, forced, late.best_so_far)
+    :explained(told) => is_none_or_answer(players, none, told.best?.pairing)
+      and is_none_or_answer(players, forced, told.forced?.pairing)
+      and (told.shortage is none or is_impossible(players, forced))
+    :progress(_) | :error(_) => false
+  }
+}
+
+spec fn is_none_or_answer(players: [Player], forced: Pair?, offered: Pairing?) -> Bool {
+  found = offered else return true
+  is_answer(players, forced, found)
+}
+
 pub fn answer<E>(asked: Request, edit clock: Timer, report: fn(Progress) fails E) -> Reply {
+  claim if succeeds {
+    is_honest(
+      result,
+      asked.section.players,
+      if asked.question is :what_if(_, pair) { pair } else { none },
+    )
+  }
+
   match asked.question {
     :best_round => pair_round(asked.section, edit clock, report)
     :what_if(names, pair) => what_if(asked.section, names, pair, edit clock, report)
@@ -20,8 +46,16 @@ fn pair_round<E>(
   edit clock: Timer,
   report: fn(Progress) fails E,
 ) -> Reply {
+  claim if succeeds { is_honest(result, ranked.players, none) }
+
   started = clock.compute(() => Round(ranked)) else return out_of_time(:any_pairing)
-  latest = run(started, edit clock, report)
+  reply_to_pair(run(started, edit clock, report))
+}
+
+fn reply_to_pair(latest: Round) -> Reply {
+  require latest.forced is none
+  claim is_honest(result, latest.section.players, none)
+
   match latest.outcome() {
     :searching(best_so_far) => out_of_time(stage_of(latest), best_so_far)
     :paired(best) => :paired(best)
@@ -36,6 +70,8 @@ fn what_if<E>(
   edit clock: Timer,
   report: fn(Progress) fails E,
 ) -> Reply {
+  claim if succeeds { is_honest(result, ranked.players, pair) }
+
   started = clock.compute(() => Round(ranked)) else return out_of_time(:any_pairing)
   usual = run(started, edit clock, report)
   best = match usual.outcome() {
@@ -45,15 +81,26 @@ fn what_if<E>(
   }
 
   narrowed = clock.compute(() => usual.forcing(pair)) else return out_of_time(:any_forced_pairing)
-  forced = run(narrowed, edit clock, report)
+  reply_to_what_if(names, best, run(narrowed, edit clock, report))
+}
+
+fn reply_to_what_if(names: Names, best: Pairing, forced: Round) -> Reply {
+  proved require is_answer(forced.section.players, none, best)
+  claim is_honest(result, forced.section.players, forced.forced)
+
+  players = forced.section.players
   match forced.outcome() {
     :searching(best_so_far) => out_of_time(stage_of(forced), best_so_far)
-    :paired(found) => :explained(explanation.comparing(ranked.players, names, best, found))
-    :impossible(why) => :explained(explanation.stranding(ranked.players, names, best, why))
+    :paired(found) => :explained(explanation.comparing(players, names, best, found))
+    :impossible(why) => :explained(explanation.stranding(players, names, best, why))
   }
 }
 
 fn run<E>(take started: Round, edit clock: Timer, report: fn(Progress) fails E) -> Round {
+  claim if succeeds {
+    identical(result.section, old started.section) and result.forced == old started.forced
+  }
+
   var latest = started
   slice_work = clock.pace.slice_work
   loop {

@@ -34,6 +34,8 @@ pub spec fn is_answer(players: [Player], forced: Pair?, found: Pairing) -> Bool 
 pub type Outcome = searching(best_so_far: Pairing?) | paired(Pairing) | impossible(Shortage)
 
 pub fn Round.new(section: Frozen<Section>) -> Round {
+  claim identical(result.section, section) and result.forced is none
+
   Round { section, forced: none, search: Search(seating.graph_for(section.players)) }
 }
 
@@ -45,6 +47,7 @@ pub fn Round.best(self) -> [Seat]? {
 // Starts a search for the best round that has `pair`, and otherwise changes this one the least.
 pub fn Round.forcing(self, pair: Pair) -> Round {
   require @forced is none, pair.one < @section.players.size, pair.other < @section.players.size
+  claim identical(result.section, @section) and result.forced == pair
 
   usual = @best() else panic("a pair is only forced on a round that has been paired")
   narrowed = seating.forcing(@search.graph.value, pair.one, pair.other, usual)
@@ -53,6 +56,8 @@ pub fn Round.forcing(self, pair: Pair) -> Round {
 
 // It works on a copy, so that a slice which is cut off leaves the round as it was.
 pub fn Round.advanced(self, work_limit: Int) -> Round {
+  claim identical(result.section, @section) and result.forced == @forced
+
   var next = @search
   next.advance(work_limit)
   Round { ..self, search: next }
