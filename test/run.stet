@@ -1,0 +1,125 @@
+// Tries the built server on what a simulation can't show: searches that take real time, and the
+// largest sections. The program's path is in PROGRAM, and a free port is in PORT.
+import exec
+import json
+import net
+import settings
+import streams
+
+const largest_odd_section = 1999
+
+unique type Arbiter { socket: net.Conn, lines: streams.LineReader }
+
+fn call(port: net.Port, fields: Str, players: [Text]) -> Arbiter {
+  socket = net.connect("127.0.0.1", port)
+  socket.add((`{"section":"A",` + fields + `,"players":[` + players.join(",") + "]}\n").bytes)
+  Arbiter { socket, lines: streams.LineReader.new_fail_fast(16 << 20) }
+}
+
+fn Arbiter.next_reply(edit self) -> json.Doc {
+  if not @socket.next_line(edit @lines) { panic("the server hung up") }
+  json.parse(@lines.line())
+}
+
+// Skips the progress reports.
+fn Arbiter.expect_answer(edit self, status: Str) -> json.Doc {
+  loop {
+    reply = @next_reply()
+    got = reply.at("status").text()
+    if got == status { return reply }
+    if got != "progress" { panic("an answer has the wrong status") }
+  }
+}
+
+fn player(id: Int, half_points: Int, opponents: [Int], has_sat_out: Bool = false) -> Text {
+  games = opponents.map(other => {
+    color = if (id * 7 + other * other) % 5 < 2 { "white" } else { "black" }
+    "\{\"opponent\":\"{other}\",\"color\":\"{color}\"}"
+  })
+
+  "\{\"id\":\"{id}\",\"score\":{F64(half_points) / 2},\"sat_out\":{has_sat_out},"
+    + "\"games\":[{games.join(",")}]}"
+}
+
+// Scores rise from 0 to 200, and everyone has met the `reach` players below them. Only the leader
+// may sit out, which makes the costs as large as they can be.
+fn ladder(size: Size, reach: Size) -> List<Text> {
+  List.filled_by(size, id => {
+    opponents = List.filled_by(min(id, reach), back => id - 1 - back)
+    player(id, id * 400 / (size - 1), opponents, has_sat_out: id < size - 1)
+  })
+}
+
+// The lowest 950 have all met each other, which takes nearly 16 MiB to say.
+fn clique(size: Size) -> List<Text> {
+  List.filled_by(
+    size,
+    id => player(id, id / 5, List.filled_by(if id < 950 { id } else { 0 }, other => other)),
+  )
+}
+
+fn try_largest_calls(port: net.Port) {
+  var arbiter = call(
+    port,
+    `"call":"what_if","pair":["0","1997"],"deadline_ms":600000`,
+    ladder(largest_odd_section, 20),
+  )
+  forced = arbiter.expect_answer("explained")
+  var seated = Set<Int>()
+  for board in forced.at("forced").at("pairing").at("boards").items() {
+    white = board.at("white").text().to_int() else panic("an unknown player")
+    black = board.at("black").text().to_int() else panic("an unknown player")
+    if (white - black).abs() <= 20 { panic("a rematch") }
+    if not (seated.add(white) and seated.add(black)) { panic("a player has two boards") }
+  }
+
+  if seated.size != largest_odd_section - 1 { panic("a player has no board") }
+
+  arbiter = call(port, `"call":"pair","deadline_ms":600000`, clique(1800))
+  shortage = arbiter.expect_answer("impossible")
+  if shortage.at("outsiders").items().count() != 850 { panic("the wrong shortage") }
+
+  arbiter = call(port, `"call":"pair"`, [" ".repeat(16 << 20)])
+  if arbiter.expect_answer("error").at("code").text() != "too_long" { panic("the wrong error") }
+}
+
+// The awkward calls hang up when this returns.
+fn try_a_busy_day(port: net.Port) {
+  awkward = ladder(largest_odd_section, 5)
+  var waiting = List<Arbiter>()
+  for _ in 0..24 {
+    waiting.push(call(port, `"call":"pair","deadline_ms":600000`, awkward))
+  }
+
+  for edit arbiter in waiting { _ = arbiter.expect_answer("progress") }
+
+  started = Clock.monotonic()
+  var easy = List<Arbiter>()
+  for size in 10..58 { easy.push(call(port, `"call":"pair"`, ladder(size, 2))) }
+  for edit arbiter in easy { _ = arbiter.expect_answer("paired") }
+  if Clock.monotonic() - started > 2s { panic("easy sections waited for awkward ones") }
+
+  var hurried = call(port, `"call":"pair","deadline_ms":300`, awkward)
+  _ = hurried.expect_answer("out_of_time")
+  if Clock.monotonic() - started > 6s { panic("a deadline was missed") }
+}
+
+fn main() {
+  program = Env.get("PROGRAM") else panic("PROGRAM isn't set")
+  port = settings.port("PORT") else panic("PORT isn't set")
+  command = exec.any_program(program, ["--listen", "127.0.0.1:{port}"])
+  :started(server) = exec.start(command, exec.Start { output: :pipe, error: :inherit })
+    else panic("the server didn't start")
+  if Exec.stream(server, :output)?.next() is none { panic("the server didn't start") }
+
+  try_a_busy_day(port)
+  try_largest_calls(port)
+
+  // This is the slowest call that we know of, and takes far longer than a shutdown allows.
+  var cut_off = call(port, `"call":"what_if","pair":["0","1997"]`, clique(largest_odd_section))
+  _ = cut_off.expect_answer("progress")
+  if exec.stop(server, :term, 10s) is not :exited(0) { panic("the server didn't stop cleanly") }
+  if cut_off.expect_answer("error").at("code").text() != "shutting_down" {
+    panic("the wrong error")
+  }
+}
