@@ -13,3 +13,14 @@
 5. A pairing that's called the best can't be bettered on its sit-out, its score gaps or its colors.
 6. When I ask about forcing a pair, the answer has that pair, and keeps all these rules for everyone else.
 7. An awkward section doesn't hold up an easy one.
+
+## Other rules
+- Two players have met if either one lists the game. Colors come from each player's own list, and the two lists aren't compared.
+- Ids are compared byte for byte. An opponent who isn't in the list is refused, and so is an unknown field, since a misspelling could cause a rematch or a second sit-out.
+- White goes to the player who needs it more, and then to the one who is further behind in Whites. If they're alike, the higher-ranked gets the color that they need, or White if they need neither.
+- Players are ranked by score, and then by their order in the call. Boards are listed by their higher-ranked player.
+- The same call always gets the same answer, unless its time runs out.
+- A `what_if` on a section with no legal round is answered `impossible`, unless the pair is a rematch or has an inactive player.
+- A deadline counts from when the whole call has arrived. When the server is short of memory, a large call waits without progress reports, and if it couldn't be read in time, its `out_of_time` comes late.
+- A shutdown gives searches about three seconds to finish, and answers the rest with `shutting_down`.
+- A connection that's silent for a minute between calls is closed.

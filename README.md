@@ -1,6 +1,84 @@
 # Tournament Pairing Desk
 
-A TCP server that pairs the next round of chess tournament sections. Each call and each reply is one line of JSON.
+A TCP server that pairs the next round of chess tournament sections, and explains why two players weren't paired. Each call brings the whole section, and the server keeps nothing. It has no sign-in or encryption, so listen where only arbiters can reach it.
 
     stet build
     tmp/main --listen 127.0.0.1:9000
+
+Each call and each reply is one line of JSON. From bash:
+
+    exec 3<>/dev/tcp/127.0.0.1/9000
+    players='[{"id":"ann","score":1},{"id":"bob","score":1},{"id":"cy","score":0}]'
+    echo '{"call":"pair","section":"A","players":'$players'}' >&3; head -n 1 <&3
+    # {"status":"paired","section":"A","boards":[{"white":"ann","black":"bob"}],"sit_out":"cy"}
+    echo '{"call":"what_if","section":"A","pair":["ann","cy"],"players":'$players'}' >&3; head -n 1 <&3
+    # {"status":"explained","section":"A","reason":"higher_sit_out",…
+
+A connection's calls are answered in order. **To pair many sections at once, open a connection for each.** Hanging up ends a search.
+
+## Calls
+| Field | |
+|-|-|
+| `call` | `pair` or `what_if` |
+| `section` | A name of up to 200 bytes, which the replies repeat |
+| `players` | Up to 2,000 players |
+| `pair` | Only for `what_if`: the ids of the two players |
+| `deadline_ms` | How long to search: 30000 by default, and at most an hour |
+
+| A player's field | |
+|-|-|
+| `id` | Up to 100 bytes |
+| `score` | 0 to 200, in half points |
+| `games` | Past games, oldest first, such as `[{"opponent":"bob","color":"white"}]`. The color is this player's. Empty by default |
+| `sat_out` | `true` if they have sat out before |
+| `active` | `false` if they don't play this round. Keep past opponents in the list this way |
+
+## Replies
+| `status` | |
+|-|-|
+| `progress` | Sent up to four times a second, until one of the others. In this `stage`, `placed` of the `players` have a place after `elapsed_ms` |
+| `paired` | The best round: its `boards`, and `sit_out` if the number of active players is odd |
+| `impossible` | No legal round exists. Each of the `groups` has an odd size, so it needs an opponent from outside, and there are too few `outsiders` that they may still play. A `null` stands for the sit-out, and `message` says it in words |
+| `out_of_time` | The deadline came during `stage`. `best_so_far`, if it's there, is a legal round that may not be the best. For `what_if` it has the pair |
+| `explained` | The answer to `what_if`, with a `reason` and a `message` |
+| `error` | A `code` and a `message`. After `bad_section` the connection stays open. It closes after `bad_call`, `too_long` (over 16 MiB), `busy` and `shutting_down` |
+
+The stages are `any_pairing` and `best_pairing`, and then for `what_if`, `any_forced_pairing` and `best_forced_pairing`.
+
+| `reason` | Also in the reply |
+|-|-|
+| `rematch`, `inactive` | Nothing |
+| `strands_others` | The `best` round, and the `shortage` that the pair would cause, in the form of `impossible` |
+| `higher_sit_out`, `wider_score_gaps`, `worse_colors`, `equally_good`, `already_paired` | The `best` and `forced` rounds, each with its `pairing` and `measures`, and the `changes`: each `player` whose opponent differs, `before` and `after`. An empty place is the sit-out |
+
+## The best round
+Among the legal rounds, it has the least of each of these measures in turn:
+1. `sit_out_score`: the score of the player who sits out.
+2. `squared_gaps`: the sum of each board's score gap, squared.
+3. `color_clashes`: the sum of the needs for a color that go unmet. A need is 9 for a player who is two or more games behind in that color, or else had the other one twice running. Otherwise it's 3 for being one game behind, and 1 for simply alternating.
+
+Of equally good forced rounds, `what_if` shows one that changes the fewest boards.
+
+The search is Edmonds' blossom algorithm, which is exact. An ordinary section takes a few milliseconds with 200 players, and a quarter of a second with 2,000. The most awkward that we could construct takes 17 seconds. A `what_if` takes twice as long.
+
+## What's proved, and what's tested
+**Proved,** of every round that a reply is made from:
+- Each active player has exactly one opponent or the single sit-out, nobody meets a past opponent, and nobody sits out again.
+- A section, or a forced pair, is said to have no legal round only if it has none. So running out of time never gives that answer.
+- A forced round has the pair that it was searched for.
+
+**Checked on every call.** The search itself isn't proved. Those proofs hold because each of its results comes with evidence, and a proved check has to accept that. Another proved check shows that no legal round costs less than the one that's called the best. If a check ever failed, that connection would close with no answer.
+
+It's also proved that the rule for a board's colors only gives a color to someone who is two games ahead in it if their opponent is at least as far ahead.
+
+**Only tested:**
+- That the search finishes and passes its checks, that its costs rank rounds as above, and that `what_if` gives the right reason. These are compared with a model that tries every round of thousands of small sections.
+- Reading calls and writing replies, including the measures, the changes and the names in a shortage.
+- Deadlines, progress, shutdown, and that easy sections don't wait for awkward ones.
+
+## The code
+- src/main.stet, talk.stet, protocol.stet and request.stet serve connections and read calls.
+- src/desk.stet and timer.stet run a search in slices until its deadline.
+- src/section.stet, colors.stet, seating.stet and round.stet have the rules, and turn a section into a graph.
+- src/pairing.stet, shortage.stet and explanation.stet turn results into the arbiter's terms.
+- src/matching/ knows nothing of chess. It has the search, and the checks of its evidence in obstacle.stet and bound.stet.
