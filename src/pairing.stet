@@ -59,10 +59,8 @@ pub fn Pairing.new(players: [Player], mates: [Seat]) -> Pairing {
     }
 
     invariant is_first_sit_out(players, pairing.sit_out)
-    invariant if pairing.sit_out is not none { mates[players.size] < seat }
 
     mate = mates[seat]
-    prove may_meet(players, seat, mate)
     if mate == players.size {
       pairing.sit_out = player.id
     } else if seat < mate {

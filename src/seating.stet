@@ -52,12 +52,7 @@ pub fn graph_for(players: [Player]) -> Graph {
     }
   }))
 
-  graph = Graph { costs }
-  prove every a in 0..size {
-    every b in 0..size { (cost_of(graph, a, b) != no_edge) == may_meet(players, a, b) }
-  }
-
-  graph
+  Graph { costs }
 }
 
 // The same graph, except that seats a and b can only be paired with each other. Ties go to the
@@ -79,15 +74,7 @@ pub fn forcing(graph: Graph, a: Seat, b: Seat, usual: [Seat]) -> Graph {
     }
   }))
 
-  forced = Graph { costs }
-  prove every u in 0..size {
-    every v in 0..size {
-      (cost_of(forced, u, v) != no_edge)
-        == (cost_of(graph, u, v) != no_edge and (u == a or u == b) == (v == a or v == b))
-    }
-  }
-
-  forced
+  Graph { costs }
 }
 
 fn sit_out_cost(player: Player) -> Int {
@@ -121,7 +108,6 @@ fn listed_opponents(players: [Player]) -> List<List<Bool>> {
   players.map(player => {
     var row = List.filled(players.size, false)
     for done, game in player.games {
-      invariant row.size == players.size
       invariant every b, other in players {
         row[b] == any past in player.games[..done] { past.opponent == other.id }
       }

@@ -90,7 +90,6 @@ fn Bound.covers_every_edge(self, graph: Graph) -> Bool {
   // These are the discounts on the edges from `previous`, which starts outside every set.
   var discounts = List.filled(size, 0), previous = -1
   for done, u in @order {
-    invariant discounts.size == size
     invariant every v in 0..size { discounts[v] == discount(@sets, previous, v) }
     invariant every earlier in @order[..done] { is_row_covered(self, graph, earlier) }
 
@@ -115,7 +114,6 @@ fn move_discounts(edit discounts: List<Int>, sets: [OddSet], from: Int, to: Int)
   }
 
   for done, set in sets {
-    invariant discounts.size == (old discounts).size
     invariant every v in 0..discounts.size {
       discounts[v]
         == (old discounts)[v] - discount(sets[..done], from, v) + discount(sets[..done], to, v)
@@ -161,6 +159,7 @@ pub proof fn nothing_beats_bound(bound: Bound, graph: Graph, mates: [Vertex]) {
   require applies(bound, graph), is_perfect(graph, mates)
   claim twice_total(graph, mates) >= amount(bound)
 
+  // Each edge of the matching costs at least its discounted prices, so add those up.
   prove every v in 0..mates.size { is_covered(bound, graph, v, mate_of(mates, v)) }
 
   add_up_edges(
@@ -171,7 +170,6 @@ pub proof fn nothing_beats_bound(bound: Bound, graph: Graph, mates: [Vertex]) {
     v => discount(bound.sets, v, mate_of(mates, v)),
   )
   sum_over_mates(mates, v => price_of(bound.prices, v))
-  sum_by_index(bound.prices, v => price_of(bound.prices, v))
   discounts_are_limited(bound.sets, mates)
 }
 
@@ -185,11 +183,6 @@ proof fn add_up_edges(
   require every v in 0..size { near(v) + far(v) <= 2 * (cost(v) + off(v)) }
   claim range_list(0, size).sum(near) + range_list(0, size).sum(far)
     <= 2 * (range_list(0, size).sum(cost) + range_list(0, size).sum(off))
-}
-
-proof fn sum_by_index(xs: [Int], item: fn(Int) -> Int) {
-  require every at in 0..xs.size { xs[at] == item(at) }
-  claim xs.sum() == range_list(0, xs.size).sum(item)
 }
 
 spec fn discount_taken(set: OddSet, mates: [Vertex]) -> Int {
@@ -211,8 +204,6 @@ proof fn discounts_are_limited(sets: [OddSet], mates: [Vertex]) {
   prove every set in sets { discount_taken(set, mates) <= most_discount(set) } by {
     discount_is_limited(set, mates)
   }
-
-  sum_le(sets, set => discount_taken(set, mates), set => most_discount(set))
 }
 
 proof fn discount_is_limited(set: OddSet, mates: [Vertex]) {

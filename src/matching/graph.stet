@@ -94,7 +94,6 @@ proof fn sum_of_one_term(size: Int, at: Int, f: fn(Int) -> Int) {
   claim range_list(0, size).sum(f) == f(at)
 
   sum_differs_at(range_list(0, size), at, f, _ => 0)
-  sum_bounds(range_list(0, size), _ => 0, 0, 0)
 }
 
 // An odd number of vertices can't all be paired with each other.

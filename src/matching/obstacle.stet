@@ -64,8 +64,6 @@ pub fn Obstacle.holds_for(self, graph: Graph) -> Bool {
 
     if own is not :group(_) { continue }
     for v, role in @roles {
-      invariant every done in 0..v { not escapes(@roles, graph, u, done) }
-
       if graph.has_edge(u, v) and role != own and role is not :outsider { return false }
     }
   }
@@ -85,11 +83,6 @@ pub proof fn obstacle_rules_out(obstacle: Obstacle, graph: Graph, mates: [Vertex
       v => Int(role_of(obstacle.roles, mate_of(mates, v)) is :outsider),
     )
     sum_over_mates(mates, v => Int(role_of(obstacle.roles, v) is :outsider))
-    count_by_index(
-      obstacle.roles,
-      role => role is :outsider,
-      v => role_of(obstacle.roles, v) is :outsider,
-    )
   }
 }
 
@@ -112,13 +105,10 @@ proof fn each_group_takes_an_outsider(
   if count > 0 {
     roles = obstacle.roles
     each_group_takes_an_outsider(obstacle, graph, mates, count - 1)
-    count_by_index(
-      roles,
-      role => is_group(role, count - 1),
-      v => is_group(role_of(roles, v), count - 1),
-    )
     prove is_odd_group(roles, count - 1)
     odd_set_has_exit(mates, v => is_group(role_of(roles, v), count - 1))
+
+    // The member who is paired outside the group can only have an outsider.
     prove every v in 0..mates.size { not escapes(roles, graph, v, mates[v]) }
     sum_is_less(
       mates.size,
