@@ -48,7 +48,7 @@ fn pair_round<E>(
 ) -> Reply {
   claim if succeeds { is_honest(result, ranked.players, none) }
 
-  started = clock.compute(() => Round(ranked)) else return out_of_time(:any_pairing)
+  started = start(ranked, edit clock) else return out_of_time(:any_pairing)
   reply_to_pair(run(started, edit clock, report))
 }
 
@@ -72,7 +72,7 @@ fn what_if<E>(
 ) -> Reply {
   claim if succeeds { is_honest(result, ranked.players, pair) }
 
-  started = clock.compute(() => Round(ranked)) else return out_of_time(:any_pairing)
+  started = start(ranked, edit clock) else return out_of_time(:any_pairing)
   usual = run(started, edit clock, report)
   best = match usual.outcome() {
     :searching(_) => return out_of_time(stage_of(usual))  // What it has so far may lack the pair.
@@ -80,7 +80,7 @@ fn what_if<E>(
     :impossible(why) => return :impossible(why)
   }
 
-  narrowed = clock.compute(() => usual.forcing(pair)) else return out_of_time(:any_forced_pairing)
+  narrowed = start_forcing(usual, pair, edit clock) else return out_of_time(:any_forced_pairing)
   reply_to_what_if(names, best, run(narrowed, edit clock, report))
 }
 
@@ -102,12 +102,37 @@ fn run<E>(take started: Round, edit clock: Timer, report: fn(Progress) fails E) 
   }
 
   var latest = started
-  slice_work = clock.pace.slice_work
   loop {
-    latest = clock.compute(() => latest.advanced(slice_work)) else return latest
+    latest = advance(latest, edit clock) else return latest
     if latest.search.is_finished() { return latest }
     if clock.take_report_turn() { report(progress_of(latest, clock.elapsed())) }
   }
+}
+
+// This and the next two each take one turn of work, and return none if the deadline comes first.
+fn start(ranked: Frozen<Section>, edit clock: Timer) -> Round? {
+  claim if succeeds and result is some(next) {
+    identical(next.section, ranked) and next.forced is none
+  }
+
+  clock.compute(() => Round(ranked))
+}
+
+fn start_forcing(usual: Round, pair: Pair, edit clock: Timer) -> Round? {
+  claim if succeeds and result is some(next) {
+    identical(next.section, usual.section) and next.forced == pair
+  }
+
+  clock.compute(() => usual.forcing(pair))
+}
+
+fn advance(latest: Round, edit clock: Timer) -> Round? {
+  claim if succeeds and result is some(next) {
+    identical(next.section, latest.section) and next.forced == latest.forced
+  }
+
+  slice_work = clock.pace.slice_work
+  clock.compute(() => latest.advanced(slice_work))
 }
 
 fn progress_of(latest: Round, elapsed: Duration) -> Progress {

@@ -7,10 +7,10 @@ import ./section { Player }
 import ./timer { Pace }
 
 // Work takes no time in a test. So these use the smallest slices, and take a second over each
-// report.
+// report. They run on the helper threads, as the largest section does.
 fn slow_timer(allowed: Duration) -> Timer {
   sim.set_max_delay(0ms)
-  Timer(Clock.monotonic(), allowed, Pace { slice_work: 1, report_every: 0s })
+  Timer(Clock.monotonic(), allowed, section.max_players, Pace { slice_work: 1, report_every: 0s })
 }
 
 fn ask_slowly(roster: [Player], allowed: Duration, pair: Names? = none) -> (List<Progress>, Reply) {

@@ -1,19 +1,14 @@
 // Handles one connection: it reads each call, and sends the replies.
-import cores
 import net
 import tasks
 import server/listener
 import ./desk
+import ./lane
 import ./protocol
 import ./request { Fault, Request }
-import ./timer { Pace, Timer }
+import ./timer { Timer }
 
 const max_line_size = 16 << 20
-
-// Calls up to these sizes take about a millisecond, so they don't queue for a helper thread behind
-// the awkward ones.
-const max_short_line_size = 64 << 10
-const max_small_section_size = 128
 
 pub const options: listener.Options = listener.Options {
   shutdown_timeout: 4s,
@@ -41,14 +36,13 @@ pub fn handle_connection(edit connection: listener.Connection) {
 }
 
 fn read_request(edit connection: listener.Connection, take line: List<u8>) -> Request {
-  if line.size <= max_short_line_size { return Request.decode(line) }
-  connection.reserve_memory(4 * line.size)
-  cores.compute(() => Request.decode(line)) else fail listener.EndReason.draining
+  chosen = lane.for_line(line.size)
+  if chosen is not :in_place { connection.reserve_memory(4 * line.size) }
+  chosen.compute(() => Request.decode(line)) else fail listener.EndReason.draining
 }
 
 fn serve_request(edit connection: listener.Connection, asked: Request, arrived: MonotonicTime) {
-  pace = Pace { uses_helpers: asked.section.players.size > max_small_section_size }
-  var clock = Timer(arrived, asked.deadline, pace)
+  var clock = Timer(arrived, asked.deadline, asked.section.players.size)
 
   // If the deadline passes during this wait, the desk says so without starting a search.
   tasks.limit_waits(

@@ -1,24 +1,30 @@
 // Keeps one call's work to its deadline, and says when to report progress.
-import cores
 import tasks
+import ./lane
 
 pub data Pace {
   slice_work: Int = 2_000_000,  // about 10 ms
   report_every: Duration = 250ms,
-  uses_helpers: Bool = true,  // whether work runs on a helper thread, so that other calls go on
 }
 
 pub type Timer {
   pub readonly pace: Pace,
   started: MonotonicTime,
   allowed: Duration,
+  player_count: Size,
+  turns_taken: Size = 0,
   last_report: Duration = 0s,
 }
 
 pub type Interruption = overloaded | canceled
 
-pub fn Timer.new(started: MonotonicTime, allowed: Duration, pace: Pace = Pace {}) -> Timer {
-  Timer { pace, started, allowed }
+pub fn Timer.new(
+  started: MonotonicTime,
+  allowed: Duration,
+  player_count: Size,
+  pace: Pace = Pace {},
+) -> Timer {
+  Timer { pace, started, allowed, player_count }
 }
 
 pub fn Timer.elapsed(self) -> Duration { Clock.monotonic() - @started }
@@ -34,11 +40,12 @@ pub fn Timer.take_report_turn(edit self) -> Bool {
 }
 
 // Runs `work`. Returns none if the deadline comes first, and for no other reason.
-pub fn Timer.compute<R: Copy + Owned>(self, work: pure fn() -> R) -> R? fails Interruption {
+pub fn Timer.compute<R: Copy + Owned>(edit self, work: pure fn() -> R) -> R? fails Interruption {
   left = @left()
   if left <= 0s { return none }
-  if not @pace.uses_helpers { return work() }
-  done = tasks.limit_waits(left, () => cores.compute(work))
+  chosen = lane.for_search(@player_count, @turns_taken)
+  @turns_taken += 1
+  done = tasks.limit_waits(left, () => chosen.compute(work))
   if done is not none or @left() <= 0s { return done }
   fail if tasks.is_canceled() { Interruption.canceled } else { Interruption.overloaded }
 }

@@ -50,6 +50,14 @@ fn ladder(size: Size, reach: Size) -> List<Text> {
   })
 }
 
+// What a section might be like after nine rounds.
+fn ordinary(size: Size) -> List<Text> {
+  List.filled_by(
+    size,
+    id => player(id, id % 19, List.filled_by(9, ahead => (id + 1 + ahead) % size)),
+  )
+}
+
 // The lowest 950 have all met each other, which takes nearly 16 MiB to say.
 fn clique(size: Size) -> List<Text> {
   List.filled_by(
@@ -83,15 +91,36 @@ fn try_largest_calls(port: net.Port) {
   if arbiter.expect_answer("error").at("code").text() != "too_long" { panic("the wrong error") }
 }
 
+// These have a size for each lane but the heaviest, and are sent one after another.
+fn time_ordinary_sections(port: net.Port) -> Duration {
+  sections = [128, 129, 300, 520].map(size => ordinary(size))
+  started = Clock.monotonic()
+  for _ in 0..5 {
+    for players in sections {
+      var arbiter = call(port, `"call":"pair"`, players)
+      _ = arbiter.expect_answer("paired")
+    }
+  }
+
+  Clock.monotonic() - started
+}
+
 // The awkward calls hang up when this returns.
 fn try_a_busy_day(port: net.Port) {
+  alone = time_ordinary_sections(port)
+
   awkward = ladder(largest_odd_section, 5)
   var waiting = List<Arbiter>()
-  for _ in 0..24 {
+  for _ in 0..48 {
     waiting.push(call(port, `"call":"pair","deadline_ms":600000`, awkward))
   }
 
   for edit arbiter in waiting { _ = arbiter.expect_answer("progress") }
+
+  // Sharing the cores makes them about twice as slow, and queueing behind the others far slower.
+  beside = time_ordinary_sections(port)
+  Log.line("ordinary sections took {alone} alone, and {beside} beside awkward ones")
+  if beside > alone * 8 { panic("ordinary sections waited for awkward ones") }
 
   started = Clock.monotonic()
   var easy = List<Arbiter>()

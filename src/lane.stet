@@ -1,0 +1,29 @@
+// Where a call's work runs, so that an easy section doesn't wait behind awkward ones.
+//
+// The helper threads take jobs in the order that they come. So each lane only gives them one job
+// for each core, and the rest wait in the lane, where they delay nobody in the other lanes.
+import cores
+import server/slots
+
+// Work that's done `in_place` takes about a millisecond, and needs no helper thread.
+pub type Lane = in_place | light | medium | heavy
+
+pub fn for_line(size: Size) -> Lane {
+  if size <= 64 << 10 { return :in_place }
+  if size <= 256 << 10 { return :light }
+  if size <= 512 << 10 { :medium } else { :heavy }
+}
+
+// A search that takes more turns than an ordinary one of its size moves to a heavier lane.
+pub table for_search(players: Size, turns_taken: Size) -> Lane {
+  0..=128  | _      => :in_place
+  0..=512  | 0..=3  => :light
+  0..=1024 | 0..=15 => :medium
+  _        | _      => :heavy
+}
+
+// Returns none if the task is canceled or past its deadline, or the helpers have too much to do.
+pub fn Lane.compute<R: Copy + Owned, E: Copy>(self, work: pure fn() -> R fails E) -> R? fails E {
+  if self is :in_place { return work() }
+  try slots.run_when_free(@name, () => cores.count(), forever, () => cores.compute(work))
+}
