@@ -1,4 +1,8 @@
-// Short ways for tests to describe players.
+// Short ways for tests to describe players, and a busy server.
+import cores
+import tasks
+import server/slots
+import ./lane { Lane }
 import ./section { Game, Player, Score }
 
 // In `games`, "w:bob b:cy" means White against bob, and then Black against cy.
@@ -11,3 +15,10 @@ fn game(word: Str) -> Game {
 }
 
 pub fn withdrawn(id: Str) -> Player { Player { id, score: 0, is_active: false } }
+
+// Takes all of a lane's places for a while, as long searches would.
+pub fn hold(full: Lane, time: Duration) {
+  tasks.each_index(cores.count(), _ => {
+    _ = slots.run_when_free(full.name, () => cores.count(), forever, () => tasks.sleep(time))
+  })
+}

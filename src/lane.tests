@@ -1,5 +1,6 @@
 import sim
 import tasks
+import ./helpers { hold }
 
 test "a search moves to heavier lanes as it goes on, unless it's small" {
   expect [0, 3, 4, 15, 16].map(turns => for_search(129, turns))
@@ -13,10 +14,7 @@ test "a full lane holds up its own work, and no other lane's" {
   (full, chosen) = (each(Lane.light, :medium, :heavy), each(Lane.all))
   sim.set_max_delay(0ms)
   (_, waited) = tasks.all(
-    () => tasks.map_index(
-      cores.count(),
-      _ => slots.run_when_free(full.name, () => cores.count(), forever, () => tasks.sleep(1m)),
-    ),
+    () => hold(full, 1m),
     () => {
       _ = tasks.sleep(1s)
       started = Clock.monotonic()

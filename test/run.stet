@@ -1,5 +1,6 @@
-// Tries the built server on what a simulation can't show: searches that take real time, and the
-// largest sections. The program's path is in PROGRAM, and a free port is in PORT.
+// Tries the built server on what a simulation can't show: searches that take real time, the
+// largest sections, and a lack of memory. The program's path is in PROGRAM, and a free port is in
+// PORT.
 import exec
 import json
 import net
@@ -133,22 +134,85 @@ fn try_a_busy_day(port: net.Port) {
   if Clock.monotonic() - started > 6s { panic("a deadline was missed") }
 }
 
-fn main() {
-  program = Env.get("PROGRAM") else panic("PROGRAM isn't set")
-  port = settings.port("PORT") else panic("PORT isn't set")
-  command = exec.any_program(program, ["--listen", "127.0.0.1:{port}"])
-  :started(server) = exec.start(command, exec.Start { output: :pipe, error: :inherit })
-    else panic("the server didn't start")
-  if Exec.stream(server, :output)?.next() is none { panic("the server didn't start") }
+// There's memory for one of these searches at a time, so the others have to wait for it.
+fn try_taking_turns_at_memory(port: net.Port) {
+  server = start_server(port, memory: "128M")
+  players = ordinary(largest_odd_section)
+  var waiting = List<Arbiter>()
+  for _ in 0..5 {
+    waiting.push(call(port, `"call":"pair","deadline_ms":600000`, players))
+  }
 
+  var easy = call(port, `"call":"pair"`, ordinary(129))
+  _ = easy.expect_answer("paired")
+  for edit arbiter in waiting {
+    boards = arbiter.expect_answer("paired").at("boards").items().count()
+    if boards != largest_odd_section / 2 { panic("a player has no board") }
+  }
+
+  stop(server)
+}
+
+// There's never memory for the largest search. The server takes 30 s to give up on it, so
+// `meanwhile` runs during that wait.
+fn try_too_little_memory<E>(port: net.Port, meanwhile: fn() fails E) {
+  server = start_server(port, memory: "64M")
+  players = ordinary(largest_odd_section)
+  var patient = call(port, `"call":"pair","deadline_ms":600000`, players)
+
+  started = Clock.monotonic()
+  var hurried = call(port, `"call":"pair","deadline_ms":1000`, players)
+  if hurried.expect_answer("out_of_time").at("stage").text() != "any_pairing" {
+    panic("a search started without its memory")
+  }
+
+  if not (1s <= Clock.monotonic() - started <= 6s) { panic("a wait didn't end at its deadline") }
+
+  var easy = call(port, `"call":"pair","deadline_ms":5000`, ordinary(129))
+  _ = easy.expect_answer("paired")
+
+  meanwhile()
+  if patient.expect_answer("error").at("code").text() != "busy" { panic("the wrong error") }
+  if patient.socket.next_line(edit patient.lines) { panic("a busy server stayed on the line") }
+  stop(server)
+}
+
+fn start_server(port: net.Port, memory: Setting) -> exec.Child {
+  program = Env.get("PROGRAM") else panic("PROGRAM isn't set")
+  command = exec.any_program(program, ["--listen", "127.0.0.1:{port}"])
+  options = exec.Start {
+    output: :pipe,
+    error: :inherit,
+    settings: [exec.EnvVar { name: "STET_MEMORY", value: memory }],
+  }
+
+  :started(server) = exec.start(command, options) else panic("the server didn't start")
+  if Exec.stream(server, :output)?.next() is none { panic("the server didn't start") }
+  server
+}
+
+fn stop(take server: exec.Child) {
+  if exec.stop(server, :term, 10s) is not :exited(0) { panic("the server didn't stop cleanly") }
+}
+
+fn try_with_ample_memory(port: net.Port) {
+  server = start_server(port, memory: "8G")
   try_a_busy_day(port)
   try_largest_calls(port)
 
   // This is the slowest call that we know of, and takes far longer than a shutdown allows.
   var cut_off = call(port, `"call":"what_if","pair":["0","1997"]`, clique(largest_odd_section))
   _ = cut_off.expect_answer("progress")
-  if exec.stop(server, :term, 10s) is not :exited(0) { panic("the server didn't stop cleanly") }
+  stop(server)
   if cut_off.expect_answer("error").at("code").text() != "shutting_down" {
     panic("the wrong error")
   }
+}
+
+fn main() {
+  port = settings.port("PORT") else panic("PORT isn't set")
+  try_too_little_memory(port, meanwhile: () => {
+    try_with_ample_memory(port + 1)
+    try_taking_turns_at_memory(port + 2)
+  })
 }
