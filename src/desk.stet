@@ -1,14 +1,14 @@
 // Answers a call by running its search a slice at a time, until it ends or the deadline comes.
-import ./explanation { Names }
+import ./explanation
 import ./pairing { Pairing }
 import ./protocol { OutOfTime, Progress, Reply, Stage }
 import ./request { Request }
-import ./round { Pair, Round, is_answer, is_impossible }
-import ./section { Player, Section }
+import ./round { Round, is_answer, is_impossible }
+import ./section { Names, Player, Section }
 import ./timer { Timer }
 
 // Rules 1 to 4 and 6 of NOTES.md, for every pairing and every "impossible" that a reply can hold.
-spec fn is_honest(reply: Reply, players: [Player], forced: Pair?) -> Bool {
+spec fn is_honest(reply: Reply, players: [Player], forced: Names?) -> Bool {
   match reply {
     :paired(found) => is_answer(players, forced, found)
     :impossible(_) => is_impossible(players, none)
@@ -20,23 +20,19 @@ spec fn is_honest(reply: Reply, players: [Player], forced: Pair?) -> Bool {
   }
 }
 
-spec fn is_none_or_answer(players: [Player], forced: Pair?, offered: Pairing?) -> Bool {
+spec fn is_none_or_answer(players: [Player], forced: Names?, offered: Pairing?) -> Bool {
   found = offered else return true
   is_answer(players, forced, found)
 }
 
 pub fn answer<E>(asked: Request, edit clock: Timer, report: fn(Progress) fails E) -> Reply {
   claim if succeeds {
-    is_honest(
-      result,
-      asked.section.players,
-      if asked.question is :what_if(_, pair) { pair } else { none },
-    )
+    is_honest(result, asked.section.players, request.pair_in(asked.question))
   }
 
   match asked.question {
     :best_round => pair_round(asked.section, edit clock, report)
-    :what_if(names, pair) => what_if(asked.section, names, pair, edit clock, report)
+    :what_if(names) => what_if(asked.section, names, edit clock, report)
     :forbidden(names, reason) => :explained(explanation.because(reason, names))
   }
 }
@@ -65,12 +61,11 @@ fn reply_to_pair(latest: Round) -> Reply {
 
 fn what_if<E>(
   ranked: Frozen<Section>,
-  names: Names,
-  pair: Pair,
+  names: section.Names,
   edit clock: Timer,
   report: fn(Progress) fails E,
 ) -> Reply {
-  claim if succeeds { is_honest(result, ranked.players, pair) }
+  claim if succeeds { is_honest(result, ranked.players, names) }
 
   started = start(ranked, edit clock) else return out_of_time(:any_pairing)
   usual = run(started, edit clock, report)
@@ -80,11 +75,11 @@ fn what_if<E>(
     :impossible(why) => return :impossible(why)
   }
 
-  narrowed = start_forcing(usual, pair, edit clock) else return out_of_time(:any_forced_pairing)
+  narrowed = start_forcing(usual, names, edit clock) else return out_of_time(:any_forced_pairing)
   reply_to_what_if(names, best, run(narrowed, edit clock, report))
 }
 
-fn reply_to_what_if(names: Names, best: Pairing, forced: Round) -> Reply {
+fn reply_to_what_if(names: section.Names, best: Pairing, forced: Round) -> Reply {
   proved require is_answer(forced.section.players, none, best)
   claim is_honest(result, forced.section.players, forced.forced)
 
@@ -118,7 +113,7 @@ fn start(ranked: Frozen<Section>, edit clock: Timer) -> Round? {
   clock.compute(() => Round(ranked))
 }
 
-fn start_forcing(usual: Round, pair: Pair, edit clock: Timer) -> Round? {
+fn start_forcing(usual: Round, pair: Names, edit clock: Timer) -> Round? {
   claim if succeeds and result is some(next) {
     identical(next.section, usual.section) and next.forced == pair
   }

@@ -37,17 +37,25 @@ pub data Explanation {
   shortage: Shortage? = none,
 }
 
-pub type Names = [PlayerId; 2]
-
-pub fn because(reason: Reason, names: Names) -> Explanation {
+pub fn because(reason: Reason, names: section.Names) -> Explanation {
   Explanation { reason, message: "{names[0]} and {names[1]} {reason.wording}." }
 }
 
-pub fn stranding(players: [Player], names: Names, best: Pairing, why: Shortage) -> Explanation {
+pub fn stranding(
+  players: [Player],
+  names: section.Names,
+  best: Pairing,
+  why: Shortage,
+) -> Explanation {
   Explanation { ..because(:strands_others, names), best: measure(players, best), shortage: why }
 }
 
-pub fn comparing(players: [Player], names: Names, best: Pairing, forced: Pairing) -> Explanation {
+pub fn comparing(
+  players: [Player],
+  names: section.Names,
+  best: Pairing,
+  forced: Pairing,
+) -> Explanation {
   (before, after) = (measure(players, best), measure(players, forced))
   changes = players
     .map(player => Change {

@@ -34,18 +34,17 @@ pub spec fn keeps_rules(players: [Player], pairing: Pairing) -> Bool {
     and is_first_sit_out(players, pairing.sit_out)
 }
 
-// Whether the players in two seats share a board. It's true if either seat has no player.
-pub spec fn has_board(players: [Player], pairing: Pairing, a: Int, b: Int) -> Bool {
-  one = players.get(a) else return true
-  other = players.get(b) else return true
-  pairing.boards.has(Board { white: one.id, black: other.id })
-    or pairing.boards.has(Board { white: other.id, black: one.id })
+pub spec fn has_board(pairing: Pairing, one: PlayerId, other: PlayerId) -> Bool {
+  pairing.boards.has(Board { white: one, black: other })
+    or pairing.boards.has(Board { white: other, black: one })
 }
 
 pub fn Pairing.new(players: [Player], mates: [Seat]) -> Pairing {
   proved require players.all_distinct(player => player.id), is_legal(players, mates)
   claim keeps_rules(players, result)
-  claim every seat in 0..players.size { has_board(players, result, seat, mates[seat]) }
+  claim every seat in 0..players.size {
+    if mates[seat] < players.size { has_board(result, players[seat].id, players[mates[seat]].id) }
+  }
 
   var pairing = Pairing { boards: [], sit_out: none }
   for seat, player in players {
@@ -55,7 +54,9 @@ pub fn Pairing.new(players: [Player], mates: [Seat]) -> Pairing {
 
     invariant every board in pairing.boards { is_first_meeting(players, board) }
     invariant every at in 0..players.size {
-      if min(at, mates[at]) < seat { has_board(players, pairing, at, mates[at]) }
+      if min(at, mates[at]) < seat and mates[at] < players.size {
+        has_board(pairing, players[at].id, players[mates[at]].id)
+      }
     }
 
     invariant is_first_sit_out(players, pairing.sit_out)

@@ -1,7 +1,7 @@
 // The calls and replies that cross the wire, each as one line of JSON.
 import format
 import json { Json }
-import ./explanation { Explanation, Names }
+import ./explanation { Explanation }
 import ./pairing { Pairing }
 import ./section { Player }
 import ./shortage { Shortage }
@@ -20,7 +20,7 @@ pub data PairCall {
 pub data WhatIfCall {
   section: SectionName,
   players: List<Player>,
-  pair: Names,
+  pair: section.Names,
   deadline_ms: DeadlineMs = default_deadline_ms,
 }
 

@@ -1,19 +1,38 @@
 // A call that has been read and checked.
 import json
-import ./explanation { Names, Reason }
+import ./explanation { Reason }
 import ./protocol { Call, DeadlineMs, SectionName }
-import ./round { Pair }
-import ./section { Mistake, Player, Section }
+import ./section { Mistake, Names, Player, Section }
 
-pub data Request {
-  name: SectionName,
-  section: Frozen<Section>,
-  question: Question,
-  deadline: Duration,
+pub type Request {
+  pub readonly name: SectionName,
+  pub readonly section: Frozen<Section>,
+  pub readonly question: Question,
+  pub readonly deadline: Duration,
 }
 
 // A pair that the rules forbid outright is explained without a search.
-pub type Question = best_round | what_if(Names, Pair) | forbidden(Names, Reason)
+pub type Question = best_round | what_if(Names) | forbidden(Names, Reason)
+
+pub spec fn pair_in(question: Question) -> Names? {
+  match question {
+    :best_round => none
+    :what_if(names) | :forbidden(names, _) => names
+  }
+}
+
+spec fn asks(
+  request: Request,
+  name: SectionName,
+  roster: [Player],
+  pair: Names?,
+  deadline_ms: DeadlineMs,
+) -> Bool {
+  request.name == name
+    and is_permutation(request.section.players, roster.filter(player => player.is_active))
+    and pair_in(request.question) == pair
+    and request.deadline == Duration.from_ms(deadline_ms)
+}
 
 pub type Fault = bad_call(Text) | bad_section(SectionName, Mistake)
 
@@ -25,6 +44,13 @@ pub fn Fault.line(self) -> Text {
 }
 
 pub fn Request.decode(line: [u8]) -> Request fails Fault {
+  claim if succeeds and json.decode_strict<Call>(line) returns decoded {
+    match decoded {
+      :pair(sent) => asks(result, sent.section, sent.players, none, sent.deadline_ms)
+      :what_if(sent) => asks(result, sent.section, sent.players, sent.pair, sent.deadline_ms)
+    }
+  }
+
   call = json.decode_strict<Call>(line) catch why { fail Fault.bad_call("{why}") }
   match take call {
     :pair(sent) => Request(sent.section, sent.players, none, sent.deadline_ms)
@@ -35,9 +61,11 @@ pub fn Request.decode(line: [u8]) -> Request fails Fault {
 pub fn Request.new(
   name: SectionName,
   take roster: List<Player>,
-  pair: Names?,
+  pair: section.Names?,
   deadline_ms: DeadlineMs,
 ) -> Request fails Fault {
+  claim if succeeds { asks(result, name, old roster, pair, deadline_ms) }
+
   {
     ranked = Section(roster)
     question: Question = if pair is some(names) {
@@ -52,12 +80,12 @@ pub fn Request.new(
   }
 }
 
-fn question_about(names: Names, ranked: Section) -> Question fails Mistake {
+fn question_about(names: section.Names, ranked: Section) -> Question fails Mistake {
   if names[0] == names[1] { fail Mistake.own_opponent(names[0]) }
   (some(one), some(other)) =
     (ranked.rank_of(names[0]), ranked.rank_of(names[1])) else return :forbidden(names, :inactive)
   if ranked.players[one].has_met(ranked.players[other]) { return :forbidden(names, :rematch) }
-  :what_if(names, Pair { one, other })
+  :what_if(names)
 }
 
 // In bytes: a cost for every two players in each search, and as much again to work in.
@@ -65,7 +93,7 @@ pub fn Request.memory_needed(self) -> Int {
   search_count = match @question {
     :forbidden(_, _) => 0
     :best_round => 1
-    :what_if(_, _) => 2
+    :what_if(_) => 2
   }
 
   search_count * 16 * @section.players.size.pow(2)

@@ -3,32 +3,34 @@ import ./matching/graph { is_perfect }
 import ./matching/search { Search }
 import ./pairing { Pairing, has_board, keeps_rules }
 import ./seating { Seat, is_legal }
-import ./section { Player, Section }
+import ./section { Names, Player, Section, has_both, seat_of }
 import ./shortage { Shortage }
-
-pub data Pair { one: Seat, other: Seat }
 
 pub type Round {
   pub readonly section: Frozen<Section>,
-  pub readonly forced: Pair?,
+  pub readonly forced: Names?,
   pub readonly search: Search,
 }
   claim every mates: List<Seat> {
     is_perfect(@search.graph.value, mates) == is_allowed(@section.players, @forced, mates)
   }
 
-spec fn is_allowed(players: [Player], forced: Pair?, mates: [Seat]) -> Bool {
+spec fn is_allowed(players: [Player], forced: Names?, mates: [Seat]) -> Bool {
   is_legal(players, mates)
-    and if forced is some(pair) { mates.get(pair.one) == pair.other } else { true }
+    and if forced is some(pair) {
+      has_both(players, pair) and mates[seat_of(players, pair[0])] == seat_of(players, pair[1])
+    } else {
+      true
+    }
 }
 
-pub spec fn is_impossible(players: [Player], forced: Pair?) -> Bool {
+pub spec fn is_impossible(players: [Player], forced: Names?) -> Bool {
   every mates: List<Seat> { not is_allowed(players, forced, mates) }
 }
 
-pub spec fn is_answer(players: [Player], forced: Pair?, found: Pairing) -> Bool {
+pub spec fn is_answer(players: [Player], forced: Names?, found: Pairing) -> Bool {
   keeps_rules(players, found)
-    and if forced is some(pair) { has_board(players, found, pair.one, pair.other) } else { true }
+    and if forced is some(pair) { has_board(found, pair[0], pair[1]) } else { true }
 }
 
 pub type Outcome = searching(best_so_far: Pairing?) | paired(Pairing) | impossible(Shortage)
@@ -45,13 +47,19 @@ pub fn Round.best(self) -> [Seat]? {
 }
 
 // Starts a search for the best round that has `pair`, and otherwise changes this one the least.
-pub fn Round.forcing(self, pair: Pair) -> Round {
-  require @forced is none, pair.one < @section.players.size, pair.other < @section.players.size
+pub fn Round.forcing(self, pair: Names) -> Round {
+  require @forced is none
   claim identical(result.section, @section) and result.forced == pair
 
   usual = @best() else panic("a pair is only forced on a round that has been paired")
-  narrowed = seating.forcing(@search.graph.value, pair.one, pair.other, usual)
+  (one, other) = (@seat_for(pair[0]), @seat_for(pair[1]))
+  narrowed = seating.forcing(@search.graph.value, one, other, usual)
   Round { section: @section, forced: pair, search: Search(narrowed) }
+}
+
+fn Round.seat_for(self, id: Str) -> Seat {
+  @section.players.find_where(player => player.id == id)
+    else panic("only active players are forced")
 }
 
 // It works on a copy, so that a slice which is cut off leaves the round as it was.

@@ -68,9 +68,8 @@ test "a forced pair gets the best round that has it, and of those the one that c
     ids = usual.section.players.map(entry => entry.id)
     if ids.is_empty() { continue }
 
-    pair = Pair { one: rng.below(ids.size), other: rng.below(ids.size) }
-    legal = model.legal_rounds(roster)
-      .filter(round => model.has_pair(round, ids[pair.one], ids[pair.other]))
+    pair = [ids[rng.below(ids.size)], ids[rng.below(ids.size)]]
+    legal = model.legal_rounds(roster).filter(round => model.has_pair(round, pair[0], pair[1]))
     outcome = usual.forcing(pair).advanced(Int.max_value()).outcome()
     if outcome is :paired(found) {
       expect model.is_among(legal, found)

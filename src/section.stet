@@ -5,6 +5,7 @@ pub const max_players = 2000
 pub const max_score = 200
 
 pub type PlayerId = Text where 1 <= it.size <= 100
+pub type Names = [PlayerId; 2]
 
 pub type Score = Decimal(1)
   where 0 <= it.units <= 10 * max_score and it.units % 5 == 0, "must be 0 to 200, in half points"
@@ -27,6 +28,19 @@ pub Player is Json {
 }
 
 pub fn Player.half_points(self) -> Int { @score.units / 5 }
+
+// It's `players.size` if none of them has this id.
+pub spec fn seat_of(players: [Player], id: PlayerId) -> Int {
+  claim 0 <= result <= players.size
+  claim if result < players.size { players[result].id == id }
+  claim every seat in 0..result { players[seat].id != id }
+
+  players.find_where(player => player.id == id) else players.size
+}
+
+pub spec fn has_both(players: [Player], names: Names) -> Bool {
+  seat_of(players, names[0]) < players.size and seat_of(players, names[1]) < players.size
+}
 
 // A game counts even if only one of its players lists it.
 pub spec fn have_met(a: Player, b: Player) -> Bool { lists(a, b.id) or lists(b, a.id) }
@@ -78,9 +92,11 @@ pub fn Section.new(take roster: List<Player>) -> Section fails Mistake {
 // A listed player's index in `players`, or none if they aren't active.
 pub fn Section.rank_of(self, id: PlayerId) -> Size? fails Mistake {
   claim if succeeds and result is some(rank) { @players.get(rank)?.id == id }
+  claim if succeeds { (result else @players.size) == seat_of(@players, id) }
 
-  if @inactive.has(id) { return none }
-  @players.find_where(player => player.id == id) else fail Mistake.not_listed(id)
+  rank = @players.find_where(player => player.id == id)
+  if rank is none and not @inactive.has(id) { fail Mistake.not_listed(id) }
+  rank
 }
 
 fn check_roster(roster: [Player]) fails Mistake {
