@@ -14,6 +14,10 @@ pub type Record {
   claim if @lead <= -2 { @need == urgent }
 
 pub fn Record.new(games: [Game]) -> Record {
+  claim result.lead == surplus(games, :white)
+  claim max(result.need, 0) == need_for(games, :white)
+  claim max(-result.need, 0) == need_for(games, :black)
+
   lead = games.count(game => game.color is :white) - games.count(game => game.color is :black)
   last = games.last()?.color else return Record { lead, need: 0 }
   is_streak = games.get(games.size - 2)?.color == last
@@ -53,15 +57,44 @@ spec fn surplus(games: [Game], color: Color) -> Int {
   games.count(game => game.color == color) - games.count(game => game.color != color)
 }
 
-// Someone who is two games ahead in a color only gets it again if their opponent is as far ahead.
-pub proof fn nobody_is_needlessly_unbalanced(higher: [Game], lower: [Game]) {
-  claim if higher_gets_white(Record(higher), Record(lower)) {
-    is_fair(higher, lower)
-  } else {
-    is_fair(lower, higher)
+// This follows README.md, and has its own numbers so that it can catch a slip in those above.
+pub spec fn need_for(games: [Game], color: Color) -> Int {
+  claim 0 <= result <= 9
+
+  behind = -surplus(games, color)
+  last = games.last()?.color else return 0
+  if behind >= 2 { return 9 }
+  if behind <= -2 { return 0 }
+  if games.get(games.size - 2)?.color == last {
+    return if last == color { 0 } else { 9 }
   }
+
+  if behind == 1 { 3 } else { Int(behind == 0 and last != color) }
 }
 
+pub spec fn unmet_need(white: [Game], black: [Game]) -> Int {
+  need_for(white, :black) + need_for(black, :white)
+}
+
+// The rule of NOTES.md, and then the two harms that it has to avoid.
+pub spec fn are_right(white: [Game], black: [Game], is_white_higher: Bool) -> Bool {
+  follows_rule(white, black, is_white_higher)
+    and unmet_need(white, black) <= unmet_need(black, white)
+    and is_fair(white, black)
+}
+
+spec fn follows_rule(white: [Game], black: [Game], is_white_higher: Bool) -> Bool {
+  own = need_for(white, :white) - need_for(white, :black)
+  other = need_for(black, :white) - need_for(black, :black)
+  if own != other { return own > other }
+  if surplus(white, :white) != surplus(black, :white) {
+    return surplus(white, :white) < surplus(black, :white)
+  }
+
+  is_white_higher == (need_for(white, :black) == 0)
+}
+
+// Someone who is two games ahead in a color only gets it again if their opponent is as far ahead.
 spec fn is_fair(white: [Game], black: [Game]) -> Bool {
   surplus(white, :white) <= max(1, surplus(black, :white))
     and surplus(black, :black) <= max(1, surplus(white, :black))

@@ -1,7 +1,7 @@
 // A round as the arbiter sees it: who plays whom with which color, and who sits out.
 import ./colors { Record }
-import ./seating { Seat, is_legal, may_meet }
-import ./section { Player, PlayerId, have_met }
+import ./seating { Seat, games_at, is_legal, may_meet }
+import ./section { Player, PlayerId, have_met, seat_of }
 
 pub data Board { white: PlayerId, black: PlayerId }
 
@@ -34,6 +34,15 @@ pub spec fn keeps_rules(players: [Player], pairing: Pairing) -> Bool {
     and is_first_sit_out(players, pairing.sit_out)
 }
 
+spec fn is_right_way_round(players: [Player], board: Board) -> Bool {
+  (white, black) = (seat_of(players, board.white), seat_of(players, board.black))
+  colors.are_right(games_at(players, white), games_at(players, black), white < black)
+}
+
+pub spec fn has_right_colors(players: [Player], pairing: Pairing) -> Bool {
+  every board in pairing.boards { is_right_way_round(players, board) }
+}
+
 pub spec fn has_board(pairing: Pairing, one: PlayerId, other: PlayerId) -> Bool {
   pairing.boards.has(Board { white: one, black: other })
     or pairing.boards.has(Board { white: other, black: one })
@@ -42,6 +51,7 @@ pub spec fn has_board(pairing: Pairing, one: PlayerId, other: PlayerId) -> Bool 
 pub fn Pairing.new(players: [Player], mates: [Seat]) -> Pairing {
   proved require players.all_distinct(player => player.id), is_legal(players, mates)
   claim keeps_rules(players, result)
+  claim has_right_colors(players, result)
   claim every seat in 0..players.size {
     if mates[seat] < players.size { has_board(result, players[seat].id, players[mates[seat]].id) }
   }
@@ -60,6 +70,7 @@ pub fn Pairing.new(players: [Player], mates: [Seat]) -> Pairing {
     }
 
     invariant is_first_sit_out(players, pairing.sit_out)
+    invariant has_right_colors(players, pairing)
 
     mate = mates[seat]
     if mate == players.size {
@@ -73,6 +84,11 @@ pub fn Pairing.new(players: [Player], mates: [Seat]) -> Pairing {
 }
 
 fn board_for(higher: Player, lower: Player) -> Board {
+  claim (result == Board { white: higher.id, black: lower.id }
+      and colors.are_right(higher.games, lower.games, true))
+    or (result == Board { white: lower.id, black: higher.id }
+      and colors.are_right(lower.games, higher.games, false))
+
   if colors.higher_gets_white(Record(higher.games), Record(lower.games)) {
     Board { white: higher.id, black: lower.id }
   } else {

@@ -1,7 +1,7 @@
 // The search for one section's next round.
 import ./matching/graph { is_perfect }
 import ./matching/search { Search }
-import ./pairing { Pairing, has_board, keeps_rules }
+import ./pairing { Pairing, has_board, has_right_colors, keeps_rules }
 import ./seating { Seat, is_legal }
 import ./section { Names, Player, Section, has_both, seat_of }
 import ./shortage { Shortage }
@@ -30,6 +30,7 @@ pub spec fn is_impossible(players: [Player], forced: Names?) -> Bool {
 
 pub spec fn is_answer(players: [Player], forced: Names?, found: Pairing) -> Bool {
   keeps_rules(players, found)
+    and has_right_colors(players, found)
     and if forced is some(pair) { has_board(found, pair[0], pair[1]) } else { true }
 }
 

@@ -2,12 +2,16 @@
 // number of them, one more seat stands for the sit-out, and whoever is paired with it sits out.
 import ./colors
 import ./matching/graph { Graph, Vertex, cost_of, is_perfect, no_edge, pairs_off }
-import ./section { Player, PlayerId, have_met, lists, max_players, max_score }
+import ./section { Game, Player, PlayerId, have_met, lists, max_players, max_score }
 
 pub type Seat = Vertex
 
 // It's none for the sit-out's seat.
 pub fn id_at(players: [Player], seat: Seat) -> PlayerId? { players.get(seat)?.id }
+
+pub spec fn games_at(players: [Player], seat: Int) -> [Game] {
+  if 0 <= seat < players.size { players[seat].games } else { [] }
+}
 
 pub spec fn seat_count(players: [Player]) -> Int { players.size + players.size % 2 }
 
