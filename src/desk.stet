@@ -61,7 +61,7 @@ fn reply_to_pair(latest: Round) -> Reply {
 
 fn what_if<E>(
   ranked: Frozen<Section>,
-  names: section.Names,
+  names: Names,
   edit clock: Timer,
   report: fn(Progress) fails E,
 ) -> Reply {
@@ -79,7 +79,7 @@ fn what_if<E>(
   reply_to_what_if(names, best, run(narrowed, edit clock, report))
 }
 
-fn reply_to_what_if(names: section.Names, best: Pairing, forced: Round) -> Reply {
+fn reply_to_what_if(names: Names, best: Pairing, forced: Round) -> Reply {
   proved require is_answer(forced.section.players, none, best)
   claim is_honest(result, forced.section.players, forced.forced)
 

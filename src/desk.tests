@@ -13,11 +13,7 @@ fn slow_timer(allowed: Duration) -> Timer {
   Timer(Clock.monotonic(), allowed, section.max_players, Pace { slice_work: 1, report_every: 0s })
 }
 
-fn ask_slowly(
-  roster: [Player],
-  allowed: Duration,
-  pair: section.Names? = none,
-) -> (List<Progress>, Reply) {
+fn ask_slowly(roster: [Player], allowed: Duration, pair: Names? = none) -> (List<Progress>, Reply) {
   var clock = slow_timer(allowed), reports = List<Progress>()
   asked = Request("A", copy roster, pair, allowed.ms())
   reply = answer(asked, edit clock, progress => {
@@ -56,7 +52,7 @@ test "a call that's canceled isn't said to have run out of time" {
   expect tasks.limit_waits(1.5s, () => ask_slowly(newcomers(8), 1h)) fails :canceled
 }
 
-fn reason_for(roster: [Player], pair: section.Names) -> explanation.Reason? {
+fn reason_for(roster: [Player], pair: Names) -> explanation.Reason? {
   if ask_slowly(roster, 1h, pair).1 is :explained(told) { told.reason } else { none }
 }
 

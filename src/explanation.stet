@@ -1,8 +1,7 @@
 // Why two players aren't paired, and what pairing them would do to everyone else.
-import ./colors { Record }
-import ./pairing { Pairing }
-import ./seating
-import ./section { Color, Player, PlayerId, Score }
+import ./measures { Measured, Measures }
+import ./pairing { Pairing, has_right_colors }
+import ./section { Color, Names, Player, PlayerId, Score }
 import ./shortage { Shortage }
 
 pub table Reason   | wording: Str {
@@ -15,13 +14,6 @@ pub table Reason   | wording: Str {
   worse_colors     | "could be paired, but the round's colors would be less balanced"
   equally_good     | "could be paired at no cost, and only a tie kept them apart"
 }
-
-pub type SquaredPoints = Decimal(2)
-
-// What a round is judged by, in order of importance. Less is better.
-pub data Measures { sit_out_score: Score?, squared_gaps: SquaredPoints, color_clashes: Int }
-
-pub data Measured { pairing: Pairing, measures: Measures }
 
 pub data Change { player: PlayerId, before: Place, after: Place }
 
@@ -37,31 +29,27 @@ pub data Explanation {
   shortage: Shortage? = none,
 }
 
-pub fn because(reason: Reason, names: section.Names) -> Explanation {
+pub fn because(reason: Reason, names: Names) -> Explanation {
   Explanation { reason, message: "{names[0]} and {names[1]} {reason.wording}." }
 }
 
-pub fn stranding(
-  players: [Player],
-  names: section.Names,
-  best: Pairing,
-  why: Shortage,
-) -> Explanation {
-  Explanation { ..because(:strands_others, names), best: measure(players, best), shortage: why }
+pub fn stranding(players: [Player], names: Names, best: Pairing, why: Shortage) -> Explanation {
+  proved require players.all_distinct(player => player.id), has_right_colors(players, best)
+
+  Explanation { ..because(:strands_others, names), best: Measured(players, best), shortage: why }
 }
 
-pub fn comparing(
-  players: [Player],
-  names: section.Names,
-  best: Pairing,
-  forced: Pairing,
-) -> Explanation {
-  (before, after) = (measure(players, best), measure(players, forced))
+pub fn comparing(players: [Player], names: Names, best: Pairing, forced: Pairing) -> Explanation {
+  proved require players.all_distinct(player => player.id)
+  proved require has_right_colors(players, best), has_right_colors(players, forced)
+
+  (before, after) = (Measured(players, best), Measured(players, forced))
+  (usual_places, new_places) = (places_in(best), places_in(forced))
   changes = players
     .map(player => Change {
       player: player.id,
-      before: place_in(best, player.id),
-      after: place_in(forced, player.id),
+      before: usual_places.get(player.id) else Place {},
+      after: new_places.get(player.id) else Place {},
     })
     .filter(change => change.before != change.after)
   reason: Reason = if changes.is_empty() {
@@ -81,30 +69,13 @@ fn first_loss(best: Measures, forced: Measures) -> Reason {
   :equally_good
 }
 
-fn measure(players: [Player], measured: Pairing) -> Measured {
-  var quarters = 0, color_clashes = 0
-  for board in measured.boards {
-    white = named(players, board.white)
-    black = named(players, board.black)
-    quarters += seating.squared_gap(white, black)
-    color_clashes += colors.clash(Record(white.games), Record(black.games))
-  }
-
-  sit_out_score = measured.sit_out.map(id => named(players, id).score)
-  squared_gaps = SquaredPoints.units(25 * quarters)
-  Measured { pairing: measured, measures: Measures { sit_out_score, squared_gaps, color_clashes } }
-}
-
-fn named(players: [Player], id: Str) -> read Player {
-  players.first_where(player => player.id == id)
-    else panic("a pairing only has the section's players")
-}
-
-fn place_in(round: Pairing, id: Str) -> Place {
+// Replies are built on the core that serves every connection, so this mustn't take quadratic time.
+fn places_in(round: Pairing) -> Map<PlayerId, Place> {
+  var places = Map<PlayerId, Place>()
   for board in round.boards {
-    if board.white == id { return Place { opponent: board.black, color: :white } }
-    if board.black == id { return Place { opponent: board.white, color: :black } }
+    places[board.white] = Place { opponent: board.black, color: :white }
+    places[board.black] = Place { opponent: board.white, color: :black }
   }
 
-  Place {}
+  places
 }

@@ -34,8 +34,17 @@ pub spec fn keeps_rules(players: [Player], pairing: Pairing) -> Bool {
     and is_first_sit_out(players, pairing.sit_out)
 }
 
+pub spec fn white_seat(players: [Player], board: Board) -> Int { seat_of(players, board.white) }
+
+pub spec fn black_seat(players: [Player], board: Board) -> Int { seat_of(players, board.black) }
+
+// The seat of the player who sits out, or `players.size` if nobody does.
+pub spec fn sit_out_seat(players: [Player], pairing: Pairing) -> Int {
+  if pairing.sit_out is some(id) { seat_of(players, id) } else { players.size }
+}
+
 spec fn is_right_way_round(players: [Player], board: Board) -> Bool {
-  (white, black) = (seat_of(players, board.white), seat_of(players, board.black))
+  (white, black) = (white_seat(players, board), black_seat(players, board))
   colors.are_right(games_at(players, white), games_at(players, black), white < black)
 }
 

@@ -3,7 +3,7 @@ import format
 import json { Json }
 import ./explanation { Explanation }
 import ./pairing { Pairing }
-import ./section { Player }
+import ./section { Names, Player }
 import ./shortage { Shortage }
 
 pub type SectionName = Text where 1 <= it.size <= 200
@@ -20,7 +20,7 @@ pub data PairCall {
 pub data WhatIfCall {
   section: SectionName,
   players: List<Player>,
-  pair: section.Names,
+  pair: Names,
   deadline_ms: DeadlineMs = default_deadline_ms,
 }
 

@@ -61,7 +61,7 @@ pub fn Request.decode(line: [u8]) -> Request fails Fault {
 pub fn Request.new(
   name: SectionName,
   take roster: List<Player>,
-  pair: section.Names?,
+  pair: Names?,
   deadline_ms: DeadlineMs,
 ) -> Request fails Fault {
   claim if succeeds { asks(result, name, old roster, pair, deadline_ms) }
@@ -80,7 +80,7 @@ pub fn Request.new(
   }
 }
 
-fn question_about(names: section.Names, ranked: Section) -> Question fails Mistake {
+fn question_about(names: Names, ranked: Section) -> Question fails Mistake {
   if names[0] == names[1] { fail Mistake.own_opponent(names[0]) }
   (some(one), some(other)) =
     (ranked.rank_of(names[0]), ranked.rank_of(names[1])) else return :forbidden(names, :inactive)

@@ -2,7 +2,7 @@
 // number of them, one more seat stands for the sit-out, and whoever is paired with it sits out.
 import ./colors
 import ./matching/graph { Graph, Vertex, cost_of, is_perfect, no_edge, pairs_off }
-import ./section { Game, Player, PlayerId, have_met, lists, max_players, max_score }
+import ./section { Game, Player, PlayerId, have_met, lists, max_players, max_score, seat_of }
 
 pub type Seat = Vertex
 
@@ -11,6 +11,19 @@ pub fn id_at(players: [Player], seat: Seat) -> PlayerId? { players.get(seat)?.id
 
 pub spec fn games_at(players: [Player], seat: Int) -> [Game] {
   if 0 <= seat < players.size { players[seat].games } else { [] }
+}
+
+pub spec fn half_points_at(players: [Player], seat: Int) -> Int {
+  claim 0 <= result <= 2 * max_score
+
+  if 0 <= seat < players.size { players[seat].score.units / 5 } else { 0 }
+}
+
+pub spec fn gap_between(players: [Player], a: Int, b: Int) -> Int {
+  claim 0 <= result <= widest_gap
+
+  gap = half_points_at(players, a) - half_points_at(players, b)
+  gap * gap
 }
 
 pub spec fn seat_count(players: [Player]) -> Int { players.size + players.size % 2 }
@@ -31,11 +44,12 @@ pub spec fn is_legal(players: [Player], mates: [Seat]) -> Bool {
 }
 
 pub const max_boards = max_players / 2
+pub const widest_gap = (2 * max_score).pow(2)
 
 // A clash of colors has weight 1. Each other weight is more than a whole round can cost in the
 // things that matter less. The dearest round costs about 10^15.
 const gap_weight = max_boards * colors.urgent + 1
-const sit_out_weight = gap_weight * (max_boards * (2 * max_score).pow(2) + 1)
+const sit_out_weight = gap_weight * (max_boards * widest_gap + 1)
 
 pub fn graph_for(players: [Player]) -> Graph {
   proved require players.all_distinct(player => player.id)
@@ -101,14 +115,7 @@ fn listed_opponents(players: [Player]) -> List<List<Bool>> {
     row.size == players.size and every b, other in players { row[b] == lists(players[a], other.id) }
   }
 
-  var seats = Map<PlayerId, Seat>()
-  for seat, player in players {
-    invariant every id, at in seats { at < seat and players[at].id == id }
-    invariant every at in 0..seat { seats.get(players[at].id) == at }
-
-    seats[player.id] = seat
-  }
-
+  seats = seats_by_id(players)
   players.map(player => {
     var row = List.filled(players.size, false)
     for done, game in player.games {
@@ -122,4 +129,20 @@ fn listed_opponents(players: [Player]) -> List<List<Bool>> {
 
     row
   })
+}
+
+pub fn seats_by_id(players: [Player]) -> Map<PlayerId, Seat> {
+  proved require players.all_distinct(player => player.id)
+  claim every id, seat in result { seat < players.size and seat == seat_of(players, id) }
+  claim every seat, player in players { result.get(player.id) == seat }
+
+  var seats = Map<PlayerId, Seat>()
+  for seat, player in players {
+    invariant every id, at in seats { at < seat and players[at].id == id }
+    invariant every at in 0..seat { seats.get(players[at].id) == at }
+
+    seats[player.id] = seat
+  }
+
+  seats
 }
