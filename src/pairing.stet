@@ -1,7 +1,10 @@
 // A round as the arbiter sees it: who plays whom with which color, and who sits out.
 import ./colors { Record }
-import ./seating { Seat, games_at, is_legal, may_meet }
-import ./section { Player, PlayerId, have_met, seat_of }
+import ./matching/graph { mate_of }
+import ./seating { Seat, games_at, is_legal, may_meet, seat_count }
+import ./section { Player, PlayerId, have_met, max_players, seat_of }
+
+part proofs/pairing
 
 pub data Board { white: PlayerId, black: PlayerId }
 
@@ -55,6 +58,13 @@ pub spec fn has_right_colors(players: [Player], pairing: Pairing) -> Bool {
 pub spec fn has_board(pairing: Pairing, one: PlayerId, other: PlayerId) -> Bool {
   pairing.boards.has(Board { white: one, black: other })
     or pairing.boards.has(Board { white: other, black: one })
+}
+
+// Whether each board and the sit-out are a pair of these mates.
+pub spec fn is_seated_as(players: [Player], pairing: Pairing, mates: [Seat]) -> Bool {
+  (every board in pairing.boards {
+    mate_of(mates, white_seat(players, board)) == black_seat(players, board)
+  }) and (pairing.sit_out is none or mate_of(mates, players.size) == sit_out_seat(players, pairing))
 }
 
 pub fn Pairing.new(players: [Player], mates: [Seat]) -> Pairing {

@@ -1,7 +1,9 @@
 // The search for one section's next round.
 import ./matching/graph { is_perfect }
 import ./matching/search { Search }
-import ./pairing { Pairing, has_board, has_right_colors, keeps_rules }
+import ./pairing {
+  Pairing, has_board, has_right_colors, keeps_rules, is_seated_as, mates_in, has_legal_mates,
+}
 import ./seating { Seat, is_legal }
 import ./section { Names, Player, Section, has_both, seat_of }
 import ./shortage { Shortage }
@@ -24,14 +26,18 @@ spec fn is_allowed(players: [Player], forced: Names?, mates: [Seat]) -> Bool {
     }
 }
 
+// Whether an arbiter could use this round, whatever its colors.
+pub spec fn is_candidate(players: [Player], forced: Names?, round: Pairing) -> Bool {
+  keeps_rules(players, round)
+    and if forced is some(pair) { has_board(round, pair[0], pair[1]) } else { true }
+}
+
 pub spec fn is_impossible(players: [Player], forced: Names?) -> Bool {
-  every mates: List<Seat> { not is_allowed(players, forced, mates) }
+  every round: Pairing { not is_candidate(players, forced, round) }
 }
 
 pub spec fn is_answer(players: [Player], forced: Names?, found: Pairing) -> Bool {
-  keeps_rules(players, found)
-    and has_right_colors(players, found)
-    and if forced is some(pair) { has_board(found, pair[0], pair[1]) } else { true }
+  is_candidate(players, forced, found) and has_right_colors(players, found)
 }
 
 pub type Outcome = searching(best_so_far: Pairing?) | paired(Pairing) | impossible(Shortage)
@@ -84,6 +90,22 @@ pub fn Round.outcome(self) -> Outcome {
     :nothing_yet => :searching(none)
     :possible(mates) => :searching(Pairing(players, mates))
     :cheapest(mates) => :paired(Pairing(players, mates))
-    :impossible(why) => :impossible(Shortage(players, why))
+    :impossible(why) => {
+      prove every other: Pairing {
+        if is_candidate(players, @forced, other) { false }
+      } by {
+        candidate_is_matching(self, other)
+      }
+
+      :impossible(Shortage(players, why))
+    }
   }
+}
+
+proof fn candidate_is_matching(round: Round, other: Pairing) {
+  require is_candidate(round.section.players, round.forced, other)
+  claim is_perfect(round.search.graph.value, mates_in(round.section.players, other))
+
+  has_legal_mates(round.section.players, other)
+  prove is_allowed(round.section.players, round.forced, mates_in(round.section.players, other))
 }

@@ -57,7 +57,7 @@ pub fn Player.has_met(self, other: Player) -> Bool {
 
 // `players` has the active ones, highest score first.
 pub type Section { pub readonly players: List<Player>, inactive: List<PlayerId> }
-  claim @players.all_distinct(player => player.id)
+  claim @players.size <= max_players and @players.all_distinct(player => player.id)
 
 pub type Mistake =
   | too_many_players
@@ -100,7 +100,9 @@ pub fn Section.rank_of(self, id: PlayerId) -> Size? fails Mistake {
 }
 
 fn check_roster(roster: [Player]) fails Mistake {
-  claim if succeeds { roster.all_distinct(player => player.id) }
+  claim if succeeds {
+    roster.size <= max_players and roster.all_distinct(player => player.id)
+  }
 
   if roster.size > max_players { fail Mistake.too_many_players }
 
