@@ -1,9 +1,11 @@
 // What a round is judged by. The spec functions follow "The best round" in README.md, and count
 // scores in half points.
 import ./colors { Record, unmet_need }
-import ./pairing { Board, Pairing, black_seat, white_seat, sit_out_seat }
-import ./seating { Seat, games_at, gap_between, half_points_at }
+import ./pairing { Board, Pairing, black_seat, keeps_rules, white_seat, sit_out_seat }
+import ./seating { Seat, games_at, gap_between, half_points_at, seat_cost }
 import ./section { Player, PlayerId, Score }
+
+part proofs/measures
 
 pub spec fn sit_out_points(players: [Player], round: Pairing) -> Int {
   half_points_at(players, sit_out_seat(players, round))

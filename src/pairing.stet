@@ -71,6 +71,7 @@ pub fn Pairing.new(players: [Player], mates: [Seat]) -> Pairing {
   proved require players.all_distinct(player => player.id), is_legal(players, mates)
   claim keeps_rules(players, result)
   claim has_right_colors(players, result)
+  claim is_seated_as(players, result, mates)
   claim every seat in 0..players.size {
     if mates[seat] < players.size { has_board(result, players[seat].id, players[mates[seat]].id) }
   }
@@ -90,6 +91,7 @@ pub fn Pairing.new(players: [Player], mates: [Seat]) -> Pairing {
 
     invariant is_first_sit_out(players, pairing.sit_out)
     invariant has_right_colors(players, pairing)
+    invariant is_seated_as(players, pairing, mates)
 
     mate = mates[seat]
     if mate == players.size {

@@ -1,10 +1,11 @@
 // The search for one section's next round.
-import ./matching/graph { is_perfect }
+import ./matching/graph { is_perfect, twice_total }
 import ./matching/search { Search }
+import ./measures { is_no_worse }
 import ./pairing {
   Pairing, has_board, has_right_colors, keeps_rules, is_seated_as, mates_in, has_legal_mates,
 }
-import ./seating { Seat, is_legal }
+import ./seating { Seat, is_legal, tie_scale, twice_cost }
 import ./section { Names, Player, Section, has_both, seat_of }
 import ./shortage { Shortage }
 
@@ -16,6 +17,21 @@ pub type Round {
   claim every mates: List<Seat> {
     is_perfect(@search.graph.value, mates) == is_allowed(@section.players, @forced, mates)
   }
+
+  // The graph has the section's costs, apart from what breaks a tie between forced rounds.
+  claim every mates: List<Seat> {
+    if is_perfect(@search.graph.value, mates) {
+      is_scaled(
+        twice_total(@search.graph.value, mates),
+        twice_cost(@section.players, mates),
+        @forced,
+      )
+    }
+  }
+
+spec fn is_scaled(total: Int, cost: Int, forced: Names?) -> Bool {
+  if forced is none { total == cost } else { 0 <= total - tie_scale * cost < 2 * tie_scale }
+}
 
 spec fn is_allowed(players: [Player], forced: Names?, mates: [Seat]) -> Bool {
   is_legal(players, mates)
@@ -38,6 +54,12 @@ pub spec fn is_impossible(players: [Player], forced: Names?) -> Bool {
 
 pub spec fn is_answer(players: [Player], forced: Names?, found: Pairing) -> Bool {
   is_candidate(players, forced, found) and has_right_colors(players, found)
+}
+
+pub spec fn is_best(players: [Player], forced: Names?, found: Pairing) -> Bool {
+  is_answer(players, forced, found) and every other: Pairing {
+    if is_candidate(players, forced, other) { is_no_worse(players, found, other) }
+  }
 }
 
 pub type Outcome = searching(best_so_far: Pairing?) | paired(Pairing) | impossible(Shortage)
@@ -79,9 +101,8 @@ pub fn Round.advanced(self, work_limit: Int) -> Round {
 }
 
 pub fn Round.outcome(self) -> Outcome {
-  claim if result is :paired(found) | :searching(some(found)) {
-    is_answer(@section.players, @forced, found)
-  }
+  claim if result is :paired(found) { is_best(@section.players, @forced, found) }
+  claim if result is :searching(some(found)) { is_answer(@section.players, @forced, found) }
 
   claim if result is :impossible(_) { is_impossible(@section.players, @forced) }
 
@@ -89,7 +110,16 @@ pub fn Round.outcome(self) -> Outcome {
   match @search.finding {
     :nothing_yet => :searching(none)
     :possible(mates) => :searching(Pairing(players, mates))
-    :cheapest(mates) => :paired(Pairing(players, mates))
+    :cheapest(mates) => {
+      found = Pairing(players, mates)
+      prove every other: Pairing {
+        if is_candidate(players, @forced, other) { is_no_worse(players, found, other) }
+      } by {
+        cheapest_is_no_worse(self, mates, found, other)
+      }
+
+      :paired(found)
+    }
     :impossible(why) => {
       prove every other: Pairing {
         if is_candidate(players, @forced, other) { false }
@@ -108,4 +138,22 @@ proof fn candidate_is_matching(round: Round, other: Pairing) {
 
   has_legal_mates(round.section.players, other)
   prove is_allowed(round.section.players, round.forced, mates_in(round.section.players, other))
+}
+
+proof fn cheapest_is_no_worse(round: Round, mates: List<Seat>, found: Pairing, other: Pairing) {
+  require round.search.finding == :cheapest(mates),
+    is_seated_as(round.section.players, found, mates)
+  require is_answer(round.section.players, none, found),
+    is_candidate(round.section.players, round.forced, other)
+  claim is_no_worse(round.section.players, found, other)
+
+  players = round.section.players
+  rival = mates_in(players, other)
+  has_legal_mates(players, other)
+  candidate_is_matching(round, other)
+  prove twice_total(round.search.graph.value, mates) <= twice_total(round.search.graph.value, rival)
+  prove twice_cost(players, mates) <= twice_cost(players, rival) + 1
+  measures.cost_by_seats(players, found, mates)
+  measures.cost_by_seats(players, other, rival)
+  measures.cheaper_is_no_worse(players, found, other)
 }

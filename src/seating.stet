@@ -1,7 +1,9 @@
 // Turns a section into a graph. Each active player has a seat, numbered by rank. If there's an odd
 // number of them, one more seat stands for the sit-out, and whoever is paired with it sits out.
 import ./colors
-import ./matching/graph { Graph, Vertex, cost_of, is_perfect, no_edge, pairs_off }
+import ./matching/graph {
+  Graph, Vertex, cost_of, is_perfect, mate_of, no_edge, pairs_off, twice_total,
+}
 import ./section { Game, Player, PlayerId, have_met, lists, max_players, max_score, seat_of }
 
 pub type Seat = Vertex
@@ -26,6 +28,14 @@ pub spec fn gap_between(players: [Player], a: Int, b: Int) -> Int {
   gap * gap
 }
 
+// The need for a color that goes unmet, whichever of the two has White.
+pub spec fn clash_between(players: [Player], a: Int, b: Int) -> Int {
+  claim 0 <= result <= colors.urgent
+
+  (one, other) = (games_at(players, a), games_at(players, b))
+  min(colors.unmet_need(one, other), colors.unmet_need(other, one))
+}
+
 pub spec fn seat_count(players: [Player]) -> Int { players.size + players.size % 2 }
 
 pub spec fn may_meet(players: [Player], a: Int, b: Int) -> Bool {
@@ -48,12 +58,29 @@ pub const widest_gap = (2 * max_score).pow(2)
 
 // A clash of colors has weight 1. Each other weight is more than a whole round can cost in the
 // things that matter less. The dearest round costs about 10^15.
-const gap_weight = max_boards * colors.urgent + 1
-const sit_out_weight = gap_weight * (max_boards * widest_gap + 1)
+pub const gap_weight = max_boards * colors.urgent + 1
+pub const sit_out_weight = gap_weight * (max_boards * widest_gap + 1)
+
+spec fn pair_cost(players: [Player], a: Int, b: Int) -> Int {
+  if max(a, b) == players.size { return sit_out_weight * half_points_at(players, min(a, b)) }
+  gap_weight * gap_between(players, a, b) + clash_between(players, a, b)
+}
+
+pub spec fn seat_cost(players: [Player], mates: [Seat], seat: Int) -> Int {
+  pair_cost(players, seat, mate_of(mates, seat))
+}
+
+// Each pair is counted from both ends.
+pub spec fn twice_cost(players: [Player], mates: [Seat]) -> Int {
+  range_list(0, mates.size).sum(seat => seat_cost(players, mates, seat))
+}
 
 pub fn graph_for(players: [Player]) -> Graph {
   proved require players.all_distinct(player => player.id)
   claim every mates: List<Seat> { is_perfect(result, mates) == is_legal(players, mates) }
+  claim every mates: List<Seat> {
+    if is_perfect(result, mates) { twice_total(result, mates) == twice_cost(players, mates) }
+  }
 
   listed = listed_opponents(players)
   records = players.map(player => colors.Record(player.games))
@@ -73,6 +100,9 @@ pub fn graph_for(players: [Player]) -> Graph {
   Graph { costs }
 }
 
+// It leaves room below a cost for a count of the pairs that were changed.
+pub const tie_scale = max_boards + 1
+
 // The same graph, except that seats a and b can only be paired with each other. Ties go to the
 // matching that keeps the most pairs of `usual`. That raises the dearest round to about 6 * 10^17,
 // and the search needs an Int to hold eight times as much.
@@ -82,13 +112,19 @@ pub fn forcing(graph: Graph, a: Seat, b: Seat, usual: [Seat]) -> Graph {
     is_perfect(result, mates) == (is_perfect(graph, mates) and mates[a] == b)
   }
 
+  claim every mates: List<Seat> {
+    if is_perfect(result, mates) {
+      0 <= twice_total(result, mates) - tie_scale * twice_total(graph, mates) <= mates.size
+    }
+  }
+
   size = graph.size()
   costs = List.filled_by(size, u => List.filled_by(size, v => {
     splits_pair = (u == a or u == b) != (v == a or v == b)
     if splits_pair or not graph.has_edge(u, v) {
       no_edge
     } else {
-      (max_boards + 1) * graph.costs[u][v] + Int(usual[u] != v)
+      tie_scale * graph.costs[u][v] + Int(usual[u] != v)
     }
   }))
 
