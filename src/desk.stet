@@ -3,26 +3,23 @@ import ./explanation
 import ./pairing { Pairing }
 import ./protocol { OutOfTime, Progress, Reply, Stage }
 import ./request { Request }
-import ./round { Round, is_answer, is_impossible }
+import ./round { Round, is_answer, is_best, is_impossible }
 import ./section { Names, Player, Section }
 import ./timer { Timer }
 
-// Rules 1 to 4 and 6 of NOTES.md, for every pairing and every "impossible" that a reply can hold.
+// Rules 1 to 6 of NOTES.md, and the truth of a reason. `forced` is the pair that was asked about.
 spec fn is_honest(reply: Reply, players: [Player], forced: Names?) -> Bool {
   match reply {
-    :paired(found) => is_answer(players, forced, found)
+    :paired(found) => forced is none and is_best(players, none, found)
     :impossible(_) => is_impossible(players, none)
-    :out_of_time(late) => is_none_or_answer(players, forced, late.best_so_far)
-    :explained(told) => is_none_or_answer(players, none, told.best?.pairing)
-      and is_none_or_answer(players, forced, told.forced?.pairing)
-      and (told.shortage is none or is_impossible(players, forced))
+    :out_of_time(late) => if late.best_so_far is some(found) {
+      is_answer(players, forced, found)
+    } else {
+      true
+    }
+    :explained(told) => forced is some(names) and explanation.is_true(told, players, names)
     :progress(_) | :error(_) => false
   }
-}
-
-spec fn is_none_or_answer(players: [Player], forced: Names?, offered: Pairing?) -> Bool {
-  found = offered else return true
-  is_answer(players, forced, found)
 }
 
 pub fn answer<E>(asked: Request, edit clock: Timer, report: fn(Progress) fails E) -> Reply {
@@ -65,6 +62,7 @@ fn what_if<E>(
   edit clock: Timer,
   report: fn(Progress) fails E,
 ) -> Reply {
+  proved require explanation.ban_on(ranked.players, names) is none
   claim if succeeds { is_honest(result, ranked.players, names) }
 
   started = start(ranked, edit clock) else return out_of_time(:any_pairing)
@@ -80,7 +78,8 @@ fn what_if<E>(
 }
 
 fn reply_to_what_if(names: Names, best: Pairing, forced: Round) -> Reply {
-  proved require is_answer(forced.section.players, none, best)
+  proved require forced.forced == names, explanation.ban_on(forced.section.players, names) is none
+  proved require is_best(forced.section.players, none, best)
   claim is_honest(result, forced.section.players, forced.forced)
 
   players = forced.section.players

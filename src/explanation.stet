@@ -1,7 +1,8 @@
 // Why two players aren't paired, and what pairing them would do to everyone else.
-import ./measures { Measured, Measures }
-import ./pairing { Pairing, has_right_colors }
-import ./section { Color, Names, Player, PlayerId, Score }
+import ./measures { Measured, Measures, sit_out_points, total_gaps, total_unmet }
+import ./pairing { Pairing, has_board }
+import ./round { is_best, is_impossible }
+import ./section { Color, Names, Player, PlayerId, Score, have_met, seat_of }
 import ./shortage { Shortage }
 
 pub table Reason   | wording: Str {
@@ -29,36 +30,97 @@ pub data Explanation {
   shortage: Shortage? = none,
 }
 
+// The reason that the rules forbid a pair outright, if they do.
+pub spec fn ban_on(players: [Player], names: Names) -> Reason? {
+  one = players.get(seat_of(players, names[0])) else return :inactive
+  other = players.get(seat_of(players, names[1])) else return :inactive
+  if have_met(one, other) { :rematch } else { none }
+}
+
+// The arbiter passes the reason on to the players, so it has to be true, and so does its evidence.
+pub spec fn is_true(told: Explanation, players: [Player], names: Names) -> Bool {
+  if told.message != message_for(told.reason, names) { return false }
+  if ban_on(players, names) is some(ban) {
+    return told == Explanation { reason: ban, message: told.message }
+  }
+
+  best = told.best else return false
+  is_shown_best(players, none, best) and match (told.forced, told.changes, told.shortage) {
+    (none, none, some(_)) => told.reason is :strands_others and is_impossible(players, names)
+    (some(forced), some(_), none) => is_shown_best(players, names, forced)
+      and tells_apart(told.reason, players, names, best.pairing, forced.pairing)
+    else => false
+  }
+}
+
+spec fn is_shown_best(players: [Player], forced: Names?, shown: Measured) -> Bool {
+  is_best(players, forced, shown.pairing) and measures.is_accurate(players, shown)
+}
+
+spec fn tells_apart(
+  reason: Reason,
+  players: [Player],
+  names: Names,
+  best: Pairing,
+  forced: Pairing,
+) -> Bool {
+  sit_out = sit_out_points(players, forced) - sit_out_points(players, best)
+  gaps = total_gaps(players, forced.boards) - total_gaps(players, best.boards)
+  unmet = total_unmet(players, forced.boards) - total_unmet(players, best.boards)
+  is_paired = has_board(best, names[0], names[1])
+  match reason {
+    :already_paired => is_paired
+    :higher_sit_out => sit_out > 0
+    :wider_score_gaps => sit_out == 0 and gaps > 0
+    :worse_colors => sit_out == 0 and gaps == 0 and unmet > 0
+    :equally_good => sit_out == 0 and gaps == 0 and unmet == 0 and not is_paired
+    :inactive | :rematch | :strands_others => false
+  }
+}
+
 pub fn because(reason: Reason, names: Names) -> Explanation {
-  Explanation { reason, message: "{names[0]} and {names[1]} {reason.wording}." }
+  Explanation { reason, message: message_for(reason, names) }
+}
+
+fn message_for(reason: Reason, names: Names) -> Text {
+  "{names[0]} and {names[1]} {reason.wording}."
 }
 
 pub fn stranding(players: [Player], names: Names, best: Pairing, why: Shortage) -> Explanation {
-  proved require players.all_distinct(player => player.id), has_right_colors(players, best)
+  proved require players.all_distinct(player => player.id), ban_on(players, names) is none
+  proved require is_best(players, none, best), is_impossible(players, names)
+  claim is_true(result, players, names)
 
   Explanation { ..because(:strands_others, names), best: Measured(players, best), shortage: why }
 }
 
 pub fn comparing(players: [Player], names: Names, best: Pairing, forced: Pairing) -> Explanation {
-  proved require players.all_distinct(player => player.id)
-  proved require has_right_colors(players, best), has_right_colors(players, forced)
+  proved require players.all_distinct(player => player.id), ban_on(players, names) is none
+  proved require is_best(players, none, best), is_best(players, names, forced)
+  claim is_true(result, players, names)
 
   (before, after) = (Measured(players, best), Measured(players, forced))
-  (usual_places, new_places) = (places_in(best), places_in(forced))
-  changes = players
-    .map(player => Change {
-      player: player.id,
-      before: usual_places.get(player.id) else Place {},
-      after: new_places.get(player.id) else Place {},
-    })
-    .filter(change => change.before != change.after)
-  reason: Reason = if changes.is_empty() {
+  proof pairing.count_of_boards(players, best)
+  proof pairing.count_of_boards(players, forced)
+  reason: Reason = if best.pairs(names) {
     :already_paired
   } else {
     first_loss(before.measures, after.measures)
   }
 
+  changes = changes_between(players, best, forced)
   Explanation { ..because(reason, names), best: before, forced: after, changes }
+}
+
+fn changes_between(players: [Player], best: Pairing, forced: Pairing) -> List<Change> {
+  (before, after) = (places_in(best), places_in(forced))
+  players
+    .map(player => Change {
+      player: player.id,
+      before: before.get(player.id) else Place {},
+      after: after.get(player.id) else Place {},
+    })
+    .filter(change => change.before != change.after)
 }
 
 // The best round can't be bettered, so the first measure that differs is one that got worse.

@@ -2,7 +2,7 @@
 import ./colors { Record }
 import ./matching/graph { mate_of }
 import ./seating { Seat, games_at, is_legal, may_meet, seat_count }
-import ./section { Player, PlayerId, have_met, max_players, seat_of }
+import ./section { Names, Player, PlayerId, have_met, max_players, seat_of }
 
 part proofs/pairing
 
@@ -58,6 +58,13 @@ pub spec fn has_right_colors(players: [Player], pairing: Pairing) -> Bool {
 pub spec fn has_board(pairing: Pairing, one: PlayerId, other: PlayerId) -> Bool {
   pairing.boards.has(Board { white: one, black: other })
     or pairing.boards.has(Board { white: other, black: one })
+}
+
+pub fn Pairing.pairs(self, names: Names) -> Bool {
+  claim result == has_board(self, names[0], names[1])
+
+  @boards.has(Board { white: names[0], black: names[1] })
+    or @boards.has(Board { white: names[1], black: names[0] })
 }
 
 // Whether each board and the sit-out are a pair of these mates.

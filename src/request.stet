@@ -1,6 +1,6 @@
 // A call that has been read and checked.
 import json
-import ./explanation { Reason }
+import ./explanation { Reason, ban_on }
 import ./protocol { Call, DeadlineMs, SectionName }
 import ./section { Mistake, Names, Player, Section }
 
@@ -10,6 +10,8 @@ pub type Request {
   pub readonly question: Question,
   pub readonly deadline: Duration,
 }
+  claim if @question is :what_if(names) { ban_on(@section.players, names) is none }
+  claim if @question is :forbidden(names, reason) { ban_on(@section.players, names) == reason }
 
 // A pair that the rules forbid outright is explained without a search.
 pub type Question = best_round | what_if(Names) | forbidden(Names, Reason)
