@@ -36,6 +36,13 @@ spec fn asks(
     and request.deadline == Duration.from_ms(deadline_ms)
 }
 
+spec fn is_pair_from(roster: [Player], pair: Names?) -> Bool {
+  names = pair else return true
+  names[0] != names[1]
+    and section.is_listed(roster, names[0])
+    and section.is_listed(roster, names[1])
+}
+
 pub type Fault = bad_call(Text) | bad_section(SectionName, Mistake)
 
 pub fn Fault.line(self) -> Text {
@@ -66,6 +73,7 @@ pub fn Request.new(
   pair: Names?,
   deadline_ms: DeadlineMs,
 ) -> Request fails Fault {
+  claim succeeds == (section.is_sound(old roster) and is_pair_from(old roster, pair))
   claim if succeeds { asks(result, name, old roster, pair, deadline_ms) }
 
   {

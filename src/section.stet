@@ -58,6 +58,7 @@ pub fn Player.has_met(self, other: Player) -> Bool {
 // `players` has the active ones, highest score first.
 pub type Section { pub readonly players: List<Player>, inactive: List<PlayerId> }
   claim @players.size <= max_players and @players.all_distinct(player => player.id)
+  claim every rank in 1..@players.size { @players[rank - 1].score >= @players[rank].score }
 
 pub type Mistake =
   | too_many_players
@@ -76,7 +77,30 @@ pub Mistake is Shown {
   }
 }
 
+pub spec fn is_listed(roster: [Player], id: PlayerId) -> Bool {
+  any player in roster { player.id == id }
+}
+
+pub spec fn is_sound(roster: [Player]) -> Bool {
+  roster.size <= max_players
+    and roster.all_distinct(player => player.id)
+    and every player in roster {
+      every game in player.games {
+        game.opponent != player.id and is_listed(roster, game.opponent)
+      }
+    }
+}
+
+pub spec fn knows(section: Section, id: PlayerId) -> Bool {
+  is_listed(section.players, id) or section.inactive.has(id)
+}
+
 pub fn Section.new(take roster: List<Player>) -> Section fails Mistake {
+  claim succeeds == is_sound(old roster)
+  claim if succeeds {
+    every id: PlayerId { knows(result, id) == is_listed(old roster, id) }
+  }
+
   // Exactly the active players take part.
   claim if succeeds {
     is_permutation(result.players, (old roster).filter(player => player.is_active))
@@ -91,6 +115,7 @@ pub fn Section.new(take roster: List<Player>) -> Section fails Mistake {
 
 // A listed player's index in `players`, or none if they aren't active.
 pub fn Section.rank_of(self, id: PlayerId) -> Size? fails Mistake {
+  claim succeeds == knows(self, id)
   claim if succeeds and result is some(rank) { @players.get(rank)?.id == id }
   claim if succeeds { (result else @players.size) == seat_of(@players, id) }
 
@@ -100,14 +125,15 @@ pub fn Section.rank_of(self, id: PlayerId) -> Size? fails Mistake {
 }
 
 fn check_roster(roster: [Player]) fails Mistake {
-  claim if succeeds {
-    roster.size <= max_players and roster.all_distinct(player => player.id)
-  }
+  claim succeeds == is_sound(roster)
 
   if roster.size > max_players { fail Mistake.too_many_players }
 
   var ids = Set<PlayerId>()
-  for player in roster {
+  for done, player in roster {
+    invariant roster[..done].all_distinct(each => each.id)
+    invariant every id: PlayerId { ids.has(id) == is_listed(roster[..done], id) }
+
     if not ids.add(player.id) { fail Mistake.listed_twice(player.id) }
   }
 

@@ -42,6 +42,11 @@ fn read_request(edit connection: listener.Connection, take line: List<u8>) -> Re
 }
 
 fn serve_request(edit connection: listener.Connection, asked: Request, arrived: MonotonicTime) {
+  // What's written out is progress, or the desk's own answer to this call.
+  claim before protocol.Reply.line(sent, name) {
+    name == asked.name and (sent is :progress(_) or desk.answer(asked, _, _) returned sent)
+  }
+
   var clock = Timer(arrived, asked.deadline, asked.section.players.size)
 
   // If the deadline passes during this wait, the desk says so without starting a search.
