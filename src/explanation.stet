@@ -1,6 +1,6 @@
 // Why two players aren't paired, and what pairing them would do to everyone else.
 import ./measures { Measured, Measures, sit_out_points, total_gaps, total_unmet }
-import ./pairing { Pairing, has_board }
+import ./pairing { Board, Pairing, has_board, keeps_rules }
 import ./round { is_best, is_impossible }
 import ./section { Color, Names, Player, PlayerId, Score, have_met, seat_of }
 import ./shortage { Shortage }
@@ -47,7 +47,8 @@ pub spec fn is_true(told: Explanation, players: [Player], names: Names) -> Bool 
   best = told.best else return false
   is_shown_best(players, none, best) and match (told.forced, told.changes, told.shortage) {
     (none, none, some(_)) => told.reason is :strands_others and is_impossible(players, names)
-    (some(forced), some(_), none) => is_shown_best(players, names, forced)
+    (some(forced), some(changes), none) => is_shown_best(players, names, forced)
+      and are_the_changes(changes, players, best.pairing, forced.pairing)
       and tells_apart(told.reason, players, names, best.pairing, forced.pairing)
     else => false
   }
@@ -75,6 +76,33 @@ spec fn tells_apart(
     :worse_colors => sit_out == 0 and gaps == 0 and unmet > 0
     :equally_good => sit_out == 0 and gaps == 0 and unmet == 0 and not is_paired
     :inactive | :rematch | :strands_others => false
+  }
+}
+
+spec fn are_the_changes(
+  changes: [Change],
+  players: [Player],
+  best: Pairing,
+  forced: Pairing,
+) -> Bool {
+  (every change in changes {
+    change.before != change.after
+      and has_place(best, change.player, change.before)
+      and has_place(forced, change.player, change.after)
+  })
+    and every player in players {
+      (any change in changes { change.player == player.id }) or any kept: Place {
+        has_place(best, player.id, kept) and has_place(forced, player.id, kept)
+      }
+    }
+}
+
+spec fn has_place(round: Pairing, id: PlayerId, place: Place) -> Bool {
+  match (place.opponent, place.color) {
+    (some(black), some(:white)) => round.boards.has(Board { white: id, black })
+    (some(white), some(:black)) => round.boards.has(Board { white, black: id })
+    (none, none) => round.sit_out == id
+    else => false
   }
 }
 
@@ -113,7 +141,18 @@ pub fn comparing(players: [Player], names: Names, best: Pairing, forced: Pairing
 }
 
 fn changes_between(players: [Player], best: Pairing, forced: Pairing) -> List<Change> {
+  proved require keeps_rules(players, best), keeps_rules(players, forced)
+  claim are_the_changes(result, players, best, forced)
+
   (before, after) = (places_in(best), places_in(forced))
+  prove every player in players {
+    has_place(best, player.id, before.get(player.id) else Place {})
+  }
+
+  prove every player in players {
+    has_place(forced, player.id, after.get(player.id) else Place {})
+  }
+
   players
     .map(player => Change {
       player: player.id,
@@ -133,6 +172,9 @@ fn first_loss(best: Measures, forced: Measures) -> Reason {
 
 // Replies are built on the core that serves every connection, so this mustn't take quadratic time.
 fn places_in(round: Pairing) -> Map<PlayerId, Place> {
+  claim every id, place in result { has_place(round, id, place) }
+  claim every board in round.boards { result.has(board.white) and result.has(board.black) }
+
   var places = Map<PlayerId, Place>()
   for board in round.boards {
     places[board.white] = Place { opponent: board.black, color: :white }
