@@ -104,3 +104,70 @@ test "a what-if that runs out of time only offers a round that has the pair" {
 
   expect stages.size == 4
 }
+
+fn ask(roster: [Player], pair: Names? = none) -> Reply {
+  var clock = Timer(Clock.monotonic(), 1h, roster.size)
+  answer(Request("A", copy roster, pair, 3_600_000), edit clock, _ => {})
+}
+
+test "a shortage can be checked by hand, with or without a forced pair" {
+  var rng = random.new(7), impossible = 0, stranded = 0
+  for _ in 0..1500 {
+    roster = model.random_roster(edit rng)
+    if roster.size < 2 { continue }
+    reply = ask(roster, ["p0", "p1"])
+    if ask(roster) is :impossible(why) {
+      expect model.is_convincing(why, roster, [])
+      expect reply == :impossible(why)
+        or (reply is :explained(told) and told.reason is :inactive | :rematch)
+      impossible += 1
+    } else if reply is :explained(told) and told.shortage is some(why) {
+      expect model.is_convincing(why, roster, ["p0", "p1"])
+      stranded += 1
+    }
+  }
+
+  expect impossible > 100 and stranded > 50
+}
+
+fn play(edit roster: List<Player>, next: Pairing, edit rng: random.Rng) {
+  for board in next.boards {
+    white_units = 5 * rng.below(3)
+    for edit entry in roster {
+      if entry.id == board.white {
+        entry.games.push(section.Game { opponent: board.black, color: :white })
+        entry.score = section.Score.units(entry.score.units + white_units)
+      } else if entry.id == board.black {
+        entry.games.push(section.Game { opponent: board.white, color: :black })
+        entry.score = section.Score.units(entry.score.units + 10 - white_units)
+      }
+    }
+  }
+
+  for edit entry in roster {
+    if next.sit_out == entry.id { entry.has_sat_out = true }
+  }
+}
+
+// These are too large for the model. An answer is proved right, but not that there is one, and
+// the late rounds, with few opponents left, are the hardest for the search.
+test "whole tournaments are paired until no round is left" {
+  size = each(9, 10, 15, 24, 41)
+  var rng = random.new(size), roster = newcomers(size), rounds = 0
+  while ask(roster) is :paired(next) {
+    pair: Names = ["p0", "p{1 + rng.below(size - 1)}"]
+    expect ask(roster, pair) is :explained(_)
+
+    // Only the search's tie-break keeps this from rearranging the other boards.
+    kept = next.boards[rng.below(next.boards.size)]
+    expect ask(roster, [kept.black, kept.white]) is :explained(same)
+      and same.reason is :already_paired
+      and same.forced?.pairing == next
+
+    play(edit roster, next, edit rng)
+    rounds += 1
+  }
+
+  expect size / 2 <= rounds <= size
+  expect ask(roster) is :impossible(why) and model.is_convincing(why, roster, [])
+}

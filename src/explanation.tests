@@ -24,3 +24,17 @@ test "a comparison measures both rounds, and lists just the players whose places
   expect changes[1].before == Place { opponent: "cy", color: :white }
     and changes[1].after == Place {}
 }
+
+test "each reason's message says what it means" {
+  (reason, words) = each(
+    (Reason.already_paired, "are paired in the best round"),
+    (Reason.inactive, "can't be paired, since they aren't both active"),
+    (Reason.rematch, "can't be paired, since they have already met"),
+    (Reason.strands_others, "can't be paired, since the others would have no legal pairing"),
+    (Reason.higher_sit_out, "could be paired, but a player with a higher score would sit out"),
+    (Reason.wider_score_gaps, "could be paired, but the round's score gaps would be wider"),
+    (Reason.worse_colors, "could be paired, but the round's colors would be less balanced"),
+    (Reason.equally_good, "could be paired at no cost, and only a tie kept them apart"),
+  )
+  expect because(reason, ["ann", "bob"]).message == "ann and bob {words}."
+}

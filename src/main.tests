@@ -62,6 +62,31 @@ test "a what-if shows what forcing a pair does to everyone else" with scenarios 
   })
 }
 
+test "a pair that's forbidden or mistaken is answered without a search" with scenarios {
+  (pair, reply) = each(
+    (
+      `["bob","ann"]`,
+      `"explained","section":"A","reason":"rematch","message":"bob and ann can't be paired, since they have already met."`,
+    ),
+    (
+      `["ann","flo"]`,
+      `"explained","section":"A","reason":"inactive","message":"ann and flo can't be paired, since they aren't both active."`,
+    ),
+    (
+      `["ann","Ann"]`,
+      `"error","section":"A","code":"bad_section","message":"Ann isn't in the list of players"`,
+    ),
+    (
+      `["ann","ann"]`,
+      `"error","section":"A","code":"bad_section","message":"ann can't be their own opponent"`,
+    ),
+  )
+  with_server(() => {
+    expect send("a", call_with(`"call":"what_if","section":"A","deadline_ms":0,"pair":` + pair))
+      == one_line(`{"status":` + reply + `}`)
+  })
+}
+
 test "having no pairing and running out of time get different replies" with scenarios {
   rematch = `"players":[{"id":"ann","score":1,"games":[{"opponent":"bob","color":"white"}]},{"id":"bob","score":0}]}`
   with_server(() => {

@@ -2,7 +2,8 @@
 import random
 import ./explanation { Reason }
 import ./pairing { Board, Pairing }
-import ./section { Color, Game, Player, Score }
+import ./section { Color, Game, Player, PlayerId, Score }
+import ./shortage { Shortage }
 
 pub fn legal_rounds(roster: [Player]) -> List<Pairing> {
   rounds_of(roster.filter(player => player.is_active))
@@ -76,6 +77,33 @@ pub fn reason_against(roster: [Player], best: Pairing, a: Player, b: Player) -> 
   if forced.0 > usual.0 { return :higher_sit_out }
   if forced.1 > usual.1 { return :wider_score_gaps }
   if forced.2 > usual.2 { :worse_colors } else { :equally_good }
+}
+
+// Checks a shortage as an arbiter would by hand. A none stands for the sit-out.
+pub fn is_convincing(why: Shortage, roster: [Player], forced: [PlayerId]) -> Bool {
+  var everyone: List<PlayerId?> = []
+  for player in roster {
+    if player.is_active { everyone.push(player.id) }
+  }
+
+  if everyone.size % 2 == 1 { everyone.push(none) }
+  mentioned = why.groups.flatten() + why.outsiders
+  mentioned.all(id => everyone.has(id) and mentioned.count(other => other == id) == 1)
+    and why.outsiders.size < why.groups.size
+    and why.groups.all(group => {
+      beyond = everyone.filter(id => not group.has(id) and not why.outsiders.has(id))
+      group.size % 2 == 1 and not group.any(a => beyond.any(b => may_play(roster, forced, a, b)))
+    })
+}
+
+fn may_play(roster: [Player], forced: [PlayerId], a: PlayerId?, b: PlayerId?) -> Bool {
+  if forced.any(id => a == id) != forced.any(id => b == id) { return false }
+  match (a, b) {
+    (some(one), some(other)) => not has_played(named(roster, one), named(roster, other))
+      and not has_played(named(roster, other), named(roster, one))
+    (some(one), none) | (none, some(one)) => not named(roster, one).has_sat_out
+    (none, none) => false
+  }
 }
 
 fn named(roster: [Player], id: Str) -> read Player {
