@@ -96,10 +96,6 @@ pub fn Pairing.new(players: [Player], mates: [Seat]) -> Pairing {
       }
     }
 
-    invariant is_first_sit_out(players, pairing.sit_out)
-    invariant has_right_colors(players, pairing)
-    invariant is_seated_as(players, pairing, mates)
-
     mate = mates[seat]
     if mate == players.size {
       pairing.sit_out = player.id

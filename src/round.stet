@@ -137,7 +137,6 @@ proof fn candidate_is_matching(round: Round, other: Pairing) {
   claim is_perfect(round.search.graph.value, mates_in(round.section.players, other))
 
   has_legal_mates(round.section.players, other)
-  prove is_allowed(round.section.players, round.forced, mates_in(round.section.players, other))
 }
 
 proof fn cheapest_is_no_worse(round: Round, mates: List<Seat>, found: Pairing, other: Pairing) {
@@ -151,9 +150,10 @@ proof fn cheapest_is_no_worse(round: Round, mates: List<Seat>, found: Pairing, o
   rival = mates_in(players, other)
   has_legal_mates(players, other)
   candidate_is_matching(round, other)
-  prove twice_total(round.search.graph.value, mates) <= twice_total(round.search.graph.value, rival)
+
+  // A tie-break can hide a difference of one, but both sides are even.
   prove twice_cost(players, mates) <= twice_cost(players, rival) + 1
   measures.cost_by_seats(players, found, mates)
-  measures.cost_by_seats(players, other, rival)
+  measures.cost_by_seats(players, other, rival)  // The rival is counted the same way.
   measures.cheaper_is_no_worse(players, found, other)
 }

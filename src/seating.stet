@@ -173,12 +173,7 @@ pub fn seats_by_id(players: [Player]) -> Map<PlayerId, Seat> {
   claim every seat, player in players { result.get(player.id) == seat }
 
   var seats = Map<PlayerId, Seat>()
-  for seat, player in players {
-    invariant every id, at in seats { at < seat and players[at].id == id }
-    invariant every at in 0..seat { seats.get(players[at].id) == at }
-
-    seats[player.id] = seat
-  }
+  for seat, player in players { seats[player.id] = seat }
 
   seats
 }

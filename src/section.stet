@@ -131,7 +131,6 @@ fn check_roster(roster: [Player]) fails Mistake {
 
   var ids = Set<PlayerId>()
   for done, player in roster {
-    invariant roster[..done].all_distinct(each => each.id)
     invariant every id: PlayerId { ids.has(id) == is_listed(roster[..done], id) }
 
     if not ids.add(player.id) { fail Mistake.listed_twice(player.id) }

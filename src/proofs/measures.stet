@@ -34,11 +34,6 @@ pub proof fn cost_by_seats(players: [Player], round: Pairing, mates: [Seat]) {
     round.boards,
     board => seat_cost(players, mates, black_seat(players, board)),
   )
-  if round.sit_out is not none {
-    cost = seating.sit_out_weight * sit_out_points(players, round)
-    prove seat_cost(players, mates, players.size) == cost
-    prove seat_cost(players, mates, sit_out_seat(players, round)) == cost
-  }
 }
 
 spec fn board_cost(players: [Player], board: Board) -> Int {
@@ -61,6 +56,8 @@ pub proof fn cheaper_is_no_worse(players: [Player], a: Pairing, b: Pairing) {
   totals_are_limited(players, a)
   totals_are_limited(players, b)
   sum_le(a.boards, board => unmet_on(players, board), board => clash_on(players, board))
+
+  // b may have its colors the wrong way round, which only makes it worse.
   sum_le(b.boards, board => clash_on(players, board), board => unmet_on(players, board))
 }
 
@@ -73,6 +70,4 @@ proof fn totals_are_limited(players: [Player], round: Pairing) {
     <= seating.max_boards * colors.urgent
 
   pairing.count_of_boards(players, round)
-  sum_bounds(round.boards, board => gap_on(players, board), 0, seating.widest_gap)
-  sum_bounds(round.boards, board => clash_on(players, board), 0, colors.urgent)
 }

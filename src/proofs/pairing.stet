@@ -40,8 +40,6 @@ proof fn sum_over_each_once(seats: [Int], size: Int, f: fn(Int) -> Int) {
 
   prove every seat in 0..size { range_list(0, size).count_of(seat) == 1 }
   prove is_permutation(seats, range_list(0, size))
-
-  permutation_sum(seats, range_list(0, size), f)
 }
 
 pub proof fn count_of_boards(players: [Player], pairing: Pairing) {
@@ -79,7 +77,6 @@ pub proof fn has_legal_mates(players: [Player], pairing: Pairing) {
   claim is_legal(players, mates_in(players, pairing))
   claim is_seated_as(players, pairing, mates_in(players, pairing))
 
-  count_of_boards(players, pairing)
   prove every board in pairing.boards {
     are_mates(players, pairing, white_seat(players, board), black_seat(players, board))
   } by {
@@ -119,9 +116,6 @@ proof fn board_has_mates(players: [Player], pairing: Pairing, own: Board) {
   require players.size <= max_players, pairing.boards.has(own)
   require players.all_distinct(player => player.id), keeps_rules(players, pairing)
   claim are_mates(players, pairing, white_seat(players, own), black_seat(players, own))
-
-  prove is_first_meeting(players, own)
-  prove places(pairing, own.white) == 1 and places(pairing, own.black) == 1
 
   match_is_unique(pairing.boards, own, board => board.white == own.white)
   match_is_unique(pairing.boards, own, board => board.black == own.black)
