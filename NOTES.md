@@ -3,6 +3,7 @@
 ## Open questions
 - **What comes first when the goals pull apart?** SPEC.md doesn't rank them. Today the sit-out goes to the lowest score that it can, then scores are kept close, and only then are colors balanced. So colors never make a round impossible, and a player can get one color three times running, which FIDE's Swiss rules would forbid.
 - **Should a pairing that was found before the deadline be used?** If time runs out while a legal pairing is being improved, the answer is still "out of time". It carries that pairing, and the arbiter decides.
+- **What is an easy section?** SPEC.md doesn't say. Today it's one of up to 1,024 players whose search is short. A larger one takes equal turns with the awkward ones, even if it's ordinary.
 - **Who may call?** SPEC.md names no accounts and the server keeps nothing, so anyone who can reach the port may.
 
 ## Rules that must always hold
@@ -13,6 +14,7 @@
 5. A pairing that's called the best can't be bettered on its sit-out, its score gaps or its colors.
 6. When I ask about forcing a pair, the answer has that pair, and keeps all these rules for everyone else.
 7. An awkward section doesn't hold up an easy one.
+8. The reason that I'm given for two players not being paired is true.
 
 ## Other rules
 - Two players have met if either one lists the game. Colors come from each player's own list, and the two lists aren't compared.
@@ -22,5 +24,6 @@
 - The same call always gets the same answer, unless its time runs out.
 - A `what_if` on a section with no legal round is answered `impossible`, unless the pair is a rematch or has an inactive player.
 - A deadline counts from when the whole call has arrived. When the server is short of memory, a large call waits without progress reports, and if it couldn't be read in time, its `out_of_time` comes late.
+- A call that has waited 30 to 60 seconds for memory, and still has time, is answered `busy`. That includes one that could never fit in the server's memory limit.
 - A shutdown gives searches about three seconds to finish, and answers the rest with `shutting_down`.
 - A connection that's silent for a minute between calls is closed.

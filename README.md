@@ -61,24 +61,37 @@ Of equally good forced rounds, `what_if` shows one that changes the fewest board
 
 The search is Edmonds' blossom algorithm, which is exact. An ordinary section takes a few milliseconds with 200 players, and a quarter of a second with 2,000. The most awkward that we could construct takes 17 seconds. A `what_if` takes twice as long.
 
+## Busy days
+A section of up to 128 players is paired as soon as it's read. Larger ones take turns on helper threads, in three lanes: up to 512 players, up to 1,024, and the rest. A search that goes on for long moves to a heavier lane, and each only queues behind its own lane. On four cores, beside 48 sections of 1,999 players, one of 129 takes about 5 ms and one of 1,000 about 120 ms.
+
+`STET_MEMORY=2G` sets a memory limit. A `pair` of 2,000 players reserves 64 MB and a `what_if` twice that, and a call waits until its share is free. So while memory is short, a section of more than about 45 players can be delayed by larger ones.
+
 ## What's proved, and what's tested
-**Proved,** of every round that a reply is made from:
-- Each active player has exactly one opponent or the single sit-out, nobody meets a past opponent, and nobody sits out again.
+**Proved,** from the decoded call to the reply that's handed to the JSON writer, for sections of every allowed size:
+- A section is refused as `bad_section` only if it has a mistake. Otherwise exactly its active players are paired.
+- In every round, each of them has exactly one opponent or the single sit-out, nobody meets a past opponent, and nobody sits out again.
 - A section, or a forced pair, is said to have no legal round only if it has none. So running out of time never gives that answer.
-- A forced round has the pair that it was searched for.
+- No legal round, with any choice of colors, beats a `paired` or `best` round on the three measures. None that has the pair beats a `forced` round.
+- A `forced` round, and a what-if's `best_so_far`, has a board with the two ids in the call.
+- A `reason` is true, and comes with the evidence in the table above. The `measures` are those of their rounds, and the `changes` give the true places of just the players whose places differ.
+- Every board's colors follow the rule in NOTES.md, and swapping them wouldn't meet more need. Someone who is two games ahead in a color only gets it again if their opponent is at least as far ahead.
 
-**Checked on every call.** The search itself isn't proved. Those proofs hold because each of its results comes with evidence, and a proved check has to accept that. Another proved check shows that no legal round costs less than the one that's called the best. If a check ever failed, that connection would close with no answer.
-
-It's also proved that the rule for a board's colors only gives a color to someone who is two games ahead in it if their opponent is at least as far ahead.
+**Checked on every call.** The search itself isn't proved. The proofs about rounds hold because each of its results comes with evidence, and a proved check has to accept that. If a check ever failed or a cost overflowed, that connection would close with no answer. The proofs also allow `out_of_time` for any search.
 
 **Only tested:**
-- That the search finishes and passes its checks, that its costs rank rounds as above, and that `what_if` gives the right reason. These are compared with a model that tries every round of thousands of small sections.
-- Reading calls and writing replies, including the measures, the changes and the names in a shortage.
-- Deadlines, progress, shutdown, and that easy sections don't wait for awkward ones.
+- That the search finishes and passes its checks. It's compared with a model that tries every round of thousands of sections of up to eight players. It's also run on whole tournaments of up to 41 players, and on a few sections of up to 1,999.
+- That a forced round changes the fewest boards, the order of the boards, and that tied players are ranked in the call's order.
+- The names in a shortage, and the words of each `message`.
+- Reading and writing JSON, and that a reply goes to the connection that asked.
+- Deadlines, progress, shutdown, waits for memory and the `busy` reply that ends one.
+- That easy sections don't wait for awkward ones. This is timed on the built server, with sections of up to 520 players beside 48 of 1,999.
+
+**Not tested:** the `busy` reply to too many connections or overloaded helper threads, and a wait for memory to read a call.
 
 ## The code
 - src/main.stet, talk.stet, protocol.stet and request.stet serve connections and read calls.
-- src/desk.stet and timer.stet run a search in slices until its deadline.
-- src/section.stet, colors.stet, seating.stet and round.stet have the rules, and turn a section into a graph.
+- src/desk.stet and timer.stet run a search in slices until its deadline, and lane.stet decides where each slice waits.
+- src/section.stet, colors.stet, measures.stet, seating.stet and round.stet have the rules, and turn a section into a graph.
 - src/pairing.stet, shortage.stet and explanation.stet turn results into the arbiter's terms.
+- src/proofs/ has the lemmas that carry the search's findings to the boards of a round. `is_honest` in desk.stet states what's proved of a reply.
 - src/matching/ knows nothing of chess. It has the search, and the checks of its evidence in obstacle.stet and bound.stet.

@@ -7,7 +7,7 @@ import ./round { Round, is_answer, is_best, is_impossible }
 import ./section { Names, Player, Section }
 import ./timer { Timer }
 
-// Rules 1 to 6 of NOTES.md, and the truth of a reason. `forced` is the pair that was asked about.
+// Rules 1 to 6 and 8 of NOTES.md. `forced` is the pair that was asked about.
 spec fn is_honest(reply: Reply, players: [Player], forced: Names?) -> Bool {
   match reply {
     :paired(found) => forced is none and is_best(players, none, found)

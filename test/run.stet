@@ -118,7 +118,7 @@ fn try_a_busy_day(port: net.Port) {
 
   for edit arbiter in waiting { _ = arbiter.expect_answer("progress") }
 
-  // Sharing the cores makes them about twice as slow, and queueing behind the others far slower.
+  // Sharing the cores makes them up to twice as slow, and queueing behind the others far slower.
   beside = time_ordinary_sections(port)
   Log.line("ordinary sections took {alone} alone, and {beside} beside awkward ones")
   if beside > alone * 8 { panic("ordinary sections waited for awkward ones") }
