@@ -62,7 +62,7 @@ Of equally good forced rounds, `what_if` shows one that changes the fewest board
 The search is Edmonds' blossom algorithm, which is exact. An ordinary section takes a few milliseconds with 200 players, and a quarter of a second with 2,000. The most awkward that we could construct takes 17 seconds. A `what_if` takes twice as long.
 
 ## Busy days
-A section of up to 128 players is paired as soon as it's read. Larger ones take turns on helper threads, in three lanes: up to 512 players, up to 1,024, and the rest. A search that goes on for long moves to a heavier lane, and each only queues behind its own lane. On four cores, beside 48 sections of 1,999 players, one of 129 takes about 5 ms and one of 1,000 about 120 ms.
+A section of up to 128 players is paired as soon as it's read. Larger ones take turns on helper threads, in three lanes: up to 512 players, up to 1,024, and the rest. A search that goes on for long moves to a heavier lane, and each only queues behind its own lane. On four cores, beside 48 sections of 1,999 players, one of 129 takes about 5 ms and one of 1,000 about 150 ms.
 
 `STET_MEMORY=2G` sets a memory limit. A `pair` of 2,000 players reserves 64 MB and a `what_if` twice that, and a call waits until its share is free. So while memory is short, a section of more than about 45 players can be delayed by larger ones.
 

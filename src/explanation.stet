@@ -2,7 +2,7 @@
 import ./measures { Measured, Measures, sit_out_points, total_gaps, total_unmet }
 import ./pairing { Board, Pairing, has_board, keeps_rules }
 import ./round { is_best, is_impossible }
-import ./section { Color, Names, Player, PlayerId, Score, have_met, seat_of }
+import ./section { Color, Names, Player, PlayerId, have_met, seat_of }
 import ./shortage { Shortage }
 
 pub table Reason   | wording: Str {
