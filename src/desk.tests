@@ -171,3 +171,15 @@ test "whole tournaments are paired until no round is left" {
   expect size / 2 <= rounds <= size
   expect ask(roster) is :impossible(why) and model.is_convincing(why, roster, [])
 }
+
+test "a what-if moves the sit-out if that changes fewer boards" {
+  var roster = newcomers(7)
+  roster[2] = player("p2", 0, "w:p1")
+
+  // The best round is p1-p6, p5-p2 and p3-p4. Since p1 and p2 have met, one of them has to take
+  // p0's sit-out, or else the third board is broken up too.
+  expect ask(roster, ["p6", "p5"]) is :explained(told)
+    and told.changes?.size == 5
+    and told.forced is some(forced)
+    and model.has_pair(forced.pairing, "p3", "p4")
+}
