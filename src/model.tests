@@ -47,10 +47,10 @@ pub fn has_pair(round: Pairing, a: Str, b: Str) -> Bool {
   )
 }
 
-// How many of a round's boards, and its sit-out, aren't in `usual`.
-pub fn novelty(usual: Pairing, round: Pairing) -> Int {
-  round.boards.count(board => not has_pair(usual, board.white, board.black))
-    + Int(round.sit_out != usual.sit_out)
+// How many of a round's boards aren't in `usual`, and then whether someone else sits out.
+pub fn novelty(usual: Pairing, round: Pairing) -> (Int, Bool) {
+  boards = round.boards.count(board => not has_pair(usual, board.white, board.black))
+  (boards, round.sit_out != usual.sit_out)
 }
 
 // The sitter's score, the squared gaps and the unmet needs for colors. Less is better.

@@ -83,3 +83,28 @@ test "a forced pair gets the best round that has it, and of those the one that c
 
   expect possible > 200
 }
+
+// With equal scores and few games, many forced rounds are equally good.
+test "of many tied rounds, the forced one changes the fewest boards, and then keeps the sit-out" {
+  var rng = random.new(8)
+  for _ in 0..60 {
+    size = 6 + rng.below(2)
+    roster = List.filled_by(size, at => {
+      games = if rng.below(4) == 0 { "w:p{(at + 1 + rng.below(size - 1)) % size}" } else { "" }
+      player("p{at}", 0, games)
+    })
+
+    usual = Round(Frozen.of(Section(roster))).advanced(Int.max_value())
+    :paired(before) = usual.outcome() else continue
+    ranked = model.legal_rounds(roster)
+      .sorted_by(round => (model.badness(roster, round), model.novelty(before, round)))
+    for at, one in roster {
+      for other in roster[at + 1..] {
+        least = ranked.first_where(round => model.has_pair(round, one.id, other.id)) else continue
+        expect usual.forcing([one.id, other.id]).advanced(Int.max_value()).outcome()
+            is :paired(found)
+          and model.novelty(before, found) == model.novelty(before, least)
+      }
+    }
+  }
+}
