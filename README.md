@@ -57,7 +57,7 @@ Among the legal rounds, it has the least of each of these measures in turn:
 2. `squared_gaps`: the sum of each board's score gap, squared.
 3. `color_clashes`: the sum of the needs for a color that go unmet. A need is 9 for a player who is two or more games behind in that color, or else had the other one twice running. Otherwise it's 3 for being one game behind, and 1 for simply alternating.
 
-Of equally good forced rounds, `what_if` shows one that changes the fewest boards.
+Of equally good forced rounds, `what_if` shows one that changes the fewest boards, and then keeps the sit-out if it can.
 
 The search is Edmonds' blossom algorithm, which is exact. An ordinary section takes a few milliseconds with 200 players, and a quarter of a second with 2,000. The most awkward that we could construct takes 17 seconds. A `what_if` takes twice as long.
 

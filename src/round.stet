@@ -82,7 +82,7 @@ pub fn Round.forcing(self, pair: Names) -> Round {
 
   usual = @best() else panic("a pair is only forced on a round that has been paired")
   (one, other) = (@seat_for(pair[0]), @seat_for(pair[1]))
-  narrowed = seating.forcing(@search.graph.value, one, other, usual)
+  narrowed = seating.forcing(@search.graph.value, one, other, usual, @section.players.size)
   Round { section: @section, forced: pair, search: Search(narrowed) }
 }
 

@@ -100,13 +100,16 @@ pub fn graph_for(players: [Player]) -> Graph {
   Graph { costs }
 }
 
-// It leaves room below a cost for a count of the pairs that were changed.
-pub const tie_scale = max_boards + 1
+// It leaves room below a cost for a count of the players who were moved.
+pub const tie_scale = max_players + 1
 
 // The same graph, except that seats a and b can only be paired with each other. Ties go to the
-// matching that keeps the most pairs of `usual`. That raises the dearest round to about 6 * 10^17,
-// and the search needs an Int to hold eight times as much.
-pub fn forcing(graph: Graph, a: Seat, b: Seat, usual: [Seat]) -> Graph {
+// matching that moves the fewest players from their places in `usual`. A new board moves two and a
+// new sit-out one, so that also changes the fewest boards.
+//
+// This raises the dearest round to 1.16 * 10^18. No price or discount in the search is more than
+// twice its round's cost, so no sum is more than six times that, which an Int can hold.
+pub fn forcing(graph: Graph, a: Seat, b: Seat, usual: [Seat], player_count: Size) -> Graph {
   require a < graph.size(), b < graph.size()
   claim every mates: List<Seat> {
     is_perfect(result, mates) == (is_perfect(graph, mates) and mates[a] == b)
@@ -114,7 +117,7 @@ pub fn forcing(graph: Graph, a: Seat, b: Seat, usual: [Seat]) -> Graph {
 
   claim every mates: List<Seat> {
     if is_perfect(result, mates) {
-      0 <= twice_total(result, mates) - tie_scale * twice_total(graph, mates) <= mates.size
+      0 <= twice_total(result, mates) - tie_scale * twice_total(graph, mates) <= 2 * mates.size
     }
   }
 
@@ -124,7 +127,8 @@ pub fn forcing(graph: Graph, a: Seat, b: Seat, usual: [Seat]) -> Graph {
     if splits_pair or not graph.has_edge(u, v) {
       no_edge
     } else {
-      tie_scale * graph.costs[u][v] + Int(usual[u] != v)
+      moved = if usual[u] == v { 0 } else { Int(u < player_count) + Int(v < player_count) }
+      tie_scale * graph.costs[u][v] + moved
     }
   }))
 
