@@ -153,6 +153,22 @@ fn try_taking_turns_at_memory(port: net.Port) {
   stop(server)
 }
 
+// The awkward searches need six times the server's memory between them.
+fn try_an_easy_section_when_memory_is_short(port: net.Port) {
+  server = start_server(port, memory: "256M")
+  awkward = ladder(largest_odd_section, 5)
+  var waiting = List<Arbiter>()
+  for _ in 0..24 {
+    waiting.push(call(port, `"call":"pair","deadline_ms":600000`, awkward))
+  }
+
+  _ = waiting[0].expect_answer("progress")
+  var easy = call(port, `"call":"pair","deadline_ms":2000`, ordinary(129))
+  _ = easy.expect_answer("paired")
+  waiting.clear()
+  stop(server)
+}
+
 // There's never memory for the largest search. The server takes 30 s to give up on it, so
 // `meanwhile` runs during that wait.
 fn try_too_little_memory<E>(port: net.Port, meanwhile: fn() fails E) {
@@ -212,6 +228,7 @@ fn try_with_ample_memory(port: net.Port) {
 fn main() {
   port = settings.port("PORT") else panic("PORT isn't set")
   try_too_little_memory(port, meanwhile: () => {
+    try_an_easy_section_when_memory_is_short(port + 3)
     try_with_ample_memory(port + 1)
     try_taking_turns_at_memory(port + 2)
   })
