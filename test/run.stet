@@ -107,16 +107,20 @@ fn time_ordinary_sections(port: net.Port) -> Duration {
 }
 
 // The awkward calls hang up when this returns.
-fn try_a_busy_day(port: net.Port) {
+fn try_a_busy_day(port: net.Port, awkward_count: Size) {
   alone = time_ordinary_sections(port)
 
   awkward = ladder(largest_odd_section, 5)
   var waiting = List<Arbiter>()
-  for _ in 0..48 {
-    waiting.push(call(port, `"call":"pair","deadline_ms":600000`, awkward))
+  sent = Clock.monotonic()
+  for number in 0..awkward_count {
+    arbiter = call(port, `"call":"pair","deadline_ms":600000`, awkward)
+    if number % 2 == 1 { net.Net.shutdown(arbiter.socket) }  // It has no more calls, but listens.
+    waiting.push(arbiter)
   }
 
   for edit arbiter in waiting { _ = arbiter.expect_answer("progress") }
+  if Clock.monotonic() - sent > 20s { panic("an awkward section reported no progress") }
 
   // Sharing the cores makes them up to twice as slow, and queueing behind the others far slower.
   beside = time_ordinary_sections(port)
@@ -132,6 +136,13 @@ fn try_a_busy_day(port: net.Port) {
   var hurried = call(port, `"call":"pair","deadline_ms":300`, awkward)
   _ = hurried.expect_answer("out_of_time")
   if Clock.monotonic() - started > 6s { panic("a deadline was missed") }
+}
+
+// A day goes as it does with ample memory, though the awkward searches need six times the limit.
+fn try_a_busy_day_within(port: net.Port, memory: Setting, awkward_count: Size) {
+  server = start_server(port, memory)
+  try_a_busy_day(port, awkward_count)
+  stop(server)
 }
 
 // There's memory for one of these searches at a time, so the others have to wait for it.
@@ -150,22 +161,6 @@ fn try_taking_turns_at_memory(port: net.Port) {
     if boards != largest_odd_section / 2 { panic("a player has no board") }
   }
 
-  stop(server)
-}
-
-// The awkward searches need six times the server's memory between them.
-fn try_an_easy_section_when_memory_is_short(port: net.Port) {
-  server = start_server(port, memory: "256M")
-  awkward = ladder(largest_odd_section, 5)
-  var waiting = List<Arbiter>()
-  for _ in 0..24 {
-    waiting.push(call(port, `"call":"pair","deadline_ms":600000`, awkward))
-  }
-
-  _ = waiting[0].expect_answer("progress")
-  var easy = call(port, `"call":"pair","deadline_ms":2000`, ordinary(129))
-  _ = easy.expect_answer("paired")
-  waiting.clear()
   stop(server)
 }
 
@@ -213,7 +208,7 @@ fn stop(take server: exec.Child) {
 
 fn try_with_ample_memory(port: net.Port) {
   server = start_server(port, memory: "8G")
-  try_a_busy_day(port)
+  try_a_busy_day(port, awkward_count: 48)
   try_largest_calls(port)
 
   // This is the slowest call that we know of, and takes far longer than a shutdown allows.
@@ -228,7 +223,9 @@ fn try_with_ample_memory(port: net.Port) {
 fn main() {
   port = settings.port("PORT") else panic("PORT isn't set")
   try_too_little_memory(port, meanwhile: () => {
-    try_an_easy_section_when_memory_is_short(port + 3)
+    try_a_busy_day_within(port + 3, memory: "128M", awkward_count: 12)
+    try_a_busy_day_within(port + 3, memory: "256M", awkward_count: 24)
+    try_a_busy_day_within(port + 3, memory: "512M", awkward_count: 48)
     try_with_ample_memory(port + 1)
     try_taking_turns_at_memory(port + 2)
   })
