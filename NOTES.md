@@ -23,7 +23,8 @@
 - Players are ranked by score, and then by their order in the call. Boards are listed by their higher-ranked player.
 - The same call always gets the same answer, unless its time runs out.
 - A `what_if` on a section with no legal round is answered `impossible`, unless the pair is a rematch or has an inactive player.
-- A deadline counts from when the whole call has arrived. When the server is short of memory, a large call waits without progress reports, and if it couldn't be read in time, its `out_of_time` comes late.
-- A call that has waited 30 to 60 seconds for memory, and still has time, is answered `busy`. That includes one that could never fit in the server's memory limit.
+- A deadline counts from when the whole call has been read. If it couldn't be decoded in time, its `out_of_time` comes late.
+- A search waits for memory until its deadline, and meanwhile reports progress with nobody placed. It's answered `busy` if the sections that are already waiting fill three sixteenths of the memory limit.
+- A call that needs over half of the memory limit is answered `too_large` at once.
 - A shutdown gives searches about three seconds to finish, and answers the rest with `shutting_down`.
 - A connection that's silent for a minute between calls is closed.

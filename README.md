@@ -41,7 +41,7 @@ A connection's calls are answered in order. **To pair many sections at once, ope
 | `impossible` | No legal round exists. Each of the `groups` has an odd size, so it needs an opponent from outside, and there are too few `outsiders` that they may still play. A `null` stands for the sit-out, and `message` says it in words |
 | `out_of_time` | The deadline came during `stage`. `best_so_far`, if it's there, is a legal round that may not be the best. For `what_if` it has the pair |
 | `explained` | The answer to `what_if`, with a `reason` and a `message` |
-| `error` | A `code` and a `message`. After `bad_section` the connection stays open. It closes after `bad_call`, `too_long` (over 16 MiB), `busy` and `shutting_down` |
+| `error` | A `code` and a `message`. After `bad_section` and `too_large` (for the server's memory limit) the connection stays open. It closes after `bad_call`, `too_long` (over 16 MiB), `busy` and `shutting_down` |
 
 The stages are `any_pairing` and `best_pairing`, and then for `what_if`, `any_forced_pairing` and `best_forced_pairing`.
 
@@ -64,7 +64,7 @@ The search is Edmonds' blossom algorithm, which is exact. An ordinary section ta
 ## Busy days
 A section of up to 128 players is paired as soon as it's read. Larger ones take turns on helper threads, in three lanes: up to 512 players, up to 1,024, and the rest. A search that goes on for long moves to a heavier lane, and each only queues behind its own lane. On four cores, beside 48 sections of 1,999 players, one of 129 takes about 5 ms and one of 1,000 about 150 ms.
 
-`STET_MEMORY=2G` sets a memory limit. A `pair` of 2,000 players reserves 64 MB and a `what_if` twice that, and a call waits until its share is free. So while memory is short, a section of more than about 45 players can be delayed by larger ones.
+`STET_MEMORY=2G` sets a memory limit. A search of more than 128 players waits until its share is free, and each lane leaves room for the lighter ones. A `pair` of 2,000 players needs about 65 MB and a `what_if` twice that. Sections of over 1,024 players get a quarter of the limit between them, so allow 256 MB for each such `pair` that should be searched at the same time.
 
 ## What's proved, and what's tested
 **Proved,** from the decoded call to the reply that's handed to the JSON writer, for sections of every allowed size:
@@ -83,14 +83,14 @@ A section of up to 128 players is paired as soon as it's read. Larger ones take 
 - That a forced round changes the fewest boards, the order of the boards, and that tied players are ranked in the call's order.
 - The names in a shortage, and the words of each `message`.
 - Reading and writing JSON, and that a reply goes to the connection that asked.
-- Deadlines, progress, shutdown, waits for memory and the `busy` reply that ends one.
-- That easy sections don't wait for awkward ones. This is timed on the built server, with sections of up to 520 players beside 48 of 1,999.
+- Deadlines, progress, shutdown, and how memory is shared.
+- That easy sections don't wait for awkward ones. This is timed on the built server, with sections of up to 520 players beside up to 48 of 1,999, at memory limits from 128 MB up.
 
-**Not tested:** the `busy` reply to too many connections or overloaded helper threads, and a wait for memory to read a call.
+**Not tested:** the `busy` reply, and a wait for memory to read a call.
 
 ## The code
 - src/main.stet, talk.stet, protocol.stet and request.stet serve connections and read calls.
-- src/desk.stet and timer.stet run a search in slices until its deadline, and lane.stet decides where each slice waits.
+- src/desk.stet and timer.stet run a search in slices until its deadline. lane.stet decides where each slice waits, and memory.stet when a search may start.
 - src/section.stet, colors.stet, measures.stet, seating.stet and round.stet have the rules, and turn a section into a graph.
 - src/pairing.stet, shortage.stet and explanation.stet turn results into the arbiter's terms.
 - src/proofs/ has the lemmas that carry the search's findings to the boards of a round. `is_honest` in desk.stet states what's proved of a reply.

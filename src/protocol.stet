@@ -27,7 +27,7 @@ pub data WhatIfCall {
 pub type Call = pair(PairCall) | what_if(WhatIfCall)
 pub Call is Json { tag = :member("call") }
 
-pub type ErrorCode = bad_call | bad_section | too_long | busy | shutting_down
+pub type ErrorCode = bad_call | bad_section | too_long | too_large | busy | shutting_down
 pub data Refusal { code: ErrorCode, message: Text }
 
 pub type Stage = any_pairing | best_pairing | any_forced_pairing | best_forced_pairing

@@ -1,6 +1,8 @@
 // A call that has been read and checked.
 import json
 import ./explanation { Reason, ban_on }
+import ./lane
+import ./memory { Need }
 import ./protocol { Call, DeadlineMs, SectionName }
 import ./section { Mistake, Names, Player, Section }
 
@@ -98,13 +100,21 @@ fn question_about(names: Names, ranked: Section) -> Question fails Mistake {
   :what_if(names)
 }
 
-// In bytes: a cost for every two players in each search, and as much again to work in.
-pub fn Request.memory_needed(self) -> Int {
+// It's none if the call is answered at once, and so holds no memory while others run.
+pub fn Request.memory_needed(self) -> Need? {
   search_count = match @question {
-    :forbidden(_, _) => 0
+    :forbidden(_, _) => return none
     :best_round => 1
     :what_if(_) => 2
   }
 
-  search_count * 16 * @section.players.size.pow(2)
+  players = @section.players
+  first_lane = lane.for_search(players.size, turns_taken: 0)
+  if first_lane is :in_place { return none }
+  Need {
+    lane: first_lane,
+    section: players.sum(player => 256 + player.games.sum(game => 48 + game.opponent.size)),
+    // A cost for every two players in each search, and as much again to work in.
+    search: search_count * 16 * players.size.pow(2),
+  }
 }

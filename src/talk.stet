@@ -4,7 +4,8 @@ import tasks
 import server/listener
 import ./desk
 import ./lane
-import ./protocol
+import ./memory { Memory, Place }
+import ./protocol { Progress, Reply }
 import ./request { Fault, Request }
 import ./timer { Timer }
 
@@ -31,7 +32,11 @@ pub fn handle_connection(edit connection: listener.Connection) {
       if fault is :bad_call(_) { return } else { continue }
     }
 
-    serve_request(edit connection, asked, arrived)
+    serve_request(edit connection, asked, arrived) catch memory.Refusal(why) {
+      if why is :full { fail listener.EndReason.full }
+      message = "the server's memory limit is too low for this call"
+      connection.send(protocol.error(:too_large, message).line(asked.name))
+    }
   }
 }
 
@@ -49,15 +54,7 @@ fn serve_request(edit connection: listener.Connection, asked: Request, arrived: 
 
   var clock = Timer(arrived, asked.deadline, asked.section.players.size)
 
-  // If the deadline passes during this wait, the desk says so without starting a search.
-  tasks.limit_waits(
-    clock.left(),
-    () => connection.reserve_memory(asked.memory_needed()),
-  ) catch why {
-    if clock.left() > 0s { fail why }
-  }
-
-  reply = desk.answer(asked, edit clock, progress => {
+  reply = answer_with_memory(asked, edit clock, progress => {
     connection.send(protocol.Reply.progress(progress).line(asked.name))
     connection.flush()  // If the arbiter has hung up, this soon fails and ends the search.
   }) catch timer.Interruption(why) {
@@ -67,6 +64,23 @@ fn serve_request(edit connection: listener.Connection, asked: Request, arrived: 
 
   connection.send(reply.line(asked.name))
   connection.flush()  // The answer mustn't wait for the search of a call that's queued behind it.
+}
+
+// The memory is given back before the reply is sent, since the arbiter may be slow to read it.
+fn answer_with_memory<E>(asked: Request, edit clock: Timer, report: fn(Progress) fails E) -> Reply {
+  need = asked.memory_needed() else return desk.answer(asked, edit clock, report)
+  place = Memory.join(need)
+
+  // If the deadline passes during this wait, the desk says so without starting a search.
+  while not place.wait_for_room(min(clock.left(), clock.pace.report_every)) and clock.left() > 0s {
+    if tasks.is_canceled() { fail timer.Interruption.canceled }
+    if clock.take_report_turn() {
+      players = asked.section.players.size
+      report(Progress { stage: :any_pairing, placed: 0, players, elapsed_ms: clock.elapsed().ms() })
+    }
+  }
+
+  desk.answer(asked, edit clock, report)
 }
 
 // The listener calls this whenever a connection ends, unless handle_connection returned normally.

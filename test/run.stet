@@ -13,8 +13,13 @@ unique type Arbiter { socket: net.Conn, lines: streams.LineReader }
 
 fn call(port: net.Port, fields: Str, players: [Text]) -> Arbiter {
   socket = net.connect("127.0.0.1", port)
-  socket.add((`{"section":"A",` + fields + `,"players":[` + players.join(",") + "]}\n").bytes)
-  Arbiter { socket, lines: streams.LineReader.new_fail_fast(16 << 20) }
+  arbiter = Arbiter { socket, lines: streams.LineReader.new_fail_fast(16 << 20) }
+  arbiter.send(fields, players)
+  arbiter
+}
+
+fn Arbiter.send(self, fields: Str, players: [Text]) {
+  @socket.add((`{"section":"A",` + fields + `,"players":[` + players.join(",") + "]}\n").bytes)
 }
 
 fn Arbiter.next_reply(edit self) -> json.Doc {
@@ -164,27 +169,36 @@ fn try_taking_turns_at_memory(port: net.Port) {
   stop(server)
 }
 
-// There's never memory for the largest search. The server takes 30 s to give up on it, so
-// `meanwhile` runs during that wait.
-fn try_too_little_memory<E>(port: net.Port, meanwhile: fn() fails E) {
-  server = start_server(port, memory: "64M")
-  players = ordinary(largest_odd_section)
-  var patient = call(port, `"call":"pair","deadline_ms":600000`, players)
+// The others hold the memory for far longer than the hurried call can wait.
+fn try_a_deadline_while_waiting_for_memory(port: net.Port) {
+  server = start_server(port, memory: "128M")
+  awkward = ladder(largest_odd_section, 5)
+  var ahead = List<Arbiter>()
+  for _ in 0..5 {
+    ahead.push(call(port, `"call":"pair","deadline_ms":600000`, awkward))
+  }
+
+  for edit arbiter in ahead { _ = arbiter.expect_answer("progress") }
 
   started = Clock.monotonic()
-  var hurried = call(port, `"call":"pair","deadline_ms":1000`, players)
+  var hurried = call(port, `"call":"pair","deadline_ms":1000`, awkward)
   if hurried.expect_answer("out_of_time").at("stage").text() != "any_pairing" {
     panic("a search started without its memory")
   }
 
   if not (1s <= Clock.monotonic() - started <= 6s) { panic("a wait didn't end at its deadline") }
+  ahead.clear()
+  stop(server)
+}
 
-  var easy = call(port, `"call":"pair","deadline_ms":5000`, ordinary(129))
-  _ = easy.expect_answer("paired")
+// There's never memory for the largest search, so waiting or trying again wouldn't help.
+fn try_too_little_memory(port: net.Port) {
+  server = start_server(port, memory: "64M")
+  var arbiter = call(port, `"call":"pair","deadline_ms":1000`, ordinary(largest_odd_section))
+  if arbiter.expect_answer("error").at("code").text() != "too_large" { panic("the wrong error") }
 
-  meanwhile()
-  if patient.expect_answer("error").at("code").text() != "busy" { panic("the wrong error") }
-  if patient.socket.next_line(edit patient.lines) { panic("a busy server stayed on the line") }
+  arbiter.send(`"call":"pair","deadline_ms":5000`, ordinary(129))
+  _ = arbiter.expect_answer("paired")
   stop(server)
 }
 
@@ -222,11 +236,11 @@ fn try_with_ample_memory(port: net.Port) {
 
 fn main() {
   port = settings.port("PORT") else panic("PORT isn't set")
-  try_too_little_memory(port, meanwhile: () => {
-    try_a_busy_day_within(port + 3, memory: "128M", awkward_count: 12)
-    try_a_busy_day_within(port + 3, memory: "256M", awkward_count: 24)
-    try_a_busy_day_within(port + 3, memory: "512M", awkward_count: 48)
-    try_with_ample_memory(port + 1)
-    try_taking_turns_at_memory(port + 2)
-  })
+  try_with_ample_memory(port)
+  try_a_busy_day_within(port + 1, memory: "128M", awkward_count: 12)
+  try_a_busy_day_within(port + 1, memory: "256M", awkward_count: 24)
+  try_a_busy_day_within(port + 1, memory: "512M", awkward_count: 48)
+  try_taking_turns_at_memory(port + 2)
+  try_a_deadline_while_waiting_for_memory(port + 2)
+  try_too_little_memory(port + 2)
 }

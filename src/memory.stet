@@ -1,0 +1,92 @@
+// Shares the server's memory among the calls. A search holds its share until it ends.
+//
+// The listener's reserve_memory doesn't do for this. It has one queue for easy and awkward sections
+// alike, and a reservation ends with the first progress report.
+import tasks
+import ./lane { Lane }
+
+// In bytes. A call that's waiting to search already holds its `section`.
+pub data Need { lane: Lane, section: Size, search: Size }
+
+fn Need.total(self) -> Int { @section + @search }
+
+// A search starts if all the searches then fit under its lane's ceiling, so a heavier lane always
+// leaves room for the lighter ones. The ceilings are low because, as measured, the helper threads
+// stop running jobs side by side once about half of the limit is in use.
+table ceiling(lane: Lane, limit: Size) -> Size {
+  :heavy              | _ => limit / 4
+  :medium             | _ => limit / 8 * 3
+  :light or :in_place | _ => limit / 16 * 7
+}
+
+pub type Refusal = too_large | full
+
+data Entry { ticket: Int, need: Need }
+
+pub type Ledger {
+  limit: Size,
+  running: List<Entry> = [],
+  waiting: List<Entry> = [],  // oldest first
+  last_ticket: Int = 0,
+}
+
+pub shared port Memory = Ledger { join, leave, is_running }
+
+// A call's place in the queue, and then its share of memory. Dropping it gives that up.
+pub unique type Place { ticket: Int } cleanup give_up(ticket)
+
+const room_freed = tasks.Notify.new()
+
+pub fn Ledger.new(limit: Size) -> Ledger { Ledger { limit } }
+
+fn Ledger.join(edit self, need: Need) -> Place fails Refusal {
+  if need.total() > @limit / 2 { fail Refusal.too_large }
+  @last_ticket += 1
+  entry = Entry { ticket: @last_ticket, need }
+  if @has_room_for(need) and @next_in(need.lane) is none {
+    @running.push(entry)
+  } else if @is_full() {
+    fail Refusal.full
+  } else {
+    @waiting.push(entry)
+  }
+
+  Place { ticket: entry.ticket }
+}
+
+fn Ledger.leave(edit self, ticket: Int) {
+  @running.retain(entry => entry.ticket != ticket)
+  @waiting.retain(entry => entry.ticket != ticket)
+
+  // The lightest lane goes first.
+  for lane in Lane.all {
+    while @next_in(lane) is some(next) and @has_room_for(@waiting[next].need) {
+      @running.push(@waiting.remove(next))
+    }
+  }
+}
+
+fn Ledger.next_in(self, lane: Lane) -> Size? {
+  @waiting.find_where(entry => entry.need.lane == lane)
+}
+
+fn Ledger.has_room_for(self, need: Need) -> Bool {
+  @running.sum(entry => @share_for(entry.need)) + @share_for(need) <= ceiling(need.lane, @limit)
+}
+
+// A search that's too large for its lane's ceiling starts when no other is running.
+fn Ledger.share_for(self, need: Need) -> Int { min(need.total(), ceiling(need.lane, @limit)) }
+
+fn Ledger.is_running(self, ticket: Int) -> Bool { @running.any(entry => entry.ticket == ticket) }
+
+fn Ledger.is_full(self) -> Bool { @waiting.sum(entry => entry.need.section) > @limit / 16 * 3 }
+
+fn give_up(ticket: Int) {
+  Memory.leave(ticket)
+  room_freed.wake_all()
+}
+
+// Returns whether the search may start, after waiting up to `time` for that.
+pub fn Place.wait_for_room(self, time: Duration) -> Bool {
+  room_freed.wait_until(time, () => Memory.is_running(@ticket))
+}

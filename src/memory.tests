@@ -1,0 +1,83 @@
+import sim
+import tasks
+
+const limit = 1600
+
+type Bytes = u16 where 1 <= it <= 900
+type Step = join(Lane, Bytes) | leave(u8)
+
+fn need(lane: Lane, search: Size, section: Size = 0) -> Need { Need { lane, section, search } }
+
+test "searches never overfill memory, and only wait when they have to" (steps: List<Step>) {
+  with Memory = Ledger(limit) {
+    var places = List<(Place, Need)>()
+    for step in steps {
+      match step {
+        :join(lane, bytes) => {
+          asked = need(lane, Size(bytes))
+          place = Memory.join(asked) catch why {
+            expect why == :too_large and bytes > 800
+            continue
+          }
+
+          expect bytes <= 800
+          places.push((place, asked))
+        }
+        :leave(which) => if places.size > 0 { _ = places.remove(Size(which) % places.size) }
+      }
+
+      expect_fair(places.map(((place, asked)) => (asked, place.wait_for_room(0s))))
+    }
+  }
+}
+
+// `calls` has each call's need and whether it's running, oldest first.
+fn expect_fair(calls: [(Need, Bool)]) {
+  held = calls.sum(((asked, is_running)) => if is_running { asked.search } else { 0 })
+  expect held <= 1100
+  expect calls.size == 0 or held > 0
+
+  for index, (asked, is_running) in calls {
+    if is_running { continue }
+    expect not calls[index..].any(
+      ((later, has_started)) => has_started and later.lane == asked.lane
+    )
+
+    // A small search never waits just for those of heavier lanes.
+    if asked.search <= 100 and asked.lane is :light | :medium {
+      expect calls.count(((other, _)) => Int(other.lane) <= Int(asked.lane)) > 1
+    }
+  }
+}
+
+test "calls that come at once take turns, and an easy one goes past them" {
+  sim.set_max_delay(0ms)
+  with Memory = Ledger(limit) {
+    started = Clock.monotonic()
+    needs = [need(:heavy, 700), need(:heavy, 300), need(:heavy, 100), need(:light, 100)]
+    waits = tasks.map_index(needs.size, index => {
+      _ = tasks.sleep(1s * index)
+      place = Memory.join(needs[index])
+      expect place.wait_for_room(1m)
+      waited = Clock.monotonic() - started
+      _ = tasks.sleep(10s)
+      waited
+    })
+
+    expect waits == [0s, 10s, 13s, 3s]  // The third only fits once the easy one has gone too.
+  }
+}
+
+test "a full queue turns away a call that would have to wait, and no other" {
+  with Memory = Ledger(limit) {
+    running = Memory.join(need(:heavy, 400))
+    var waiting = List<Place>()
+    for _ in 0..4 { waiting.push(Memory.join(need(:heavy, 300, section: 100))) }
+
+    expect Memory.join(need(:heavy, 1)) fails Refusal.full
+    expect Memory.join(need(:light, 100)).wait_for_room(0s)
+    _ = waiting.pop()
+    expect Memory.join(need(:heavy, 1)) succeeds
+    expect running.wait_for_room(0s)
+  }
+}
