@@ -6,6 +6,7 @@ import json
 import net
 import settings
 import streams
+import tasks
 
 const largest_odd_section = 1999
 
@@ -191,6 +192,18 @@ fn try_a_deadline_while_waiting_for_memory(port: net.Port) {
   stop(server)
 }
 
+// Reading them all at once would take several times the server's memory.
+fn try_long_calls_at_once(port: net.Port) {
+  server = start_server(port, memory: "256M")
+  players = clique(1000)
+  tasks.each_index(12, _ => {
+    var arbiter = call(port, `"call":"pair","deadline_ms":600000`, players)
+    _ = arbiter.expect_answer("impossible")
+  })
+
+  stop(server)
+}
+
 // There's never memory for the largest search, so waiting or trying again wouldn't help.
 fn try_too_little_memory(port: net.Port) {
   server = start_server(port, memory: "64M")
@@ -236,6 +249,7 @@ fn try_with_ample_memory(port: net.Port) {
 
 fn main() {
   port = settings.port("PORT") else panic("PORT isn't set")
+  try_long_calls_at_once(port + 3)
   try_with_ample_memory(port)
   try_a_busy_day_within(port + 1, memory: "128M", awkward_count: 12)
   try_a_busy_day_within(port + 1, memory: "256M", awkward_count: 24)
