@@ -65,11 +65,11 @@ fn ordinary(size: Size) -> List<Text> {
   )
 }
 
-// The lowest 950 have all met each other, which takes nearly 16 MiB to say.
-fn clique(size: Size) -> List<Text> {
+// The lowest `members` have all met each other. For 950, that takes nearly 16 MiB to say.
+fn clique(size: Size, members: Size = 950) -> List<Text> {
   List.filled_by(
     size,
-    id => player(id, id / 5, List.filled_by(if id < 950 { id } else { 0 }, other => other)),
+    id => player(id, id / 5, List.filled_by(if id < members { id } else { 0 }, other => other)),
   )
 }
 
@@ -192,16 +192,22 @@ fn try_a_deadline_while_waiting_for_memory(port: net.Port) {
   stop(server)
 }
 
-// Reading them all at once would take several times the server's memory.
-fn try_long_calls_at_once(port: net.Port) {
-  server = start_server(port, memory: "256M")
-  players = clique(1000)
-  tasks.each_index(12, _ => {
-    var arbiter = call(port, `"call":"pair","deadline_ms":600000`, players)
-    _ = arbiter.expect_answer("impossible")
-  })
-
+// Each arbiter gets their own answer, though reading all of the calls at once would take more
+// memory than the server has. The lines are of every size from 170 KB to 16 MB, apart and mixed.
+fn try_long_calls_at_once(port: net.Port, memory: Setting) {
+  server = start_server(port, memory)
+  sections = [100, 150, 230, 330, 480, 680, 950].map(members => clique(members + 20, members))
+  for players in sections { call_at_once(port, [players], arbiter_count: 12) }
+  call_at_once(port, sections, arbiter_count: 49)
   stop(server)
+}
+
+fn call_at_once(port: net.Port, cliques: [List<Text>], arbiter_count: Size) {
+  tasks.each_index(arbiter_count, number => {
+    var arbiter = call(port, `"call":"pair","deadline_ms":600000`, cliques[number % cliques.size])
+    shortage = arbiter.expect_answer("impossible")
+    if shortage.at("outsiders").items().count() != 20 { panic("the wrong shortage") }
+  })
 }
 
 // There's never memory for the largest search, so waiting or trying again wouldn't help.
@@ -249,7 +255,8 @@ fn try_with_ample_memory(port: net.Port) {
 
 fn main() {
   port = settings.port("PORT") else panic("PORT isn't set")
-  try_long_calls_at_once(port + 3)
+  try_long_calls_at_once(port + 3, memory: "128M")
+  try_long_calls_at_once(port + 3, memory: "256M")
   try_with_ample_memory(port)
   try_a_busy_day_within(port + 1, memory: "128M", awkward_count: 12)
   try_a_busy_day_within(port + 1, memory: "256M", awkward_count: 24)
