@@ -23,7 +23,8 @@
 - Players are ranked by score, and then by their order in the call. Boards are listed by their higher-ranked player.
 - The same call always gets the same answer, unless its time runs out.
 - A `what_if` on a section with no legal round is answered `impossible`, unless the pair is a rematch or has an inactive player.
-- A deadline counts from when the whole call has been read. If it couldn't be decoded in time, its `out_of_time` comes late.
+- A deadline counts from when the whole call has been read, so a call that's queued behind another on its connection starts later. A wait for memory to read it counts too, but has no progress reports. If a call couldn't be read and decoded in time, its `out_of_time` comes late.
+- A call that has waited a minute or two for memory to be read is answered `busy`. One that takes five minutes to arrive is dropped, and a last line with no newline gets no reply.
 - A search waits for memory until its deadline, and meanwhile reports progress with nobody placed. It's answered `busy` if the sections that are already waiting fill three sixteenths of the memory limit.
 - A call that needs over half of the memory limit is answered `too_large` at once.
 - A shutdown gives searches about three seconds to finish, and answers the rest with `shutting_down`.

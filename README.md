@@ -66,6 +66,8 @@ A section of up to 128 players is paired as soon as it's read. Larger ones take 
 
 `STET_MEMORY=2G` sets a memory limit. A search of more than 128 players waits until its share is free, and each lane leaves room for the lighter ones. A `pair` of 2,000 players needs about 65 MB and a `what_if` twice that. Sections of over 1,024 players get a quarter of the limit between them, so allow 256 MB for each such `pair` that should be searched at the same time.
 
+A line of over 256 KiB also waits for memory before it's read, so while memory is short, a section with that much history can be delayed by larger ones.
+
 ## What's proved, and what's tested
 **Proved,** from the decoded call to the reply that's handed to the JSON writer, for sections of every allowed size:
 - A section is refused as `bad_section` only if it has a mistake. Otherwise exactly its active players are paired.
@@ -83,10 +85,10 @@ A section of up to 128 players is paired as soon as it's read. Larger ones take 
 - That a forced round changes the fewest boards, the order of the boards, and that tied players are ranked in the call's order.
 - The names in a shortage, and the words of each `message`.
 - Reading and writing JSON, and that a reply goes to the connection that asked.
-- Deadlines, progress, shutdown, and how memory is shared.
+- Deadlines, progress, shutdown, and how memory is shared among searches and long lines.
 - That easy sections don't wait for awkward ones. This is timed on the built server, with sections of up to 520 players beside up to 48 of 1,999, at memory limits from 128 MB up.
 
-**Not tested:** the `busy` reply, and a wait for memory to read a call.
+**Not tested:** that a full server sends `busy`. The decision that memory is full is tested, but not the reply, nor too many connections or overloaded helper threads.
 
 ## The code
 - src/main.stet, talk.stet, protocol.stet and request.stet serve connections and read calls.

@@ -1,8 +1,10 @@
-// Shares the server's memory among the calls. A search holds its share until it ends.
+// Shares the server's memory among the calls. A search holds its share until it ends, and a long
+// line has its room before it's read.
 //
 // The listener's reserve_memory doesn't do for this. It has one queue for easy and awkward sections
 // alike, and a reservation ends with the first progress report.
 import tasks
+import server/slots
 import ./lane { Lane }
 
 // In bytes. A call that's waiting to search already holds its `section`.
@@ -30,7 +32,7 @@ pub type Ledger {
   last_ticket: Int = 0,
 }
 
-pub shared port Memory = Ledger { join, leave, is_running }
+pub shared port Memory = Ledger { join, leave, is_running, is_crowded, room_for_lines }
 
 // A call's place in the queue, and then its share of memory. Dropping it gives that up.
 pub unique type Place { ticket: Int } cleanup give_up(ticket)
@@ -79,7 +81,14 @@ fn Ledger.share_for(self, need: Need) -> Int { min(need.total(), ceiling(need.la
 
 fn Ledger.is_running(self, ticket: Int) -> Bool { @running.any(entry => entry.ticket == ticket) }
 
-fn Ledger.is_full(self) -> Bool { @waiting.sum(entry => entry.need.section) > @limit / 16 * 3 }
+fn Ledger.held_while_waiting(self) -> Int { @waiting.sum(entry => entry.need.section) }
+
+// Long calls are left unread while it's crowded, so it takes a flood of short ones to fill it.
+fn Ledger.is_crowded(self) -> Bool { @held_while_waiting() > @limit / 8 }
+
+fn Ledger.is_full(self) -> Bool { @held_while_waiting() > @limit / 16 * 3 }
+
+fn Ledger.room_for_lines(self) -> Size { @limit / 16 }
 
 fn give_up(ticket: Int) {
   Memory.leave(ticket)
@@ -89,4 +98,17 @@ fn give_up(ticket: Int) {
 // Returns whether the search may start, after waiting up to `time` for that.
 pub fn Place.wait_for_room(self, time: Duration) -> Bool {
   room_freed.wait_until(time, () => Memory.is_running(@ticket))
+}
+
+const longest_wait_to_read = 1m
+
+// Runs `work` once there's room to read and decode a line of up to `size` bytes. Returns none if
+// that takes too long, or the task is canceled.
+pub fn with_room_to_read<R, E>(size: Size, work: fn() -> R fails E) -> R? fails E {
+  until = Clock.monotonic() + longest_wait_to_read
+  room = Memory.room_for_lines()
+  try slots.run_when_free_by_size("lines of {size}", 4 * size, room, longest_wait_to_read, () => {
+    has_room = room_freed.wait_until(until - Clock.monotonic(), () => not Memory.is_crowded())
+    if has_room { some(work()) } else { none }
+  })
 }

@@ -81,3 +81,42 @@ test "a full queue turns away a call that would have to wait, and no other" {
     expect running.wait_for_room(0s)
   }
 }
+
+test "long lines are read a few at a time" {
+  sim.set_max_delay(0ms)
+  with Memory = Ledger(limit) {
+    started = Clock.monotonic()
+    begun = tasks.map_index(
+      5,
+      _ => with_room_to_read(12, () => {
+        waited = Clock.monotonic() - started
+        _ = tasks.sleep(1s)
+        waited
+      }) else 1h,
+    )
+
+    expect begun.sorted() == [0s, 0s, 1s, 1s, 2s]
+  }
+}
+
+test "a long line is left unread while the queue is crowded, for up to a minute" {
+  sim.set_max_delay(0ms)
+  crowded_for = each(59s, 61s)
+  with Memory = Ledger(limit) {
+    running = Memory.join(need(:heavy, 400))
+    started = Clock.monotonic()
+    (_, read_after) = tasks.all(
+      () => {
+        waiting = Memory.join(need(:heavy, 1, section: 201))
+        expect not waiting.wait_for_room(crowded_for)
+      },
+      () => {
+        _ = tasks.sleep(1ms)
+        with_room_to_read(12, () => Clock.monotonic() - started)
+      },
+    )
+
+    expect read_after == if crowded_for < 1m { some(crowded_for) } else { none }
+    expect running.wait_for_room(0s)
+  }
+}

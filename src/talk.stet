@@ -9,12 +9,14 @@ import ./protocol { Progress, Reply }
 import ./request { Fault, Request }
 import ./timer { Timer }
 
+const short_line_size = 256 << 10
 const max_line_size = 16 << 20
 
 pub const options: listener.Options = listener.Options {
   shutdown_timeout: 4s,
   limits: tasks.Limits { cpu: :per_slice(10s), memory: 512 << 20 },
   files_per_connection: 0,
+  request_read_timeout: 5m,  // A long call holds memory that others may need while it arrives.
   // Otherwise an easy section on a new connection waits for seconds behind a flood of awkward ones.
   queues_new_callers: false,
 }
@@ -22,10 +24,7 @@ pub const options: listener.Options = listener.Options {
 pub fn handle_connection(edit connection: listener.Connection) {
   loop {
     connection.mark_idle()  // A shutdown doesn't wait for a connection that is between calls.
-    line = connection.read_line(max_line_size)
-    arrived = Clock.monotonic()
-
-    asked = read_request(edit connection, line) catch Fault(fault) {
+    (asked, arrived) = read_request(edit connection, short_line_size) catch Fault(fault) {
       connection.send(fault.line())
 
       // A bad line closes the connection, since the client may be speaking some other protocol.
@@ -40,10 +39,31 @@ pub fn handle_connection(edit connection: listener.Connection) {
   }
 }
 
-fn read_request(edit connection: listener.Connection, take line: List<u8>) -> Request {
-  chosen = lane.for_line(line.size)
-  if chosen is not :in_place { connection.reserve_memory(4 * line.size) }
-  chosen.compute(() => Request.decode(line)) else fail listener.EndReason.draining
+// A line's size isn't known until it ends, so each time that it outgrows `size`, this waits for
+// room for a longer one. It also returns when the call would have arrived but for those waits.
+fn read_request(
+  edit connection: listener.Connection,
+  size: Size,
+  waited: Duration = 0s,
+) -> (Request, MonotonicTime) fails Fault | listener.EndReason {
+  line = connection.read_line(size) catch :too_long {
+    if size == max_line_size { fail listener.EndReason.too_long }
+    longer = min(8 * size, max_line_size)
+    paused = Clock.monotonic()
+
+    // allow(may-not-terminate): the size grows until it's max_line_size.
+    return memory.with_room_to_read(longer, () => {
+      read_request(edit connection, longer, waited + (Clock.monotonic() - paused))
+    }) else fail why_turned_away()
+  }
+
+  arrived = Clock.monotonic() - waited
+  asked = lane.for_line(line.size).compute(() => Request.decode(line)) else fail why_turned_away()
+  (asked, arrived)
+}
+
+fn why_turned_away() -> listener.EndReason {
+  if tasks.is_canceled() { :draining } else { :full }
 }
 
 fn serve_request(edit connection: listener.Connection, asked: Request, arrived: MonotonicTime) {
@@ -86,7 +106,8 @@ fn answer_with_memory<E>(asked: Request, edit clock: Timer, report: fn(Progress)
 // The listener calls this whenever a connection ends, unless handle_connection returned normally.
 pub fn send_goodbye(socket: net.Conn, reason: listener.EndReason) {
   reply = match reason {
-    :full => protocol.error(:busy, "the server is full, so try again later")
+    // If memory ran out partway through a reply, that line is spoiled whether or not this is sent.
+    :full | :stopped(:memory) => protocol.error(:busy, "the server is full, so try again later")
     :too_long => protocol.error(:too_long, "a call can be at most {max_line_size >> 20} MiB")
     :draining => protocol.error(:shutting_down, "the server is shutting down")
     :idle | :stopped(_) | :closed | :aborted => return

@@ -192,6 +192,21 @@ fn try_a_deadline_while_waiting_for_memory(port: net.Port) {
   stop(server)
 }
 
+// There isn't room to hold all of these, so some are only read when the others have run out of
+// time.
+fn try_deadlines_while_waiting_to_be_read(port: net.Port) {
+  server = start_server(port, memory: "256M")
+  awkward = ladder(largest_odd_section, 5)
+  started = Clock.monotonic()
+  tasks.each_index(48, _ => {
+    var arbiter = call(port, `"call":"what_if","pair":["0","1997"],"deadline_ms":3000`, awkward)
+    _ = arbiter.expect_answer("out_of_time")
+  })
+
+  if Clock.monotonic() - started >= 6s { panic("a wait to be read didn't count") }
+  stop(server)
+}
+
 // Each arbiter gets their own answer, though reading all of the calls at once would take more
 // memory than the server has. The lines are of every size from 170 KB to 16 MB, apart and mixed.
 fn try_long_calls_at_once(port: net.Port, memory: Setting) {
@@ -255,13 +270,18 @@ fn try_with_ample_memory(port: net.Port) {
 
 fn main() {
   port = settings.port("PORT") else panic("PORT isn't set")
-  try_long_calls_at_once(port + 3, memory: "128M")
-  try_long_calls_at_once(port + 3, memory: "256M")
   try_with_ample_memory(port)
   try_a_busy_day_within(port + 1, memory: "128M", awkward_count: 12)
   try_a_busy_day_within(port + 1, memory: "256M", awkward_count: 24)
   try_a_busy_day_within(port + 1, memory: "512M", awkward_count: 48)
-  try_taking_turns_at_memory(port + 2)
-  try_a_deadline_while_waiting_for_memory(port + 2)
-  try_too_little_memory(port + 2)
+  try_a_deadline_while_waiting_for_memory(port + 1)
+  try_too_little_memory(port + 1)
+  try_deadlines_while_waiting_to_be_read(port + 1)
+
+  // These aren't timed, so they can share the cores.
+  _ = tasks.all(
+    () => try_taking_turns_at_memory(port + 1),
+    () => try_long_calls_at_once(port + 2, memory: "128M"),
+    () => try_long_calls_at_once(port + 3, memory: "256M"),
+  )
 }
