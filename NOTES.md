@@ -3,7 +3,8 @@
 ## Open questions
 - **What comes first when the goals pull apart?** SPEC.md doesn't rank them. Today the sit-out goes to the lowest score that it can, then scores are kept close, and only then are colors balanced. So colors never make a round impossible, and a player can get one color three times running, which FIDE's Swiss rules would forbid.
 - **Should a pairing that was found before the deadline be used?** If time runs out while a legal pairing is being improved, the answer is still "out of time". It carries that pairing, and the arbiter decides.
-- **What is an easy section?** SPEC.md doesn't say. Today it's one of up to 1,024 players whose search is short. A larger one takes equal turns with the awkward ones, even if it's ordinary.
+- **What is an easy section?** SPEC.md doesn't say. Today it's one of up to 1,024 players whose search is short. A larger one takes equal turns with the awkward ones, even if it's ordinary, and so does a what-if of nearly 1,000 players once its two searches have gone on for a while.
+- **How much memory will the server have?** SPEC.md doesn't say. When it's short, today easy sections come first: large ones are searched fewer at a time, and long calls wait unread, with no progress reports.
 - **Who may call?** SPEC.md names no accounts and the server keeps nothing, so anyone who can reach the port may.
 
 ## Rules that must always hold

@@ -59,14 +59,14 @@ Among the legal rounds, it has the least of each of these measures in turn:
 
 Of equally good forced rounds, `what_if` shows one that changes the fewest boards, and then keeps the sit-out if it can.
 
-The search is Edmonds' blossom algorithm, which is exact. An ordinary section takes a few milliseconds with 200 players, and a quarter of a second with 2,000. The most awkward that we could construct takes 17 seconds. A `what_if` takes twice as long.
+The search is Edmonds' blossom algorithm, which is exact. An ordinary section takes a few milliseconds with 200 players, and from a quarter of a second to two seconds with 2,000. The most awkward that we could construct takes 17 seconds. A `what_if` takes twice as long.
 
 ## Busy days
 A section of up to 128 players is paired as soon as it's read. Larger ones take turns on helper threads, in three lanes: up to 512 players, up to 1,024, and the rest. A search that goes on for long moves to a heavier lane, and each only queues behind its own lane. On four cores, beside 48 sections of 1,999 players, one of 129 takes about 5 ms and one of 1,000 about 150 ms.
 
 `STET_MEMORY=2G` sets a memory limit. A search of more than 128 players waits until its share is free, and each lane leaves room for the lighter ones. A `pair` of 2,000 players needs about 65 MB and a `what_if` twice that. Sections of over 1,024 players get a quarter of the limit between them, so allow 256 MB for each such `pair` that should be searched at the same time.
 
-A line of over 256 KiB also waits for memory before it's read, so while memory is short, a section with that much history can be delayed by larger ones.
+A line of over 256 KiB also waits for memory before it's read, so while memory is short, a section with that much history can be delayed by larger ones, or by one that arrives slowly.
 
 ## What's proved, and what's tested
 **Proved,** from the decoded call to the reply that's handed to the JSON writer, for sections of every allowed size:
