@@ -85,10 +85,10 @@ A line of over 256 KiB also waits for memory before it's read, so while memory i
 - That a forced round changes the fewest boards, the order of the boards, and that tied players are ranked in the call's order.
 - The names in a shortage, and the words of each `message`.
 - Reading and writing JSON, and that a reply goes to the connection that asked.
-- Deadlines, progress, shutdown, and how memory is shared among searches and long lines.
+- Deadlines, progress, shutdown, how memory is shared among searches and long lines, and the `busy` reply when too many wait for it.
 - That easy sections don't wait for awkward ones. This is timed on the built server, with sections of up to 520 players beside up to 48 of 1,999, at memory limits from 128 MB up.
 
-**Not tested:** that a full server sends `busy`. The decision that memory is full is tested, but not the reply, nor too many connections or overloaded helper threads.
+**Not tested:** the `busy` reply to too many connections, to overloaded helper threads, or when memory runs out all the same.
 
 ## The code
 - src/main.stet, talk.stet, protocol.stet and request.stet serve connections and read calls.

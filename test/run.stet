@@ -192,6 +192,38 @@ fn try_a_deadline_while_waiting_for_memory(port: net.Port) {
   stop(server)
 }
 
+// Each of these lines is short enough to be read at once, but only about 48 sections can wait.
+fn try_a_flood(port: net.Port) {
+  server = start_server(port, memory: "128M")
+  awkward = ladder(largest_odd_section, 5)
+  var ahead = List<Arbiter>()
+  for _ in 0..3 {
+    ahead.push(call(port, `"call":"pair","deadline_ms":600000`, awkward))
+  }
+
+  for edit arbiter in ahead { _ = arbiter.expect_answer("progress") }
+
+  players = ladder(largest_odd_section, 0)
+  var flood = List<Arbiter>()
+  for _ in 0..60 {
+    flood.push(call(port, `"call":"pair","deadline_ms":600000`, players))
+  }
+
+  var turned_away = 0
+  for edit arbiter in flood {
+    reply = arbiter.next_reply()
+    if reply.at("status").text() == "progress" { continue }
+    if reply.at("code").text() != "busy" { panic("the wrong error") }
+    if arbiter.socket.next_line(edit arbiter.lines) { panic("a busy server stayed on the line") }
+    turned_away += 1
+  }
+
+  if not (10 <= turned_away <= 20) { panic("the wrong number of calls was turned away") }
+  flood.clear()
+  ahead.clear()
+  stop(server)
+}
+
 // There isn't room to hold all of these, so some are only read when the others have run out of
 // time.
 fn try_deadlines_while_waiting_to_be_read(port: net.Port) {
@@ -280,6 +312,7 @@ fn main() {
 
   // These aren't timed, so they can share the cores.
   _ = tasks.all(
+    () => try_a_flood(port),
     () => try_taking_turns_at_memory(port + 1),
     () => try_long_calls_at_once(port + 2, memory: "128M"),
     () => try_long_calls_at_once(port + 3, memory: "256M"),
