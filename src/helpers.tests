@@ -1,9 +1,11 @@
-// Short ways for tests to describe players, and a busy server.
+// Short ways for tests to describe players, conditions and a busy server.
 import cores
 import tasks
 import server/slots
+import ./condition { Apart, ColorLimit, Condition, SitOut }
 import ./lane { Lane }
-import ./section { Game, Player, Score }
+import ./pairing { Board }
+import ./section { Game, Player, PlayerId, Score }
 
 // In `games`, "w:bob b:cy" means White against bob, and then Black against cy.
 pub fn player(id: Str, score: Score, games: Str = "", has_sat_out: Bool = false) -> Player {
@@ -15,6 +17,19 @@ fn game(word: Str) -> Game {
 }
 
 pub fn withdrawn(id: Str) -> Player { Player { id, score: 0, is_active: false } }
+
+pub fn apart(ids: Str) -> Condition { :apart(Apart { players: Frozen.of(id_list(ids)) }) }
+
+// With no ids, it covers everyone.
+pub fn color_limit(ids: Str = "") -> Condition {
+  :color_limit(ColorLimit { players: if ids == "" { none } else { Frozen.of(id_list(ids)) } })
+}
+
+pub fn board(white: Str, black: Str) -> Condition { :board(Board { white, black }) }
+
+pub fn sit_out(id: Str) -> Condition { :sit_out(SitOut { player: id }) }
+
+fn id_list(ids: Str) -> List<PlayerId> { ids.words().map(id => PlayerId(id)) }
 
 // Takes all of a lane's places for a while, as long searches would.
 pub fn hold(full: Lane, time: Duration) {

@@ -65,6 +65,7 @@ pub type Mistake =
   | listed_twice(PlayerId)
   | not_listed(PlayerId)
   | own_opponent(PlayerId)
+  | named_twice(PlayerId)
 
 pub Mistake is Shown {
   fn text(self) -> Text {
@@ -73,6 +74,7 @@ pub Mistake is Shown {
       :listed_twice(id) => "{id} is listed twice"
       :not_listed(id) => "{id} isn't in the list of players"
       :own_opponent(id) => "{id} can't be their own opponent"
+      :named_twice(id) => "{id} is named twice in one condition"
     }
   }
 }
@@ -122,6 +124,13 @@ pub fn Section.rank_of(self, id: PlayerId) -> Size? fails Mistake {
   rank = @players.find_where(player => player.id == id)
   if rank is none and not @inactive.has(id) { fail Mistake.not_listed(id) }
   rank
+}
+
+// Everyone who is listed, active or not.
+pub fn Section.ids(self) -> Set<PlayerId> {
+  claim every id: PlayerId { result.has(id) == knows(self, id) }
+
+  Set.of(@players.map(player => player.id) + @inactive)
 }
 
 fn check_roster(roster: [Player]) fails Mistake {
