@@ -6,8 +6,8 @@ const strong = 3
 pub const urgent = 9
 
 pub type Record {
-  lead: Int,  // how many more games the player has had with White than with Black
-  need: Int,  // how much they need White next, or Black if it's negative
+  lead: Int,               // how many more games the player has had with White than with Black
+  pub readonly need: Int,  // how much they need White next, or Black if it's negative
 }
   claim -urgent <= @need <= urgent
   claim if @lead >= 2 { @need == -urgent }
@@ -52,6 +52,9 @@ pub fn clash(a: Record, b: Record) -> Int {
 
   if a.need.sign() == b.need.sign() { min(a.need.abs(), b.need.abs()) } else { 0 }
 }
+
+// The need that goes unmet with these colors, which a condition may have chosen.
+pub fn unmet(white: Record, black: Record) -> Int { max(-white.need, 0) + max(black.need, 0) }
 
 spec fn surplus(games: [Game], color: Color) -> Int {
   games.count(game => game.color == color) - games.count(game => game.color != color)

@@ -1,7 +1,9 @@
 // What an arbiter can ask of a round, beyond the rules.
 import json { Json }
-import ./pairing { Board }
-import ./section { Mistake, PlayerId, Section, knows }
+import ./colors { need_for }
+import ./pairing { Board, Pairing, black_seat, white_seat }
+import ./seating { games_at }
+import ./section { Mistake, Player, PlayerId, Section, knows }
 
 const max_conditions = 200
 
@@ -21,6 +23,43 @@ pub data ColorLimit { players: Frozen<List<PlayerId>>? = none }
 pub ColorLimit is Json { null_is_none = false }
 
 pub data SitOut { player: PlayerId }
+
+// What each kind means. This follows README.md.
+pub spec fn keeps(players: [Player], round: Pairing, condition: Condition) -> Bool {
+  match condition {
+    :apart(group) => every board in round.boards {
+      not (group.players.has(board.white) and group.players.has(board.black))
+    }
+    :color_limit(scope) => every board in round.boards { is_within(players, scope, board) }
+    :board(fixed) => round.boards.has(fixed)
+    :sit_out(chosen) => round.sit_out == chosen.player
+  }
+}
+
+pub spec fn keeps_all(players: [Player], conditions: [Condition], round: Pairing) -> Bool {
+  every each in conditions { keeps(players, round, each) }
+}
+
+pub spec fn covers(scope: ColorLimit, id: PlayerId) -> Bool {
+  if scope.players is some(listed) { listed.has(id) } else { true }
+}
+
+pub spec fn is_within(players: [Player], scope: ColorLimit, board: Board) -> Bool {
+  white_need = need_for(games_at(players, white_seat(players, board)), :black)
+  black_need = need_for(games_at(players, black_seat(players, board)), :white)
+  not (covers(scope, board.white) and white_need == 9)
+    and not (covers(scope, board.black) and black_need == 9)
+}
+
+// Whether swapping a board's colors would break the condition.
+pub spec fn forbids_swap(players: [Player], condition: Condition, board: Board) -> Bool {
+  match condition {
+    :board(fixed) => fixed == board
+    :color_limit(scope) =>
+      not is_within(players, scope, Board { white: board.black, black: board.white })
+    :apart(_) | :sit_out(_) => false
+  }
+}
 
 // The players that it names.
 pub fn Condition.ids(self) -> Frozen<List<PlayerId>> {

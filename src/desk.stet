@@ -10,10 +10,10 @@ import ./timer { Timer }
 // Rules 1 to 6 and 8 of NOTES.md. `forced` is the pair that was asked about.
 spec fn is_honest(reply: Reply, players: [Player], forced: Names?) -> Bool {
   match reply {
-    :paired(found) => forced is none and is_best(players, none, found)
-    :impossible(_) => is_impossible(players, none)
+    :paired(found) => forced is none and is_best(players, [], none, found)
+    :impossible(_) => is_impossible(players, [], none)
     :out_of_time(late) => if late.best_so_far is some(found) {
-      is_answer(players, forced, found)
+      is_answer(players, [], forced, found)
     } else {
       true
     }
@@ -79,7 +79,7 @@ fn what_if<E>(
 
 fn reply_to_what_if(names: Names, best: Pairing, forced: Round) -> Reply {
   proved require forced.forced == names, explanation.ban_on(forced.section.players, names) is none
-  proved require is_best(forced.section.players, none, best)
+  proved require is_best(forced.section.players, [], none, best)
   claim is_honest(result, forced.section.players, forced.forced)
 
   players = forced.section.players
@@ -109,7 +109,7 @@ fn start(ranked: Frozen<Section>, edit clock: Timer) -> Round? {
     identical(next.section, ranked) and next.forced is none
   }
 
-  clock.compute(() => Round(ranked))
+  clock.compute(() => Round(ranked, []))
 }
 
 fn start_forcing(usual: Round, pair: Names, edit clock: Timer) -> Round? {

@@ -46,7 +46,7 @@ pub spec fn is_true(told: Explanation, players: [Player], names: Names) -> Bool 
 
   best = told.best else return false
   is_shown_best(players, none, best) and match (told.forced, told.changes, told.shortage) {
-    (none, none, some(_)) => told.reason is :strands_others and is_impossible(players, names)
+    (none, none, some(_)) => told.reason is :strands_others and is_impossible(players, [], names)
     (some(forced), some(changes), none) => is_shown_best(players, names, forced)
       and are_the_changes(changes, players, best.pairing, forced.pairing)
       and tells_apart(told.reason, players, names, best.pairing, forced.pairing)
@@ -55,7 +55,7 @@ pub spec fn is_true(told: Explanation, players: [Player], names: Names) -> Bool 
 }
 
 spec fn is_shown_best(players: [Player], forced: Names?, shown: Measured) -> Bool {
-  is_best(players, forced, shown.pairing) and measures.is_accurate(players, shown)
+  is_best(players, [], forced, shown.pairing) and measures.is_accurate(players, shown)
 }
 
 spec fn tells_apart(
@@ -116,7 +116,7 @@ fn message_for(reason: Reason, names: Names) -> Text {
 
 pub fn stranding(players: [Player], names: Names, best: Pairing, why: Shortage) -> Explanation {
   proved require players.all_distinct(player => player.id), ban_on(players, names) is none
-  proved require is_best(players, none, best), is_impossible(players, names)
+  proved require is_best(players, [], none, best), is_impossible(players, [], names)
   claim is_true(result, players, names)
 
   Explanation { ..because(:strands_others, names), best: Measured(players, best), shortage: why }
@@ -124,7 +124,7 @@ pub fn stranding(players: [Player], names: Names, best: Pairing, why: Shortage) 
 
 pub fn comparing(players: [Player], names: Names, best: Pairing, forced: Pairing) -> Explanation {
   proved require players.all_distinct(player => player.id), ban_on(players, names) is none
-  proved require is_best(players, none, best), is_best(players, names, forced)
+  proved require is_best(players, [], none, best), is_best(players, [], names, forced)
   claim is_true(result, players, names)
 
   (before, after) = (Measured(players, best), Measured(players, forced))

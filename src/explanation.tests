@@ -1,4 +1,5 @@
 import ./helpers { player }
+import ./limits
 
 test "a comparison measures both rounds, and lists just the players whose places differ" {
   players = [
@@ -8,8 +9,9 @@ test "a comparison measures both rounds, and lists just the players whose places
     player("di", 1.5),
     player("ed", 0.5, "w:x w:y"),
   ]
-  best = Pairing(players, [1, 0, 3, 2, 5, 4])
-  forced = Pairing(players, [1, 0, 4, 5, 2, 3])
+  no_limits = limits.for_seats(players, [])
+  best = Pairing(players, [1, 0, 3, 2, 5, 4], no_limits)
+  forced = Pairing(players, [1, 0, 4, 5, 2, 3], no_limits)
   told = comparing(players, ["cy", "ed"], best, forced)
 
   expect told.message

@@ -54,7 +54,7 @@ pub spec fn is_accurate(players: [Player], shown: Measured) -> Bool {
 }
 
 pub fn Measured.new(players: [Player], round: Pairing) -> Measured {
-  proved require players.all_distinct(player => player.id), pairing.has_right_colors(players, round)
+  proved require players.all_distinct(player => player.id)
   claim identical(result.pairing, round) and is_accurate(players, result)
 
   seats = seating.seats_by_id(players)
@@ -66,7 +66,7 @@ pub fn Measured.new(players: [Player], round: Pairing) -> Measured {
     white = players[seat_in(seats, board.white)]
     black = players[seat_in(seats, board.black)]
     quarters += seating.squared_gap(white, black)
-    color_clashes += colors.clash(Record(white.games), Record(black.games))
+    color_clashes += colors.unmet(Record(white.games), Record(black.games))
   }
 
   sit_out_score = round.sit_out.map(id => players[seat_in(seats, id)].score)

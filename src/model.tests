@@ -1,6 +1,8 @@
 // A slow model of README.md's rules, which tries every round. It calls none of the program's code.
 import random
+import ./condition { Condition }
 import ./explanation { Reason }
+import ./helpers
 import ./pairing { Board, Pairing }
 import ./section { Color, Game, Player, PlayerId, Score }
 import ./shortage { Shortage }
@@ -32,6 +34,24 @@ fn rounds_of(left: [Player]) -> List<Pairing> {
 }
 
 fn has_played(a: Player, b: Player) -> Bool { a.games.any(game => game.opponent == b.id) }
+
+pub fn keeping(roster: [Player], conditions: [Condition], rounds: [Pairing]) -> List<Pairing> {
+  rounds.filter(round => conditions.all(each => keeps(roster, round, each)))
+}
+
+fn keeps(roster: [Player], round: Pairing, wanted: Condition) -> Bool {
+  match wanted {
+    :apart(group) => not group.players.any(a => group.players.any(b => has_pair(round, a, b)))
+    :color_limit(scope) => round.boards.all(board => {
+      [(board.white, Color.black), (board.black, Color.white)].all(((id, missed)) => {
+        is_exempt = scope.players is some(listed) and not listed.has(id)
+        is_exempt or need_for(named(roster, id), missed) < 9
+      })
+    })
+    :board(fixed) => round.boards.has(fixed)
+    :sit_out(chosen) => round.sit_out == chosen.player
+  }
+}
 
 pub fn is_among(rounds: [Pairing], found: Pairing) -> Bool {
   rounds.any(
@@ -144,4 +164,22 @@ pub fn random_roster(edit rng: random.Rng) -> List<Player> {
   }
 
   roster
+}
+
+// They may overlap, repeat, break a rule or name inactive players.
+pub fn random_conditions(edit rng: random.Rng, roster: [Player], most: Size) -> List<Condition> {
+  if roster.size < 2 { return [] }
+
+  var conditions = List<Condition>(), ids = roster.map(player => player.id)
+  for _ in 0..=rng.below(most) {
+    rng.shuffle(edit ids)
+    conditions.push(match rng.below(10) {
+      0..=4 => helpers.apart(ids.first_items(2 + rng.below(2)).join(" "))
+      5..=7 => helpers.color_limit(ids.first_items(rng.below(4)).join(" "))
+      8 => helpers.board(ids[0], ids[1])
+      else => helpers.sit_out(ids[0])
+    })
+  }
+
+  conditions
 }

@@ -1,5 +1,7 @@
 // A round as the arbiter sees it: who plays whom with which color, and who sits out.
 import ./colors { Record }
+import ./condition { Condition, forbids_swap }
+import ./limits { Limit, allow_colors }
 import ./matching/graph { mate_of }
 import ./seating { Seat, games_at, is_legal, may_meet, seat_count }
 import ./section { Names, Player, PlayerId, have_met, max_players, seat_of }
@@ -46,13 +48,16 @@ pub spec fn sit_out_seat(players: [Player], pairing: Pairing) -> Int {
   if pairing.sit_out is some(id) { seat_of(players, id) } else { players.size }
 }
 
-spec fn is_right_way_round(players: [Player], board: Board) -> Bool {
+pub spec fn is_right_way_round(players: [Player], board: Board) -> Bool {
   (white, black) = (white_seat(players, board), black_seat(players, board))
   colors.are_right(games_at(players, white), games_at(players, black), white < black)
 }
 
-pub spec fn has_right_colors(players: [Player], pairing: Pairing) -> Bool {
-  every board in pairing.boards { is_right_way_round(players, board) }
+pub spec fn has_right_colors(players: [Player], conditions: [Condition], pairing: Pairing) -> Bool {
+  every board in pairing.boards {
+    is_right_way_round(players, board)
+      or any each in conditions { forbids_swap(players, each, board) }
+  }
 }
 
 pub spec fn has_board(pairing: Pairing, one: PlayerId, other: PlayerId) -> Bool {
@@ -74,10 +79,9 @@ pub spec fn is_seated_as(players: [Player], pairing: Pairing, mates: [Seat]) -> 
   }) and (pairing.sit_out is none or mate_of(mates, players.size) == sit_out_seat(players, pairing))
 }
 
-pub fn Pairing.new(players: [Player], mates: [Seat]) -> Pairing {
+pub fn Pairing.new(players: [Player], mates: [Seat], seat_limits: [Limit]) -> Pairing {
   proved require players.all_distinct(player => player.id), is_legal(players, mates)
   claim keeps_rules(players, result)
-  claim has_right_colors(players, result)
   claim is_seated_as(players, result, mates)
   claim every seat in 0..players.size {
     if mates[seat] < players.size { has_board(result, players[seat].id, players[mates[seat]].id) }
@@ -100,20 +104,38 @@ pub fn Pairing.new(players: [Player], mates: [Seat]) -> Pairing {
     if mate == players.size {
       pairing.sit_out = player.id
     } else if seat < mate {
-      pairing.boards.push(board_for(player, players[mate]))
+      pairing.boards.push(board_for(player, players[mate], seat_limits[seat], seat_limits[mate]))
     }
   }
 
   pairing
 }
 
-fn board_for(higher: Player, lower: Player) -> Board {
-  claim (result == Board { white: higher.id, black: lower.id }
-      and colors.are_right(higher.games, lower.games, true))
-    or (result == Board { white: lower.id, black: higher.id }
-      and colors.are_right(lower.games, higher.games, false))
+spec fn is_allowed_or_forced(
+  white: Player,
+  black: Player,
+  is_white_higher: Bool,
+  white_limit: Limit,
+  black_limit: Limit,
+) -> Bool {
+  (colors.are_right(white.games, black.games, is_white_higher)
+      and allow_colors(white_limit, black_limit))
+    or not allow_colors(black_limit, white_limit)
+}
 
-  if colors.higher_gets_white(Record(higher.games), Record(lower.games)) {
+fn board_for(higher: Player, lower: Player, higher_limit: Limit, lower_limit: Limit) -> Board {
+  claim (result == Board { white: higher.id, black: lower.id }
+      and is_allowed_or_forced(higher, lower, true, higher_limit, lower_limit))
+    or (result == Board { white: lower.id, black: higher.id }
+      and is_allowed_or_forced(lower, higher, false, lower_limit, higher_limit))
+
+  is_higher_white = if colors.higher_gets_white(Record(higher.games), Record(lower.games)) {
+    allow_colors(higher_limit, lower_limit)
+  } else {
+    not allow_colors(lower_limit, higher_limit)
+  }
+
+  if is_higher_white {
     Board { white: higher.id, black: lower.id }
   } else {
     Board { white: lower.id, black: higher.id }

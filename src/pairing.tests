@@ -8,7 +8,7 @@ test "seats become boards in order of rank, with colors and a sit-out" {
     player("di", 0),
     player("ed", 0),
   ]
-  expect Pairing(players, [4, 2, 1, 5, 0, 3]) == Pairing {
+  expect Pairing(players, [4, 2, 1, 5, 0, 3], limits.for_seats(players, [])) == Pairing {
     boards: [Board { white: "ed", black: "ann" }, Board { white: "bob", black: "cy" }],
     sit_out: "di",
   }

@@ -1,4 +1,6 @@
 // The search for one section's next round.
+import ./condition { Condition, keeps_all }
+import ./limits { Limit }
 import ./matching/graph { is_perfect, twice_total }
 import ./matching/search { Search }
 import ./measures { is_no_worse }
@@ -11,7 +13,9 @@ import ./shortage { Shortage }
 
 pub type Round {
   pub readonly section: Frozen<Section>,
+  pub readonly conditions: List<Condition>,
   pub readonly forced: Names?,
+  seat_limits: Frozen<List<Limit>>,
   pub readonly search: Search,
 }
   claim every mates: List<Seat> {
@@ -43,31 +47,50 @@ spec fn is_allowed(players: [Player], forced: Names?, mates: [Seat]) -> Bool {
 }
 
 // Whether an arbiter could use this round, whatever its colors.
-pub spec fn is_candidate(players: [Player], forced: Names?, round: Pairing) -> Bool {
+pub spec fn is_candidate(
+  players: [Player],
+  conditions: [Condition],
+  forced: Names?,
+  round: Pairing,
+) -> Bool {
   keeps_rules(players, round)
+    and keeps_all(players, conditions, round)
     and if forced is some(pair) { has_board(round, pair[0], pair[1]) } else { true }
 }
 
-pub spec fn is_impossible(players: [Player], forced: Names?) -> Bool {
-  every round: Pairing { not is_candidate(players, forced, round) }
+pub spec fn is_impossible(players: [Player], conditions: [Condition], forced: Names?) -> Bool {
+  every round: Pairing { not is_candidate(players, conditions, forced, round) }
 }
 
-pub spec fn is_answer(players: [Player], forced: Names?, found: Pairing) -> Bool {
-  is_candidate(players, forced, found) and has_right_colors(players, found)
+pub spec fn is_answer(
+  players: [Player],
+  conditions: [Condition],
+  forced: Names?,
+  found: Pairing,
+) -> Bool {
+  is_candidate(players, conditions, forced, found) and has_right_colors(players, conditions, found)
 }
 
-pub spec fn is_best(players: [Player], forced: Names?, found: Pairing) -> Bool {
-  is_answer(players, forced, found) and every other: Pairing {
-    if is_candidate(players, forced, other) { is_no_worse(players, found, other) }
+pub spec fn is_best(
+  players: [Player],
+  conditions: [Condition],
+  forced: Names?,
+  found: Pairing,
+) -> Bool {
+  is_answer(players, conditions, forced, found) and every other: Pairing {
+    if is_candidate(players, conditions, forced, other) { is_no_worse(players, found, other) }
   }
 }
 
 pub type Outcome = searching(best_so_far: Pairing?) | paired(Pairing) | impossible(Shortage)
 
-pub fn Round.new(section: Frozen<Section>) -> Round {
-  claim identical(result.section, section) and result.forced is none
+pub fn Round.new(section: Frozen<Section>, conditions: [Condition]) -> Round {
+  claim identical(result.section, section) and result.conditions == conditions
+  claim result.forced is none
 
-  Round { section, forced: none, search: Search(seating.graph_for(section.players)) }
+  seat_limits = Frozen.of(limits.for_seats(section.players, conditions))
+  search = Search(limits.graph_for(section.players, conditions, seat_limits.value))
+  Round { section, conditions: copy conditions, forced: none, seat_limits, search }
 }
 
 // The seats' mates in the best round, once the search has found it.
@@ -78,12 +101,13 @@ pub fn Round.best(self) -> [Seat]? {
 // Starts a search for the best round that has `pair`, and otherwise changes this one the least.
 pub fn Round.forcing(self, pair: Names) -> Round {
   require @forced is none
-  claim identical(result.section, @section) and result.forced == pair
+  claim identical(result.section, @section) and result.conditions == @conditions
+  claim result.forced == pair
 
   usual = @best() else panic("a pair is only forced on a round that has been paired")
   (one, other) = (@seat_for(pair[0]), @seat_for(pair[1]))
   narrowed = seating.forcing(@search.graph.value, one, other, usual, @section.players.size)
-  Round { section: @section, forced: pair, search: Search(narrowed) }
+  Round { ..self, forced: pair, search: Search(narrowed) }
 }
 
 fn Round.seat_for(self, id: Str) -> Seat {
@@ -93,7 +117,8 @@ fn Round.seat_for(self, id: Str) -> Seat {
 
 // It works on a copy, so that a slice which is cut off leaves the round as it was.
 pub fn Round.advanced(self, work_limit: Int) -> Round {
-  claim identical(result.section, @section) and result.forced == @forced
+  claim identical(result.section, @section) and result.conditions == @conditions
+  claim result.forced == @forced
 
   var next = @search
   next.advance(work_limit)
@@ -101,19 +126,21 @@ pub fn Round.advanced(self, work_limit: Int) -> Round {
 }
 
 pub fn Round.outcome(self) -> Outcome {
-  claim if result is :paired(found) { is_best(@section.players, @forced, found) }
-  claim if result is :searching(some(found)) { is_answer(@section.players, @forced, found) }
+  claim if result is :paired(found) { is_best(@section.players, @conditions, @forced, found) }
+  claim if result is :searching(some(found)) {
+    is_answer(@section.players, @conditions, @forced, found)
+  }
 
-  claim if result is :impossible(_) { is_impossible(@section.players, @forced) }
+  claim if result is :impossible(_) { is_impossible(@section.players, @conditions, @forced) }
 
   players = @section.players
   match @search.finding {
     :nothing_yet => :searching(none)
-    :possible(mates) => :searching(Pairing(players, mates))
+    :possible(mates) => :searching(Pairing(players, mates, @seat_limits.value))
     :cheapest(mates) => {
-      found = Pairing(players, mates)
+      found = Pairing(players, mates, @seat_limits.value)
       prove every other: Pairing {
-        if is_candidate(players, @forced, other) { is_no_worse(players, found, other) }
+        if is_candidate(players, @conditions, @forced, other) { is_no_worse(players, found, other) }
       } by {
         cheapest_is_no_worse(self, mates, found, other)
       }
@@ -122,7 +149,7 @@ pub fn Round.outcome(self) -> Outcome {
     }
     :impossible(why) => {
       prove every other: Pairing {
-        if is_candidate(players, @forced, other) { false }
+        if is_candidate(players, @conditions, @forced, other) { false }
       } by {
         candidate_is_matching(self, other)
       }
@@ -133,7 +160,7 @@ pub fn Round.outcome(self) -> Outcome {
 }
 
 proof fn candidate_is_matching(round: Round, other: Pairing) {
-  require is_candidate(round.section.players, round.forced, other)
+  require is_candidate(round.section.players, round.conditions, round.forced, other)
   claim is_perfect(round.search.graph.value, mates_in(round.section.players, other))
 
   has_legal_mates(round.section.players, other)
@@ -142,8 +169,8 @@ proof fn candidate_is_matching(round: Round, other: Pairing) {
 proof fn cheapest_is_no_worse(round: Round, mates: List<Seat>, found: Pairing, other: Pairing) {
   require round.search.finding == :cheapest(mates),
     is_seated_as(round.section.players, found, mates)
-  require is_answer(round.section.players, none, found),
-    is_candidate(round.section.players, round.forced, other)
+  require is_answer(round.section.players, round.conditions, none, found),
+    is_candidate(round.section.players, round.conditions, round.forced, other)
   claim is_no_worse(round.section.players, found, other)
 
   players = round.section.players

@@ -1,11 +1,11 @@
 import random
-import ./helpers { player }
+import ./helpers { board, color_limit, player, sit_out, withdrawn }
 import ./model
 import ./pairing { Board }
 import ./section { Player }
 
-fn outcome_for(roster: List<Player>) -> Outcome {
-  Round(Frozen.of(Section(roster))).advanced(Int.max_value()).outcome()
+fn outcome_for(roster: List<Player>, conditions: [Condition] = []) -> Outcome {
+  Round(Frozen.of(Section(roster)), conditions).advanced(Int.max_value()).outcome()
 }
 
 test "it finds a round as good as the best of all the legal ones, or there are none" {
@@ -63,7 +63,7 @@ test "a forced pair gets the best round that has it, and of those the one that c
   var rng = random.new(5), possible = 0
   for _ in 0..1500 {
     roster = model.random_roster(edit rng)
-    usual = Round(Frozen.of(Section(roster))).advanced(Int.max_value())
+    usual = Round(Frozen.of(Section(roster)), []).advanced(Int.max_value())
     :paired(before) = usual.outcome() else continue
     ids = usual.section.players.map(entry => entry.id)
     if ids.is_empty() { continue }
@@ -94,7 +94,7 @@ test "of many tied rounds, the forced one changes the fewest boards, and then ke
       player("p{at}", 0, games)
     })
 
-    usual = Round(Frozen.of(Section(roster))).advanced(Int.max_value())
+    usual = Round(Frozen.of(Section(roster)), []).advanced(Int.max_value())
     :paired(before) = usual.outcome() else continue
     ranked = model.legal_rounds(roster)
       .sorted_by(round => (model.badness(roster, round), model.novelty(before, round)))
@@ -107,4 +107,47 @@ test "of many tied rounds, the forced one changes the fewest boards, and then ke
       }
     }
   }
+}
+
+test "under conditions, it finds the best of the rounds that keep them, or there are none" {
+  var rng = random.new(9), changed = 0, impossible = 0
+  for _ in 0..2500 {
+    roster = model.random_roster(edit rng)
+    conditions = model.random_conditions(edit rng, roster, most: 3)
+    kept = model.keeping(roster, conditions, model.legal_rounds(roster))
+    outcome = outcome_for(roster, conditions)
+    if outcome is :paired(found) {
+      expect model.is_among(kept, found)
+      expect kept.map(round => model.badness(roster, round)).min() == model.badness(roster, found)
+      if outcome != outcome_for(roster) { changed += 1 }
+    } else {
+      expect outcome is :impossible(_) and kept.is_empty()
+      impossible += 1
+    }
+  }
+
+  expect changed > 200 and impossible > 200
+}
+
+test "a condition that a round already keeps leaves its colors alone" {
+  roster = [
+    player("ann", 1, "w:x w:y"),
+    player("bob", 0, "w:x w:y"),
+    withdrawn("x"),
+    withdrawn("y"),
+  ]
+  expect outcome_for(roster, [color_limit("ann x")]) == outcome_for(roster)
+  expect outcome_for(roster, [color_limit("bob")])
+    == :paired(Pairing { boards: [Board { white: "ann", black: "bob" }], sit_out: none })
+}
+
+test "sitting out breaks no color limit" {
+  roster = [player("ann", 0, "w:x w:y"), withdrawn("x"), withdrawn("y")]
+  expect outcome_for(roster, [color_limit()]) == :paired(Pairing { boards: [], sit_out: "ann" })
+}
+
+test "no round has a place for an inactive player, even if nobody is active" {
+  active = List.filled_by(each(0..4), at => player("p{at}", 0))
+  placing = each(board("x", "y"), sit_out("x"))
+  expect outcome_for(active + [withdrawn("x"), withdrawn("y")], [placing]) is :impossible(_)
 }

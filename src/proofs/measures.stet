@@ -49,7 +49,7 @@ proof fn add_up_boards(players: [Player], boards: [Board], cost: fn(Board) -> In
 
 pub proof fn cheaper_is_no_worse(players: [Player], a: Pairing, b: Pairing) {
   require players.size <= section.max_players, players.all_distinct(player => player.id)
-  require keeps_rules(players, a), keeps_rules(players, b), pairing.has_right_colors(players, a)
+  require keeps_rules(players, a), keeps_rules(players, b), pairing.has_right_colors(players, [], a)
   require round_cost(players, a) <= round_cost(players, b)
   claim is_no_worse(players, a, b)
 
