@@ -39,6 +39,20 @@ pub fn keeping(roster: [Player], conditions: [Condition], rounds: [Pairing]) -> 
   rounds.filter(round => conditions.all(each => keeps(roster, round, each)))
 }
 
+// Whether none of the rounds keeps the blamed conditions, but one would if any were taken away.
+pub fn is_fair_blame(
+  roster: [Player],
+  conditions: [Condition],
+  rounds: [Pairing],
+  blamed: [Size],
+) -> Bool {
+  broken = rounds.map(round => blamed.filter(at => not keeps(roster, round, conditions[at])))
+  not blamed.is_empty()
+    and blamed == Set.of(blamed).keys().sorted()
+    and not broken.has([])
+    and blamed.all(at => broken.has([at]))
+}
+
 fn keeps(roster: [Player], round: Pairing, wanted: Condition) -> Bool {
   match wanted {
     :apart(group) => not group.players.any(a => group.players.any(b => has_pair(round, a, b)))

@@ -104,7 +104,26 @@ pub fn Round.forcing(self, pair: Names) -> Round {
   claim identical(result.section, @section) and result.conditions == @conditions
   claim result.forced == pair
 
-  usual = @best() else panic("a pair is only forced on a round that has been paired")
+  @narrowed_to(pair, @best() else panic("a pair is only forced on a round that has been paired"))
+}
+
+// Starts a search that's only meant to settle whether there's any such round.
+pub fn Round.trial(section: Frozen<Section>, conditions: [Condition], forced: Names?) -> Round {
+  claim identical(result.section, section) and result.conditions == conditions
+  claim result.forced == forced
+
+  whole = Round(section, conditions)
+  pair = forced else return whole
+
+  // Nobody has a usual opponent, so no tie is broken.
+  whole.narrowed_to(pair, List<Seat>.filled_by(whole.search.graph.value.size(), seat => seat))
+}
+
+fn Round.narrowed_to(self, pair: Names, usual: [Seat]) -> Round {
+  require @forced is none
+  claim identical(result.section, @section) and result.conditions == @conditions
+  claim result.forced == pair
+
   (one, other) = (@seat_for(pair[0]), @seat_for(pair[1]))
   narrowed = seating.forcing(@search.graph.value, one, other, usual, @section.players.size)
   Round { ..self, forced: pair, search: Search(narrowed) }
@@ -123,6 +142,13 @@ pub fn Round.advanced(self, work_limit: Int) -> Round {
   var next = @search
   next.advance(work_limit)
   Round { ..self, search: next }
+}
+
+pub fn Round.look_for_any(edit self, work_limit: Int, edit work: Int) {
+  claim identical(@section, old @section) and @conditions == old @conditions
+  claim @forced == old @forced
+
+  @search.look_for_any(work_limit, edit work)
 }
 
 pub fn Round.outcome(self) -> Outcome {

@@ -52,16 +52,28 @@ pub fn Search.advance(edit self, work_limit: Int) {
   claim @graph.value == old @graph.value
 
   var work = 0
-  while work < work_limit and not @is_finished() {
-    if @matching.first_unpaired() is some(root) {
-      why = tree.grow(edit @matching, root, edit work) else continue
-      @finding = checked_obstacle(@graph.value, why)
-    } else if @finding is :nothing_yet {
-      @finding = :possible(checked_mates(@graph.value, @matching))
-      @matching = Partial.empty(@graph)
-    } else {
-      @finding = checked_cheapest(@graph.value, @matching)
-    }
+  while work < work_limit and not @is_finished() { @step(edit work) }
+}
+
+// The same, but it stops once it knows whether there's any matching, and adds to the caller's
+// `work`.
+pub fn Search.look_for_any(edit self, work_limit: Int, edit work: Int) {
+  claim @graph.value == old @graph.value
+
+  while work < work_limit and @finding is :nothing_yet { @step(edit work) }
+}
+
+fn Search.step(edit self, edit work: Int) {
+  claim @graph.value == old @graph.value
+
+  if @matching.first_unpaired() is some(root) {
+    why = tree.grow(edit @matching, root, edit work) else return
+    @finding = checked_obstacle(@graph.value, why)
+  } else if @finding is :nothing_yet {
+    @finding = :possible(checked_mates(@graph.value, @matching))
+    @matching = Partial.empty(@graph)
+  } else {
+    @finding = checked_cheapest(@graph.value, @matching)
   }
 }
 
