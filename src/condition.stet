@@ -3,7 +3,7 @@ import json { Json }
 import ./colors { need_for }
 import ./pairing { Board, Pairing, black_seat, white_seat }
 import ./seating { games_at }
-import ./section { Mistake, Player, PlayerId, Section, knows }
+import ./section { Mistake, Player, PlayerId, Section, is_listed, knows }
 
 const max_conditions = 200
 
@@ -61,11 +61,21 @@ pub spec fn forbids_swap(players: [Player], condition: Condition, board: Board) 
   }
 }
 
-// The players that it names.
+pub spec fn named_in(condition: Condition) -> [PlayerId] {
+  match condition {
+    :apart(group) => group.players.value
+    :color_limit(scope) => if scope.players is some(listed) { listed.value } else { [] }
+    :board(fixed) => [fixed.white, fixed.black]
+    :sit_out(chosen) => [chosen.player]
+  }
+}
+
 pub fn Condition.ids(self) -> Frozen<List<PlayerId>> {
+  claim result.value == named_in(self)
+
   few: List<PlayerId> = match self {
     :apart(group) => return group.players
-    :color_limit(limit) => if limit.players is some(listed) { return listed } else { [] }
+    :color_limit(scope) => if scope.players is some(listed) { return listed } else { [] }
     :board(fixed) => [fixed.white, fixed.black]
     :sit_out(chosen) => [chosen.player]
   }
@@ -73,7 +83,17 @@ pub fn Condition.ids(self) -> Frozen<List<PlayerId>> {
   Frozen.of(few)
 }
 
+pub spec fn are_sound(conditions: [Condition], roster: [Player]) -> Bool {
+  every each in conditions {
+    named_in(each).all_distinct(id => id) and every id in named_in(each) { is_listed(roster, id) }
+  }
+}
+
 pub fn check(conditions: [Condition], ranked: Section) fails Mistake {
+  claim succeeds == every each in conditions {
+    named_in(each).all_distinct(id => id) and every id in named_in(each) { knows(ranked, id) }
+  }
+
   if conditions.is_empty() { return }
 
   known = ranked.ids()

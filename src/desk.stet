@@ -1,120 +1,186 @@
 // Answers a call by running its search a slice at a time, until it ends or the deadline comes.
+import ./condition { Condition }
+import ./conflict { Conflict }
 import ./explanation
+import ./inquiry { Inquiry, Verdict, is_conflict }
 import ./pairing { Pairing }
 import ./protocol { OutOfTime, Progress, Reply, Stage }
 import ./request { Request }
 import ./round { Round, is_answer, is_best, is_impossible }
 import ./section { Names, Player, Section }
+import ./shortage { Shortage }
 import ./timer { Timer }
 
-// Rules 1 to 6 and 8 of NOTES.md. `forced` is the pair that was asked about.
-spec fn is_honest(reply: Reply, players: [Player], forced: Names?) -> Bool {
+// Rules 1 to 6 and 8 to 10 of NOTES.md. `forced` is the pair that was asked about.
+spec fn is_honest(
+  reply: Reply,
+  players: [Player],
+  conditions: [Condition],
+  forced: Names?,
+) -> Bool {
   match reply {
-    :paired(found) => forced is none and is_best(players, [], none, found)
+    :paired(found) => forced is none and is_best(players, conditions, none, found)
     :impossible(_) => is_impossible(players, [], none)
+    :conflict(blame) => not is_impossible(players, [], none)
+      and is_conflict(players, conditions, none, blame.conditions)
     :out_of_time(late) => if late.best_so_far is some(found) {
-      is_answer(players, [], forced, found)
+      is_answer(players, conditions, forced, found)
     } else {
       true
     }
-    :explained(told) => forced is some(names) and explanation.is_true(told, players, names)
+    :explained(told) =>
+      forced is some(names) and explanation.is_true(told, players, conditions, names)
     :progress(_) | :error(_) => false
   }
 }
 
 pub fn answer<E>(asked: Request, edit clock: Timer, report: fn(Progress) fails E) -> Reply {
   claim if succeeds {
-    is_honest(result, asked.section.players, request.pair_in(asked.question))
+    is_honest(result, asked.section.players, asked.conditions, request.pair_in(asked.question))
   }
 
   match asked.question {
-    :best_round => pair_round(asked.section, edit clock, report)
-    :what_if(names) => what_if(asked.section, names, edit clock, report)
+    :best_round => pair_round(asked.section, asked.conditions, edit clock, report)
+    :what_if(names) => what_if(asked.section, asked.conditions, names, edit clock, report)
     :forbidden(names, reason) => :explained(explanation.because(reason, names))
   }
 }
 
 fn pair_round<E>(
   ranked: Frozen<Section>,
+  conditions: [Condition],
   edit clock: Timer,
   report: fn(Progress) fails E,
 ) -> Reply {
-  claim if succeeds { is_honest(result, ranked.players, none) }
+  claim if succeeds { is_honest(result, ranked.players, conditions, none) }
 
-  started = start(ranked, edit clock) else return out_of_time(:any_pairing)
-  reply_to_pair(run(started, edit clock, report))
-}
-
-fn reply_to_pair(latest: Round) -> Reply {
-  require latest.forced is none
-  claim is_honest(result, latest.section.players, none)
-
+  started = start(ranked, conditions, edit clock) else return out_of_time(:any_pairing)
+  latest = run(started, edit clock, report)
   match latest.outcome() {
     :searching(best_so_far) => out_of_time(stage_of(latest), best_so_far)
     :paired(best) => :paired(best)
+    :impossible(why) => reply_to_no_round(conditions, inquire(latest, why, edit clock, report))
+  }
+}
+
+fn reply_to_no_round(conditions: [Condition], verdict: Verdict) -> Reply {
+  match verdict {
+    :nothing_yet | :has_legal_round => out_of_time(stage_after(verdict, none))
+    :conflict(blamed) => :conflict(Conflict(conditions, blamed))
     :impossible(why) => :impossible(why)
   }
 }
 
 fn what_if<E>(
   ranked: Frozen<Section>,
+  conditions: [Condition],
   names: Names,
   edit clock: Timer,
   report: fn(Progress) fails E,
 ) -> Reply {
   proved require explanation.ban_on(ranked.players, names) is none
-  claim if succeeds { is_honest(result, ranked.players, names) }
+  claim if succeeds { is_honest(result, ranked.players, conditions, names) }
 
-  started = start(ranked, edit clock) else return out_of_time(:any_pairing)
+  started = start(ranked, conditions, edit clock) else return out_of_time(:any_pairing)
   usual = run(started, edit clock, report)
   best = match usual.outcome() {
     :searching(_) => return out_of_time(stage_of(usual))  // What it has so far may lack the pair.
     :paired(found) => found
-    :impossible(why) => return :impossible(why)
+    :impossible(why) =>
+      return reply_to_no_round(conditions, inquire(usual, why, edit clock, report))
   }
 
   narrowed = start_forcing(usual, names, edit clock) else return out_of_time(:any_forced_pairing)
-  reply_to_what_if(names, best, run(narrowed, edit clock, report))
-}
-
-fn reply_to_what_if(names: Names, best: Pairing, forced: Round) -> Reply {
-  proved require forced.forced == names, explanation.ban_on(forced.section.players, names) is none
-  proved require is_best(forced.section.players, [], none, best)
-  claim is_honest(result, forced.section.players, forced.forced)
-
-  players = forced.section.players
+  _ = take usual  // An inquiry may need its memory.
+  forced = run(narrowed, edit clock, report)
   match forced.outcome() {
     :searching(best_so_far) => out_of_time(stage_of(forced), best_so_far)
-    :paired(found) => :explained(explanation.comparing(players, names, best, found))
+    :paired(found) => :explained(explanation.comparing(ranked.players, names, best, found))
+    :impossible(why) => {
+      verdict = inquire(forced, why, edit clock, report)
+      reply_to_no_forced_round(ranked.players, conditions, names, best, verdict)
+    }
+  }
+}
+
+fn reply_to_no_forced_round(
+  players: [Player],
+  conditions: [Condition],
+  names: Names,
+  best: Pairing,
+  verdict: Verdict,
+) -> Reply {
+  proved require players.all_distinct(player => player.id),
+    explanation.ban_on(players, names) is none
+  proved require is_best(players, conditions, none, best)
+  proved require inquiry.is_true(verdict, players, conditions, names)
+  claim is_honest(result, players, conditions, names)
+
+  match verdict {
+    :nothing_yet | :has_legal_round => out_of_time(stage_after(verdict, names))
+    :conflict(blamed) => :explained(explanation.blaming(players, conditions, names, best, blamed))
     :impossible(why) => :explained(explanation.stranding(players, names, best, why))
+  }
+}
+
+// Finds what's to blame for a search that had no round, or as much as it can by the deadline.
+fn inquire<E>(
+  take failed: Round,
+  why: Shortage,
+  edit clock: Timer,
+  report: fn(Progress) fails E,
+) -> Verdict {
+  proved require is_impossible(failed.section.players, failed.conditions, failed.forced)
+  claim if succeeds {
+    inquiry.is_true(result, old failed.section.players, old failed.conditions, old failed.forced)
+  }
+
+  if failed.conditions.is_empty() { return :impossible(why) }
+  (ranked, conditions, forced) = (copy failed.section, copy failed.conditions, copy failed.forced)
+  _ = take failed  // The trials need its memory.
+
+  var latest = clock.compute(() => Inquiry(ranked, conditions, forced)) else return :nothing_yet
+  slice_work = clock.pace.slice_work
+  loop {
+    latest = clock.compute(() => latest.advanced(slice_work)) else return latest.verdict
+    if latest.is_finished() { return latest.verdict }
+    if clock.take_report_turn() {
+      report(progress_of(latest.trial, stage_after(latest.verdict, forced), clock.elapsed()))
+    }
   }
 }
 
 fn run<E>(take started: Round, edit clock: Timer, report: fn(Progress) fails E) -> Round {
   claim if succeeds {
-    identical(result.section, old started.section) and result.forced == old started.forced
+    identical(result.section, old started.section)
+      and result.conditions == old started.conditions
+      and result.forced == old started.forced
   }
 
   var latest = started
   loop {
     latest = advance(latest, edit clock) else return latest
     if latest.search.is_finished() { return latest }
-    if clock.take_report_turn() { report(progress_of(latest, clock.elapsed())) }
+    if clock.take_report_turn() {
+      report(progress_of(latest, stage_of(latest), clock.elapsed()))
+    }
   }
 }
 
 // This and the next two each take one turn of work, and return none if the deadline comes first.
-fn start(ranked: Frozen<Section>, edit clock: Timer) -> Round? {
+fn start(ranked: Frozen<Section>, conditions: [Condition], edit clock: Timer) -> Round? {
   claim if succeeds and result is some(next) {
-    identical(next.section, ranked) and next.forced is none
+    identical(next.section, ranked) and next.conditions == conditions and next.forced is none
   }
 
-  clock.compute(() => Round(ranked, []))
+  clock.compute(() => Round(ranked, conditions))
 }
 
 fn start_forcing(usual: Round, pair: Names, edit clock: Timer) -> Round? {
   claim if succeeds and result is some(next) {
-    identical(next.section, usual.section) and next.forced == pair
+    identical(next.section, usual.section)
+      and next.conditions == usual.conditions
+      and next.forced == pair
   }
 
   clock.compute(() => usual.forcing(pair))
@@ -122,21 +188,18 @@ fn start_forcing(usual: Round, pair: Names, edit clock: Timer) -> Round? {
 
 fn advance(latest: Round, edit clock: Timer) -> Round? {
   claim if succeeds and result is some(next) {
-    identical(next.section, latest.section) and next.forced == latest.forced
+    identical(next.section, latest.section)
+      and next.conditions == latest.conditions
+      and next.forced == latest.forced
   }
 
   slice_work = clock.pace.slice_work
   clock.compute(() => latest.advanced(slice_work))
 }
 
-fn progress_of(latest: Round, elapsed: Duration) -> Progress {
+fn progress_of(latest: Round, stage: Stage, elapsed: Duration) -> Progress {
   players = latest.section.players.size
-  Progress {
-    stage: stage_of(latest),
-    placed: latest.search.paired_among(players),
-    players,
-    elapsed_ms: elapsed.ms(),
-  }
+  Progress { stage, placed: latest.search.paired_among(players), players, elapsed_ms: elapsed.ms() }
 }
 
 fn stage_of(latest: Round) -> Stage {
@@ -146,6 +209,12 @@ fn stage_of(latest: Round) -> Stage {
     (some(_), true) => :any_forced_pairing
     (some(_), false) => :best_forced_pairing
   }
+}
+
+// Conditions aren't to blame until there's known to be a round without them.
+fn stage_after(verdict: Verdict, forced: Names?) -> Stage {
+  if verdict is not :nothing_yet { return :conflict }
+  if forced is none { :any_pairing } else { :any_forced_pairing }
 }
 
 fn out_of_time(stage: Stage, best_so_far: Pairing? = none) -> Reply {

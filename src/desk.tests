@@ -13,9 +13,14 @@ fn slow_timer(allowed: Duration) -> Timer {
   Timer(Clock.monotonic(), allowed, section.max_players, Pace { slice_work: 1, report_every: 0s })
 }
 
-fn ask_slowly(roster: [Player], allowed: Duration, pair: Names? = none) -> (List<Progress>, Reply) {
+fn ask_slowly(
+  roster: [Player],
+  allowed: Duration,
+  pair: Names? = none,
+  conditions: [Condition] = [],
+) -> (List<Progress>, Reply) {
   var clock = slow_timer(allowed), reports = List<Progress>()
-  asked = Request("A", copy roster, pair, allowed.ms())
+  asked = Request("A", copy roster, conditions, pair, allowed.ms())
   reply = answer(asked, edit clock, progress => {
     reports.push(progress)
     _ = tasks.sleep(1s)
@@ -79,7 +84,7 @@ test "the reason for not pairing two players is the one that trying every round 
     seen.add(expected)
   }
 
-  expect seen.size == explanation.Reason.all.size
+  expect seen == Set.of(explanation.Reason.all.filter(reason => reason is not :against_conditions))
 }
 
 test "a what-if that runs out of time only offers a round that has the pair" {
@@ -105,9 +110,9 @@ test "a what-if that runs out of time only offers a round that has the pair" {
   expect stages.size == 4
 }
 
-fn ask(roster: [Player], pair: Names? = none) -> Reply {
+fn ask(roster: [Player], pair: Names? = none, conditions: [Condition] = []) -> Reply {
   var clock = Timer(Clock.monotonic(), 1h, roster.size)
-  answer(Request("A", copy roster, pair, 3_600_000), edit clock, _ => {})
+  answer(Request("A", copy roster, conditions, pair, 3_600_000), edit clock, _ => {})
 }
 
 test "a shortage can be checked by hand, with or without a forced pair" {

@@ -1,19 +1,23 @@
 // Why two players aren't paired, and what pairing them would do to everyone else.
+import ./condition { Condition }
+import ./conflict
+import ./inquiry { is_conflict }
 import ./measures { Measured, Measures, sit_out_points, total_gaps, total_unmet }
 import ./pairing { Board, Pairing, has_board, keeps_rules }
 import ./round { is_best, is_impossible }
 import ./section { Color, Names, Player, PlayerId, have_met, seat_of }
 import ./shortage { Shortage }
 
-pub table Reason   | wording: Str {
-  already_paired   | "are paired in the best round"
-  inactive         | "can't be paired, since they aren't both active"
-  rematch          | "can't be paired, since they have already met"
-  strands_others   | "can't be paired, since the others would have no legal pairing"
-  higher_sit_out   | "could be paired, but a player with a higher score would sit out"
-  wider_score_gaps | "could be paired, but the round's score gaps would be wider"
-  worse_colors     | "could be paired, but the round's colors would be less balanced"
-  equally_good     | "could be paired at no cost, and only a tie kept them apart"
+pub table Reason     | wording: Str {
+  already_paired     | "are paired in the best round"
+  inactive           | "can't be paired, since they aren't both active"
+  rematch            | "can't be paired, since they have already met"
+  strands_others     | "can't be paired, since the others would have no legal pairing"
+  against_conditions | "can't be paired under the conditions"
+  higher_sit_out     | "could be paired, but a player with a higher score would sit out"
+  wider_score_gaps   | "could be paired, but the round's score gaps would be wider"
+  worse_colors       | "could be paired, but the round's colors would be less balanced"
+  equally_good       | "could be paired at no cost, and only a tie kept them apart"
 }
 
 pub data Change { player: PlayerId, before: Place, after: Place }
@@ -28,6 +32,7 @@ pub data Explanation {
   forced: Measured? = none,
   changes: List<Change>? = none,
   shortage: Shortage? = none,
+  conditions: List<Size>? = none,
 }
 
 // The reason that the rules forbid a pair outright, if they do.
@@ -38,24 +43,39 @@ pub spec fn ban_on(players: [Player], names: Names) -> Reason? {
 }
 
 // The arbiter passes the reason on to the players, so it has to be true, and so does its evidence.
-pub spec fn is_true(told: Explanation, players: [Player], names: Names) -> Bool {
-  if told.message != message_for(told.reason, names) { return false }
+pub spec fn is_true(
+  told: Explanation,
+  players: [Player],
+  conditions: [Condition],
+  names: Names,
+) -> Bool {
+  if told.conditions is none and told.message != message_for(told.reason, names) { return false }
   if ban_on(players, names) is some(ban) {
     return told == Explanation { reason: ban, message: told.message }
   }
 
   best = told.best else return false
-  is_shown_best(players, none, best) and match (told.forced, told.changes, told.shortage) {
-    (none, none, some(_)) => told.reason is :strands_others and is_impossible(players, [], names)
-    (some(forced), some(changes), none) => is_shown_best(players, names, forced)
+  if not is_shown_best(players, conditions, none, best) { return false }
+  match (told.forced, told.changes, told.shortage, told.conditions) {
+    (none, none, some(_), none) =>
+      told.reason is :strands_others and is_impossible(players, [], names)
+    (none, none, none, some(blamed)) => told.reason is :against_conditions
+      and not is_impossible(players, [], names)
+      and is_conflict(players, conditions, names, blamed)
+    (some(forced), some(changes), none, none) => is_shown_best(players, conditions, names, forced)
       and are_the_changes(changes, players, best.pairing, forced.pairing)
       and tells_apart(told.reason, players, names, best.pairing, forced.pairing)
     else => false
   }
 }
 
-spec fn is_shown_best(players: [Player], forced: Names?, shown: Measured) -> Bool {
-  is_best(players, [], forced, shown.pairing) and measures.is_accurate(players, shown)
+spec fn is_shown_best(
+  players: [Player],
+  conditions: [Condition],
+  forced: Names?,
+  shown: Measured,
+) -> Bool {
+  is_best(players, conditions, forced, shown.pairing) and measures.is_accurate(players, shown)
 }
 
 spec fn tells_apart(
@@ -75,7 +95,7 @@ spec fn tells_apart(
     :wider_score_gaps => sit_out == 0 and gaps > 0
     :worse_colors => sit_out == 0 and gaps == 0 and unmet > 0
     :equally_good => sit_out == 0 and gaps == 0 and unmet == 0 and not is_paired
-    :inactive | :rematch | :strands_others => false
+    :inactive | :rematch | :strands_others | :against_conditions => false
   }
 }
 
@@ -116,16 +136,43 @@ fn message_for(reason: Reason, names: Names) -> Text {
 
 pub fn stranding(players: [Player], names: Names, best: Pairing, why: Shortage) -> Explanation {
   proved require players.all_distinct(player => player.id), ban_on(players, names) is none
-  proved require is_best(players, [], none, best), is_impossible(players, [], names)
-  claim is_true(result, players, names)
+  proved require keeps_rules(players, best), is_impossible(players, [], names)
+  claim every conditions: List<Condition> {
+    if is_best(players, conditions, none, best) { is_true(result, players, conditions, names) }
+  }
 
   Explanation { ..because(:strands_others, names), best: Measured(players, best), shortage: why }
 }
 
+pub fn blaming(
+  players: [Player],
+  conditions: [Condition],
+  names: Names,
+  best: Pairing,
+  blamed: [Size],
+) -> Explanation {
+  proved require players.all_distinct(player => player.id), ban_on(players, names) is none
+  proved require is_best(players, conditions, none, best), not is_impossible(players, [], names)
+  proved require is_conflict(players, conditions, names, blamed)
+  claim is_true(result, players, conditions, names)
+
+  Explanation {
+    reason: :against_conditions,
+    message: message_for(:against_conditions, names)
+      + " No legal round with that pair keeps {conflict.described(conditions, blamed)}.",
+    best: Measured(players, best),
+    conditions: copy blamed,
+  }
+}
+
 pub fn comparing(players: [Player], names: Names, best: Pairing, forced: Pairing) -> Explanation {
   proved require players.all_distinct(player => player.id), ban_on(players, names) is none
-  proved require is_best(players, [], none, best), is_best(players, [], names, forced)
-  claim is_true(result, players, names)
+  proved require keeps_rules(players, best), keeps_rules(players, forced)
+  claim every conditions: List<Condition> {
+    if is_best(players, conditions, none, best) and is_best(players, conditions, names, forced) {
+      is_true(result, players, conditions, names)
+    }
+  }
 
   (before, after) = (Measured(players, best), Measured(players, forced))
   proof pairing.count_of_boards(players, best)

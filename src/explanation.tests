@@ -33,6 +33,7 @@ test "each reason's message says what it means" {
     (Reason.inactive, "can't be paired, since they aren't both active"),
     (Reason.rematch, "can't be paired, since they have already met"),
     (Reason.strands_others, "can't be paired, since the others would have no legal pairing"),
+    (Reason.against_conditions, "can't be paired under the conditions"),
     (Reason.higher_sit_out, "could be paired, but a player with a higher score would sit out"),
     (Reason.wider_score_gaps, "could be paired, but the round's score gaps would be wider"),
     (Reason.worse_colors, "could be paired, but the round's colors would be less balanced"),

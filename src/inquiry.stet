@@ -14,6 +14,21 @@ pub type Verdict =
   | conflict(List<Size>)  // their positions
   | impossible(Shortage)  // even with no conditions
 
+pub spec fn is_true(
+  verdict: Verdict,
+  players: [Player],
+  conditions: [Condition],
+  forced: Names?,
+) -> Bool {
+  match verdict {
+    :nothing_yet => true
+    :has_legal_round => not is_impossible(players, [], forced)
+    :conflict(blamed) =>
+      not is_impossible(players, [], forced) and is_conflict(players, conditions, forced, blamed)
+    :impossible(_) => is_impossible(players, [], forced)
+  }
+}
+
 // Rule 10 of NOTES.md.
 pub spec fn is_conflict(
   players: [Player],
@@ -57,7 +72,7 @@ fn Suspects.after_no_round(self) -> Suspects {
   Suspects { positions, needed: @needed, batch: min(2 * @batch, positions.size - @needed) }
 }
 
-fn Suspects.after_a_round(self) -> Suspects {
+fn Suspects.after_a_round(take self) -> Suspects {
   if @batch > 1 { return Suspects { ..self, batch: @batch / 2 } }
   Suspects { ..self, needed: @needed + 1, batch: min(1, @positions.size - @needed - 1) }
 }
@@ -96,7 +111,7 @@ pub fn Inquiry.advanced(self, work_limit: Int) -> Inquiry {
   next
 }
 
-fn Inquiry.after_trial(self, edit work: Int) -> Inquiry {
+fn Inquiry.after_trial(take self, edit work: Int) -> Inquiry {
   suspects = match @trial.outcome() {
     :searching(none) => return self
     :searching(some(_)) | :paired(_) => @suspects.after_a_round()

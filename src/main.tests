@@ -1,4 +1,5 @@
 // These tests run the real main on a simulated network and clock.
+import json
 import tasks
 import server/scenarios { checkpoint, send_sigterm, write_bytes }
 
@@ -156,4 +157,168 @@ test "a shutdown doesn't wait for an idle client" with scenarios {
     elapsed_ms = checkpoint().at - since.at
     expect elapsed_ms < 1000
   })
+}
+
+// Section S of the ticket on conditions. The arguments add fields to ann and cy, and a player.
+fn section_s(ann: Str = "", cy: Str = "", extra: Str = "") -> Text {
+  two_whites = `"games":[{"opponent":"x","color":"white"},{"opponent":"y","color":"white"}]`
+  `"section":"S","players":[`
+    + `{"id":"ann","score":2,`
+    + two_whites
+    + ann
+    + `},`
+    + `{"id":"bob","score":1.5,`
+    + two_whites
+    + `},`
+    + `{"id":"cy","score":1`
+    + cy
+    + `},{"id":"dee","score":0.5},`
+    + `{"id":"x","score":0,"active":false},{"id":"y","score":0,"active":false}`
+    + extra
+    + `]`
+}
+
+const eve = `,{"id":"eve","score":0}`
+const color_limit: Text = `{"kind":"color_limit"}`
+
+fn apart(ids: Str) -> Text {
+  `{"kind":"apart","players":` + json.encode(ids.words().list()) + `}`
+}
+
+fn board(white: Str, black: Str) -> Text {
+  `{"kind":"board","white":"` + white + `","black":"` + black + `"}`
+}
+
+fn sit_out(id: Str) -> Text { `{"kind":"sit_out","player":"` + id + `"}` }
+
+// It's a what-if if there's a `pair`.
+fn ask(conditions: [Text], pair: Str = "", section: Text = section_s()) -> Text {
+  call = if pair == "" { `"pair"` } else { `"what_if","pair":` + json.encode(pair.words().list()) }
+  send("a", `{"call":` + call + `,` + section + `,"conditions":[` + conditions.join(",") + `]}`)
+}
+
+// Gives the JSON at a path such as "best measures".
+fn part(reply: Str, path: Str) -> Text {
+  parsed = json.parse(reply)
+  var node = parsed.root()
+  for name in path.words() { node = node.at(name) }
+  node.json()
+}
+
+// Writes out the boards at a path as "bob-ann cy-dee".
+fn boards(reply: Str, path: Str = "boards") -> Text {
+  json.parse(part(reply, path))
+    .root()
+    .items()
+    .list()
+    .map(item => "{item.at("white").text()}-{item.at("black").text()}")
+    .join(" ")
+}
+
+fn is_conflict(reply: Str, positions: Str) -> Bool {
+  part(reply, "status") == `"conflict"` and part(reply, "conditions") == positions
+}
+
+test "a color limit changes the boards, or just their colors" with scenarios {
+  with_server(() => {
+    expect boards(ask([])) == "bob-ann cy-dee"
+    expect boards(ask([color_limit])) == "cy-ann dee-bob"
+    expect boards(ask([`{"kind":"color_limit","players":["bob"]}`])) == "ann-bob cy-dee"
+  })
+}
+
+test "players are kept apart" with scenarios {
+  with_server(() => {
+    expect boards(ask([apart("ann bob x"), apart("ann cy")])) == "dee-ann cy-bob"
+  })
+}
+
+test "a fixed board has its own colors, and counts in the measures" with scenarios {
+  fixed = board("ann", "dee")
+  with_server(() => {
+    expect boards(ask([fixed])) == "ann-dee cy-bob"
+    told = ask([fixed], "ann dee")
+    expect part(told, "reason") == `"already_paired"`
+    expect part(told, "best measures") == `{"squared_gaps":2.50,"color_clashes":9}`
+    expect part(told, "forced") == part(told, "best")
+    expect is_conflict(ask([fixed, color_limit]), "[0,1]")
+    expect is_conflict(ask([fixed, color_limit], "ann dee"), "[0,1]")
+  })
+}
+
+test "a conflict names only the conditions that are to blame" with scenarios {
+  with_server(() => {
+    expect ask([apart("ann cy"), apart("bob x"), color_limit, apart("ann dee")]) == one_line(`
+      {"status":"conflict","section":"S",
+      "message":"No legal round keeps these conditions together: ann and cy are kept apart; every color need of 9 is met; ann and dee are kept apart.",
+      "conditions":[0,2,3]}
+      `)
+  })
+}
+
+test "a what-if keeps the conditions, or says which stand in its way" with scenarios {
+  with_server(() => {
+    told = ask([color_limit], "ann dee")
+    expect part(told, "reason") == `"wider_score_gaps"`
+    expect boards(told, "forced pairing boards") == "dee-ann cy-bob"
+    expect part(told, "forced measures squared_gaps") == "2.50"
+    expect part(told, "best measures squared_gaps") == "2.00"
+
+    expect ask([apart("cy dee")], "ann bob") == one_line(`
+      {"status":"explained","section":"S","reason":"against_conditions",
+      "message":"ann and bob can't be paired under the conditions. No legal round with that pair keeps this condition: cy and dee are kept apart.",
+      "best":{
+        "pairing":{"boards":[{"white":"cy","black":"ann"},{"white":"dee","black":"bob"}]},
+        "measures":{"squared_gaps":2.00,"color_clashes":0}},
+      "conditions":[0]}
+      `)
+  })
+}
+
+test "the arbiter chooses who sits out, but can't override a rule" with scenarios {
+  with_server(() => {
+    reply = ask([sit_out("ann")], section: section_s(extra: eve))
+    expect boards(reply) == "cy-bob dee-eve" and part(reply, "sit_out") == `"ann"`
+
+    has_sat_out = section_s(ann: `,"sat_out":true`, extra: eve)
+    expect is_conflict(ask([sit_out("ann")], section: has_sat_out), "[0]")
+    expect is_conflict(ask([sit_out("ann")]), "[0]")
+    expect is_conflict(ask([board("cy", "x")]), "[0]")
+  })
+}
+
+test "conditions aren't blamed for what the rules cause" with scenarios {
+  (ann, bob, dee) = (
+    `{"opponent":"ann","color":"white"}`,
+    `{"opponent":"bob","color":"white"}`,
+    `{"opponent":"dee","color":"white"}`,
+  )
+  with_server(() => {
+    met_dee = section_s(cy: `,"games":[` + dee + `]`)
+    expect is_conflict(ask([board("cy", "dee")], section: met_dee), "[0]")
+    expect part(ask([color_limit], "ann bob", met_dee), "reason") == `"strands_others"`
+    expect part(ask([board("cy", "dee")], "cy dee", met_dee), "reason") == `"rematch"`
+    expect part(ask([board("cy", "x")], "cy x"), "reason") == `"inactive"`
+
+    met_all = section_s(cy: `,"games":[` + [ann, bob, dee].join(",") + `]`)
+    reply = ask([color_limit], section: met_all)
+    expect part(reply, "status") == `"impossible"` and reply == ask([], section: met_all)
+  })
+}
+
+test "a mistaken name in a condition is refused, and the connection stays open" with scenarios {
+  with_server(() => {
+    expect part(ask([apart("ann zed")]), "code") == `"bad_section"`
+    expect part(ask([apart("ann zed")], "ann x"), "code") == `"bad_section"`
+    expect ask([board("ann", "ann")]) == one_line(`
+      {"status":"error","section":"S","code":"bad_section",
+      "message":"ann is named twice in one condition"}
+      `)
+    expect boards(ask(List.filled(200, color_limit))) == "cy-ann dee-bob"
+  })
+}
+
+test "too short a list of players, or too many conditions, is a bad call" with scenarios {
+  conditions = each(List.filled(1, apart("ann")), List.filled(201, color_limit))
+  with_server(() => { expect part(ask(conditions), "code") == `"bad_call"` })
 }

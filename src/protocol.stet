@@ -1,6 +1,8 @@
 // The calls and replies that cross the wire, each as one line of JSON.
 import format
 import json { Json }
+import ./condition { Conditions }
+import ./conflict { Conflict }
 import ./explanation { Explanation }
 import ./pairing { Pairing }
 import ./section { Names, Player }
@@ -14,6 +16,7 @@ const default_deadline_ms = 30_000
 pub data PairCall {
   section: SectionName,
   players: List<Player>,
+  conditions: Conditions = [],
   deadline_ms: DeadlineMs = default_deadline_ms,
 }
 
@@ -21,6 +24,7 @@ pub data WhatIfCall {
   section: SectionName,
   players: List<Player>,
   pair: Names,
+  conditions: Conditions = [],
   deadline_ms: DeadlineMs = default_deadline_ms,
 }
 
@@ -30,7 +34,7 @@ pub Call is Json { tag = :member("call") }
 pub type ErrorCode = bad_call | bad_section | too_long | too_large | busy | shutting_down
 pub data Refusal { code: ErrorCode, message: Text }
 
-pub type Stage = any_pairing | best_pairing | any_forced_pairing | best_forced_pairing
+pub type Stage = any_pairing | best_pairing | any_forced_pairing | best_forced_pairing | conflict
 
 // `placed` counts up to `players` in each stage.
 pub data Progress { stage: Stage, placed: Int, players: Int, elapsed_ms: Int }
@@ -43,6 +47,7 @@ pub type Reply =
   | paired(Pairing)
   | explained(Explanation)
   | impossible(Shortage)
+  | conflict(Conflict)
   | out_of_time(OutOfTime)
   | error(Refusal)
 

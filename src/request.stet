@@ -1,5 +1,6 @@
 // A call that has been read and checked.
 import json
+import ./condition { Condition }
 import ./explanation { Reason, ban_on }
 import ./lane
 import ./memory { Need }
@@ -9,6 +10,7 @@ import ./section { Mistake, Names, Player, Section }
 pub type Request {
   pub readonly name: SectionName,
   pub readonly section: Frozen<Section>,
+  pub readonly conditions: List<Condition>,
   pub readonly question: Question,
   pub readonly deadline: Duration,
 }
@@ -29,11 +31,13 @@ spec fn asks(
   request: Request,
   name: SectionName,
   roster: [Player],
+  conditions: [Condition],
   pair: Names?,
   deadline_ms: DeadlineMs,
 ) -> Bool {
   request.name == name
     and is_permutation(request.section.players, roster.filter(player => player.is_active))
+    and request.conditions == conditions
     and pair_in(request.question) == pair
     and request.deadline == Duration.from_ms(deadline_ms)
 }
@@ -57,36 +61,52 @@ pub fn Fault.line(self) -> Text {
 pub fn Request.decode(line: [u8]) -> Request fails Fault {
   claim if succeeds and json.decode_strict<Call>(line) returns decoded {
     match decoded {
-      :pair(sent) => asks(result, sent.section, sent.players, none, sent.deadline_ms)
-      :what_if(sent) => asks(result, sent.section, sent.players, sent.pair, sent.deadline_ms)
+      :pair(sent) =>
+        asks(result, sent.section, sent.players, sent.conditions, none, sent.deadline_ms)
+      :what_if(sent) =>
+        asks(result, sent.section, sent.players, sent.conditions, sent.pair, sent.deadline_ms)
     }
   }
 
   call = json.decode_strict<Call>(line) catch why { fail Fault.bad_call("{why}") }
   match take call {
-    :pair(sent) => Request(sent.section, sent.players, none, sent.deadline_ms)
-    :what_if(sent) => Request(sent.section, sent.players, sent.pair, sent.deadline_ms)
+    :pair(sent) => Request(sent.section, sent.players, sent.conditions, none, sent.deadline_ms)
+    :what_if(sent) =>
+      Request(sent.section, sent.players, sent.conditions, sent.pair, sent.deadline_ms)
   }
 }
 
 pub fn Request.new(
   name: SectionName,
   take roster: List<Player>,
+  conditions: [Condition],
   pair: Names?,
   deadline_ms: DeadlineMs,
 ) -> Request fails Fault {
-  claim succeeds == (section.is_sound(old roster) and is_pair_from(old roster, pair))
-  claim if succeeds { asks(result, name, old roster, pair, deadline_ms) }
+  claim succeeds
+    == (section.is_sound(old roster)
+      and condition.are_sound(conditions, old roster)
+      and is_pair_from(old roster, pair))
+  claim if succeeds {
+    asks(result, name, old roster, conditions, pair, deadline_ms)
+  }
 
   {
     ranked = Section(roster)
+    condition.check(conditions, ranked)
     question: Question = if pair is some(names) {
       question_about(names, ranked)
     } else {
       :best_round
     }
 
-    Request { name, section: Frozen.of(ranked), question, deadline: Duration.from_ms(deadline_ms) }
+    Request {
+      name,
+      section: Frozen.of(ranked),
+      conditions: copy conditions,
+      question,
+      deadline: Duration.from_ms(deadline_ms),
+    }
   } catch mistake {
     fail Fault.bad_section(name, mistake)
   }
