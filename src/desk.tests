@@ -1,7 +1,7 @@
 import random
 import sim
 import tasks
-import ./helpers { player, withdrawn }
+import ./helpers { apart, player, withdrawn }
 import ./model
 import ./section { Player }
 import ./timer { Pace }
@@ -187,4 +187,94 @@ test "a what-if moves the sit-out if that changes fewer boards" {
     and told.changes?.size == 5
     and told.forced is some(forced)
     and model.has_pair(forced.pairing, "p3", "p4")
+}
+
+test "under conditions, both calls get the answers that trying every round gives" {
+  var rng = random.new(11), seen = Set<explanation.Reason>(), conflicts = 0
+  for _ in 0..1500 {
+    roster = model.random_roster(edit rng)
+    conditions = model.random_conditions(edit rng, roster, most: 4)
+    if conditions.is_empty() { continue }
+
+    legal = model.legal_rounds(roster)
+    (paired, reply) = (ask(roster, none, conditions), ask(roster, ["p0", "p1"], conditions))
+    if paired is :paired(best) {
+      :explained(told) = reply else panic("a what-if wasn't explained")
+      expect told.reason == model.reason_against(roster, best, roster[0], roster[1], conditions)
+      expect told.reason is :inactive | :rematch or told.best?.pairing == best
+      expect_true_evidence(told, roster, conditions, legal, best)
+      seen.add(told.reason)
+      continue
+    }
+
+    expect reply == paired or (reply is :explained(told) and told.reason is :inactive | :rematch)
+    if paired is :conflict(blame) {
+      expect model.is_fair_blame(roster, conditions, legal, blame.conditions)
+      conflicts += 1
+    } else {
+      expect legal.is_empty() and paired == ask(roster)
+    }
+  }
+
+  expect seen.size == explanation.Reason.all.size and conflicts > 100
+}
+
+// `told` is about p0 and p1.
+fn expect_true_evidence(
+  told: explanation.Explanation,
+  roster: [Player],
+  conditions: [Condition],
+  legal: [Pairing],
+  best: Pairing,
+) {
+  with_pair = legal.filter(round => model.has_pair(round, "p0", "p1"))
+  if told.shortage is some(why) { expect model.is_convincing(why, roster, ["p0", "p1"]) }
+  if told.conditions is some(blamed) {
+    expect model.is_fair_blame(roster, conditions, with_pair, blamed)
+  }
+
+  forced = told.forced else return
+  kept = model.keeping(roster, conditions, with_pair)
+  badness = model.badness(roster, forced.pairing)
+  expect model.is_among(kept, forced.pairing) and forced.measures.color_clashes == badness.2
+  expect kept.map(round => (model.badness(roster, round), model.novelty(best, round))).min()
+    == (badness, model.novelty(best, forced.pairing))
+}
+
+test "under conditions, wherever the deadline falls, the reply is the full answer or out of time" {
+  var rng = random.new(12), stages = Set<Stage>()
+  for trial in 0..600 {
+    roster = model.random_roster(edit rng)
+    conditions = model.random_conditions(edit rng, roster, most: 4)
+    if conditions.is_empty() { continue }
+
+    pair: Names? = if rng.below(2) == 0 { none } else { ["p0", "p1"] }
+    (_, reply) = ask_slowly(roster, 1s * (trial % 7), pair, conditions)
+    if reply is :out_of_time(late) {
+      stages.add(late.stage)
+      found = late.best_so_far else continue
+      expect model.is_among(model.keeping(roster, conditions, model.legal_rounds(roster)), found)
+    } else {
+      expect reply == ask(roster, pair, conditions)
+    }
+  }
+
+  expect stages.size == Stage.all.size
+}
+
+test "working out the blame reports progress, and gives no conditions if time runs out" {
+  // The conditions leave p0 with nobody to play, or else p2 if p0 plays p1.
+  lonely = each(0, 2)
+  pair: Names? = if lonely == 0 { none } else { ["p0", "p1"] }
+  conditions = List.filled_by(7 - lonely, at => apart("p{lonely} p{lonely + 1 + at}"))
+  (reports, reply) = ask_slowly(newcomers(8), 1h, pair, conditions)
+  expect reply is :conflict(_) | :explained(explanation.Explanation { conditions: some(_), .. })
+
+  first = reports.find_where(report => report.stage is :conflict) else panic("it wasn't reported")
+  expect reports.size - first >= conditions.size
+  for report in reports[first..] {
+    expect report.stage is :conflict and report.placed <= report.players
+    expect ask_slowly(newcomers(8), 1ms * (report.elapsed_ms + 500), pair, conditions).1
+      == :out_of_time(OutOfTime { stage: :conflict, best_so_far: none })
+  }
 }

@@ -100,13 +100,21 @@ pub fn badness(roster: [Player], round: Pairing) -> (Int, Int, Int) {
   (if round.sit_out is some(id) { named(roster, id).score.units } else { 0 }, gaps, unmet)
 }
 
-pub fn reason_against(roster: [Player], best: Pairing, a: Player, b: Player) -> Reason {
+pub fn reason_against(
+  roster: [Player],
+  best: Pairing,
+  a: Player,
+  b: Player,
+  conditions: [Condition] = [],
+) -> Reason {
   if not (a.is_active and b.is_active) { return :inactive }
   if has_played(a, b) or has_played(b, a) { return :rematch }
   if has_pair(best, a.id, b.id) { return :already_paired }
 
   with_pair = legal_rounds(roster).filter(round => has_pair(round, a.id, b.id))
-  forced = with_pair.map(round => badness(roster, round)).min() else return :strands_others
+  if with_pair.is_empty() { return :strands_others }
+  kept = keeping(roster, conditions, with_pair)
+  forced = kept.map(round => badness(roster, round)).min() else return :against_conditions
   usual = badness(roster, best)
   if forced.0 > usual.0 { return :higher_sit_out }
   if forced.1 > usual.1 { return :wider_score_gaps }
