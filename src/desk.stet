@@ -139,6 +139,7 @@ fn inquire<E>(
   (ranked, conditions, forced) = (copy failed.section, copy failed.conditions, copy failed.forced)
   _ = take failed  // The trials need its memory.
 
+  clock.begin_inquiry()
   var latest = clock.compute(() => Inquiry(ranked, conditions, forced)) else return :nothing_yet
   slice_work = clock.pace.slice_work
   loop {

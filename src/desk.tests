@@ -1,7 +1,7 @@
 import random
 import sim
 import tasks
-import ./helpers { apart, player, withdrawn }
+import ./helpers { apart, hold, player, withdrawn }
 import ./model
 import ./section { Player }
 import ./timer { Pace }
@@ -277,4 +277,21 @@ test "working out the blame reports progress, and gives no conditions if time ru
     expect ask_slowly(newcomers(8), 1ms * (report.elapsed_ms + 500), pair, conditions).1
       == :out_of_time(OutOfTime { stage: :conflict, best_so_far: none })
   }
+}
+
+test "an easy section with conditions waits for no lane, and its conflict only for the light one" {
+  sim.set_max_delay(0ms)
+  (conditions, waited) =
+    each((List.filled(1, apart("p0 p1")), 0s), (List.filled(1, apart("p0 p1 p2")), 9s))
+  _ = tasks.all(
+    () => hold(:light, 10s),
+    () => hold(:medium, 1m),
+    () => hold(:heavy, 1m),
+    () => {
+      _ = tasks.sleep(1s)
+      started = Clock.monotonic()
+      expect ask(newcomers(4), none, conditions) is :paired(_) | :conflict(_)
+      expect Clock.monotonic() - started == waited
+    },
+  )
 }

@@ -22,6 +22,11 @@ pub table for_search(players: Size, turns_taken: Size) -> Lane {
   _        | _      => :heavy
 }
 
+// An inquiry may take hundreds of searches, so even a small section's is too long to do in place.
+pub fn for_inquiry(players: Size, turns_taken: Size) -> Lane {
+  for_search(max(players, 129), turns_taken)
+}
+
 // Returns none if the task is canceled or past its deadline, or the helpers have too much to do.
 pub fn Lane.compute<R: Copy + Owned, E: Copy>(self, work: pure fn() -> R fails E) -> R? fails E {
   if self is :in_place { return work() }

@@ -130,10 +130,11 @@ pub fn Request.memory_needed(self) -> Need? {
 
   players = @section.players
   first_lane = lane.for_search(players.size, turns_taken: 0)
-  if first_lane is :in_place { return none }
+  if first_lane is :in_place and @conditions.is_empty() { return none }  // It needs no inquiry.
   Need {
     lane: first_lane,
-    section: players.sum(player => 256 + player.games.sum(game => 48 + game.opponent.size)),
+    section: players.sum(player => 256 + player.games.sum(game => 48 + game.opponent.size))
+      + @conditions.sum(each => 128 + each.ids().sum(id => 48 + id.size)),
     // A cost for every two players in each search, and as much again to work in.
     search: search_count * 16 * players.size.pow(2),
   }

@@ -12,7 +12,8 @@ pub type Timer {
   started: MonotonicTime,
   allowed: Duration,
   player_count: Size,
-  turns_taken: Size = 0,
+  turns_taken: Size = 0,  // on the helper threads
+  is_in_inquiry: Bool = false,
   last_report: Duration = 0s,
 }
 
@@ -39,12 +40,19 @@ pub fn Timer.take_report_turn(edit self) -> Bool {
   true
 }
 
+pub fn Timer.begin_inquiry(edit self) { @is_in_inquiry = true }
+
 // Runs `work`. Returns none if the deadline comes first, and for no other reason.
 pub fn Timer.compute<R: Copy + Owned>(edit self, work: pure fn() -> R) -> R? fails Interruption {
   left = @left()
   if left <= 0s { return none }
-  chosen = lane.for_search(@player_count, @turns_taken)
-  @turns_taken += 1
+  chosen = if @is_in_inquiry {
+    lane.for_inquiry(@player_count, @turns_taken)
+  } else {
+    lane.for_search(@player_count, @turns_taken)
+  }
+
+  if chosen is not :in_place { @turns_taken += 1 }
   done = tasks.limit_waits(left, () => chosen.compute(work))
   if done is not none or @left() <= 0s { return done }
   fail if tasks.is_canceled() { Interruption.canceled } else { Interruption.overloaded }

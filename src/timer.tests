@@ -1,5 +1,6 @@
 import sim
 import ./helpers { hold }
+import ./lane { Lane }
 
 test "progress is reported at most four times a second" {
   sim.set_max_delay(0ms)
@@ -32,6 +33,22 @@ test "a long search joins the heavy lane, and waits there no longer than its dea
       expect clock.elapsed() == 0s
       expect clock.compute(() => 16) is none
       expect clock.elapsed() == 5s
+    },
+  )
+}
+
+test "a small section's inquiry starts in the light lane, and moves on if it's long" {
+  (full, first_wait) = each((Lane.light, 0), (Lane.medium, 4), (Lane.heavy, 16))
+  sim.set_max_delay(0ms)
+  _ = tasks.all(
+    () => hold(full, 1m),
+    () => {
+      _ = tasks.sleep(1s)
+      var clock = Timer(Clock.monotonic(), 5s, 128)
+      for turn in 0..20 { expect clock.compute(() => turn) == turn }
+      clock.begin_inquiry()
+      for turn in 0..first_wait { expect clock.compute(() => turn) == turn }
+      expect clock.compute(() => 0) is none
     },
   )
 }
