@@ -136,17 +136,20 @@ fn inquire<E>(
   }
 
   if failed.conditions.is_empty() { return :impossible(why) }
-  (ranked, conditions, forced) = (copy failed.section, copy failed.conditions, copy failed.forced)
+  var latest = Inquiry(failed.section, failed.conditions, failed.forced)
   _ = take failed  // The trials need its memory.
 
   clock.begin_inquiry()
-  var latest = clock.compute(() => Inquiry(ranked, conditions, forced)) else return :nothing_yet
-  slice_work = clock.pace.slice_work
   loop {
-    latest = clock.compute(() => latest.advanced(slice_work)) else return latest.verdict
+    latest = advance_inquiry(latest, edit clock) else return latest.verdict
     if latest.is_finished() { return latest.verdict }
     if clock.take_report_turn() {
-      report(progress_of(latest.trial, stage_after(latest.verdict, forced), clock.elapsed()))
+      report(Progress {
+        stage: stage_after(latest.verdict, latest.forced),
+        placed: latest.placed(),
+        players: latest.section.players.size,
+        elapsed_ms: clock.elapsed().ms(),
+      })
     }
   }
 }
@@ -162,13 +165,11 @@ fn run<E>(take started: Round, edit clock: Timer, report: fn(Progress) fails E) 
   loop {
     latest = advance(latest, edit clock) else return latest
     if latest.search.is_finished() { return latest }
-    if clock.take_report_turn() {
-      report(progress_of(latest, stage_of(latest), clock.elapsed()))
-    }
+    if clock.take_report_turn() { report(progress_of(latest, clock.elapsed())) }
   }
 }
 
-// This and the next two each take one turn of work, and return none if the deadline comes first.
+// This and the next three each take one turn of work, and return none if the deadline comes first.
 fn start(ranked: Frozen<Section>, conditions: [Condition], edit clock: Timer) -> Round? {
   claim if succeeds and result is some(next) {
     identical(next.section, ranked) and next.conditions == conditions and next.forced is none
@@ -198,9 +199,25 @@ fn advance(latest: Round, edit clock: Timer) -> Round? {
   clock.compute(() => latest.advanced(slice_work))
 }
 
-fn progress_of(latest: Round, stage: Stage, elapsed: Duration) -> Progress {
+fn advance_inquiry(latest: Inquiry, edit clock: Timer) -> Inquiry? {
+  claim if succeeds and result is some(next) {
+    identical(next.section, latest.section)
+      and next.conditions == latest.conditions
+      and next.forced == latest.forced
+  }
+
+  slice_work = clock.pace.slice_work
+  clock.compute(() => latest.advanced(slice_work))
+}
+
+fn progress_of(latest: Round, elapsed: Duration) -> Progress {
   players = latest.section.players.size
-  Progress { stage, placed: latest.search.paired_among(players), players, elapsed_ms: elapsed.ms() }
+  Progress {
+    stage: stage_of(latest),
+    placed: latest.search.paired_among(players),
+    players,
+    elapsed_ms: elapsed.ms(),
+  }
 }
 
 fn stage_of(latest: Round) -> Stage {

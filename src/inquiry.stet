@@ -5,6 +5,7 @@
 // that one is needed. Batches grow and shrink so that a few culprits take only a few trials.
 import ./condition { Condition }
 import ./round { Round, is_impossible }
+import ./seating { Seat }
 import ./section { Names, Player, Section }
 import ./shortage { Shortage }
 
@@ -78,10 +79,14 @@ fn Suspects.after_a_round(take self) -> Suspects {
 }
 
 pub type Inquiry {
+  pub readonly section: Frozen<Section>,
   pub readonly conditions: List<Condition>,
-  pub readonly trial: Round,
+  pub readonly forced: Names?,
   pub readonly verdict: Verdict,
   suspects: Suspects,
+  // It's dropped once it's settled, since there may not be memory for two graphs.
+  trial: Round?,
+  mates: List<Seat?>,  // those of the latest trial
 }
 
 // The first trial has no conditions, so a shortage is the one that a call without them gets.
@@ -91,45 +96,55 @@ pub fn Inquiry.new(section: Frozen<Section>, conditions: [Condition], forced: Na
 
   positions = List<Size>.filled_by(conditions.size, at => at)
   Inquiry {
+    section,
     conditions: copy conditions,
-    trial: Round.trial(section, [], forced),
+    forced,
     verdict: :nothing_yet,
     suspects: Suspects { positions, needed: 0, batch: positions.size },
+    trial: none,
+    mates: List<Seat?>.filled(section.players.size, none),
   }
 }
 
 pub fn Inquiry.is_finished(self) -> Bool { @verdict is :conflict(_) | :impossible(_) }
 
+// How many players have a place in the latest trial.
+pub fn Inquiry.placed(self) -> Size {
+  @mates[..@section.players.size].count(mate => mate is not none)
+}
+
 // It works on a copy, so that a slice which is cut off leaves the inquiry as it was.
 pub fn Inquiry.advanced(self, work_limit: Int) -> Inquiry {
   var next = self, work = 0
   while work < work_limit and not next.is_finished() {
-    next.trial.look_for_any(work_limit, edit work)
-    next = next.after_trial(edit work)
+    next.step(work_limit, edit work)
+
+    // This is counted ahead, so that a large graph is only built at the start of a slice.
+    work += work_to_start(@section.players, @conditions)
   }
 
   next
 }
 
-fn Inquiry.after_trial(take self, edit work: Int) -> Inquiry {
-  suspects = match @trial.outcome() {
-    :searching(none) => return self
-    :searching(some(_)) | :paired(_) => @suspects.after_a_round()
-    :impossible(why) if @trial.conditions.is_empty() => return Inquiry {
-      ..self,
-      verdict: :impossible(why),
-    }
-    :impossible(_) => @suspects.after_no_round()
+fn Inquiry.step(edit self, work_limit: Int, edit work: Int) {
+  var trial = @trial.take() else {
+    kept = @suspects.others().map(at => @conditions[at])
+    Round.trial(@section, kept, @forced, @mates)
   }
 
-  if suspects.batch == 0 {
-    return Inquiry { ..self, verdict: :conflict(suspects.positions) }
+  trial.look_for_any(work_limit, edit work)
+  @mates = trial.search.mates_so_far()
+  match trial.outcome() {
+    :searching(none) => @trial = trial
+    :searching(some(_)) | :paired(_) => @narrow_to(@suspects.after_a_round())
+    :impossible(why) if trial.conditions.is_empty() => @verdict = :impossible(why)
+    :impossible(_) => @narrow_to(@suspects.after_no_round())
   }
+}
 
-  kept = suspects.others().map(at => @conditions[at])
-  work += work_to_start(@trial.section.players, kept)
-  trial = Round.trial(@trial.section, kept, @trial.forced)
-  Inquiry { ..self, trial, verdict: :has_legal_round, suspects }
+fn Inquiry.narrow_to(edit self, take suspects: Suspects) {
+  @verdict = if suspects.batch == 0 { :conflict(suspects.positions) } else { :has_legal_round }
+  @suspects = suspects
 }
 
 // Building a graph takes about four times as long for each seat or name as a search for each edge.

@@ -107,16 +107,26 @@ pub fn Round.forcing(self, pair: Names) -> Round {
   @narrowed_to(pair, @best() else panic("a pair is only forced on a round that has been paired"))
 }
 
-// Starts a search that's only meant to settle whether there's any such round.
-pub fn Round.trial(section: Frozen<Section>, conditions: [Condition], forced: Names?) -> Round {
+// Starts a search that's only meant to settle whether there's any such round. It begins with the
+// mates that an `earlier` trial found.
+pub fn Round.trial(
+  section: Frozen<Section>,
+  conditions: [Condition],
+  forced: Names?,
+  earlier: [Seat?],
+) -> Round {
   claim identical(result.section, section) and result.conditions == conditions
   claim result.forced == forced
 
-  whole = Round(section, conditions)
-  pair = forced else return whole
+  var started = Round(section, conditions)
+  if forced is some(pair) {
+    // Nobody has a usual opponent, so no tie is broken.
+    usual = List<Seat>.filled_by(started.search.graph.value.size(), seat => seat)
+    started = started.narrowed_to(pair, usual)
+  }
 
-  // Nobody has a usual opponent, so no tie is broken.
-  whole.narrowed_to(pair, List<Seat>.filled_by(whole.search.graph.value.size(), seat => seat))
+  started.search.start_from(earlier)
+  started
 }
 
 fn Round.narrowed_to(self, pair: Names, usual: [Seat]) -> Round {
@@ -126,7 +136,13 @@ fn Round.narrowed_to(self, pair: Names, usual: [Seat]) -> Round {
 
   (one, other) = (@seat_for(pair[0]), @seat_for(pair[1]))
   narrowed = seating.forcing(@search.graph.value, one, other, usual, @section.players.size)
-  Round { ..self, forced: pair, search: Search(narrowed) }
+  Round {
+    section: @section,
+    conditions: @conditions,
+    forced: pair,
+    seat_limits: @seat_limits,
+    search: Search(narrowed),
+  }
 }
 
 fn Round.seat_for(self, id: Str) -> Seat {

@@ -28,9 +28,14 @@ internal fn Partial.empty(graph: Frozen<Graph>) -> Partial {
   }
 }
 
-// Starts a quicker search for any matching, by giving each vertex its cheapest free neighbor.
-internal fn Partial.greedy(graph: Frozen<Graph>) -> Partial {
+// Starts a quicker search for any matching. It keeps the `earlier` pairs that are edges of this
+// graph, and gives each other vertex its cheapest free neighbor.
+internal fn Partial.greedy(graph: Frozen<Graph>, earlier: [Vertex?] = []) -> Partial {
   var mates = List<Vertex?>.filled(graph.value.size(), none)
+  for u, mate in earlier {
+    if mate is some(v) and graph.value.has_edge(u, v) { mates[u] = v }
+  }
+
   for u, costs in graph.costs {
     if mates[u] is not none { continue }
     var cheapest: Vertex? = none

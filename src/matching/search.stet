@@ -40,6 +40,22 @@ pub fn Search.new(take graph: Graph) -> Search {
   Search { graph: shared, finding: :nothing_yet, matching: Partial.greedy(shared) }
 }
 
+// Starts again from the pairs that were found in a similar graph, which leaves few to search for.
+pub fn Search.start_from(edit self, earlier: [Vertex?]) {
+  require @finding is :nothing_yet
+  claim @graph.value == old @graph.value
+
+  @matching = Partial.greedy(@graph, earlier)
+}
+
+// Each vertex's mate in the fullest matching that it has.
+pub fn Search.mates_so_far(self) -> List<Vertex?> {
+  match @finding {
+    :possible(found) | :cheapest(found) => found.map(mate => some(mate))
+    :nothing_yet | :impossible(_) => @matching.mates
+  }
+}
+
 pub fn Search.is_finished(self) -> Bool { @finding is :cheapest(_) | :impossible(_) }
 
 // How many of the first `count` vertices have a mate in the matching that's being built.

@@ -65,3 +65,25 @@ test "it knows of some matching before it knows the cheapest" {
   search.advance(1000)
   expect search.finding == :cheapest([2, 3, 0, 1])
 }
+
+test "starting from another graph's pairs doesn't change whether there's a matching" {
+  var rng = random.new(3), earlier = List<Vertex?>()
+  for trial in 0..400 {
+    graph = random_graph(edit rng, 12, 2 + trial % 8)
+    var search = Search(graph), work = 0
+    search.start_from(earlier)
+    search.look_for_any(Int.max_value(), edit work)
+    expect search.finding is :possible(_) | :impossible(_)
+    expect (search.finding is :impossible(_)) == (finding_for(graph) is :impossible(_))
+    earlier = search.mates_so_far()
+  }
+}
+
+test "starting from pairs that still fit takes no searching" {
+  graph = graph_of(4, [(0, 1, 0), (0, 2, 1), (1, 3, 1)])
+  var first = Search(graph), second = Search(graph), first_work = 0, second_work = 0
+  first.look_for_any(1000, edit first_work)
+  second.start_from(first.mates_so_far())
+  second.look_for_any(1000, edit second_work)
+  expect second.finding == first.finding and first_work > 0 and second_work == 0
+}
