@@ -13,7 +13,8 @@ const short_line_size = 256 << 10
 const max_line_size = 16 << 20
 
 pub const options: listener.Options = listener.Options {
-  shutdown_timeout: 4s,
+  // A shutdown_timeout would stop a slice as it cancels it, at times before the goodbye is sent.
+  drain_timeout: 3400ms,
   limits: tasks.Limits { cpu: :per_slice(10s), memory: 512 << 20 },
   files_per_connection: 0,
   request_read_timeout: 5m,  // A long call holds memory that others may need while it arrives.
