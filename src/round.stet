@@ -138,7 +138,7 @@ fn Round.narrowed_to(self, pair: Names, usual: [Seat]) -> Round {
   narrowed = seating.forcing(@search.graph.value, one, other, usual, @section.players.size)
   Round {
     section: @section,
-    conditions: @conditions,
+    conditions: copy @conditions,
     forced: pair,
     seat_limits: @seat_limits,
     search: Search(narrowed),

@@ -98,6 +98,64 @@ fn try_largest_calls(port: net.Port) {
   if arbiter.expect_answer("error").at("code").text() != "too_long" { panic("the wrong error") }
 }
 
+fn apart(ids: [Int]) -> Text {
+  `{"kind":"apart","players":` + json.encode(ids.map(id => "{id}")) + `}`
+}
+
+fn call_under(conditions: [Text], fields: Str = `"call":"pair"`) -> Text {
+  fields + `,"conditions":[` + conditions.join(",") + `]`
+}
+
+// Between them, these keep player 0 of a ladder apart from everyone, and each is needed for that.
+fn isolating(size: Size) -> List<Text> {
+  count = min(200, size - 1)
+  List.filled_by(
+    count,
+    at => apart(List.filled_by(size, id => id).filter(id => id == 0 or (id - 1) % count == at)),
+  )
+}
+
+fn try_largest_conditions(port: net.Port) {
+  // Each list has everyone but the ends of the ladder, so any one of them is a conflict.
+  nearly_all = List.filled(200, apart(List.filled_by(largest_odd_section - 2, at => at + 1)))
+  var arbiter = call(port, call_under(nearly_all), ordinary(largest_odd_section))
+  if arbiter.expect_answer("conflict").at("conditions").items().count() != 1 {
+    panic("the wrong conflict")
+  }
+
+  arbiter.send(call_under(isolating(401)), ladder(401, 0))
+  if arbiter.expect_answer("conflict").at("conditions").items().count() != 200 {
+    panic("the wrong conflict")
+  }
+
+  started = Clock.monotonic()
+  hurried = call_under(isolating(largest_odd_section), `"call":"pair","deadline_ms":2000`)
+  arbiter.send(hurried, ladder(largest_odd_section, 0))
+  while arbiter.expect_answer("progress").at("stage").text() != "conflict" {}
+  if arbiter.expect_answer("out_of_time").at("stage").text() != "conflict" {
+    panic("the wrong stage")
+  }
+
+  if Clock.monotonic() - started > 5s { panic("a deadline was missed") }
+}
+
+// Each of these conflicts takes some 50 ms to work out, though its section is small.
+fn try_many_small_conflicts(port: net.Port) {
+  (fields, players) = (call_under(isolating(127)), ladder(127, 0))
+  started = Clock.monotonic()
+  var waiting = List<Arbiter>()
+  for _ in 0..96 { waiting.push(call(port, fields, players)) }
+
+  var easy = call(port, call_under([apart([0, 5])]), ladder(10, 2))
+  _ = easy.expect_answer("paired")
+  easy_time = Clock.monotonic() - started
+  for edit arbiter in waiting { _ = arbiter.expect_answer("conflict") }
+
+  whole_time = Clock.monotonic() - started
+  Log.line("an easy section took {easy_time}, behind conflicts that took {whole_time}")
+  if easy_time > whole_time / 2 { panic("an easy section waited for conflicts") }
+}
+
 // These have a size for each lane but the heaviest, and are sent one after another.
 fn time_ordinary_sections(port: net.Port) -> Duration {
   sections = [128, 129, 300, 520].map(size => ordinary(size))
@@ -290,6 +348,8 @@ fn try_with_ample_memory(port: net.Port) {
   server = start_server(port, memory: "8G")
   try_a_busy_day(port, awkward_count: 48)
   try_largest_calls(port)
+  try_largest_conditions(port)
+  try_many_small_conflicts(port)
 
   // This is the slowest call that we know of, and takes far longer than a shutdown allows.
   var cut_off = call(port, `"call":"what_if","pair":["0","1997"]`, clique(largest_odd_section))
