@@ -4,10 +4,13 @@
 // there's still none, those are let off. If there's a round and the batch was a single suspect,
 // that one is needed. Batches grow and shrink so that a few culprits take only a few trials.
 import ./condition { Condition }
-import ./round { Round, is_impossible }
+import ./pairing { Pairing }
+import ./round { Round, is_candidate, is_impossible }
 import ./seating { Seat }
 import ./section { Names, Player, Section }
 import ./shortage { Shortage }
+
+part proofs/inquiry
 
 pub type Verdict =
   | nothing_yet
@@ -39,8 +42,8 @@ pub spec fn is_conflict(
 ) -> Bool {
   blamed.size > 0
     and are_positions(blamed, conditions)
-    and is_impossible(players, picked(conditions, blamed), forced)
-    and every spared in blamed { is_needed(players, conditions, forced, blamed, spared) }
+    and not can_keep(players, conditions, forced, blamed, none)
+    and every spared in blamed { can_keep(players, conditions, forced, blamed, spared) }
 }
 
 spec fn are_positions(positions: [Size], conditions: [Condition]) -> Bool {
@@ -49,24 +52,41 @@ spec fn are_positions(positions: [Size], conditions: [Condition]) -> Bool {
   }
 }
 
-spec fn picked(conditions: [Condition], positions: [Size]) -> [Condition] {
-  positions.filter_map(at => conditions.get(at))
-}
-
-spec fn is_needed(
+// Whether some legal round keeps the conditions at these positions, apart from the one that's
+// spared.
+spec fn can_keep(
   players: [Player],
   conditions: [Condition],
   forced: Names?,
-  blamed: [Size],
-  spared: Size,
+  positions: [Size],
+  spared: Size?,
 ) -> Bool {
-  not is_impossible(players, picked(conditions, blamed.filter(at => at != spared)), forced)
+  any found: Pairing {
+    is_candidate(players, [], forced, found)
+      and keeps_those(players, conditions, found, positions, spared)
+  }
+}
+
+spec fn keeps_those(
+  players: [Player],
+  conditions: [Condition],
+  found: Pairing,
+  positions: [Size],
+  spared: Size?,
+) -> Bool {
+  every at in positions {
+    spared == at or (at < conditions.size and condition.keeps(players, found, conditions[at]))
+  }
 }
 
 // The first `needed` of the positions can't be let off, and the next `batch` are on trial.
 data Suspects { positions: List<Size>, needed: Size, batch: Size }
 
-fn Suspects.others(self) -> List<Size> { @positions[..@needed] + @positions[@needed + @batch..] }
+fn Suspects.others(self) -> List<Size> {
+  claim result == off_trial(self)
+
+  @positions[..@needed] + @positions[@needed + @batch..]
+}
 
 fn Suspects.after_no_round(self) -> Suspects {
   positions = @others()
@@ -88,13 +108,25 @@ pub type Inquiry {
   trial: Round?,
   mates: List<Seat?>,  // those of the latest trial
 }
+  claim is_true(@verdict, @section.players, @conditions, @forced)
+  claim are_fairly_suspected(@suspects, @section.players, @conditions, @forced)
+  claim if @verdict is :nothing_yet { @suspects.batch == @suspects.positions.size }
+  claim if @verdict is :nothing_yet | :has_legal_round { @suspects.batch > 0 }
+  claim if @trial is some(started) {
+    identical(started.section, @section)
+      and started.forced == @forced
+      and are_picked(started.conditions, @conditions, off_trial(@suspects))
+  }
 
 // The first trial has no conditions, so a shortage is the one that a call without them gets.
 pub fn Inquiry.new(section: Frozen<Section>, conditions: [Condition], forced: Names?) -> Inquiry {
   require conditions.size > 0
   proved require is_impossible(section.players, conditions, forced)
+  claim identical(result.section, section) and result.conditions == conditions
+  claim result.forced == forced and result.verdict is :nothing_yet
 
   positions = List<Size>.filled_by(conditions.size, at => at)
+  proof trial_decides(section.players, conditions, forced, positions, conditions)
   Inquiry {
     section,
     conditions: copy conditions,
@@ -115,6 +147,9 @@ pub fn Inquiry.placed(self) -> Size {
 
 // It works on a copy, so that a slice which is cut off leaves the inquiry as it was.
 pub fn Inquiry.advanced(self, work_limit: Int) -> Inquiry {
+  claim identical(result.section, @section) and result.conditions == @conditions
+  claim result.forced == @forced
+
   var next = self, work = 0
   while work < work_limit and not next.is_finished() {
     next.step(work_limit, edit work)
@@ -127,6 +162,10 @@ pub fn Inquiry.advanced(self, work_limit: Int) -> Inquiry {
 }
 
 fn Inquiry.step(edit self, work_limit: Int, edit work: Int) {
+  proved require not @is_finished()
+  claim identical(@section, old @section) and @conditions == old @conditions
+  claim @forced == old @forced
+
   var trial = @trial.take() else {
     kept = @suspects.others().map(at => @conditions[at])
     Round.trial(@section, kept, @forced, @mates)
@@ -134,15 +173,36 @@ fn Inquiry.step(edit self, work_limit: Int, edit work: Int) {
 
   trial.look_for_any(work_limit, edit work)
   @mates = trial.search.mates_so_far()
+  proof trial_decides(
+    @section.players,
+    @conditions,
+    @forced,
+    off_trial(@suspects),
+    trial.conditions,
+  )
   match trial.outcome() {
     :searching(none) => @trial = trial
-    :searching(some(_)) | :paired(_) => @narrow_to(@suspects.after_a_round())
+    :searching(some(_)) | :paired(_) => {
+      prove not is_impossible(@section.players, trial.conditions, @forced)
+      next = (copy @suspects).after_a_round()
+      proof round_convicts(@section.players, @conditions, @forced, @suspects, next)
+      @narrow_to(next)
+    }
     :impossible(why) if trial.conditions.is_empty() => @verdict = :impossible(why)
-    :impossible(_) => @narrow_to(@suspects.after_no_round())
+    :impossible(_) => {
+      next = @suspects.after_no_round()
+      proof no_round_acquits(@section.players, @conditions, @forced, @suspects, next)
+      @narrow_to(next)
+    }
   }
 }
 
 fn Inquiry.narrow_to(edit self, take suspects: Suspects) {
+  proved require @trial is none, not is_impossible(@section.players, [], @forced)
+  proved require are_fairly_suspected(suspects, @section.players, @conditions, @forced)
+  claim identical(@section, old @section) and @conditions == old @conditions
+  claim @forced == old @forced
+
   @verdict = if suspects.batch == 0 { :conflict(suspects.positions) } else { :has_legal_round }
   @suspects = suspects
 }

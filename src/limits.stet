@@ -1,11 +1,14 @@
 // Turns the arbiter's conditions into a limit for each seat. Whether two seats may be paired then
 // depends on just their two limits, so conditions only take edges out of a section's graph.
 import bitset { BitSet }
-import ./colors { Record }
-import ./condition { Condition }
-import ./matching/graph { Graph, no_edge }
-import ./seating { Seat }
-import ./section { Player, PlayerId }
+import ./colors { Record, need_for }
+import ./condition { Condition, covers, keeps, keeps_all, named_in }
+import ./matching/graph { Graph, cost_of, is_perfect, mate_of, no_edge, twice_total }
+import ./pairing { Board, Pairing, black_seat, is_seated_as, keeps_rules, white_seat }
+import ./seating { Seat, is_legal, twice_cost }
+import ./section { Color, Player, PlayerId, seat_of }
+
+part proofs/limits
 
 // The sets have positions in the list of conditions.
 pub type Limit {
@@ -29,9 +32,10 @@ fn allow_pair(one: Limit, other: Limit) -> Bool {
 // The last is for the sit-out's seat, even if the section has none.
 pub fn for_seats(players: [Player], conditions: [Condition]) -> List<Limit> {
   proved require players.all_distinct(player => player.id)
+  claim are_limits_for(result, players, conditions)
 
   seats = seating.seats_by_id(players)
-  named = conditions.map(each => seats_of(each.ids().value, seats))
+  named = conditions.map(each => seats_of(each, players, seats))
   List.filled_by(players.size + 1, seat => if seat < players.size {
     for_player(players[seat], conditions, named.map(set => set.has(seat)))
   } else {
@@ -40,9 +44,16 @@ pub fn for_seats(players: [Player], conditions: [Condition]) -> List<Limit> {
 }
 
 // An inactive player has no seat.
-fn seats_of(ids: [PlayerId], seats: Map<PlayerId, Seat>) -> BitSet {
+fn seats_of(each: Condition, players: [Player], seats: Map<PlayerId, Seat>) -> BitSet {
+  proved require every id, seat in seats { seat < players.size and players[seat].id == id }
+  proved require every seat, player in players { seats.get(player.id) == seat }
+  claim every seat, player in players { result.has(seat) == named_in(each).has(player.id) }
+
+  ids = each.ids()
   var found = BitSet.new()
-  for id in ids {
+  for done, id in ids.value {
+    invariant every seat, player in players { found.has(seat) == ids.value[..done].has(player.id) }
+
     if seats.get(id) is some(seat) { found.add(seat) }
   }
 
@@ -50,9 +61,21 @@ fn seats_of(ids: [PlayerId], seats: Map<PlayerId, Seat>) -> BitSet {
 }
 
 fn for_player(player: Player, conditions: [Condition], is_named: [Bool]) -> Limit {
+  proved require is_named.size == conditions.size
+  proved require every at, each in conditions { is_named[at] == named_in(each).has(player.id) }
+  claim has_sets_for(result, player.id, conditions)
+  claim result.may_have_white == every each in conditions { not denies(each, player, :white) }
+  claim result.may_have_black == every each in conditions { not denies(each, player, :black) }
+
   need = Record(player.games).need
   var limit = Limit {}
   for at, each in conditions {
+    invariant has_sets_for(limit, player.id, conditions[..at])
+    invariant limit.may_have_white
+      == every done in 0..at { not denies(conditions[done], player, :white) }
+    invariant limit.may_have_black
+      == every done in 0..at { not denies(conditions[done], player, :black) }
+
     match each {
       :apart(_) => if is_named[at] { limit.groups.add(at) }
       :color_limit(scope) => if is_named[at] or scope.players is none {
@@ -72,8 +95,12 @@ fn for_player(player: Player, conditions: [Condition], is_named: [Bool]) -> Limi
 }
 
 fn for_sit_out(conditions: [Condition]) -> Limit {
+  claim has_sets_for(result, none, conditions) and result.may_have_white and result.may_have_black
+
   var limit = Limit {}
   for at, each in conditions {
+    invariant has_sets_for(limit, none, conditions[..at])
+
     if each is :sit_out(_) { limit.ties.add(at) }
   }
 
@@ -82,7 +109,15 @@ fn for_sit_out(conditions: [Condition]) -> Limit {
 
 // The section's graph, less the edges that would break a condition.
 pub fn graph_for(players: [Player], conditions: [Condition], limits: [Limit]) -> Graph {
-  proved require players.all_distinct(player => player.id)
+  proved require players.all_distinct(player => player.id),
+    are_limits_for(limits, players, conditions)
+  claim every mates: List<Seat> {
+    is_perfect(result, mates) == (is_legal(players, mates) and respects(players, conditions, mates))
+  }
+
+  claim every mates: List<Seat> {
+    if is_perfect(result, mates) { twice_total(result, mates) == twice_cost(players, mates) }
+  }
 
   if conditions.is_empty() { return seating.graph_for(players) }
 
@@ -91,18 +126,54 @@ pub fn graph_for(players: [Player], conditions: [Condition], limits: [Limit]) ->
     return Graph { costs: List.filled(players.size + 1, List.filled(players.size + 1, no_edge)) }
   }
 
-  var whole = seating.graph_for(players)
-  for a, edit row in whole.costs {
-    for b, edit cost in row {
-      if not allow_pair(limits[a], limits[b]) { cost = no_edge }
+  prove every a, one in limits {
+    every b, other in limits {
+      allow_pair(one, other) == may_pair(players, conditions, a, b)
+    }
+  } by {
+    limits_decide(players, conditions, a, b, one, other)
+  }
+
+  narrowed(seating.graph_for(players), limits)
+}
+
+fn narrowed(take whole: Graph, limits: [Limit]) -> Graph {
+  claim every mates: List<Seat> {
+    is_perfect(result, mates)
+      == (is_perfect(old whole, mates)
+        and every seat in 0..mates.size { is_allowed(limits, seat, mates[seat]) })
+  }
+
+  claim every mates: List<Seat> {
+    if is_perfect(result, mates) { twice_total(result, mates) == twice_total(old whole, mates) }
+  }
+
+  for a, edit row in whole.costs { narrow_row(edit row, a, limits) }
+
+  prove every a in 0..whole.costs.size {
+    every b in 0..whole.costs.size {
+      cost_of(whole, a, b)
+        == if is_allowed(limits, a, b) { cost_of(old whole, a, b) } else { no_edge }
     }
   }
 
   whole
 }
 
+fn narrow_row(edit row: List<Int>, a: Seat, limits: [Limit]) {
+  claim row.size == (old row).size
+  claim every b, cost in row {
+    cost == if is_allowed(limits, a, b) { (old row)[b] } else { no_edge }
+  }
+
+  for b, edit cost in row {
+    if not allow_pair(limits[a], limits[b]) { cost = no_edge }
+  }
+}
+
 fn places_inactive_player(players: [Player], conditions: [Condition]) -> Bool {
   proved require players.all_distinct(player => player.id)
+  claim result == any each in conditions { not has_seats(players, each) }
 
   seats = seating.seats_by_id(players)
   conditions.any(each => match each {

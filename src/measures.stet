@@ -1,6 +1,7 @@
 // What a round is judged by. The spec functions follow "The best round" in README.md, and count
 // scores in half points.
 import ./colors { Record, unmet_need }
+import ./condition { Condition, keeps_all }
 import ./pairing { Board, Pairing, black_seat, keeps_rules, white_seat, sit_out_seat }
 import ./seating { Seat, games_at, gap_between, half_points_at, seat_cost }
 import ./section { Player, PlayerId, Score }

@@ -83,6 +83,7 @@ pub fn Pairing.new(players: [Player], mates: [Seat], seat_limits: [Limit]) -> Pa
   proved require players.all_distinct(player => player.id), is_legal(players, mates)
   claim keeps_rules(players, result)
   claim is_seated_as(players, result, mates)
+  claim limits.is_colored_by(seat_limits, players, result)
   claim every seat in 0..players.size {
     if mates[seat] < players.size { has_board(result, players[seat].id, players[mates[seat]].id) }
   }
@@ -94,6 +95,7 @@ pub fn Pairing.new(players: [Player], mates: [Seat], seat_limits: [Limit]) -> Pa
     }
 
     invariant every board in pairing.boards { is_first_meeting(players, board) }
+    invariant every board in pairing.boards { limits.is_turned_by(seat_limits, players, board) }
     invariant every at in 0..players.size {
       if min(at, mates[at]) < seat and mates[at] < players.size {
         has_board(pairing, players[at].id, players[mates[at]].id)

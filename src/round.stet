@@ -18,8 +18,10 @@ pub type Round {
   seat_limits: Frozen<List<Limit>>,
   pub readonly search: Search,
 }
+  claim limits.are_limits_for(@seat_limits.value, @section.players, @conditions)
   claim every mates: List<Seat> {
-    is_perfect(@search.graph.value, mates) == is_allowed(@section.players, @forced, mates)
+    is_perfect(@search.graph.value, mates)
+      == is_allowed(@section.players, @conditions, @forced, mates)
   }
 
   // The graph has the section's costs, apart from what breaks a tie between forced rounds.
@@ -37,8 +39,14 @@ spec fn is_scaled(total: Int, cost: Int, forced: Names?) -> Bool {
   if forced is none { total == cost } else { 0 <= total - tie_scale * cost < 2 * tie_scale }
 }
 
-spec fn is_allowed(players: [Player], forced: Names?, mates: [Seat]) -> Bool {
+spec fn is_allowed(
+  players: [Player],
+  conditions: [Condition],
+  forced: Names?,
+  mates: [Seat],
+) -> Bool {
   is_legal(players, mates)
+    and limits.respects(players, conditions, mates)
     and if forced is some(pair) {
       has_both(players, pair) and mates[seat_of(players, pair[0])] == seat_of(players, pair[1])
     } else {
@@ -178,9 +186,9 @@ pub fn Round.outcome(self) -> Outcome {
   players = @section.players
   match @search.finding {
     :nothing_yet => :searching(none)
-    :possible(mates) => :searching(Pairing(players, mates, @seat_limits.value))
+    :possible(mates) => :searching(@pairing_of(mates))
     :cheapest(mates) => {
-      found = Pairing(players, mates, @seat_limits.value)
+      found = @pairing_of(mates)
       prove every other: Pairing {
         if is_candidate(players, @conditions, @forced, other) { is_no_worse(players, found, other) }
       } by {
@@ -201,11 +209,25 @@ pub fn Round.outcome(self) -> Outcome {
   }
 }
 
+fn Round.pairing_of(self, mates: List<Seat>) -> Pairing {
+  proved require is_perfect(@search.graph.value, mates)
+  claim is_answer(@section.players, @conditions, @forced, result)
+  claim is_seated_as(@section.players, result, mates)
+
+  found = Pairing(@section.players, mates, @seat_limits.value)
+  proof limits.limits_keep_conditions(
+    @section.players, @conditions, @seat_limits.value, mates, found,
+  )
+  found
+}
+
 proof fn candidate_is_matching(round: Round, other: Pairing) {
   require is_candidate(round.section.players, round.conditions, round.forced, other)
   claim is_perfect(round.search.graph.value, mates_in(round.section.players, other))
 
-  has_legal_mates(round.section.players, other)
+  players = round.section.players
+  has_legal_mates(players, other)
+  limits.kept_conditions_are_respected(players, round.conditions, mates_in(players, other), other)
 }
 
 proof fn cheapest_is_no_worse(round: Round, mates: List<Seat>, found: Pairing, other: Pairing) {
@@ -224,5 +246,5 @@ proof fn cheapest_is_no_worse(round: Round, mates: List<Seat>, found: Pairing, o
   prove twice_cost(players, mates) <= twice_cost(players, rival) + 1
   measures.cost_by_seats(players, found, mates)
   measures.cost_by_seats(players, other, rival)  // The rival is counted the same way.
-  measures.cheaper_is_no_worse(players, found, other)
+  measures.cheaper_is_no_worse(players, round.conditions, found, other)
 }

@@ -47,18 +47,86 @@ proof fn add_up_boards(players: [Player], boards: [Board], cost: fn(Board) -> In
       + boards.sum(board => clash_on(players, board))
 }
 
-pub proof fn cheaper_is_no_worse(players: [Player], a: Pairing, b: Pairing) {
+pub proof fn cheaper_is_no_worse(
+  players: [Player],
+  conditions: [Condition],
+  a: Pairing,
+  b: Pairing,
+) {
   require players.size <= section.max_players, players.all_distinct(player => player.id)
-  require keeps_rules(players, a), keeps_rules(players, b), pairing.has_right_colors(players, [], a)
+  require keeps_rules(players, a), keeps_rules(players, b)
+  require keeps_all(players, conditions, a), keeps_all(players, conditions, b)
+  require pairing.has_right_colors(players, conditions, a)
   require round_cost(players, a) <= round_cost(players, b)
   claim is_no_worse(players, a, b)
 
   totals_are_limited(players, a)
   totals_are_limited(players, b)
-  sum_le(a.boards, board => unmet_on(players, board), board => clash_on(players, board))
 
-  // b may have its colors the wrong way round, which only makes it worse.
-  sum_le(b.boards, board => clash_on(players, board), board => unmet_on(players, board))
+  // Only a fixed board of a's can be the worse way round, and then b has it too.
+  prove every board in a.boards {
+    a.boards.count_of(board) == 1 and (excess_on(players, board) == 0 or b.boards.has(board))
+  } by {
+    pairing.board_is_alone(players, a, board)
+    excess_is_fixed(players, conditions, a, b, board)
+  }
+
+  sum_of_subset(a.boards, b.boards, board => excess_on(players, board))
+  add_up_excess(players, a.boards)
+  add_up_excess(players, b.boards)
+}
+
+// The need that swapping a board's colors would meet.
+spec fn excess_on(players: [Player], board: Board) -> Int {
+  claim result >= 0
+
+  unmet_on(players, board) - clash_on(players, board)
+}
+
+proof fn add_up_excess(players: [Player], boards: [Board]) {
+  claim total_unmet(players, boards)
+    == boards.sum(board => clash_on(players, board))
+      + boards.sum(board => excess_on(players, board))
+}
+
+proof fn excess_is_fixed(
+  players: [Player],
+  conditions: [Condition],
+  a: Pairing,
+  b: Pairing,
+  own: Board,
+) {
+  require keeps_all(players, conditions, a), keeps_all(players, conditions, b)
+  require pairing.has_right_colors(players, conditions, a), a.boards.has(own)
+  claim excess_on(players, own) == 0 or b.boards.has(own)
+
+  if conditions.first_where(each => condition.forbids_swap(players, each, own)) is some(cause) {
+    prove condition.keeps(players, a, cause) and condition.keeps(players, b, cause)
+    if cause is :color_limit(scope) { prove condition.is_within(players, scope, own) }
+  }
+}
+
+proof fn sum_of_subset(few: [Board], many: [Board], f: fn(Board) -> Int) {
+  require every board in many { f(board) >= 0 }
+  require every board in few {
+    few.count_of(board) == 1 and (f(board) == 0 or many.has(board))
+  }
+
+  decreases few.size
+  claim few.sum(f) <= many.sum(f)
+
+  if few.last() is some(last) {
+    rest = few[..few.size - 1]
+    prove few == rest + [last]
+    prove every board in rest { board != last and rest.count_of(board) == 1 }
+    if many.find_where(board => board == last) is some(at) {
+      sum_without(many, at, f)
+      prove every board in rest { f(board) == 0 or many.without(at).has(board) }
+      sum_of_subset(rest, many.without(at), f)
+    } else {
+      sum_of_subset(rest, many, f)
+    }
+  }
 }
 
 proof fn totals_are_limited(players: [Player], round: Pairing) {

@@ -128,3 +128,37 @@ proof fn match_is_unique(boards: [Board], own: Board, test: fn(Board) -> Bool) {
     if test(board) { board == own }
   }
 }
+
+pub spec fn has_players(players: [Player], board: Board) -> Bool {
+  white_seat(players, board) < players.size
+    and black_seat(players, board) < players.size
+    and board.white != board.black
+}
+
+pub proof fn board_has_players(players: [Player], pairing: Pairing, own: Board) {
+  require keeps_rules(players, pairing), pairing.boards.has(own)
+  claim has_players(players, own)
+}
+
+pub proof fn has_a_place(players: [Player], pairing: Pairing, seat: Int) {
+  require keeps_rules(players, pairing), 0 <= seat < players.size
+  claim pairing.sit_out == players[seat].id or any board in pairing.boards {
+    board.white == players[seat].id or board.black == players[seat].id
+  }
+}
+
+// A board's players have no other place.
+pub proof fn board_is_alone(players: [Player], pairing: Pairing, own: Board) {
+  require keeps_rules(players, pairing), pairing.boards.has(own)
+  claim pairing.sit_out != own.white and pairing.sit_out != own.black
+  claim pairing.boards.count_of(own) == 1
+  claim every board in pairing.boards { board.white != own.black and board.black != own.white }
+  claim every board in pairing.boards {
+    if board.white == own.white or board.black == own.black { board == own }
+  }
+
+  prove places(pairing, own.white) == 1 and places(pairing, own.black) == 1
+
+  match_is_unique(pairing.boards, own, board => board.white == own.white)
+  match_is_unique(pairing.boards, own, board => board.black == own.black)
+}
