@@ -56,7 +56,7 @@ pub fn clash(a: Record, b: Record) -> Int {
 // The need that goes unmet with these colors, which a condition may have chosen.
 pub fn unmet(white: Record, black: Record) -> Int { max(-white.need, 0) + max(black.need, 0) }
 
-spec fn surplus(games: [Game], color: Color) -> Int {
+pub spec fn surplus(games: [Game], color: Color) -> Int {
   games.count(game => game.color == color) - games.count(game => game.color != color)
 }
 

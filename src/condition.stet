@@ -1,9 +1,9 @@
 // What an arbiter can ask of a round, beyond the rules.
 import json { Json }
-import ./colors { need_for }
+import ./colors { need_for, surplus }
 import ./pairing { Board, Pairing, black_seat, white_seat }
 import ./seating { games_at }
-import ./section { Mistake, Player, PlayerId, Section, is_listed, knows }
+import ./section { Color, Game, Mistake, Player, PlayerId, Section, is_listed, knows }
 
 const max_conditions = 200
 
@@ -49,6 +49,23 @@ pub spec fn is_within(players: [Player], scope: ColorLimit, board: Board) -> Boo
   black_need = need_for(games_at(players, black_seat(players, board)), :white)
   not (covers(scope, board.white) and white_need == 9)
     and not (covers(scope, board.black) and black_need == 9)
+}
+
+// The harm that a color limit is for. The exception is an open question in NOTES.md.
+spec fn is_harmless(games: [Game], next: Color) -> Bool {
+  is_third_running = games.size >= 2
+    and every game in games[games.size - 2..] { game.color == next }
+  surplus(games, next) + 1 < 3 and (not is_third_running or surplus(games, next) <= -2)
+}
+
+pub proof fn color_limit_avoids_harm(players: [Player], round: Pairing, scope: ColorLimit) {
+  require keeps(players, round, :color_limit(scope))
+  claim every board in round.boards {
+    (not covers(scope, board.white)
+        or is_harmless(games_at(players, white_seat(players, board)), :white))
+      and (not covers(scope, board.black)
+        or is_harmless(games_at(players, black_seat(players, board)), :black))
+  }
 }
 
 // Whether swapping a board's colors would break the condition.

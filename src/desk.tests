@@ -1,7 +1,7 @@
 import random
 import sim
 import tasks
-import ./helpers { apart, hold, player, withdrawn }
+import ./helpers { apart, color_limit, hold, player, withdrawn }
 import ./model
 import ./section { Player }
 import ./timer { Pace }
@@ -294,4 +294,16 @@ test "an easy section with conditions waits for no lane, and its conflict only f
       expect Clock.monotonic() - started == waited
     },
   )
+}
+
+test "under a color limit, nobody in a tournament has a color three times running or goes three ahead" {
+  var rng = random.new(each(0..20)), roster = newcomers(40)
+  for _ in 0..9 {
+    :paired(next) = ask(roster, none, [color_limit()]) else panic("a round wasn't paired")
+    play(edit roster, next, edit rng)
+    for entry in roster {
+      leads = entry.games.map(game => if game.color is :white { 1 } else { -1 })
+      expect leads.sum().abs() < 3 and leads.last_items(3).sum().abs() < 3
+    }
+  }
 }
