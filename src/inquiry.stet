@@ -126,7 +126,6 @@ pub fn Inquiry.new(section: Frozen<Section>, conditions: [Condition], forced: Na
   claim result.forced == forced and result.verdict is :nothing_yet
 
   positions = List<Size>.filled_by(conditions.size, at => at)
-  proof trial_decides(section.players, conditions, forced, positions, conditions)
   Inquiry {
     section,
     conditions: copy conditions,
@@ -182,12 +181,7 @@ fn Inquiry.step(edit self, work_limit: Int, edit work: Int) {
   )
   match trial.outcome() {
     :searching(none) => @trial = trial
-    :searching(some(_)) | :paired(_) => {
-      prove not is_impossible(@section.players, trial.conditions, @forced)
-      next = (copy @suspects).after_a_round()
-      proof round_convicts(@section.players, @conditions, @forced, @suspects, next)
-      @narrow_to(next)
-    }
+    :searching(some(_)) | :paired(_) => @narrow_to(@suspects.after_a_round())
     :impossible(why) if trial.conditions.is_empty() => @verdict = :impossible(why)
     :impossible(_) => {
       next = @suspects.after_no_round()

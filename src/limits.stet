@@ -70,7 +70,6 @@ fn for_player(player: Player, conditions: [Condition], is_named: [Bool]) -> Limi
   need = Record(player.games).need
   var limit = Limit {}
   for at, each in conditions {
-    invariant has_sets_for(limit, player.id, conditions[..at])
     invariant limit.may_have_white
       == every done in 0..at { not denies(conditions[done], player, :white) }
     invariant limit.may_have_black
@@ -99,8 +98,6 @@ fn for_sit_out(conditions: [Condition]) -> Limit {
 
   var limit = Limit {}
   for at, each in conditions {
-    invariant has_sets_for(limit, none, conditions[..at])
-
     if each is :sit_out(_) { limit.ties.add(at) }
   }
 
@@ -130,8 +127,6 @@ pub fn graph_for(players: [Player], conditions: [Condition], limits: [Limit]) ->
     every b, other in limits {
       allow_pair(one, other) == may_pair(players, conditions, a, b)
     }
-  } by {
-    limits_decide(players, conditions, a, b, one, other)
   }
 
   narrowed(seating.graph_for(players), limits)

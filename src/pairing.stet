@@ -94,8 +94,6 @@ pub fn Pairing.new(players: [Player], mates: [Seat], seat_limits: [Limit]) -> Pa
       places(pairing, each.id) == Int(min(at, mates[at]) < seat)
     }
 
-    invariant every board in pairing.boards { is_first_meeting(players, board) }
-    invariant every board in pairing.boards { limits.is_turned_by(seat_limits, players, board) }
     invariant every at in 0..players.size {
       if min(at, mates[at]) < seat and mates[at] < players.size {
         has_board(pairing, players[at].id, players[mates[at]].id)

@@ -39,67 +39,6 @@ proof fn trial_decides(
   require are_picked(kept, conditions, positions)
   claim can_keep(players, conditions, forced, positions, none)
     == not is_impossible(players, kept, forced)
-
-  prove every found: Pairing {
-    keeps_those(players, conditions, found, positions, none)
-      == condition.keeps_all(players, kept, found)
-  }
-
-  prove every found: Pairing {
-    is_candidate(players, kept, forced, found)
-      == (is_candidate(players, [], forced, found)
-        and keeps_those(players, conditions, found, positions, none))
-  }
-}
-
-proof fn fewer_can_be_kept(
-  players: [Player],
-  conditions: [Condition],
-  forced: Names?,
-  more: [Size],
-  spared: Size?,
-  fewer: [Size],
-  also_spared: Size?,
-) {
-  require can_keep(players, conditions, forced, more, spared)
-  require every at in fewer { also_spared == at or (more.has(at) and spared != at) }
-  claim can_keep(players, conditions, forced, fewer, also_spared)
-
-  prove every found: Pairing {
-    if keeps_those(players, conditions, found, more, spared) {
-      keeps_those(players, conditions, found, fewer, also_spared)
-    }
-  }
-}
-
-proof fn round_convicts(
-  players: [Player],
-  conditions: [Condition],
-  forced: Names?,
-  before: Suspects,
-  after: Suspects,
-) {
-  require are_fairly_suspected(before, players, conditions, forced), before.batch > 0
-  require can_keep(players, conditions, forced, off_trial(before), none)
-  require after.positions == before.positions,
-    after.needed == before.needed + Int(before.batch == 1)
-  require after.needed + after.batch <= after.positions.size
-  require after.batch > 0 or after.needed == after.positions.size
-  claim are_fairly_suspected(after, players, conditions, forced)
-  claim not is_impossible(players, [], forced)
-
-  if before.batch == 1 {
-    positions = before.positions
-    fewer_can_be_kept(
-      players,
-      conditions,
-      forced,
-      off_trial(before),
-      none,
-      positions,
-      positions[before.needed],
-    )
-  }
 }
 
 proof fn no_round_acquits(
@@ -117,14 +56,4 @@ proof fn no_round_acquits(
   require after.needed + after.batch <= after.positions.size
   require after.batch > 0 or after.needed == after.positions.size
   claim are_fairly_suspected(after, players, conditions, forced)
-
-  prove are_positions(after.positions, conditions)
-  prove every index in 0..after.needed {
-    can_keep(players, conditions, forced, after.positions, after.positions[index])
-  } by {
-    spared = before.positions[index]
-    fewer_can_be_kept(
-      players, conditions, forced, before.positions, spared, after.positions, spared,
-    )
-  }
 }

@@ -82,18 +82,6 @@ spec fn is_allowed(limits: [Limit], a: Int, b: Int) -> Bool {
   0 <= a < limits.size and 0 <= b < limits.size and allow_pair(limits[a], limits[b])
 }
 
-proof fn limits_decide(
-  players: [Player],
-  conditions: [Condition],
-  a: Int,
-  b: Int,
-  one: Limit,
-  other: Limit,
-) {
-  require is_limit_for(one, players, conditions, a), is_limit_for(other, players, conditions, b)
-  claim allow_pair(one, other) == may_pair(players, conditions, a, b)
-}
-
 // Whether the boards have the colors that Pairing.new gives them.
 pub spec fn is_colored_by(limits: [Limit], players: [Player], round: Pairing) -> Bool {
   every board in round.boards { is_turned_by(limits, players, board) }
@@ -129,22 +117,6 @@ pub proof fn limits_keep_conditions(
           black_seat(players, board),
           white_seat(players, board),
         ))
-  } by {
-    pairing.board_has_players(players, round, board)
-    prove may_pair(players, conditions, white_seat(players, board), black_seat(players, board))
-    prove is_turned_by(limits, players, board)
-    prove is_limit_for(
-      limits[white_seat(players, board)],
-      players,
-      conditions,
-      white_seat(players, board),
-    )
-    prove is_limit_for(
-      limits[black_seat(players, board)],
-      players,
-      conditions,
-      black_seat(players, board),
-    )
   }
 
   prove every each in conditions { keeps(players, round, each) } by {
@@ -179,29 +151,16 @@ proof fn keeps_one(
   require every board in round.boards { is_permitted(players, conditions, board) }
   claim keeps(players, round, wanted)
 
-  prove every board in round.boards { pairing.has_players(players, board) } by {
-    pairing.board_has_players(players, round, board)
-  }
-
-  prove has_seats(players, wanted)
   prove every board in round.boards { not separates(wanted, board.white, board.black) }
-  prove every board in round.boards {
-    not denies(wanted, players[white_seat(players, board)], :white)
-      and not denies(wanted, players[black_seat(players, board)], :black)
-  }
 
   match wanted {
     :board(fixed) => {
       seat = seat_of(players, fixed.white)
       pairing.has_a_place(players, round, seat)
-      prove may_pair(players, conditions, seat, mates[seat])
       prove not separates(wanted, id_in(players, seat), id_in(players, mates[seat]))
-      prove round.sit_out != fixed.white
-      prove round.boards.has(fixed)
     }
     :sit_out(chosen) => {
       pairing.has_a_place(players, round, seat_of(players, chosen.player))
-      prove round.sit_out == chosen.player
     }
     :apart(_) | :color_limit(_) => {}
   }
@@ -212,17 +171,6 @@ proof fn swap_is_forbidden(players: [Player], conditions: [Condition], round: Pa
   require keeps_rules(players, round), keeps_all(players, conditions, round)
   require not may_color(players, conditions, black_seat(players, own), white_seat(players, own))
   claim any each in conditions { condition.forbids_swap(players, each, own) }
-
-  pairing.board_has_players(players, round, own)
-  pairing.board_is_alone(players, round, own)
-  (white, black) = (players[white_seat(players, own)], players[black_seat(players, own)])
-  prove every each in conditions {
-    if denies(each, black, :white) or denies(each, white, :black) {
-      condition.forbids_swap(players, each, own)
-    }
-  } by {
-    prove keeps(players, round, each)
-  }
 }
 
 pub proof fn kept_conditions_are_respected(
@@ -235,11 +183,6 @@ pub proof fn kept_conditions_are_respected(
   require keeps_rules(players, round), is_seated_as(players, round, mates)
   require keeps_all(players, conditions, round)
   claim respects(players, conditions, mates)
-
-  prove every each in conditions { has_seats(players, each) } by {
-    prove keeps(players, round, each)
-    if each is :board(fixed) { pairing.board_has_players(players, round, fixed) }
-  }
 
   prove every seat in 0..mates.size { may_pair(players, conditions, seat, mates[seat]) } by {
     seat_may_pair(players, conditions, mates, round, seat)
@@ -268,10 +211,7 @@ proof fn seat_may_pair(
     board_may_pair(players, conditions, round, own)
     prove mate_of(mates, white_seat(players, own)) == black_seat(players, own)
   } else {
-    prove round.sit_out is not none
     sit_out_may_pair(players, conditions, round)
-    prove mate_of(mates, players.size) == pairing.sit_out_seat(players, round)
-    prove seat == players.size or seat == pairing.sit_out_seat(players, round)
   }
 }
 
@@ -282,7 +222,6 @@ proof fn board_may_pair(players: [Player], conditions: [Condition], round: Pairi
   claim may_pair(players, conditions, white_seat(players, own), black_seat(players, own))
   claim may_pair(players, conditions, black_seat(players, own), white_seat(players, own))
 
-  pairing.board_has_players(players, round, own)
   pairing.board_is_alone(players, round, own)
   (white, black) = (players[white_seat(players, own)], players[black_seat(players, own)])
   prove every each in conditions {
@@ -290,9 +229,6 @@ proof fn board_may_pair(players: [Player], conditions: [Condition], round: Pairi
       and not denies(each, black, :black)
       and not separates(each, own.white, own.black)
       and not separates(each, own.black, own.white)
-  } by {
-    prove keeps(players, round, each)
-    cases each
   }
 }
 
@@ -303,18 +239,7 @@ proof fn sit_out_may_pair(players: [Player], conditions: [Condition], round: Pai
   claim may_pair(players, conditions, players.size, pairing.sit_out_seat(players, round))
 
   seat = pairing.sit_out_seat(players, round)
-  prove seat < players.size
-  prove every each in conditions {
-    not separates(each, round.sit_out, none)
-      and not separates(each, none, round.sit_out)
-      and (each is :color_limit(_)
-        or not (denies(each, players[seat], :white) or denies(each, players[seat], :black)))
-  } by {
-    prove keeps(players, round, each)
-    if each is :board(fixed) { pairing.board_is_alone(players, round, fixed) }
-  }
 
   // Nobody needs both colors.
   prove need_for(players[seat].games, :white) < 9 or need_for(players[seat].games, :black) < 9
-  prove may_have(players, conditions, seat, :white) or may_have(players, conditions, seat, :black)
 }

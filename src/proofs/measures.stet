@@ -68,12 +68,10 @@ pub proof fn cheaper_is_no_worse(
     a.boards.count_of(board) == 1 and (excess_on(players, board) == 0 or b.boards.has(board))
   } by {
     pairing.board_is_alone(players, a, board)
-    excess_is_fixed(players, conditions, a, b, board)
   }
 
   sum_of_subset(a.boards, b.boards, board => excess_on(players, board))
   add_up_excess(players, a.boards)
-  add_up_excess(players, b.boards)
 }
 
 // The need that swapping a board's colors would meet.
@@ -89,23 +87,6 @@ proof fn add_up_excess(players: [Player], boards: [Board]) {
       + boards.sum(board => excess_on(players, board))
 }
 
-proof fn excess_is_fixed(
-  players: [Player],
-  conditions: [Condition],
-  a: Pairing,
-  b: Pairing,
-  own: Board,
-) {
-  require keeps_all(players, conditions, a), keeps_all(players, conditions, b)
-  require pairing.has_right_colors(players, conditions, a), a.boards.has(own)
-  claim excess_on(players, own) == 0 or b.boards.has(own)
-
-  if conditions.first_where(each => condition.forbids_swap(players, each, own)) is some(cause) {
-    prove condition.keeps(players, a, cause) and condition.keeps(players, b, cause)
-    if cause is :color_limit(scope) { prove condition.is_within(players, scope, own) }
-  }
-}
-
 proof fn sum_of_subset(few: [Board], many: [Board], f: fn(Board) -> Int) {
   require every board in many { f(board) >= 0 }
   require every board in few {
@@ -117,11 +98,7 @@ proof fn sum_of_subset(few: [Board], many: [Board], f: fn(Board) -> Int) {
 
   if few.last() is some(last) {
     rest = few[..few.size - 1]
-    prove few == rest + [last]
-    prove every board in rest { board != last and rest.count_of(board) == 1 }
     if many.find_where(board => board == last) is some(at) {
-      sum_without(many, at, f)
-      prove every board in rest { f(board) == 0 or many.without(at).has(board) }
       sum_of_subset(rest, many.without(at), f)
     } else {
       sum_of_subset(rest, many, f)

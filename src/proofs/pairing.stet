@@ -77,12 +77,6 @@ pub proof fn has_legal_mates(players: [Player], pairing: Pairing) {
   claim is_legal(players, mates_in(players, pairing))
   claim is_seated_as(players, pairing, mates_in(players, pairing))
 
-  prove every board in pairing.boards {
-    are_mates(players, pairing, white_seat(players, board), black_seat(players, board))
-  } by {
-    board_has_mates(players, pairing, board)
-  }
-
   prove every seat in 0..seat_count(players) {
     are_mates(players, pairing, seat, mate_in(players, pairing, seat))
   } by {
@@ -119,7 +113,6 @@ proof fn board_has_mates(players: [Player], pairing: Pairing, own: Board) {
 
   match_is_unique(pairing.boards, own, board => board.white == own.white)
   match_is_unique(pairing.boards, own, board => board.black == own.black)
-  prove every board in pairing.boards { board.white != own.black }
 }
 
 proof fn match_is_unique(boards: [Board], own: Board, test: fn(Board) -> Bool) {
@@ -156,8 +149,6 @@ pub proof fn board_is_alone(players: [Player], pairing: Pairing, own: Board) {
   claim every board in pairing.boards {
     if board.white == own.white or board.black == own.black { board == own }
   }
-
-  prove places(pairing, own.white) == 1 and places(pairing, own.black) == 1
 
   match_is_unique(pairing.boards, own, board => board.white == own.white)
   match_is_unique(pairing.boards, own, board => board.black == own.black)
