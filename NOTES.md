@@ -30,5 +30,6 @@
 - A call that has waited a minute or two for memory to be read is answered `busy`. One that takes five minutes to arrive is dropped, and a last line with no newline gets no reply.
 - A search waits for memory until its deadline, and meanwhile reports progress with nobody placed. It's answered `busy` if the sections that are already waiting fill three sixteenths of the memory limit.
 - A call that needs over half of the memory limit is answered `too_large` at once.
+- A call with conditions takes a share of memory however small its section is, so it can wait behind other small ones that have them.
 - A shutdown gives searches about three seconds to finish, and answers the rest with `shutting_down`.
 - A connection that's silent for a minute between calls is closed.

@@ -1,6 +1,6 @@
 # Tournament Pairing Desk
 
-A TCP server that pairs the next round of chess tournament sections, and explains why two players weren't paired. Each call brings the whole section, and the server keeps nothing. It has no sign-in or encryption, so listen where only arbiters can reach it.
+A TCP server that pairs the next round of chess tournament sections, under the arbiter's conditions if there are any, and explains why two players weren't paired. Each call brings the whole section, and the server keeps nothing. It has no sign-in or encryption, so listen where only arbiters can reach it.
 
     stet build
     tmp/main --listen 127.0.0.1:9000
@@ -23,6 +23,7 @@ A connection's calls are answered in order. **To pair many sections at once, ope
 | `section` | A name of up to 200 bytes, which the replies repeat |
 | `players` | Up to 2,000 players |
 | `pair` | Only for `what_if`: the ids of the two players |
+| `conditions` | Up to 200 [conditions](#conditions) that the round has to keep. Empty by default |
 | `deadline_ms` | How long to search: 30000 by default, and at most an hour |
 
 | A player's field | |
@@ -33,26 +34,50 @@ A connection's calls are answered in order. **To pair many sections at once, ope
 | `sat_out` | `true` if they have sat out before |
 | `active` | `false` if they don't play this round. Keep past opponents in the list this way |
 
+## Conditions
+| Condition | |
+|-|-|
+| `{"kind":"apart","players":["ann","bob","cy"]}` | No two of these meet. It names at least two |
+| `{"kind":"color_limit"}` | Every color need of 9 (see [The best round](#the-best-round)) is met, though such a player may sit out. An optional `players` list, of at least one, confines it to them |
+| `{"kind":"board","white":"ann","black":"bob"}` | These two play each other, with these colors |
+| `{"kind":"sit_out","player":"cy"}` | This player sits out |
+
+Going on from the example above:
+
+    apart='{"kind":"apart","players":["ann","bob"]}' limit='{"kind":"color_limit"}' rest='{"kind":"sit_out","player":"cy"}'
+    echo '{"call":"pair","section":"A","players":'$players',"conditions":['$apart,$limit']}' >&3; head -n 1 <&3
+    # {"status":"paired","section":"A","boards":[{"white":"ann","black":"cy"}],"sit_out":"bob"}
+    echo '{"call":"pair","section":"A","players":'$players',"conditions":['$apart,$limit,$rest']}' >&3; head -n 1 <&3
+    # {"status":"conflict","section":"A","message":"No legal round keeps these conditions together: ann and bob are kept apart; cy sits out.","conditions":[0,2]}
+
+Conditions may overlap or repeat, and a `players` list may have inactive players, so the same one can be sent all season. An id that isn't in the section, or is named twice in one condition, is `bad_section`. An unknown kind or field, too short a list or too many conditions is `bad_call`.
+
+A condition never overrides a rule. So a fixed rematch, a board or sit-out for an inactive player, a second sit-out, and a sit-out among an even number are each a conflict of one condition.
+
+A conflict's `conditions` are positions in the call's list, from 0, ascending. No legal round keeps all of those, but take any one away and some legal round keeps the rest of them. The list may have other conflicts too, so call again after mending one.
+
 ## Replies
 | `status` | |
 |-|-|
 | `progress` | Sent up to four times a second, until one of the others. In this `stage`, `placed` of the `players` have a place after `elapsed_ms` |
 | `paired` | The best round: its `boards`, and `sit_out` if the number of active players is odd |
-| `impossible` | No legal round exists. Each of the `groups` has an odd size, so it needs an opponent from outside, and there are too few `outsiders` that they may still play. A `null` stands for the sit-out, and `message` says it in words |
-| `out_of_time` | The deadline came during `stage`. `best_so_far`, if it's there, is a legal round that may not be the best. For `what_if` it has the pair |
+| `impossible` | No legal round exists, even with no conditions. Each of the `groups` has an odd size, so it needs an opponent from outside, and there are too few `outsiders` that they may still play. A `null` stands for the sit-out, and `message` says it in words |
+| `conflict` | Legal rounds exist, but none keeps every condition. `conditions` says which are to blame, and `message` describes them |
+| `out_of_time` | The deadline came during `stage`. `best_so_far`, if it's there, is a legal round that keeps the conditions but may not be the best. For `what_if` it has the pair |
 | `explained` | The answer to `what_if`, with a `reason` and a `message` |
 | `error` | A `code` and a `message`. After `bad_section` and `too_large` (for the server's memory limit) the connection stays open. It closes after `bad_call`, `too_long` (over 16 MiB), `busy` and `shutting_down` |
 
-The stages are `any_pairing` and `best_pairing`, and then for `what_if`, `any_forced_pairing` and `best_forced_pairing`.
+The stages are `any_pairing` and `best_pairing`, and then for `what_if`, `any_forced_pairing` and `best_forced_pairing`. If only the conditions stand in the way of a round, the last stage is `conflict`, which works out the ones to blame. There `placed` rises and falls as each set of them is tried.
 
 | `reason` | Also in the reply |
 |-|-|
 | `rematch`, `inactive` | Nothing |
-| `strands_others` | The `best` round, and the `shortage` that the pair would cause, in the form of `impossible` |
+| `strands_others` | The `best` round, and the `shortage` that the pair would cause even with no conditions, in the form of `impossible` |
+| `against_conditions` | The `best` round, and the `conditions` that conflict among the legal rounds that have the pair |
 | `higher_sit_out`, `wider_score_gaps`, `worse_colors`, `equally_good`, `already_paired` | The `best` and `forced` rounds, each with its `pairing` and `measures`, and the `changes`: each `player` whose opponent differs, `before` and `after`. An empty place is the sit-out |
 
 ## The best round
-Among the legal rounds, it has the least of each of these measures in turn:
+Among the legal rounds that keep every condition, it has the least of each of these measures in turn. They count fixed boards and a chosen sit-out too.
 1. `sit_out_score`: the score of the player who sits out.
 2. `squared_gaps`: the sum of each board's score gap, squared.
 3. `color_clashes`: the sum of the needs for a color that go unmet. A need is 9 for a player who is two or more games behind in that color, or else had the other one twice running. Otherwise it's 3 for being one game behind, and 1 for simply alternating.
@@ -61,32 +86,37 @@ Of equally good forced rounds, `what_if` shows one that changes the fewest board
 
 The search is Edmonds' blossom algorithm, which is exact. An ordinary section takes a few milliseconds with 200 players, and from a quarter of a second to two seconds with 2,000. The most awkward that we could construct takes 17 seconds. A `what_if` takes twice as long.
 
-## Busy days
-A section of up to 128 players is paired as soon as it's read. Larger ones take turns on helper threads, in three lanes: up to 512 players, up to 1,024, and the rest. A search that goes on for long moves to a heavier lane, and each only queues behind its own lane. On four cores, beside 48 sections of 1,999 players, one of 129 takes about 5 ms and one of 1,000 about 150 ms.
+Working out a conflict takes about 25 quick searches if one of 200 conditions is to blame, and over 200 if they all are. That's up to a tenth of a second with 128 players, and from 1 to 30 seconds with 2,000.
 
-`STET_MEMORY=2G` sets a memory limit. A search of more than 128 players waits until its share is free, and each lane leaves room for the lighter ones. A `pair` of 2,000 players needs about 65 MB and a `what_if` twice that. Sections of over 1,024 players get a quarter of the limit between them, so allow 256 MB for each such `pair` that should be searched at the same time.
+## Busy days
+A section of up to 128 players is paired as soon as it's read. Larger ones, and the search for any section's conflict, take turns on helper threads, in three lanes: up to 512 players, up to 1,024, and the rest. A search that goes on for long moves to a heavier lane, and each only queues behind its own lane. On four cores, beside 48 sections of 1,999 players, one of 129 takes about 5 ms and one of 1,000 about 150 ms.
+
+`STET_MEMORY=2G` sets a memory limit. A search with conditions, or of more than 128 players, waits until its share is free, and each lane leaves room for the lighter ones. A `pair` of 2,000 players needs about 65 MB and a `what_if` twice that. Sections of over 1,024 players get a quarter of the limit between them, so allow 256 MB for each such `pair` that should be searched at the same time.
 
 A line of over 256 KiB also waits for memory before it's read, so while memory is short, a section with that much history can be delayed by larger ones, or by one that arrives slowly.
 
 ## What's proved, and what's tested
 **Proved,** from the decoded call to the reply that's handed to the JSON writer, for sections of every allowed size:
-- A section is refused as `bad_section` only if it has a mistake. Otherwise exactly its active players are paired.
-- In every round, each of them has exactly one opponent or the single sit-out, nobody meets a past opponent, and nobody sits out again.
-- A section, or a forced pair, is said to have no legal round only if it has none. So running out of time never gives that answer.
-- No legal round, with any choice of colors, beats a `paired` or `best` round on the three measures. None that has the pair beats a `forced` round.
+- A section is refused as `bad_section` only if it or a condition has a mistake. Otherwise exactly its active players are paired.
+- In every round, each of them has exactly one opponent or the single sit-out, nobody meets a past opponent, nobody sits out again, and every condition is kept.
+- A section, or a forced pair, is said to have no legal round only if it has none even with no conditions. So running out of time never gives that answer.
+- Conditions are only blamed if there's a legal round without them. No legal round keeps all that are blamed, and with any one taken away, some legal round keeps the rest. For `against_conditions`, that's among the rounds that have the pair.
+- No legal round that keeps the conditions, with any choice of colors, beats a `paired` or `best` round on the three measures. None that has the pair beats a `forced` round.
 - A `forced` round, and a what-if's `best_so_far`, has a board with the two ids in the call.
 - A `reason` is true, and comes with the evidence in the table above. The `measures` are those of their rounds, and the `changes` give the true places of just the players whose places differ.
-- Every board's colors follow the rule in NOTES.md, and swapping them wouldn't meet more need. Someone who is two games ahead in a color only gets it again if their opponent is at least as far ahead.
+- Unless swapping a board's colors would break a condition, they follow the rule in NOTES.md, swapping them wouldn't meet more need, and someone who is two games ahead in a color only gets it again if their opponent is at least as far ahead.
+- A `color_limit` keeps the players that it covers from getting a color that puts them three ahead in it, and from having it three times running unless they're two or more behind in it.
 
 **Checked on every call.** The search itself isn't proved. The proofs about rounds hold because each of its results comes with evidence, and a proved check has to accept that. If a check ever failed or a cost overflowed, that connection would close with no answer. The proofs also allow `out_of_time` for any search.
 
 **Only tested:**
-- That the search finishes and passes its checks. It's compared with a model that tries every round of thousands of sections of up to eight players. It's also run on whole tournaments of up to 41 players, and on a few sections of up to 1,999.
+- That the search finishes and passes its checks. It's compared with a model that tries every round of thousands of sections of up to eight players, with and without conditions. It's also run on whole tournaments of up to 41 players, and on a few sections of up to 1,999.
 - That a forced round changes the fewest boards, the order of the boards, and that tied players are ranked in the call's order.
-- The names in a shortage, and the words of each `message`.
+- The names in a shortage, that they ignore the conditions, and the words of each `message`.
+- That the same call always blames the same conditions.
 - Reading and writing JSON, and that a reply goes to the connection that asked.
 - Deadlines, progress, shutdown, how memory is shared among searches and long lines, and the `busy` reply when too many wait for it.
-- That easy sections don't wait for awkward ones. This is timed on the built server, with sections of up to 520 players beside up to 48 of 1,999, at memory limits from 128 MB up.
+- That easy sections don't wait for awkward ones. This is timed on the built server, with sections of up to 520 players beside up to 48 of 1,999, at memory limits from 128 MB up, and with one of 10 behind 96 small conflicts.
 
 **Not tested:** the `busy` reply to too many connections, to overloaded helper threads, or when memory runs out all the same.
 
@@ -94,6 +124,7 @@ A line of over 256 KiB also waits for memory before it's read, so while memory i
 - src/main.stet, talk.stet, protocol.stet and request.stet serve connections and read calls.
 - src/desk.stet and timer.stet run a search in slices until its deadline. lane.stet decides where each slice waits, and memory.stet when a search may start.
 - src/section.stet, colors.stet, measures.stet, seating.stet and round.stet have the rules, and turn a section into a graph.
-- src/pairing.stet, shortage.stet and explanation.stet turn results into the arbiter's terms.
+- src/condition.stet says what each condition means, and limits.stet takes the edges that would break one out of the graph. inquiry.stet works out which are to blame.
+- src/pairing.stet, shortage.stet, conflict.stet and explanation.stet turn results into the arbiter's terms.
 - src/proofs/ has the lemmas that carry the search's findings to the boards of a round. `is_honest` in desk.stet states what's proved of a reply.
 - src/matching/ knows nothing of chess. It has the search, and the checks of its evidence in obstacle.stet and bound.stet.
