@@ -1,8 +1,7 @@
 # Notes
 
 ## Open questions
-- **Does sitting out break a `color_limit`?** The ticket asks that every need of 9 be met. Today a player who sits out has no unmet need, as in `color_clashes`, so they may.
-- **Which limit wins for a player who can't keep both?** Someone who is two games behind in White, but has just had it twice, needs White at 9. So `color_limit` gives them a third White running, sooner than put them three behind. It takes earlier rounds that broke the limit to get there.
+- **When does a deadline start in a batch?** The ticket asks that a call get the answer that it would get alone. So that an awkward section doesn't hold up an easy one, a batch's calls run side by side, as they would on a connection each, and every deadline counts from when the line was read. They share the cores and the memory, so a call can be `out_of_time` in a heavy batch though it would finish on an idle server.
 
 ## Rules that must always hold
 1. Each active player gets exactly one opponent, or the round's single sit-out.
@@ -11,10 +10,12 @@
 4. I'm told that no pairing exists only when none does, and never because time ran out or because of my conditions.
 5. A pairing that's called the best can't be bettered on its sit-out, its score gaps or its colors, by any that keeps my conditions.
 6. When I ask about forcing a pair, the answer has that pair, and keeps all these rules for everyone else.
-7. An awkward section doesn't hold up an easy one.
+7. An awkward section doesn't hold up an easy one, even in the same batch.
 8. The reason that I'm given for two players not being paired is true.
 9. Every round that I'm shown keeps all my conditions, and no condition overrides a rule.
 10. Conditions that are blamed really can't be kept together, and none of them is blamed needlessly.
+11. Unless the connection closes, every call in a batch gets exactly one final reply, with its own `index`, and `done` comes after them all.
+12. A call's answer in a batch is the one that it would get alone.
 
 ## Other rules
 - Two players have met if either one lists the game. Colors come from each player's own list, and the two lists aren't compared.
@@ -26,10 +27,12 @@
 - A mistake in a condition is refused even if the pair is a rematch or has an inactive player. A `null` in place of a list is `bad_call`.
 - The `conflict` stage only begins once a legal round is known to exist. Until then the stage is `any_pairing` or `any_forced_pairing`, and `placed` may start again from 0.
 - An easy section is one of up to 1,024 players whose search is short. When memory is short, easy sections come first.
-- A deadline counts from when the whole call has been read, so a call that's queued behind another on its connection starts later. A wait for memory to read it counts too, but has no progress reports. If a call couldn't be read and decoded in time, its `out_of_time` comes late.
+- A deadline counts from when the whole line has been read, so a call that's queued behind another on its connection starts later. A wait for memory to read it counts too, but has no progress reports. If a call couldn't be read and decoded in time, its `out_of_time` comes late.
 - A call that has waited a minute or two for memory to be read is answered `busy`. One that takes five minutes to arrive is dropped, and a last line with no newline gets no reply.
-- A search waits for memory until its deadline, and meanwhile reports progress with nobody placed. It's answered `busy` if the sections that are already waiting fill three sixteenths of the memory limit.
+- A search waits for memory until its deadline, and meanwhile reports progress with nobody placed. It's answered `busy` if the sections that other connections have waiting fill three sixteenths of the memory limit, so a batch never crowds out its own calls.
 - A call that needs over half of the memory limit is answered `too_large` at once.
 - A call with conditions takes a share of memory however small its section is, so it can wait behind other small ones that have them.
-- A shutdown gives searches about three seconds to finish, and answers the rest with `shutting_down`.
+- If one call in a batch is turned away as `busy`, the connection closes, and the calls that haven't been answered never are.
+- A batch's searches go on while its replies are unread, and progress reports that would pile up are skipped.
+- A shutdown gives searches about three seconds to finish, and answers the rest with `shutting_down`, once for each connection.
 - A connection that's silent for a minute between calls is closed.
