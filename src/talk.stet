@@ -2,12 +2,12 @@
 import net
 import tasks
 import server/listener
-import ./desk
 import ./lane
-import ./memory { Memory, Place }
-import ./protocol { Progress, Reply }
+import ./memory
+import ./protocol
 import ./request { Fault, Request }
-import ./timer { Timer }
+import ./serving
+import ./timer { Interruption }
 
 const short_line_size = 256 << 10
 const max_line_size = 16 << 20
@@ -32,11 +32,7 @@ pub fn handle_connection(edit connection: listener.Connection) {
       if fault is :bad_call(_) { return } else { continue }
     }
 
-    serve_request(edit connection, asked, arrived) catch memory.Refusal(why) {
-      if why is :full { fail listener.EndReason.full }
-      message = "the server's memory limit is too low for this call"
-      connection.send(protocol.error(:too_large, message).line(asked.name))
-    }
+    serve_alone(edit connection, asked, arrived)
   }
 }
 
@@ -67,41 +63,21 @@ fn why_turned_away() -> listener.EndReason {
   if tasks.is_canceled() { :draining } else { :full }
 }
 
-fn serve_request(edit connection: listener.Connection, asked: Request, arrived: MonotonicTime) {
-  // What's written out is progress, or the desk's own answer to this call.
-  claim before protocol.Reply.line(sent, name) {
-    name == asked.name and (sent is :progress(_) or desk.answer(asked, _, _) returned sent)
-  }
-
-  var clock = Timer(arrived, asked.deadline, asked.section.players.size)
-
-  reply = answer_with_memory(asked, edit clock, progress => {
-    connection.send(protocol.Reply.progress(progress).line(asked.name))
+fn serve_alone(edit connection: listener.Connection, asked: Request, arrived: MonotonicTime) {
+  last = serving.final_line(asked, arrived, progress => {
+    connection.send(progress)
     connection.flush()  // If the arbiter has hung up, this soon fails and ends the search.
-  }) catch timer.Interruption(why) {
-    connection.mark_idle()
-    fail if why is :overloaded { listener.EndReason.full } else { listener.EndReason.draining }
+  }) catch Interruption(why) {
+    fail give_up(edit connection, why)
   }
 
-  connection.send(reply.line(asked.name))
+  connection.send(last)
   connection.flush()  // The answer mustn't wait for the search of a call that's queued behind it.
 }
 
-// The memory is given back before the reply is sent, since the arbiter may be slow to read it.
-fn answer_with_memory<E>(asked: Request, edit clock: Timer, report: fn(Progress) fails E) -> Reply {
-  need = asked.memory_needed() else return desk.answer(asked, edit clock, report)
-  place = Memory.join(need)
-
-  // If the deadline passes during this wait, the desk says so without starting a search.
-  while not place.wait_for_room(min(clock.left(), clock.pace.report_every)) and clock.left() > 0s {
-    if tasks.is_canceled() { fail timer.Interruption.canceled }
-    if clock.take_report_turn() {
-      players = asked.section.players.size
-      report(Progress { stage: :any_pairing, placed: 0, players, elapsed_ms: clock.elapsed().ms() })
-    }
-  }
-
-  desk.answer(asked, edit clock, report)
+fn give_up(edit connection: listener.Connection, why: Interruption) -> listener.EndReason {
+  connection.mark_idle()  // Only whole lines have been sent, so a goodbye can follow.
+  if why is :overloaded { :full } else { :draining }
 }
 
 // The listener calls this whenever a connection ends, unless handle_connection returned normally.

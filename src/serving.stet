@@ -1,0 +1,48 @@
+// Turns one call into the lines of its replies, without knowing how they're sent.
+import tasks
+import ./desk
+import ./memory { Memory, Place }
+import ./protocol { Progress, Reply }
+import ./request { Request }
+import ./timer { Interruption, Timer }
+
+// Gives each line of progress to `report`, and returns the line that ends the call.
+pub fn final_line<E>(asked: Request, arrived: MonotonicTime, report: fn(Text) fails E) -> Text {
+  answer_line(asked, arrived, report) catch memory.Refusal(why) {
+    if why is :full { fail Interruption.overloaded }
+    message = "the server's memory limit is too low for this call"
+    protocol.error(:too_large, message).line(asked.name)
+  }
+}
+
+fn answer_line<E>(asked: Request, arrived: MonotonicTime, report: fn(Text) fails E) -> Text {
+  // What's written out is progress, or the desk's own answer to this call.
+  claim before protocol.Reply.line(sent, name) {
+    name == asked.name and (sent is :progress(_) or desk.answer(asked, _, _) returned sent)
+  }
+
+  var clock = Timer(arrived, asked.deadline, asked.section.players.size)
+
+  reply = answer_with_memory(asked, edit clock, progress => {
+    report(Reply.progress(progress).line(asked.name))
+  })
+
+  reply.line(asked.name)
+}
+
+// The memory is given back before the reply is sent, since the arbiter may be slow to read it.
+fn answer_with_memory<E>(asked: Request, edit clock: Timer, report: fn(Progress) fails E) -> Reply {
+  need = asked.memory_needed() else return desk.answer(asked, edit clock, report)
+  place = Memory.join(need)
+
+  // If the deadline passes during this wait, the desk says so without starting a search.
+  while not place.wait_for_room(min(clock.left(), clock.pace.report_every)) and clock.left() > 0s {
+    if tasks.is_canceled() { fail Interruption.canceled }
+    if clock.take_report_turn() {
+      players = asked.section.players.size
+      report(Progress { stage: :any_pairing, placed: 0, players, elapsed_ms: clock.elapsed().ms() })
+    }
+  }
+
+  desk.answer(asked, edit clock, report)
+}
