@@ -69,8 +69,15 @@ test "a pair that the rules forbid is explained, even with no time to search" {
 
 test "a pair has to be two players from the list" {
   roster = [player("ann", 1), withdrawn("cy")]
-  expect reason_for(roster, ["ann", "ann"]) fails :bad_section(_, :own_opponent("ann"))
-  expect reason_for(roster, ["cy", "zed"]) fails :bad_section(_, :not_listed("zed"))
+  expect reason_for(roster, ["ann", "ann"]) fails request.BadSection {
+    mistake: :own_opponent("ann"),
+    ..,
+  }
+
+  expect reason_for(roster, ["cy", "zed"]) fails request.BadSection {
+    mistake: :not_listed("zed"),
+    ..,
+  }
 }
 
 test "the reason for not pairing two players is the one that trying every round gives" {

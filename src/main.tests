@@ -322,3 +322,100 @@ test "too short a list of players, or too many conditions, is a bad call" with s
   conditions = each(List.filled(1, apart("ann")), List.filled(201, color_limit))
   with_server(() => { expect part(ask(conditions), "code") == `"bad_call"` })
 }
+
+// Calls A and B of the ticket on batches. The argument adds fields to A.
+fn call_a(fields: Str = `"call":"pair"`) -> Text {
+  `{`
+    + fields
+    + `,"section":"A","players":[{"id":"ann","score":1},{"id":"bob","score":1},{"id":"cy","score":0}]}`
+}
+
+const call_b: Text = `{"call":"pair","section":"B","players":[{"id":"dee","score":1,"games":[{"opponent":"eve","color":"white"}]},{"id":"eve","score":0}]}`
+const round_a = `"section":"A","boards":[{"white":"ann","black":"bob"}],"sit_out":"cy"}`
+
+fn batch_of(calls: [Text]) -> Text { `{"call":"batch","calls":[` + calls.join(",") + `]}` }
+
+fn done(count: Size) -> Text { `{"status":"done","calls":` + "{count}}" }
+
+// Returns the replies by their index, once it has seen that each call has one and `done` is last.
+fn ask_batch(calls: [Text], connection: Str = "a") -> List<Text> {
+  lines = send(connection, batch_of(calls)).lines().map(line => Text(line))
+  expect lines.size == calls.size + 1 and lines[calls.size] == done(calls.size)
+  replies =
+    lines[..calls.size].sorted_by(line => part(line, "index").to_int() else panic("no index"))
+  for index, reply in replies { expect part(reply, "index") == "{index}" }
+  replies
+}
+
+test "a batch's replies have an index and end with done, and a lone call's don't" with scenarios {
+  with_server(() => {
+    expect send("a", batch_of([call_a()]))
+      == `{"status":"paired","index":0,` + round_a + "\n" + done(1) + "\n"
+    expect send("a", call_a()) == `{"status":"paired",` + round_a + "\n"
+  })
+}
+
+test "a batch mixes sections and kinds of call" with scenarios {
+  with_server(() => {
+    replies = ask_batch([call_a(), call_b, call_a(`"call":"what_if","pair":["ann","cy"]`)])
+    expect replies[0] == `{"status":"paired","index":0,` + round_a
+    expect part(replies[1], "status") == `"impossible"` and part(replies[1], "section") == `"B"`
+    expect part(replies[2], "status") == `"explained"`
+    expect part(replies[2], "reason") == `"higher_sit_out"`
+  })
+}
+
+test "each call in a batch has its own conditions" with scenarios {
+  under = `"call":"pair","conditions":[` + apart("ann bob")
+  with_server(() => {
+    replies = ask_batch([call_a(under + "]"), call_a(under + "," + sit_out("cy") + "]"), call_a()])
+    expect boards(replies[0]) == "ann-cy" and part(replies[0], "sit_out") == `"bob"`
+    expect is_conflict(replies[1], "[0,1]")
+    expect boards(replies[2]) == "ann-bob" and part(replies[2], "sit_out") == `"cy"`
+  })
+}
+
+const call_c: Text =
+  `{"call":"pair","section":"C","players":[{"id":"fay","score":0},{"id":"fay","score":0}]}`
+
+test "a mistake or a deadline in a batch only ends its own call" with scenarios {
+  with_server(() => {
+    expect ask_batch([call_c, call_a(`"call":"pair","deadline_ms":0`), call_a()]) == [
+      `{"status":"error","index":0,"section":"C","code":"bad_section","message":"fay is listed twice"}`,
+      `{"status":"out_of_time","index":1,"section":"A","stage":"any_pairing"}`,
+      `{"status":"paired","index":2,` + round_a,
+    ]
+    expect ask_batch([call_a()]) == [`{"status":"paired","index":0,` + round_a]
+  })
+}
+
+test "a batch may have 100 calls" with scenarios {
+  with_server(() => {
+    for index, reply in ask_batch(List.filled(100, call_a())) {
+      expect reply == `{"status":"paired","index":` + "{index}," + round_a
+    }
+  })
+}
+
+test "a batch with a bad call or a bad list is refused whole, and closes the connection"
+    with scenarios {
+  (line, complaint) = each(
+    (batch_of([]), "1 to 100"),
+    (batch_of(List.filled(101, call_a())), "1 to 100"),
+    (batch_of([call_a(), batch_of([call_a()])]), "calls[1]"),
+    (
+      batch_of([call_a(), call_a().replace(`"ann","score":1`, `"ann","score":0.25`)]),
+      "calls[1].players[0].score",
+    ),
+    (batch_of([call_c, call_a(`"call":"pair","index":1`)]), "calls[1]"),
+    (batch_of([call_a()]).replace(`"calls"`, `"deadline_ms":5,"calls"`), "isn't allowed"),
+    (Text(`{"call":"batch","calls":null}`), "calls"),
+    (Text(`{"call":"batch"}`), "calls"),
+  )
+  with_server(() => {
+    reply = write_bytes("a", line + "\n", 1s)
+    [only] = reply.bytes().utf8_lossy().lines().map(text => Text(text)) else panic("not one line")
+    expect only.starts_with(`{"status":"error","code":"bad_call"`) and only.contains(complaint)
+    expect reply.is_closed()
+  })
+}

@@ -31,6 +31,15 @@ pub data WhatIfCall {
 pub type Call = pair(PairCall) | what_if(WhatIfCall)
 pub Call is Json { tag = :member("call") }
 
+pub const max_batch_size = 100
+
+pub type Calls = List<Call> where 1 <= it.size <= max_batch_size, "must have 1 to 100 calls"
+pub data BatchCall { calls: Calls }
+
+// All that a line may say. It's not a Call, so that a batch can't have a batch in it.
+pub type Incoming = pair(PairCall) | what_if(WhatIfCall) | batch(BatchCall)
+pub Incoming is Json { tag = :member("call") }
+
 pub type ErrorCode = bad_call | bad_section | too_long | too_large | busy | shutting_down
 pub data Refusal { code: ErrorCode, message: Text }
 
@@ -53,11 +62,14 @@ pub type Reply =
 
 pub Reply is Json { tag = :member("status") }
 
-data Envelope is Json { section: SectionName?, reply: format.Flat<Reply> }
+data Envelope is Json { index: Size?, section: SectionName?, reply: format.Flat<Reply> }
+data Done is Json { status: Text, calls: Size }
 
 pub fn error(code: ErrorCode, message: Str) -> Reply { :error(Refusal { code, message }) }
 
-// `section` is none if no call could be read.
-pub fn Reply.line(self, section: SectionName? = none) -> Text {
-  "{json.encode(Envelope { section, reply: format.Flat(self) })}\n"
+// `section` is none if no call could be read, and `index` is none unless the call is in a batch.
+pub fn Reply.line(self, section: SectionName? = none, index: Size? = none) -> Text {
+  "{json.encode(Envelope { index, section, reply: format.Flat(self) })}\n"
 }
+
+pub fn done_line(calls: Size) -> Text { "{json.encode(Done { status: "done", calls })}\n" }

@@ -1,10 +1,10 @@
-// A call that has been read and checked.
+// Calls that have been read and checked.
 import json
 import ./condition { Condition }
 import ./explanation { Reason, ban_on }
 import ./lane
 import ./memory { Need }
-import ./protocol { Call, DeadlineMs, SectionName }
+import ./protocol { Call, DeadlineMs, Incoming, SectionName }
 import ./section { Mistake, Names, Player, Section }
 
 pub type Request {
@@ -49,31 +49,72 @@ spec fn is_pair_from(roster: [Player], pair: Names?) -> Bool {
     and section.is_listed(roster, names[1])
 }
 
-pub type Fault = bad_call(Text) | bad_section(SectionName, Mistake)
+spec fn is_sound(roster: [Player], conditions: [Condition], pair: Names?) -> Bool {
+  section.is_sound(roster)
+    and condition.are_sound(conditions, roster)
+    and is_pair_from(roster, pair)
+}
 
-pub fn Fault.line(self) -> Text {
-  match self {
-    :bad_call(why) => protocol.error(:bad_call, why).line()
-    :bad_section(name, mistake) => protocol.error(:bad_section, "{mistake}").line(name)
+pub data BadCall { why: Text }
+pub data BadSection { name: SectionName, mistake: Mistake }
+
+pub type Checked = sound(Request) | unsound(BadSection)
+
+// What one line asks for.
+pub type Order = alone(Checked) | batch(List<Checked>)
+
+// Whether this is the very call that was sent, and is refused only if it has a mistake.
+spec fn stands_for(checked: Checked, call: Call) -> Bool {
+  pair: Names? = if call is :what_if(sent) { sent.pair } else { none }
+  (name, roster, conditions, deadline_ms) = match call {
+    :pair(sent) => (sent.section, sent.players, sent.conditions, sent.deadline_ms)
+    :what_if(sent) => (sent.section, sent.players, sent.conditions, sent.deadline_ms)
+  }
+
+  match checked {
+    :sound(request) => is_sound(roster, conditions, pair)
+      and asks(request, name, roster, conditions, pair, deadline_ms)
+    :unsound(bad) => not is_sound(roster, conditions, pair) and bad.name == name
   }
 }
 
-pub fn Request.decode(line: [u8]) -> Request fails Fault {
-  claim if succeeds and json.decode_strict<Call>(line) returns decoded {
-    match decoded {
-      :pair(sent) =>
-        asks(result, sent.section, sent.players, sent.conditions, none, sent.deadline_ms)
-      :what_if(sent) =>
-        asks(result, sent.section, sent.players, sent.conditions, sent.pair, sent.deadline_ms)
+pub fn decode(line: [u8]) -> Order fails BadCall {
+  claim if json.decode_strict<Incoming>(line) returns decoded {
+    succeeds and match decoded {
+      :pair(sent) => result is :alone(checked) and stands_for(checked, :pair(sent))
+      :what_if(sent) => result is :alone(checked) and stands_for(checked, :what_if(sent))
+      :batch(sent) => result is :batch(checked)
+        and checked.size == sent.calls.size
+        and every index in 0..checked.size { stands_for(checked[index], sent.calls[index]) }
     }
+  } else {
+    fails
   }
 
-  call = json.decode_strict<Call>(line) catch why { fail Fault.bad_call("{why}") }
-  match take call {
+  incoming = json.decode_strict<Incoming>(line) catch why { fail BadCall { why: "{why}" } }
+  match take incoming {
+    :pair(sent) => :alone(check(:pair(sent)))
+    :what_if(sent) => :alone(check(:what_if(sent)))
+    :batch(sent) => {
+      var checked = List<Checked>()
+      for call in take sent.calls { checked.push(check(call)) }
+      :batch(checked)
+    }
+  }
+}
+
+fn check(take call: Call) -> Checked {
+  claim stands_for(result, old call)
+
+  asked = match take call {
     :pair(sent) => Request(sent.section, sent.players, sent.conditions, none, sent.deadline_ms)
     :what_if(sent) =>
       Request(sent.section, sent.players, sent.conditions, sent.pair, sent.deadline_ms)
+  } catch bad {
+    return :unsound(bad)
   }
+
+  :sound(asked)
 }
 
 pub fn Request.new(
@@ -82,11 +123,8 @@ pub fn Request.new(
   conditions: [Condition],
   pair: Names?,
   deadline_ms: DeadlineMs,
-) -> Request fails Fault {
-  claim succeeds
-    == (section.is_sound(old roster)
-      and condition.are_sound(conditions, old roster)
-      and is_pair_from(old roster, pair))
+) -> Request fails BadSection {
+  claim succeeds == is_sound(old roster, conditions, pair)
   claim if succeeds {
     asks(result, name, old roster, conditions, pair, deadline_ms)
   }
@@ -108,7 +146,7 @@ pub fn Request.new(
       deadline: Duration.from_ms(deadline_ms),
     }
   } catch mistake {
-    fail Fault.bad_section(name, mistake)
+    fail BadSection { name, mistake }
   }
 }
 

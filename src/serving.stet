@@ -3,19 +3,33 @@ import tasks
 import ./desk
 import ./memory { Memory, Place }
 import ./protocol { Progress, Reply }
-import ./request { Request }
+import ./request { Checked, Request }
 import ./timer { Interruption, Timer }
 
-// Gives each line of progress to `report`, and returns the line that ends the call.
-pub fn final_line<E>(asked: Request, arrived: MonotonicTime, report: fn(Text) fails E) -> Text {
-  answer_line(asked, arrived, report) catch memory.Refusal(why) {
-    if why is :full { fail Interruption.overloaded }
-    message = "the server's memory limit is too low for this call"
-    protocol.error(:too_large, message).line(asked.name)
+// Gives each line of progress to `report`, and returns the line that ends the call. `index` is the
+// call's position in its batch, if it's in one.
+pub fn final_line<E>(
+  call: Checked,
+  index: Size?,
+  arrived: MonotonicTime,
+  report: fn(Text) fails E,
+) -> Text {
+  match call {
+    :unsound(bad) => protocol.error(:bad_section, "{bad.mistake}").line(bad.name, index)
+    :sound(asked) => answer_line(asked, index, arrived, report) catch memory.Refusal(why) {
+      if why is :full { fail Interruption.overloaded }
+      message = "the server's memory limit is too low for this call"
+      protocol.error(:too_large, message).line(asked.name, index)
+    }
   }
 }
 
-fn answer_line<E>(asked: Request, arrived: MonotonicTime, report: fn(Text) fails E) -> Text {
+fn answer_line<E>(
+  asked: Request,
+  index: Size?,
+  arrived: MonotonicTime,
+  report: fn(Text) fails E,
+) -> Text {
   // What's written out is progress, or the desk's own answer to this call.
   claim before protocol.Reply.line(sent, name) {
     name == asked.name and (sent is :progress(_) or desk.answer(asked, _, _) returned sent)
@@ -24,10 +38,10 @@ fn answer_line<E>(asked: Request, arrived: MonotonicTime, report: fn(Text) fails
   var clock = Timer(arrived, asked.deadline, asked.section.players.size)
 
   reply = answer_with_memory(asked, edit clock, progress => {
-    report(Reply.progress(progress).line(asked.name))
+    report(Reply.progress(progress).line(asked.name, index))
   })
 
-  reply.line(asked.name)
+  reply.line(asked.name, index)
 }
 
 // The memory is given back before the reply is sent, since the arbiter may be slow to read it.

@@ -2,10 +2,11 @@
 import net
 import tasks
 import server/listener
+import ./batch
 import ./lane
 import ./memory
 import ./protocol
-import ./request { Fault, Request }
+import ./request { BadCall, Order }
 import ./serving
 import ./timer { Interruption }
 
@@ -25,24 +26,25 @@ pub const options: listener.Options = listener.Options {
 pub fn handle_connection(edit connection: listener.Connection) {
   loop {
     connection.mark_idle()  // A shutdown doesn't wait for a connection that is between calls.
-    (asked, arrived) = read_request(edit connection, short_line_size) catch Fault(fault) {
-      connection.send(fault.line())
-
+    (order, arrived) = read_order(edit connection, short_line_size) catch BadCall(bad) {
       // A bad line closes the connection, since the client may be speaking some other protocol.
-      if fault is :bad_call(_) { return } else { continue }
+      return connection.send(protocol.error(:bad_call, bad.why).line())
     }
 
-    serve_alone(edit connection, asked, arrived)
+    serve(edit connection, order, arrived) catch Interruption(why) {
+      connection.mark_idle()  // Only whole lines have been sent, so a goodbye can follow.
+      fail if why is :overloaded { listener.EndReason.full } else { listener.EndReason.draining }
+    }
   }
 }
 
 // A line's size isn't known until it ends, so each time that it outgrows `size`, this waits for
 // room for a longer one. It also returns when the call would have arrived but for those waits.
-fn read_request(
+fn read_order(
   edit connection: listener.Connection,
   size: Size,
   waited: Duration = 0s,
-) -> (Request, MonotonicTime) fails Fault | listener.EndReason {
+) -> (Order, MonotonicTime) fails BadCall | listener.EndReason {
   line = connection.read_line(size) catch :too_long {
     if size == max_line_size { fail listener.EndReason.too_long }
     longer = min(8 * size, max_line_size)
@@ -50,34 +52,35 @@ fn read_request(
 
     // allow(may-not-terminate): the size grows until it's max_line_size.
     return memory.with_room_to_read(longer, () => {
-      read_request(edit connection, longer, waited + (Clock.monotonic() - paused))
+      read_order(edit connection, longer, waited + (Clock.monotonic() - paused))
     }) else fail why_turned_away()
   }
 
   arrived = Clock.monotonic() - waited
-  asked = lane.for_line(line.size).compute(() => Request.decode(line)) else fail why_turned_away()
-  (asked, arrived)
+  order = lane.for_line(line.size).compute(() => request.decode(line)) else fail why_turned_away()
+  (order, arrived)
 }
 
 fn why_turned_away() -> listener.EndReason {
   if tasks.is_canceled() { :draining } else { :full }
 }
 
-fn serve_alone(edit connection: listener.Connection, asked: Request, arrived: MonotonicTime) {
-  last = serving.final_line(asked, arrived, progress => {
-    connection.send(progress)
-    connection.flush()  // If the arbiter has hung up, this soon fails and ends the search.
-  }) catch Interruption(why) {
-    fail give_up(edit connection, why)
+fn serve(edit connection: listener.Connection, take order: Order, arrived: MonotonicTime) {
+  match take order {
+    :alone(call) => {
+      last =
+        serving.final_line(call, none, arrived, progress => send_now(edit connection, progress))
+      send_now(edit connection, last)
+    }
+    :batch(calls) => batch.serve(calls, arrived, line => send_now(edit connection, line))
   }
-
-  connection.send(last)
-  connection.flush()  // The answer mustn't wait for the search of a call that's queued behind it.
 }
 
-fn give_up(edit connection: listener.Connection, why: Interruption) -> listener.EndReason {
-  connection.mark_idle()  // Only whole lines have been sent, so a goodbye can follow.
-  if why is :overloaded { :full } else { :draining }
+// A reply mustn't wait for the search of a call that's queued behind it. If the arbiter has hung
+// up, this soon fails, which ends their searches.
+fn send_now(edit connection: listener.Connection, line: Str) {
+  connection.send(line)
+  connection.flush()
 }
 
 // The listener calls this whenever a connection ends, unless handle_connection returned normally.
