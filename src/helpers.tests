@@ -37,3 +37,8 @@ pub fn hold(full: Lane, time: Duration) {
     _ = slots.run_when_free(full.name, () => cores.count(), forever, () => tasks.sleep(time))
   })
 }
+
+// Stands for another connection.
+pub fn new_caller() -> tasks.UnitId {
+  tasks.isolated(() => tasks.current_unit()) catch _ { panic("nothing can stop this") }
+}

@@ -23,7 +23,10 @@ table ceiling(lane: Lane, limit: Size) -> Size {
 
 pub type Refusal = too_large | full
 
-data Entry { ticket: Int, need: Need }
+// Each connection is a unit of work, which the calls of its batch share.
+pub type Caller = tasks.UnitId
+
+data Entry { ticket: Int, need: Need, caller: Caller }
 
 pub type Ledger {
   limit: Size,
@@ -41,13 +44,13 @@ const room_freed = tasks.Notify.new()
 
 pub fn Ledger.new(limit: Size) -> Ledger { Ledger { limit } }
 
-fn Ledger.join(edit self, need: Need) -> Place fails Refusal {
+fn Ledger.join(edit self, need: Need, caller: Caller) -> Place fails Refusal {
   if need.total() > @limit / 2 { fail Refusal.too_large }
   @last_ticket += 1
-  entry = Entry { ticket: @last_ticket, need }
+  entry = Entry { ticket: @last_ticket, need, caller }
   if @has_room_for(need) and @next_in(need.lane) is none {
     @running.push(entry)
-  } else if @is_full() {
+  } else if @is_full_for(caller) {
     fail Refusal.full
   } else {
     @waiting.push(entry)
@@ -86,7 +89,11 @@ fn Ledger.held_while_waiting(self) -> Int { @waiting.sum(entry => entry.need.sec
 // Long calls are left unread while it's crowded, so it takes a flood of short ones to fill it.
 fn Ledger.is_crowded(self) -> Bool { @held_while_waiting() > @limit / 8 }
 
-fn Ledger.is_full(self) -> Bool { @held_while_waiting() > @limit / 16 * 3 }
+// A batch's own calls don't count, or a large one would be turned away even by an idle server.
+fn Ledger.is_full_for(self, caller: Caller) -> Bool {
+  @waiting.sum(entry => if entry.caller == caller { 0 } else { entry.need.section })
+    > @limit / 16 * 3
+}
 
 fn Ledger.room_for_lines(self) -> Size { @limit / 16 }
 

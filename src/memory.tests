@@ -1,5 +1,6 @@
 import sim
 import tasks
+import ./helpers { new_caller }
 
 const limit = 1600
 
@@ -8,6 +9,9 @@ type Step = join(Lane, Bytes) | leave(u8)
 
 fn need(lane: Lane, search: Size, section: Size = 0) -> Need { Need { lane, section, search } }
 
+// Joins as a call on a connection of its own does.
+fn join_alone(asked: Need) -> Place { Memory.join(asked, new_caller()) }
+
 test "searches never overfill memory, and only wait when they have to" (steps: List<Step>) {
   with Memory = Ledger(limit) {
     var places = List<(Place, Need)>()
@@ -15,7 +19,7 @@ test "searches never overfill memory, and only wait when they have to" (steps: L
       match step {
         :join(lane, bytes) => {
           asked = need(lane, Size(bytes))
-          place = Memory.join(asked) catch why {
+          place = join_alone(asked) catch why {
             expect why == :too_large and bytes > 800
             continue
           }
@@ -57,7 +61,7 @@ test "calls that come at once take turns, and an easy one goes past them" {
     needs = [need(:heavy, 700), need(:heavy, 300), need(:heavy, 100), need(:light, 100)]
     waits = tasks.map_index(needs.size, index => {
       _ = tasks.sleep(1s * index)
-      place = Memory.join(needs[index])
+      place = join_alone(needs[index])
       expect place.wait_for_room(1m)
       waited = Clock.monotonic() - started
       _ = tasks.sleep(10s)
@@ -70,15 +74,28 @@ test "calls that come at once take turns, and an easy one goes past them" {
 
 test "a full queue turns away a call that would have to wait, and no other" {
   with Memory = Ledger(limit) {
-    running = Memory.join(need(:heavy, 400))
+    running = join_alone(need(:heavy, 400))
     var waiting = List<Place>()
-    for _ in 0..4 { waiting.push(Memory.join(need(:heavy, 300, section: 100))) }
+    for _ in 0..4 { waiting.push(join_alone(need(:heavy, 300, section: 100))) }
 
-    expect Memory.join(need(:heavy, 1)) fails Refusal.full
-    expect Memory.join(need(:light, 100)).wait_for_room(0s)
+    expect join_alone(need(:heavy, 1)) fails Refusal.full
+    expect join_alone(need(:light, 100)).wait_for_room(0s)
     _ = waiting.pop()
-    expect Memory.join(need(:heavy, 1)) succeeds
+    expect join_alone(need(:heavy, 1)) succeeds
     expect running.wait_for_room(0s)
+  }
+}
+
+test "a batch that fills the queue turns away other callers, but not its own calls" {
+  with Memory = Ledger(limit) {
+    batch = new_caller()
+    var places = List<Place>()
+    for _ in 0..100 {
+      places.push(Memory.join(need(:heavy, 300, section: 100), batch))
+    }
+
+    expect places.count(place => place.wait_for_room(0s)) == 1
+    expect join_alone(need(:heavy, 1)) fails Refusal.full
   }
 }
 
@@ -103,11 +120,11 @@ test "a long line is left unread while the queue is crowded, for up to a minute"
   sim.set_max_delay(0ms)
   crowded_for = each(59s, 61s)
   with Memory = Ledger(limit) {
-    running = Memory.join(need(:heavy, 400))
+    running = join_alone(need(:heavy, 400))
     started = Clock.monotonic()
     (_, read_after) = tasks.all(
       () => {
-        waiting = Memory.join(need(:heavy, 1, section: 201))
+        waiting = join_alone(need(:heavy, 1, section: 201))
         expect not waiting.wait_for_room(crowded_for)
       },
       () => {

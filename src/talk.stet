@@ -16,7 +16,8 @@ const max_line_size = 16 << 20
 pub const options: listener.Options = listener.Options {
   // A shutdown_timeout would stop a slice as it cancels it, at times before the goodbye is sent.
   drain_timeout: 3400ms,
-  limits: tasks.Limits { cpu: :per_slice(10s), memory: 512 << 20 },
+  // A batch's calls share this memory, and with enough cores they all build their graphs at once.
+  limits: tasks.Limits { cpu: :per_slice(10s), memory: protocol.max_batch_size * (512 << 20) },
   files_per_connection: 0,
   request_read_timeout: 5m,  // A long call holds memory that others may need while it arrives.
   // Otherwise an easy section on a new connection waits for seconds behind a flood of awkward ones.
