@@ -419,3 +419,25 @@ test "a batch with a bad call or a bad list is refused whole, and closes the con
     expect reply.is_closed()
   })
 }
+
+test "a line that's sent behind a batch is answered after its done" with scenarios {
+  with_server(() => {
+    lines = batch_of([call_a(), call_a()]) + "\n" + call_a() + "\n"
+    expect write_bytes("a", lines, 1s)
+      .bytes()
+      .utf8_lossy()
+      .ends_with(done(2) + "\n" + `{"status":"paired",` + round_a + "\n")
+  })
+}
+
+test "arbiters who send batches at once each get their own answers" with scenarios {
+  with_server(() => {
+    replies = simulate(only: [], () => tasks.map_index(3, i => {
+      ask_batch(List.filled(i + 2, call_a().replace(`"A"`, "\"S{i}\"")), "arbiter-{i}")
+    }))
+
+    for i, own in replies {
+      expect own.all(reply => part(reply, "section") == "\"S{i}\"")
+    }
+  })
+}
