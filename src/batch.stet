@@ -37,6 +37,10 @@ fn answer_all(
   tasks.each(edit unstarted, (index, slot) => {
     call = slot.take() else panic("a call is only started once")
 
+    // Small sections are paired on this core, so the calls start one at a time, and other tasks get
+    // a turn in between.
+    for _ in 0..index { _ = tasks.sleep(0s) }
+
     // A search doesn't wait for a slow reader, since that would use up its time.
     last = serving.final_line(call, index, arrived, progress => {
       _ = queue.try_put(outbox, :reply(progress))

@@ -12,15 +12,29 @@ const largest_odd_section = 1999
 
 unique type Arbiter { socket: net.Conn, lines: streams.LineReader }
 
-fn call(port: net.Port, fields: Str, players: [Text]) -> Arbiter {
+fn connect(port: net.Port) -> Arbiter {
   socket = net.connect("127.0.0.1", port)
-  arbiter = Arbiter { socket, lines: streams.LineReader.new_fail_fast(16 << 20) }
+  Arbiter { socket, lines: streams.LineReader.new_fail_fast(16 << 20) }
+}
+
+fn call_text(fields: Str, players: [Text]) -> Text {
+  `{"section":"A",` + fields + `,"players":[` + players.join(",") + "]}"
+}
+
+fn call(port: net.Port, fields: Str, players: [Text]) -> Arbiter {
+  arbiter = connect(port)
   arbiter.send(fields, players)
   arbiter
 }
 
 fn Arbiter.send(self, fields: Str, players: [Text]) {
-  @socket.add((`{"section":"A",` + fields + `,"players":[` + players.join(",") + "]}\n").bytes)
+  @socket.add((call_text(fields, players) + "\n").bytes)
+}
+
+fn call_batch(port: net.Port, calls: [Text]) -> Arbiter {
+  arbiter = connect(port)
+  arbiter.socket.add((`{"call":"batch","calls":[` + calls.join(",") + "]}\n").bytes)
+  arbiter
 }
 
 fn Arbiter.next_reply(edit self) -> json.Doc {
@@ -154,6 +168,24 @@ fn try_many_small_conflicts(port: net.Port) {
   whole_time = Clock.monotonic() - started
   Log.line("an easy section took {easy_time}, behind conflicts that took {whole_time}")
   if easy_time > whole_time / 2 { panic("an easy section waited for conflicts") }
+}
+
+// These are all paired on the core that reads calls, which mustn't be kept for the whole batch.
+fn try_a_batch_of_small_sections(port: net.Port) {
+  calls = List.filled(100, call_text(`"call":"what_if","pair":["0","60"]`, ladder(127, 0)))
+  var arbiter = call_batch(port, calls)
+  _ = arbiter.expect_answer("explained")
+
+  started = Clock.monotonic()
+  var easy = call(port, `"call":"pair"`, ladder(10, 2))
+  _ = easy.expect_answer("paired")
+  easy_time = Clock.monotonic() - started
+  for _ in 1..100 { _ = arbiter.expect_answer("explained") }
+  _ = arbiter.expect_answer("done")
+
+  whole_time = Clock.monotonic() - started
+  Log.line("an easy section took {easy_time}, beside a batch that took {whole_time}")
+  if easy_time > whole_time / 2 { panic("an easy section waited for a batch") }
 }
 
 // These have a size for each lane but the heaviest, and are sent one after another.
@@ -350,6 +382,7 @@ fn try_with_ample_memory(port: net.Port) {
   try_largest_calls(port)
   try_largest_conditions(port)
   try_many_small_conflicts(port)
+  try_a_batch_of_small_sections(port)
 
   // This is the slowest call that we know of, and takes far longer than a shutdown allows.
   var cut_off = call(port, `"call":"what_if","pair":["0","1997"]`, clique(largest_odd_section))
