@@ -358,6 +358,39 @@ fn try_too_little_memory(port: net.Port) {
   stop(server)
 }
 
+// The line is nearly 16 MiB, and has twice the sections that could wait on connections of their
+// own.
+fn try_the_largest_batch(port: net.Port) {
+  server = start_server(port, memory: "128M")
+  awkward = ladder(largest_odd_section, 1)
+  calls = List.filled(94, call_text(`"call":"pair","deadline_ms":3000`, awkward))
+    + List.filled(5, call_text(`"call":"pair","deadline_ms":600000`, ordinary(129)))
+    + List.filled(1, call_text(`"call":"what_if","pair":["0","1997"]`, awkward))
+  var arbiter = call_batch(port, calls), answered = Set<Int>()
+  while answered.size < 100 {
+    reply = arbiter.next_reply()
+    index = reply.at("index").int()
+    if answered.has(index) { panic("a call had a reply after its last") }
+    outcome = reply.at("code").opt_text() else reply.at("status").text()
+    if outcome == "progress" { continue }
+    is_right = match index {
+      0..=93 => outcome == "out_of_time" or outcome == "paired"  // The first few may finish.
+      94..=98 => outcome == "paired"
+      else => index == 99 and outcome == "too_large"
+    }
+
+    if not is_right { panic("an answer has the wrong status") }
+    answered.add(index)
+  }
+
+  if arbiter.next_reply().at("calls").int() != 100 { panic("a batch didn't end with done") }
+
+  // The limit is for the whole line.
+  arbiter = call_batch(port, List.filled(100, calls[0]))
+  if arbiter.expect_answer("error").at("code").text() != "too_long" { panic("the wrong error") }
+  stop(server)
+}
+
 fn start_server(port: net.Port, memory: Setting) -> exec.Child {
   program = Env.get("PROGRAM") else panic("PROGRAM isn't set")
   command = exec.any_program(program, ["--listen", "127.0.0.1:{port}"])
@@ -385,12 +418,23 @@ fn try_with_ample_memory(port: net.Port) {
   try_a_batch_of_small_sections(port)
 
   // This is the slowest call that we know of, and takes far longer than a shutdown allows.
-  var cut_off = call(port, `"call":"what_if","pair":["0","1997"]`, clique(largest_odd_section))
+  (fields, slowest) = (`"call":"what_if","pair":["0","1997"]`, clique(largest_odd_section))
+  var cut_off = call(port, fields, slowest)
   _ = cut_off.expect_answer("progress")
+  var batch =
+    call_batch(port, [call_text(fields, slowest), call_text(`"call":"pair"`, ordinary(129))])
+  if batch.expect_answer("paired").at("index").int() != 1 { panic("the wrong index") }
+
   stop(server)
-  if cut_off.expect_answer("error").at("code").text() != "shutting_down" {
-    panic("the wrong error")
-  }
+  cut_off.expect_shutdown()
+  batch.expect_shutdown()
+}
+
+fn Arbiter.expect_shutdown(edit self) {
+  goodbye = @expect_answer("error")
+  if goodbye.at("code").text() != "shutting_down" { panic("the wrong error") }
+  if goodbye.at("index").opt_int() is not none { panic("a goodbye has an index") }
+  if @socket.next_line(edit @lines) { panic("a line came after the goodbye") }
 }
 
 fn main() {
@@ -409,5 +453,6 @@ fn main() {
     () => try_taking_turns_at_memory(port + 1),
     () => try_long_calls_at_once(port + 2, memory: "128M"),
     () => try_long_calls_at_once(port + 3, memory: "256M"),
+    () => try_the_largest_batch(port + 4),
   )
 }
