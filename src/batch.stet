@@ -11,48 +11,89 @@ import ./timer { Interruption }
 
 type Post = reply(Text) | done(Text) | interrupted(Interruption)
 
-pub fn serve<E>(take calls: List<Checked>, arrived: MonotonicTime, send: fn(Text) fails E) {
-  // Each call is taken out as it starts, so that its section is freed as soon as it's answered.
-  var unstarted = List<Checked?>()
-  for call in take calls { unstarted.push(call) }
+// The call is taken out as it starts, so that its section is freed as soon as it's answered.
+data Slot { call: Checked?, is_answered: Bool = false }
 
-  queue.Queue<Post>.new(2 * unstarted.size).with_handle(
+pub fn serve<E>(take calls: List<Checked>, arrived: MonotonicTime, send: fn(Text) fails E) {
+  // The calls keep their positions.
+  claim before answer_all(given) {
+    given.size == (old calls).size and every at in 0..given.size {
+      given[at].call is some(call) and identical(call, (old calls)[at])
+    }
+  }
+
+  var slots = List<Slot>()
+  for call in take calls { slots.push(Slot { call }) }
+
+  queue.Queue<Post>.new(2 * slots.size).with_handle(
     outbox => tasks.cancel_when_with(
-      edit unstarted,
+      edit slots,
       () => relay(outbox, send),
-      slots => {
-        _ = queue.put(outbox, answer_all(edit slots, arrived, outbox))
+      lent => {
+        answer_all(edit lent, arrived, outbox)
         _ = tasks.sleep(forever)  // To end now would cancel the sending.
       },
     )
   )
 }
 
-// Returns the post that ends the batch.
 fn answer_all(
-  edit unstarted: [Checked?],
+  edit slots: [Slot],
   arrived: MonotonicTime,
   outbox: concurrent fn(take queue.Request<Post>) -> queue.Response<Post>,
-) -> Post {
-  tasks.each(edit unstarted, (index, slot) => {
-    call = slot.take() else panic("a call is only started once")
-
-    // Small sections are paired on this core, so the calls start one at a time, and other tasks get
-    // a turn in between.
-    for _ in 0..index { _ = tasks.sleep(0s) }
-
-    // A search doesn't wait for a slow reader, since that would use up its time.
-    last = serving.final_line(call, index, arrived, progress => {
-      _ = queue.try_put(outbox, :reply(progress))
-    })
-
-    _ = take call
-    if not queue.put(outbox, :reply(last)) { fail Interruption.canceled }
-  }) catch why {
-    return :interrupted(why)
+) {
+  // Each call is answered once, under its own position, and done waits for them all.
+  claim before answer_one(call, index) {
+    index < (old slots).size and (old slots)[index].call is some(own) and identical(call, own)
   }
 
-  :done(protocol.done_line(unstarted.size))
+  claim answer_one.calls.size <= (old slots).size
+  claim before protocol.done_line(count) {
+    count == (old slots).size and every at in 0..count { answer_one(index: at) returned _ }
+  }
+
+  tasks.each(edit slots, (index, slot) => {
+    Slot { call, .. } = replace(edit slot, Slot { call: none })
+    answer_one(call else panic("a call is only started once"), index, arrived, outbox) catch why {
+      _ = queue.put(outbox, :interrupted(why))  // The relay fails, which cancels the other calls.
+      return
+    }
+
+    slot.is_answered = true
+  })
+
+  if slots.all(slot => slot.is_answered) {
+    _ = queue.put(outbox, :done(protocol.done_line(slots.size)))
+  }
+}
+
+fn answer_one(
+  take call: Checked,
+  index: Size,
+  arrived: MonotonicTime,
+  outbox: fn(take queue.Request<Post>) -> queue.Response<Post>,
+) {
+  // It posts one final reply, which is the one for this call and this index.
+  claim before serving.final_line(asked, at) { identical(asked, old call) and at == index }
+  claim before queue.put<Post>(_, post) {
+    post is :reply(line) and serving.final_line returned line and not queue.put called
+  }
+
+  claim if succeeds { queue.put returned true }
+
+  // Small sections are paired on this core, so the calls start one at a time, and other tasks get
+  // a turn in between.
+  for _ in 0..index {
+    if tasks.sleep(0s) is not :woke { fail Interruption.canceled }
+  }
+
+  // A search doesn't wait for a slow reader, since that would use up its time.
+  last = serving.final_line(call, index, arrived, progress => {
+    _ = queue.try_put(outbox, :reply(progress))
+  })
+
+  _ = take call  // The reader may be slow, and the section's share of memory has been given back.
+  if not queue.put(outbox, :reply(last)) { fail Interruption.canceled }
 }
 
 fn relay<E>(outbox: fn(take queue.Request<Post>) -> queue.Response<Post>, send: fn(Text) fails E) {

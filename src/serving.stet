@@ -14,6 +14,24 @@ pub fn final_line<E>(
   arrived: MonotonicTime,
   report: fn(Text) fails E,
 ) -> Text {
+  // Every line has this index. The one that's returned is the only one that isn't progress.
+  claim before protocol.Reply.line(_, _, at) {
+    at == index and every protocol.Reply.line(earlier) returned _ { earlier is :progress(_) }
+  }
+
+  claim if succeeds {
+    any protocol.Reply.line(sent) returned line { line == result and sent is not :progress(_) }
+  }
+
+  claim before answer_line(asked) { call is :sound(own) and identical(asked, own) }
+  claim before protocol.error(code) {
+    if call is :unsound(_) {
+      code is :bad_section
+    } else {
+      code is :too_large and Memory.join failed :too_large
+    }
+  }
+
   match call {
     :unsound(bad) => protocol.error(:bad_section, "{bad.mistake}").line(bad.name, index)
     :sound(asked) => answer_line(asked, index, arrived, report) catch memory.Refusal(why) {
