@@ -14,7 +14,7 @@ Each call and each reply is one line of JSON. From bash:
     echo '{"call":"what_if","section":"A","pair":["ann","cy"],"players":'$players'}' >&3; head -n 1 <&3
     # {"status":"explained","section":"A","reason":"higher_sit_out",…
 
-A connection's calls are answered in order. **To pair many sections at once, open a connection for each.** Hanging up ends a search.
+A connection's lines are answered in order. **To pair many sections at once, send them as a [batch](#batches),** or open a connection for each. Hanging up ends a search.
 
 ## Calls
 | Field | |
@@ -56,6 +56,22 @@ A condition never overrides a rule. So a fixed rematch, a board or sit-out for a
 
 A conflict's `conditions` are positions in the call's list, from 0, ascending. No legal round keeps all of those, but take any one away and some legal round keeps the rest of them. The list may have other conflicts too, so call again after mending one.
 
+## Batches
+`{"call":"batch","calls":[…]}` has 1 to 100 `pair` or `what_if` calls, each written as it is alone, with its own conditions and deadline. Two may name the same section. Going on from the first example:
+
+    a='{"call":"pair","section":"A","players":'$players'}'
+    b='{"call":"pair","section":"B","players":[{"id":"dee","score":0},{"id":"eve","score":0}]}'
+    echo '{"call":"batch","calls":['$a,$b']}' >&3; head -n 3 <&3
+    # {"status":"paired","index":0,"section":"A","boards":[{"white":"ann","black":"bob"}],"sit_out":"cy"}
+    # {"status":"paired","index":1,"section":"B","boards":[{"white":"dee","black":"eve"}]}
+    # {"status":"done","calls":2}
+
+Each call gets its usual replies, progress included, with its position in the list, from 0, as their `index`. **They can come in any order,** since the calls run side by side. `done` comes after every call's final reply, and the connection is then ready for the next line.
+
+Every deadline counts from when the line was read, and the calls share the cores as they would on separate connections. So give large sections more time than they need alone: on four cores, 100 sections of 2,000 players take about a minute, and most finish late in it.
+
+A `bad_section` or `too_large` is only that call's reply. If any call would be `bad_call` alone, or the list is empty, too long or has a batch in it, the line gets one `bad_call` and nothing in it is answered. The 16 MiB limit is for the whole line. An error that closes the connection has no `index`, and no `done` follows it. Hanging up ends the whole batch.
+
 ## Replies
 | `status` | |
 |-|-|
@@ -65,6 +81,7 @@ A conflict's `conditions` are positions in the call's list, from 0, ascending. N
 | `conflict` | Legal rounds exist, but none keeps every condition. `conditions` says which are to blame, and `message` describes them |
 | `out_of_time` | The deadline came during `stage`. `best_so_far`, if it's there, is a legal round that keeps the conditions but may not be the best. For `what_if` it has the pair |
 | `explained` | The answer to `what_if`, with a `reason` and a `message` |
+| `done` | Each of a batch's `calls` has had its final reply |
 | `error` | A `code` and a `message`. After `bad_section` and `too_large` (for the server's memory limit) the connection stays open. It closes after `bad_call`, `too_long` (over 16 MiB), `busy` and `shutting_down` |
 
 The stages are `any_pairing` and `best_pairing`, and then for `what_if`, `any_forced_pairing` and `best_forced_pairing`. If only the conditions stand in the way of a round, the last stage is `conflict`, which works out the ones to blame. There `placed` rises and falls as each set of them is tried.
@@ -93,7 +110,7 @@ A section of up to 128 players is paired as soon as it's read. Larger ones, and 
 
 `STET_MEMORY=2G` sets a memory limit. A search with conditions, or of more than 128 players, waits until its share is free, and each lane leaves room for the lighter ones. A `pair` of 2,000 players needs about 65 MB and a `what_if` twice that. Sections of over 1,024 players get a quarter of the limit between them, so allow 256 MB for each such `pair` that should be searched at the same time.
 
-A line of over 256 KiB also waits for memory before it's read, so while memory is short, a section with that much history can be delayed by larger ones, or by one that arrives slowly.
+A line of over 256 KiB also waits for memory before it's read, so while memory is short, a section with that much history, or any in a batch that long, can be delayed by larger ones, or by one that arrives slowly.
 
 ## What's proved, and what's tested
 **Proved,** from the decoded call to the reply that's handed to the JSON writer, for sections of every allowed size:
@@ -106,6 +123,8 @@ A line of over 256 KiB also waits for memory before it's read, so while memory i
 - A `reason` is true, and comes with the evidence in the table above. The `measures` are those of their rounds, and the `changes` give the true places of just the players whose places differ.
 - Unless swapping a board's colors would break a condition, they follow the rule in NOTES.md, swapping them wouldn't meet more need, and someone who is two games ahead in a color only gets it again if their opponent is at least as far ahead.
 - A `color_limit` keeps the players that it covers from getting a color that puts them three ahead in it, and from having it three times running unless they're two or more behind in it.
+- All of that holds for each call in a batch, which is answered from its own section, conditions and deadline, just as they were sent.
+- Every reply to a call in a batch is given that call's position as its `index`. `done` has the number of calls, and isn't made until each has had exactly one final reply made, and queued for sending. Sending what's queued is only tested.
 
 **Checked on every call.** The search itself isn't proved. The proofs about rounds hold because each of its results comes with evidence, and a proved check has to accept that. If a check ever failed or a cost overflowed, that connection would close with no answer. The proofs also allow `out_of_time` for any search.
 
@@ -115,13 +134,15 @@ A line of over 256 KiB also waits for memory before it's read, so while memory i
 - The names in a shortage, that they ignore the conditions, and the words of each `message`.
 - That the same call always blames the same conditions.
 - Reading and writing JSON, and that a reply goes to the connection that asked.
+- That a batch's replies are all sent, in the order that they were queued, and that `done` does come.
+- That a call's answer in a batch is the same as alone, byte for byte apart from its `index`, even among equally good rounds. This is compared on about 2,000 random calls.
 - Deadlines, progress, shutdown, how memory is shared among searches and long lines, and the `busy` reply when too many wait for it.
-- That easy sections don't wait for awkward ones. This is timed on the built server, with sections of up to 520 players beside up to 48 of 1,999, at memory limits from 128 MB up, and with one of 10 behind 96 small conflicts.
+- That easy sections don't wait for awkward ones. This is timed on the built server, with sections of up to 520 players beside up to 48 of 1,999, at memory limits from 128 MB up, with one of 10 behind 96 small conflicts or a batch of 100, and with one of 129 in the same batch as the most awkward.
 
-**Not tested:** the `busy` reply to too many connections, to overloaded helper threads, or when memory runs out all the same.
+**Not tested:** the `busy` reply to too many connections, to overloaded helper threads, or when memory runs out all the same. Nor is a batch on more than four cores.
 
 ## The code
-- src/main.stet, talk.stet, protocol.stet and request.stet serve connections and read calls.
+- src/main.stet, talk.stet, protocol.stet and request.stet serve connections and read calls. serving.stet makes one call's reply lines, and batch.stet runs a batch's calls side by side.
 - src/desk.stet and timer.stet run a search in slices until its deadline. lane.stet decides where each slice waits, and memory.stet when a search may start.
 - src/section.stet, colors.stet, measures.stet, seating.stet and round.stet have the rules, and turn a section into a graph.
 - src/condition.stet says what each condition means, and limits.stet takes the edges that would break one out of the graph. inquiry.stet works out which are to blame.
