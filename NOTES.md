@@ -27,8 +27,8 @@
 - A mistake in a condition is refused even if the pair is a rematch or has an inactive player. A `null` in place of a list is `bad_call`.
 - The `conflict` stage only begins once a legal round is known to exist. Until then the stage is `any_pairing` or `any_forced_pairing`, and `placed` may start again from 0.
 - An easy section is one of up to 1,024 players whose search is short. When memory is short, easy sections come first.
-- A deadline counts from when the whole line has been read, so a call that's queued behind another on its connection starts later. A wait for memory to read it counts too, but has no progress reports. If a call couldn't be read and decoded in time, its `out_of_time` comes late.
-- A call that has waited a minute or two for memory to be read is answered `busy`. One that takes five minutes to arrive is dropped, and a last line with no newline gets no reply.
+- A deadline counts from when the whole line has been read, so a call that's queued behind another on its connection starts later. A wait for memory to read or decode it counts too, but has no progress reports. If a call couldn't be read and decoded in time, its `out_of_time` comes late.
+- A call that has waited one to three minutes for memory to be read and decoded is answered `busy`. One that takes five minutes to arrive is dropped, and a last line with no newline gets no reply.
 - A search waits for memory until its deadline, and meanwhile reports progress with nobody placed. It's answered `busy` if the sections that other connections have waiting fill three sixteenths of the memory limit, so a batch never crowds out its own calls.
 - A call that needs over half of the memory limit is answered `too_large` at once.
 - A call with conditions takes a share of memory however small its section is, so it can wait behind other small ones that have them.

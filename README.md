@@ -110,7 +110,7 @@ A section of up to 128 players is paired as soon as it's read. Larger ones, and 
 
 `STET_MEMORY=2G` sets a memory limit. A search with conditions, or of more than 128 players, waits until its share is free, and each lane leaves room for the lighter ones. A `pair` of 2,000 players needs about 65 MB and a `what_if` twice that. Sections of over 1,024 players get a quarter of the limit between them, so allow 256 MB for each such `pair` that should be searched at the same time.
 
-A line of over 256 KiB also waits for memory before it's read, so while memory is short, a section with that much history, or any in a batch that long, can be delayed by larger ones, or by one that arrives slowly.
+A line of over 256 KiB also waits for memory before it's read, so while memory is short, a section with that much history, or any in a batch that long, can be delayed by larger ones, or by one that arrives slowly. Decoding it takes five times its size, and waits until that and the running searches fit in five eighths of the limit, or nothing else is running. So at 128 MB, a line of over about 3 MB waits for a search of 2,000 players to end.
 
 ## What's proved, and what's tested
 **Proved,** from the decoded call to the reply that's handed to the JSON writer, for sections of every allowed size:
@@ -143,7 +143,7 @@ A line of over 256 KiB also waits for memory before it's read, so while memory i
 
 ## The code
 - src/main.stet, talk.stet, protocol.stet and request.stet serve connections and read calls. serving.stet makes one call's reply lines, and batch.stet runs a batch's calls side by side.
-- src/desk.stet and timer.stet run a search in slices until its deadline. lane.stet decides where each slice waits, and memory.stet when a search may start.
+- src/desk.stet and timer.stet run a search in slices until its deadline. lane.stet decides where each slice waits, and memory.stet when a search may start or a long line be decoded.
 - src/section.stet, colors.stet, measures.stet, seating.stet and round.stet have the rules, and turn a section into a graph.
 - src/condition.stet says what each condition means, and limits.stet takes the edges that would break one out of the graph. inquiry.stet works out which are to blame.
 - src/pairing.stet, shortage.stet, conflict.stet and explanation.stet turn results into the arbiter's terms.

@@ -1,5 +1,5 @@
 // Shares the server's memory among the calls. A search holds its share until it ends, and a long
-// line has its room before it's read.
+// line has its room before it's read, and a share of its own while it's decoded.
 //
 // The listener's reserve_memory doesn't do for this. It has one queue for easy and awkward sections
 // alike, and a reservation ends with the first progress report.
@@ -28,14 +28,18 @@ pub type Caller = tasks.UnitId
 
 data Entry { ticket: Int, need: Need, caller: Caller }
 
+// A long line that has been read, and the bytes that it takes to decode it.
+data Line { ticket: Int, bytes: Size, is_decoding: Bool = false }
+
 pub type Ledger {
   limit: Size,
   running: List<Entry> = [],
   waiting: List<Entry> = [],  // oldest first
+  lines: List<Line> = [],     // oldest first
   last_ticket: Int = 0,
 }
 
-pub shared port Memory = Ledger { join, leave, is_running, is_crowded, room_for_lines }
+pub shared port Memory = Ledger { join, join_line, leave, is_running, is_crowded, room_for_lines }
 
 // A call's place in the queue, and then its share of memory. Dropping it gives that up.
 pub unique type Place { ticket: Int } cleanup give_up(ticket)
@@ -59,11 +63,20 @@ fn Ledger.join(edit self, need: Need, caller: Caller) -> Place fails Refusal {
   Place { ticket: entry.ticket }
 }
 
+fn Ledger.join_line(edit self, bytes: Size) -> Place {
+  @last_ticket += 1
+  @lines.push(Line { ticket: @last_ticket, bytes })
+  @start_decoding()
+  Place { ticket: @last_ticket }
+}
+
 fn Ledger.leave(edit self, ticket: Int) {
   @running.retain(entry => entry.ticket != ticket)
   @waiting.retain(entry => entry.ticket != ticket)
+  @lines.retain(line => line.ticket != ticket)
 
-  // The lightest lane goes first.
+  // Lines go first, since they're soon decoded, and then the lightest lane.
+  @start_decoding()
   for lane in Lane.all {
     while @next_in(lane) is some(next) and @has_room_for(@waiting[next].need) {
       @running.push(@waiting.remove(next))
@@ -75,14 +88,34 @@ fn Ledger.next_in(self, lane: Lane) -> Size? {
   @waiting.find_where(entry => entry.need.lane == lane)
 }
 
+fn Ledger.start_decoding(edit self) {
+  for at in 0..@lines.size {
+    if @in_use() == 0 or @can_add(@lines[at].bytes) { @lines[at].is_decoding = true }
+  }
+}
+
+fn Ledger.held_by_lines(self) -> Int {
+  @lines.sum(line => if line.is_decoding { line.bytes } else { 0 })
+}
+
+fn Ledger.in_use(self) -> Int { @running.sum(entry => entry.need.total()) + @held_by_lines() }
+
+// The runtime stops tasks at about four fifths of the limit, and the calls that are waiting hold
+// their sections or the start of their lines.
+fn Ledger.can_add(self, bytes: Int) -> Bool { @in_use() + bytes <= @limit / 8 * 5 }
+
 fn Ledger.has_room_for(self, need: Need) -> Bool {
+  if @held_by_lines() > 0 and not @can_add(need.total()) { return false }
   @running.sum(entry => @share_for(entry.need)) + @share_for(need) <= ceiling(need.lane, @limit)
 }
 
 // A search that's too large for its lane's ceiling starts when no other is running.
 fn Ledger.share_for(self, need: Need) -> Int { min(need.total(), ceiling(need.lane, @limit)) }
 
-fn Ledger.is_running(self, ticket: Int) -> Bool { @running.any(entry => entry.ticket == ticket) }
+fn Ledger.is_running(self, ticket: Int) -> Bool {
+  @running.any(entry => entry.ticket == ticket)
+    or @lines.any(line => line.ticket == ticket and line.is_decoding)
+}
 
 fn Ledger.held_while_waiting(self) -> Int { @waiting.sum(entry => entry.need.section) }
 
@@ -102,7 +135,7 @@ fn give_up(ticket: Int) {
   room_freed.wake_all()
 }
 
-// Returns whether the search may start, after waiting up to `time` for that.
+// Returns whether the work may start, after waiting up to `time` for that.
 pub fn Place.wait_for_room(self, time: Duration) -> Bool {
   room_freed.wait_until(time, () => Memory.is_running(@ticket))
 }
@@ -118,4 +151,12 @@ pub fn with_room_to_read<R, E>(size: Size, work: fn() -> R fails E) -> R? fails 
     has_room = room_freed.wait_until(until - Clock.monotonic(), () => not Memory.is_crowded())
     if has_room { some(work()) } else { none }
   })
+}
+
+// Runs `work` once decoding a line of `size` bytes fits beside the searches, or none is running.
+// Returns none if that takes too long, or the task is canceled.
+pub fn with_room_to_decode<R, E>(size: Size, work: fn() -> R fails E) -> R? fails E {
+  // The line, its sections and a frozen copy of them were measured at up to 4.8 times its size.
+  place = Memory.join_line(5 * size)
+  if place.wait_for_room(longest_wait_to_read) { some(work()) } else { none }
 }

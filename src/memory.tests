@@ -137,3 +137,90 @@ test "a long line is left unread while the queue is crowded, for up to a minute"
     expect running.wait_for_room(0s)
   }
 }
+
+// Out of 128 MB, these are a line of 15 MB and the search for one of 15 MB or 8 MB. Each of them
+// once ran the built server out of memory.
+test "a long line isn't decoded beside a search that leaves no room, nor the other way round" {
+  sim.set_max_delay(0ms)
+  line_after = each(0s, 2s)
+  beside = each(need(:medium, 180, section: 275), need(:medium, 94, section: 140))
+  with Memory = Ledger(limit) {
+    started = Clock.monotonic()
+    begun = tasks.all(
+      () => {
+        _ = tasks.sleep(line_after)
+        with_room_to_decode(187, () => work_for(10s, started)) else 1h
+      },
+      () => {
+        _ = tasks.sleep(1s)
+        place = join_alone(beside)
+        expect place.wait_for_room(1m)
+        work_for(10s, started)
+      },
+    )
+
+    expect begun == if line_after == 0s { (0s, 10s) } else { (11s, 1s) }
+  }
+}
+
+// Returns how long after `started` the work began.
+fn work_for(time: Duration, started: MonotonicTime) -> Duration {
+  begun = Clock.monotonic() - started
+  _ = tasks.sleep(time)
+  begun
+}
+
+test "a line waits up to a minute to be decoded, and holds nobody up meanwhile" {
+  sim.set_max_delay(0ms)
+  with Memory = Ledger(limit) {
+    running = join_alone(need(:heavy, 800))
+    started = Clock.monotonic()
+    _ = tasks.all(
+      () => { expect with_room_to_decode(41, () => true) is none },
+      () => {
+        _ = tasks.sleep(1s)
+        expect with_room_to_decode(40, () => Clock.monotonic() - started) == 1s
+        expect join_alone(need(:light, 100)).wait_for_room(0s)
+      },
+    )
+
+    expect Clock.monotonic() - started == 1m
+    expect running.wait_for_room(0s)
+  }
+}
+
+test "a line goes ahead of waiting searches, and one that would never fit is decoded alone" {
+  with Memory = Ledger(limit) {
+    running = join_alone(need(:heavy, 400))
+    waiting = join_alone(need(:heavy, 400))
+    line = Memory.join_line(limit)
+    expect not line.wait_for_room(0s)
+    _ = take running
+    expect line.wait_for_room(0s) and not waiting.wait_for_room(0s)
+    _ = take line
+    expect waiting.wait_for_room(0s)
+  }
+}
+
+type MixedStep = search(Lane, Bytes) | line(Bytes) | leave(u8)
+
+test "lines and searches together never overfill memory, or all wait" (steps: List<MixedStep>) {
+  with Memory = Ledger(limit) {
+    var places = List<(Place, Size, Bool)>()  // with the bytes, and whether it's a line
+    for step in steps {
+      match step {
+        :search(lane, bytes) => {
+          place = join_alone(need(lane, Size(bytes))) catch :too_large { continue }
+          places.push((place, Size(bytes), false))
+        }
+        :line(bytes) => places.push((Memory.join_line(Size(bytes)), Size(bytes), true))
+        :leave(which) => if places.size > 0 { _ = places.remove(Size(which) % places.size) }
+      }
+
+      held = places.sum(((place, bytes, _)) => if place.wait_for_room(0s) { bytes } else { 0 })
+      is_decoding = places.any(((place, _, is_line)) => is_line and place.wait_for_room(0s))
+      expect held <= if is_decoding { 1000 } else { 1100 }
+      expect places.is_empty() or held > 0
+    }
+  }
+}

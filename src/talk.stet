@@ -58,8 +58,13 @@ fn read_order(
   }
 
   arrived = Clock.monotonic() - waited
-  order = lane.for_line(line.size).compute(() => request.decode(line)) else fail why_turned_away()
+  if line.size <= short_line_size { return (decode(line), arrived) }
+  order = memory.with_room_to_decode(line.size, () => decode(line)) else fail why_turned_away()
   (order, arrived)
+}
+
+fn decode(line: [u8]) -> Order fails BadCall | listener.EndReason {
+  lane.for_line(line.size).compute(() => request.decode(line)) else fail why_turned_away()
 }
 
 fn why_turned_away() -> listener.EndReason {
