@@ -113,18 +113,18 @@ A section of up to 128 players is paired as soon as it's read. Larger ones, and 
 A line of over 256 KiB also waits for memory before it's read, so while memory is short, a section with that much history, or any in a batch that long, can be delayed by larger ones, or by one that arrives slowly. Decoding it takes five times its size, and waits until that and the running searches fit in five eighths of the limit, or nothing else is running. So at 128 MB, a line of over about 3 MB waits for a search of 2,000 players to end.
 
 ## What's proved, and what's tested
-**Proved,** from the decoded call to the reply that's handed to the JSON writer, for sections of every allowed size:
-- A section is refused as `bad_section` only if it or a condition has a mistake. Otherwise exactly its active players are paired.
-- In every round, each of them has exactly one opponent or the single sit-out, nobody meets a past opponent, nobody sits out again, and every condition is kept.
+**Proved,** for sections of every allowed size, whether a call comes alone or in a batch. The proofs start once a call's JSON has been read, and stop before its reply is written as JSON.
+- A call gets `bad_section` only if there's a mistake in its players, its conditions or its `pair`.
+- In every round, only the active players take part. Each has exactly one opponent or the single sit-out. Nobody meets a past opponent, nobody sits out again, and every condition is kept.
 - A section, or a forced pair, is said to have no legal round only if it has none even with no conditions. So running out of time never gives that answer.
 - Conditions are only blamed if there's a legal round without them. No legal round keeps all that are blamed, and with any one taken away, some legal round keeps the rest. For `against_conditions`, that's among the rounds that have the pair.
 - No legal round that keeps the conditions, with any choice of colors, beats a `paired` or `best` round on the three measures. None that has the pair beats a `forced` round.
 - A `forced` round, and a what-if's `best_so_far`, has a board with the two ids in the call.
-- A `reason` is true, and comes with the evidence in the table above. The `measures` are those of their rounds, and the `changes` give the true places of just the players whose places differ.
-- Unless swapping a board's colors would break a condition, they follow the rule in NOTES.md, swapping them wouldn't meet more need, and someone who is two games ahead in a color only gets it again if their opponent is at least as far ahead.
-- A `color_limit` keeps the players that it covers from getting a color that puts them three ahead in it, and from having it three times running unless they're two or more behind in it.
-- All of that holds for each call in a batch, which is answered from its own section, conditions and deadline, just as they were sent.
-- Every reply to a call in a batch is given that call's position as its `index`. `done` has the number of calls, and isn't made until each has had exactly one final reply made, and queued for sending. Sending what's queued is only tested.
+- A `reason` is true, and comes with the fields in the table above. The `measures` are right, and `changes` lists just the players whose opponent or color differs, with the right `before` and `after`.
+- White goes to the player who needs it more, with ties settled as NOTES.md says. Someone who is two games ahead in a color only gets it again if their opponent is at least as far ahead. Only a condition can override these two rules.
+- Under a `color_limit`, nobody that it covers gets a color that puts them three ahead in it. Nor do they get it a third time running, unless they're two or more behind in it.
+- Each call in a batch is answered from its own section and conditions, and its replies have its own `index`.
+- `done` has the number of calls, and is only queued for sending after exactly one final reply to each.
 
 **Checked on every call.** The search itself isn't proved. The proofs about rounds hold because each of its results comes with evidence, and a proved check has to accept that. If a check ever failed or a cost overflowed, that connection would close with no answer. The proofs also allow `out_of_time` for any search.
 
@@ -133,11 +133,12 @@ A line of over 256 KiB also waits for memory before it's read, so while memory i
 - That a forced round changes the fewest boards, the order of the boards, and that tied players are ranked in the call's order.
 - The names in a shortage, that they ignore the conditions, and the words of each `message`.
 - That the same call always blames the same conditions.
-- Reading and writing JSON, and that a reply goes to the connection that asked.
+- Reading and writing JSON, passing a line's calls on unchanged and in order, and that a reply goes to the connection that asked.
 - That a batch's replies are all sent, in the order that they were queued, and that `done` does come.
 - That a call's answer in a batch is the same as alone, byte for byte apart from its `index`, even among equally good rounds. This is compared on about 2,000 random calls.
-- Deadlines, progress, shutdown, how memory is shared among searches and long lines, and the `busy` reply when too many wait for it.
-- That easy sections don't wait for awkward ones. This is timed on the built server, with sections of up to 520 players beside up to 48 of 1,999, at memory limits from 128 MB up, with one of 10 behind 96 small conflicts or a batch of 100, and with one of 129 in the same batch as the most awkward.
+- That each call keeps to its own deadline, alone or in a batch.
+- Progress, shutdown, how memory is shared among searches and long lines, and the `busy` reply when too many wait for it.
+- That easy sections don't wait for awkward ones. This is timed on the built server, with sections of up to 520 players beside up to 48 of 1,999, at memory limits from 128 MB up, with one of 10 behind 96 small conflicts or a batch of 100, and with one of 129 in the same batch as the most awkward. It doesn't always hold: when memory is short, an easy section can run out of time behind awkward ones of up to 1,024 players (see REVIEWS.md).
 
 **Not tested:** the `busy` reply to too many connections, to overloaded helper threads, or when memory runs out all the same. Nor is a batch on more than four cores.
 
