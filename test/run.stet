@@ -8,6 +8,8 @@ import settings
 import streams
 import tasks
 
+part short_memory
+
 const largest_odd_section = 1999
 
 unique type Arbiter { socket: net.Conn, lines: streams.LineReader }
@@ -446,6 +448,7 @@ fn main() {
   try_a_deadline_while_waiting_for_memory(port + 1)
   try_too_little_memory(port + 1)
   try_deadlines_while_waiting_to_be_read(port + 1)
+  try_short_memory(port)
 
   // These aren't timed, so they can share the cores.
   _ = tasks.all(
