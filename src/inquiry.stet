@@ -5,7 +5,7 @@
 // that one is needed. Batches grow and shrink so that a few culprits take only a few trials.
 import ./condition { Condition }
 import ./pairing { Pairing }
-import ./round { Round, is_candidate, is_impossible }
+import ./round { Bookmark, Round, is_candidate, is_impossible }
 import ./seating { Seat }
 import ./section { Names, Player, Section }
 import ./shortage { Shortage }
@@ -106,7 +106,8 @@ pub type Inquiry {
   suspects: Suspects,
   // It's dropped once it's settled, since there may not be memory for two graphs.
   trial: Round?,
-  mates: List<Seat?>,  // those of the latest trial
+  bookmark: Bookmark?,  // It stands in for a trial that has been put aside.
+  mates: List<Seat?>,   // those of the latest trial
 }
   claim is_true(@verdict, @section.players, @conditions, @forced)
   claim are_fairly_suspected(@suspects, @section.players, @conditions, @forced)
@@ -133,6 +134,7 @@ pub fn Inquiry.new(section: Frozen<Section>, conditions: [Condition], forced: Na
     verdict: :nothing_yet,
     suspects: Suspects { positions, needed: 0, batch: positions.size },
     trial: none,
+    bookmark: none,
     mates: List<Seat?>.filled(section.players.size, none),
   }
 }
@@ -142,6 +144,14 @@ pub fn Inquiry.is_finished(self) -> Bool { @verdict is :conflict(_) | :impossibl
 // How many players have a place in the latest trial.
 pub fn Inquiry.placed(self) -> Size {
   @mates[..@section.players.size].count(mate => mate is not none)
+}
+
+// Frees the trial's graph, which the next slice builds again.
+pub fn Inquiry.put_aside(edit self) {
+  claim identical(@section, old @section) and @conditions == old @conditions
+  claim @forced == old @forced
+
+  if @trial.take() is some(started) { @bookmark = started.bookmark() }
 }
 
 // It works on a copy, so that a slice which is cut off leaves the inquiry as it was.
@@ -167,7 +177,11 @@ fn Inquiry.step(edit self, work_limit: Int, edit work: Int) {
 
   var trial = @trial.take() else {
     kept = @suspects.others().map(at => @conditions[at])
-    Round.trial(@section, kept, @forced, @mates)
+    if @bookmark.take() is some(mark) {
+      Round.resumed(@section, kept, @forced, mark)
+    } else {
+      Round.trial(@section, kept, @forced, @mates)
+    }
   }
 
   trial.look_for_any(work_limit, edit work)

@@ -7,9 +7,14 @@ fn verdict_on(
   conditions: [Condition],
   forced: Names? = none,
   work_limit: Int = Int.max_value(),
+  is_put_aside: Bool = false,  // after every slice
 ) -> Verdict {
   var latest = Inquiry(Frozen.of(Section(copy roster)), conditions, forced)
-  while not latest.is_finished() { latest = latest.advanced(work_limit) }
+  while not latest.is_finished() {
+    latest = latest.advanced(work_limit)
+    if is_put_aside { latest.put_aside() }
+  }
+
   latest.verdict
 }
 
@@ -29,6 +34,7 @@ test "the blame is as trying every round gives it, with or without a pair, howev
     if not model.keeping(roster, conditions, legal).is_empty() { continue }
     verdict = verdict_on(roster, conditions, forced)
     expect verdict_on(roster, conditions, forced, work_limit: 1) == verdict
+    expect verdict_on(roster, conditions, forced, work_limit: 1, is_put_aside: true) == verdict
     if verdict is :conflict(blamed) {
       expect model.is_fair_blame(roster, conditions, legal, blamed)
       sizes.push(blamed.size)

@@ -15,6 +15,7 @@ pub type Round {
   pub readonly section: Frozen<Section>,
   pub readonly conditions: List<Condition>,
   pub readonly forced: Names?,
+  usual: List<Seat>,  // If a pair is forced, ties go to the round that changes these mates least.
   seat_limits: Frozen<List<Limit>>,
   pub readonly search: Search,
 }
@@ -98,7 +99,7 @@ pub fn Round.new(section: Frozen<Section>, conditions: [Condition]) -> Round {
 
   seat_limits = Frozen.of(limits.for_seats(section.players, conditions))
   search = Search(limits.graph_for(section.players, conditions, seat_limits.value))
-  Round { section, conditions: copy conditions, forced: none, seat_limits, search }
+  Round { section, conditions: copy conditions, forced: none, usual: [], seat_limits, search }
 }
 
 // The seats' mates in the best round, once the search has found it.
@@ -137,6 +138,26 @@ pub fn Round.trial(
   started
 }
 
+pub type Bookmark { usual: List<Seat>, place: search.Bookmark }
+
+pub fn Round.bookmark(self) -> Bookmark { Bookmark { usual: @usual, place: @search.bookmark() } }
+
+// Builds a search's graph again, and goes on from where it was.
+pub fn Round.resumed(
+  section: Frozen<Section>,
+  conditions: [Condition],
+  forced: Names?,
+  mark: Bookmark,
+) -> Round {
+  claim identical(result.section, section) and result.conditions == conditions
+  claim result.forced == forced
+
+  var started = Round(section, conditions)
+  if forced is some(pair) { started = started.narrowed_to(pair, mark.usual) }
+  started.search.go_to(mark.place)
+  started
+}
+
 fn Round.narrowed_to(self, pair: Names, usual: [Seat]) -> Round {
   require @forced is none
   claim identical(result.section, @section) and result.conditions == @conditions
@@ -148,6 +169,7 @@ fn Round.narrowed_to(self, pair: Names, usual: [Seat]) -> Round {
     section: @section,
     conditions: copy @conditions,
     forced: pair,
+    usual: copy usual,
     seat_limits: @seat_limits,
     search: Search(narrowed),
   }

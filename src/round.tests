@@ -151,3 +151,33 @@ test "no round has a place for an inactive player, even if nobody is active" {
   placing = each(board("x", "y"), sit_out("x"))
   expect outcome_for(active + [withdrawn("x"), withdrawn("y")], [placing]) is :impossible(_)
 }
+
+// Builds the graph again after every step.
+fn resumed_throughout(take started: Round) -> Round {
+  var latest = started
+  while not latest.search.is_finished() {
+    resumed = Round.resumed(latest.section, latest.conditions, latest.forced, latest.bookmark())
+    expect resumed.outcome() == latest.outcome()
+    latest = resumed.advanced(1)
+  }
+
+  latest
+}
+
+test "a round that's resumed from bookmarks has the same outcome, with or without a pair" {
+  var rng = random.new(16), forced_count = 0
+  for _ in 0..600 {
+    roster = model.random_roster(edit rng)
+    started = Round(Frozen.of(Section(roster)), model.random_conditions(edit rng, roster, 1))
+    usual = started.advanced(Int.max_value())
+    expect resumed_throughout(started).outcome() == usual.outcome()
+
+    players = usual.section.players
+    if usual.best() is none or players.size < 2 { continue }
+    forced = usual.forcing([players[0].id, players[players.size - 1].id])
+    expect resumed_throughout(forced).outcome() == forced.advanced(Int.max_value()).outcome()
+    forced_count += 1
+  }
+
+  expect forced_count > 100
+}

@@ -104,6 +104,45 @@ fn Partial.add_blossom(edit self, take added: Blossom) {
   @blossoms[leader] = added
 }
 
+// A matching without its graph. It leaves out the blossoms' members too, since those of nested
+// rings can take a quarter as much memory as the graph.
+internal type Outline {
+  cost_scale: Int,
+  mates: List<Vertex?>,
+  prices: List<Int>,
+  rings: List<Ring>,  // Each comes after those inside it.
+}
+
+data Ring { links: List<Edge>, base: Vertex, discount: Int }
+
+internal fn Partial.outline(self) -> Outline {
+  var rings = List<Ring>()
+  for slot in @blossoms {
+    if slot is some(outermost) { add_rings(edit rings, outermost) }
+  }
+
+  Outline { cost_scale: @cost_scale, mates: @mates, prices: @prices, rings }
+}
+
+fn add_rings(edit rings: List<Ring>, around: Blossom) {
+  if not around.is_ring() { return }
+  for petal in around.petals { add_rings(edit rings, petal) }
+  rings.push(Ring { links: around.links, base: around.base, discount: around.discount })
+}
+
+internal fn Partial.from_outline(graph: Frozen<Graph>, outline: Outline) -> Partial {
+  Outline { cost_scale, mates, prices, rings } = outline
+  var matching = Partial { ..Partial.empty(graph), cost_scale, mates, prices }
+  for ring in rings {
+    matching.shrink(ring.links)
+    edit made = matching.blossoms[matching.leaders[ring.base]] else panic("it was just made")
+    made.base = ring.base
+    made.discount = ring.discount
+  }
+
+  matching
+}
+
 internal fn Partial.bound(self) -> Bound {
   var evidence = Bound { prices: @prices, sets: [], order: [] }
   for slot in @blossoms {

@@ -3,7 +3,7 @@
 import ./bound { nothing_beats_bound }
 import ./graph { Graph, Vertex, is_perfect, twice_total }
 import ./obstacle { Obstacle, blocks, obstacle_rules_out }
-import ./partial { Partial }
+import ./partial { Outline, Partial }
 import ./tree
 
 pub type Finding =
@@ -46,6 +46,28 @@ pub fn Search.start_from(edit self, earlier: [Vertex?]) {
   claim @graph.value == old @graph.value
 
   @matching = Partial.greedy(@graph, earlier)
+}
+
+// Where an unfinished search has got to, which takes very little memory beside its graph.
+pub type Bookmark { possible: List<Vertex>?, matching: Outline }
+
+pub fn Search.bookmark(self) -> Bookmark {
+  require not @is_finished()
+
+  possible: List<Vertex>? = if @finding is :possible(mates) { mates } else { none }
+  Bookmark { possible, matching: @matching.outline() }
+}
+
+// Goes on exactly as an earlier search of the same graph would have.
+pub fn Search.go_to(edit self, mark: Bookmark) {
+  require @finding is :nothing_yet
+  claim @graph.value == old @graph.value
+
+  @matching = Partial.from_outline(@graph, mark.matching)
+  if mark.possible is some(mates) {
+    if not @graph.value.accepts(mates) { panic("the bookmark is for another graph") }
+    @finding = :possible(mates)
+  }
 }
 
 // Each vertex's mate in the fullest matching that it has.

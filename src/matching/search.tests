@@ -87,3 +87,17 @@ test "starting from pairs that still fit takes no searching" {
   second.look_for_any(1000, edit second_work)
   expect second.finding == first.finding and first_work > 0 and second_work == 0
 }
+
+test "a search that goes to a bookmark is just as it was, after any number of steps" {
+  var rng = random.new(4)
+  for trial in 0..100 {
+    graph = random_graph(edit rng, 20 + 2 * (trial % 31), 3 + trial % 8)
+    var search = Search(graph)
+    while not search.is_finished() {
+      var resumed = Search(graph)
+      resumed.go_to(search.bookmark())
+      expect resumed == search
+      search.advance(1)
+    }
+  }
+}
