@@ -55,7 +55,11 @@ fn pair_round<E>(
   claim if succeeds { is_honest(result, ranked.players, conditions, none) }
 
   started = start(ranked, conditions, edit clock) else return out_of_time(:any_pairing)
-  latest = run(started, edit clock, report)
+  latest = match run(started, edit clock, report) {
+    :in_hand(reached) => reached
+    :put_aside(late) => return :out_of_time(late)
+  }
+
   match latest.outcome() {
     :searching(best_so_far) => out_of_time(stage_of(latest), best_so_far)
     :paired(best) => :paired(best)
@@ -82,7 +86,11 @@ fn what_if<E>(
   claim if succeeds { is_honest(result, ranked.players, conditions, names) }
 
   started = start(ranked, conditions, edit clock) else return out_of_time(:any_pairing)
-  usual = run(started, edit clock, report)
+  usual = match run(started, edit clock, report) {
+    :in_hand(reached) => reached
+    :put_aside(late) => return out_of_time(late.stage)
+  }
+
   best = match usual.outcome() {
     :searching(_) => return out_of_time(stage_of(usual))  // What it has so far may lack the pair.
     :paired(found) => found
@@ -92,7 +100,11 @@ fn what_if<E>(
 
   narrowed = start_forcing(usual, names, edit clock) else return out_of_time(:any_forced_pairing)
   _ = take usual  // An inquiry may need its memory.
-  forced = run(narrowed, edit clock, report)
+  forced = match run(narrowed, edit clock, report) {
+    :in_hand(reached) => reached
+    :put_aside(late) => return :out_of_time(late)
+  }
+
   match forced.outcome() {
     :searching(best_so_far) => out_of_time(stage_of(forced), best_so_far)
     :paired(found) => :explained(explanation.comparing(ranked.players, names, best, found))
@@ -143,30 +155,63 @@ fn inquire<E>(
   loop {
     latest = advance_inquiry(latest, edit clock) else return latest.verdict
     if latest.is_finished() { return latest.verdict }
-    if clock.take_report_turn() {
-      report(Progress {
-        stage: stage_after(latest.verdict, latest.forced),
-        placed: latest.placed(),
-        players: latest.section.players.size,
-        elapsed_ms: clock.elapsed().ms(),
-      })
+    progress = Progress {
+      stage: stage_after(latest.verdict, latest.forced),
+      placed: latest.placed(),
+      players: latest.section.players.size,
+      elapsed_ms: clock.elapsed().ms(),
+    }
+
+    if clock.take_report_turn() { report(progress) }
+    if clock.is_in_the_way() {
+      latest.put_aside()
+      if not clock.give_way(progress, report) { return latest.verdict }
     }
   }
 }
 
-fn run<E>(take started: Round, edit clock: Timer, report: fn(Progress) fails E) -> Round {
-  claim if succeeds {
-    identical(result.section, old started.section)
-      and result.conditions == old started.conditions
-      and result.forced == old started.forced
+// A search whose deadline comes while it's giving way has no graph, and only knows what to reply.
+type Run = in_hand(Round) | put_aside(OutOfTime)
+
+spec fn goes_on_from(reached: Run, earlier: Round) -> Bool {
+  match reached {
+    :in_hand(latest) => identical(latest.section, earlier.section)
+      and latest.conditions == earlier.conditions
+      and latest.forced == earlier.forced
+    :put_aside(late) =>
+      is_honest(:out_of_time(late), earlier.section.players, earlier.conditions, earlier.forced)
   }
+}
+
+fn run<E>(take started: Round, edit clock: Timer, report: fn(Progress) fails E) -> Run {
+  claim if succeeds { goes_on_from(result, old started) }
 
   var latest = started
   loop {
-    latest = advance(latest, edit clock) else return latest
-    if latest.search.is_finished() { return latest }
+    latest = advance(latest, edit clock) else return :in_hand(latest)
+    if latest.search.is_finished() { return :in_hand(latest) }
     if clock.take_report_turn() { report(progress_of(latest, clock.elapsed())) }
+    if clock.is_in_the_way() {
+      latest = match give_way(latest, edit clock, report) {
+        :in_hand(resumed) => resumed
+        :put_aside(late) => return :put_aside(late)
+      }
+    }
   }
+}
+
+fn give_way<E>(take latest: Round, edit clock: Timer, report: fn(Progress) fails E) -> Run {
+  claim if succeeds { goes_on_from(result, old latest) }
+
+  :searching(best_so_far) = latest.outcome() else panic("a finished search doesn't give way")
+  progress = progress_of(latest, clock.elapsed())
+  late: Run = :put_aside(OutOfTime { stage: progress.stage, best_so_far })
+  mark = latest.bookmark()
+  (ranked, conditions, forced) = (copy latest.section, copy latest.conditions, copy latest.forced)
+  _ = take latest
+
+  if not clock.give_way(progress, report) { return late }
+  :in_hand(clock.compute(() => Round.resumed(ranked, conditions, forced, mark)) else return late)
 }
 
 // This and the next three each take one turn of work, and return none if the deadline comes first.

@@ -1,132 +1,106 @@
-// Shares the server's memory among the calls. A search holds its share until it ends, and a long
-// line has its room before it's read, and a share of its own while it's decoded.
+// Keeps account of the server's memory. A search has a share, which it may be asked to give back
+// for a while, and a long line has its room before it's read, and a share while it's decoded.
 //
 // The listener's reserve_memory doesn't do for this. It has one queue for easy and awkward sections
 // alike, and a reservation ends with the first progress report.
 import tasks
 import server/slots
 import ./lane { Lane }
+import ./plan { Caller, Entry, Status }
 
 // In bytes. A call that's waiting to search already holds its `section`.
 pub data Need { lane: Lane, section: Size, search: Size }
 
-fn Need.total(self) -> Int { @section + @search }
-
-// A search starts if all the searches then fit under its lane's ceiling, so a heavier lane always
-// leaves room for the lighter ones. The ceilings are low because, as measured, the helper threads
-// stop running jobs side by side once about half of the limit is in use.
-table ceiling(lane: Lane, limit: Size) -> Size {
-  :heavy              | _ => limit / 4
-  :medium             | _ => limit / 8 * 3
-  :light or :in_place | _ => limit / 16 * 7
-}
-
 pub type Refusal = too_large | full
 
-// Each connection is a unit of work, which the calls of its batch share.
-pub type Caller = tasks.UnitId
+pub type Ledger { limit: Size, entries: List<Entry> = [], last_ticket: Int = 0 }
 
-data Entry { ticket: Int, need: Need, caller: Caller }
-
-// A long line that has been read, and the bytes that it takes to decode it.
-data Line { ticket: Int, bytes: Size, is_decoding: Bool = false }
-
-pub type Ledger {
-  limit: Size,
-  running: List<Entry> = [],
-  waiting: List<Entry> = [],  // oldest first
-  lines: List<Line> = [],     // oldest first
-  last_ticket: Int = 0,
+pub shared port Memory = Ledger {
+  join,
+  join_line,
+  count_turns,
+  give_way,
+  leave,
+  status,
+  is_crowded,
+  room_for_lines,
 }
 
-pub shared port Memory = Ledger { join, join_line, leave, is_running, is_crowded, room_for_lines }
-
-// A call's place in the queue, and then its share of memory. Dropping it gives that up.
+// A call's place in the queue, and its share of memory while it has one. Dropping it gives both up.
 pub unique type Place { ticket: Int } cleanup give_up(ticket)
 
+const started = tasks.Notify.new()  // It has a key for each ticket.
 const room_freed = tasks.Notify.new()
 
 pub fn Ledger.new(limit: Size) -> Ledger { Ledger { limit } }
 
 fn Ledger.join(edit self, need: Need, caller: Caller) -> Place fails Refusal {
-  if need.total() > @limit / 2 { fail Refusal.too_large }
-  @last_ticket += 1
-  entry = Entry { ticket: @last_ticket, need, caller }
-  if @has_room_for(need) and @next_in(need.lane) is none {
-    @running.push(entry)
-  } else if @is_full_for(caller) {
+  if need.section + need.search > @limit / 2 { fail Refusal.too_large }
+  ticket = @add(caller, :search(need.lane, 0), need.section, need.search)
+  if @is_turned_away(ticket) {
+    @leave(ticket)
     fail Refusal.full
-  } else {
-    @waiting.push(entry)
   }
 
-  Place { ticket: entry.ticket }
+  Place { ticket }
 }
 
-fn Ledger.join_line(edit self, bytes: Size) -> Place {
+fn Ledger.join_line(edit self, bytes: Size, caller: Caller) -> Place {
+  Place { ticket: @add(caller, :decoding, 0, bytes) }
+}
+
+fn Ledger.add(edit self, caller: Caller, work: plan.Work, held: Size, wanted: Size) -> Int {
   @last_ticket += 1
-  @lines.push(Line { ticket: @last_ticket, bytes })
-  @start_decoding()
-  Place { ticket: @last_ticket }
+  @entries.push(Entry { ticket: @last_ticket, caller, work, held, wanted })
+  @update()
+  @last_ticket
+}
+
+fn Ledger.count_turns(edit self, ticket: Int, turns_taken: Size) {
+  edit entry = @entry(ticket)
+  :search(lane, _) = entry.work else panic("only a search takes turns")
+  before = entry.standing()
+  entry.work = :search(lane, turns_taken)
+  if entry.standing() != before { @update() }
+}
+
+fn Ledger.give_way(edit self, ticket: Int) fails Refusal {
+  @entry(ticket).status = :waiting
+  @update()
+  if @entry(ticket).standing() is :awkward and @is_turned_away(ticket) { fail Refusal.full }
 }
 
 fn Ledger.leave(edit self, ticket: Int) {
-  @running.retain(entry => entry.ticket != ticket)
-  @waiting.retain(entry => entry.ticket != ticket)
-  @lines.retain(line => line.ticket != ticket)
-
-  // Lines go first, since they're soon decoded, and then the lightest lane.
-  @start_decoding()
-  for lane in Lane.all {
-    while @next_in(lane) is some(next) and @has_room_for(@waiting[next].need) {
-      @running.push(@waiting.remove(next))
-    }
-  }
+  @entries.retain(entry => entry.ticket != ticket)
+  @update()
 }
 
-fn Ledger.next_in(self, lane: Lane) -> Size? {
-  @waiting.find_where(entry => entry.need.lane == lane)
+fn Ledger.status(self, ticket: Int) -> Status { @entry(ticket).status }
+
+fn Ledger.entry(self, ticket: Int) -> edit Entry {
+  @entries.first_where(entry => entry.ticket == ticket) else panic("every place has an entry")
 }
 
-fn Ledger.start_decoding(edit self) {
-  for at in 0..@lines.size {
-    if @in_use() == 0 or @can_add(@lines[at].bytes) { @lines[at].is_decoding = true }
-  }
+fn Ledger.update(edit self) {
+  plan.update(edit @entries, @limit, ticket => started.derive(ticket).wake_all())
 }
 
-fn Ledger.held_by_lines(self) -> Int {
-  @lines.sum(line => if line.is_decoding { line.bytes } else { 0 })
+// Only those who came earlier count, so making room for a later call never turns a search away. Nor
+// do a batch's own calls, or a large one would be turned away even by an idle server. A call that
+// may be easy is let in for as long as it can be held.
+fn Ledger.is_turned_away(self, ticket: Int) -> Bool {
+  asking = @entry(ticket)
+  if asking.status is not :waiting { return false }
+  ahead = @held_while_waiting(entry => entry.caller != asking.caller and entry.ticket < ticket)
+  ahead > if asking.standing() is :awkward { @limit / 16 * 3 } else { @limit / 2 }
 }
 
-fn Ledger.in_use(self) -> Int { @running.sum(entry => entry.need.total()) + @held_by_lines() }
-
-// The runtime stops tasks at about four fifths of the limit, and the calls that are waiting hold
-// their sections or the start of their lines.
-fn Ledger.can_add(self, bytes: Int) -> Bool { @in_use() + bytes <= @limit / 8 * 5 }
-
-fn Ledger.has_room_for(self, need: Need) -> Bool {
-  if @held_by_lines() > 0 and not @can_add(need.total()) { return false }
-  @running.sum(entry => @share_for(entry.need)) + @share_for(need) <= ceiling(need.lane, @limit)
+fn Ledger.held_while_waiting(self, counts: fn(Entry) -> Bool) -> Int {
+  @entries.sum(entry => if entry.status is :waiting and counts(entry) { entry.held } else { 0 })
 }
-
-// A search that's too large for its lane's ceiling starts when no other is running.
-fn Ledger.share_for(self, need: Need) -> Int { min(need.total(), ceiling(need.lane, @limit)) }
-
-fn Ledger.is_running(self, ticket: Int) -> Bool {
-  @running.any(entry => entry.ticket == ticket)
-    or @lines.any(line => line.ticket == ticket and line.is_decoding)
-}
-
-fn Ledger.held_while_waiting(self) -> Int { @waiting.sum(entry => entry.need.section) }
 
 // Long calls are left unread while it's crowded, so it takes a flood of short ones to fill it.
-fn Ledger.is_crowded(self) -> Bool { @held_while_waiting() > @limit / 8 }
-
-// A batch's own calls don't count, or a large one would be turned away even by an idle server.
-fn Ledger.is_full_for(self, caller: Caller) -> Bool {
-  @waiting.sum(entry => if entry.caller == caller { 0 } else { entry.need.section })
-    > @limit / 16 * 3
-}
+fn Ledger.is_crowded(self) -> Bool { @held_while_waiting(_ => true) > @limit / 8 }
 
 fn Ledger.room_for_lines(self) -> Size { @limit / 16 }
 
@@ -137,8 +111,17 @@ fn give_up(ticket: Int) {
 
 // Returns whether the work may start, after waiting up to `time` for that.
 pub fn Place.wait_for_room(self, time: Duration) -> Bool {
-  room_freed.wait_until(time, () => Memory.is_running(@ticket))
+  started.derive(@ticket).wait_until(time, () => Memory.status(@ticket) is not :waiting)
 }
+
+// A search asks this after each turn.
+pub fn Place.is_in_the_way(self, turns_taken: Size) -> Bool {
+  Memory.count_turns(@ticket, turns_taken)
+  Memory.status(@ticket) is :giving_way
+}
+
+// Goes back to waiting. The search has to have dropped its graph.
+pub fn Place.give_way(self) fails Refusal { Memory.give_way(@ticket) }
 
 const longest_wait_to_read = 1m
 
@@ -157,6 +140,6 @@ pub fn with_room_to_read<R, E>(size: Size, work: fn() -> R fails E) -> R? fails 
 // Returns none if that takes too long, or the task is canceled.
 pub fn with_room_to_decode<R, E>(size: Size, work: fn() -> R fails E) -> R? fails E {
   // The line, its sections and a frozen copy of them were measured at up to 4.8 times its size.
-  place = Memory.join_line(5 * size)
+  place = Memory.join_line(5 * size, tasks.current_unit())
   if place.wait_for_room(longest_wait_to_read) { some(work()) } else { none }
 }

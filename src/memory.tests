@@ -3,18 +3,25 @@ import tasks
 import ./helpers { new_caller }
 
 const limit = 1600
+const budget = 1100
 
 type Bytes = u16 where 1 <= it <= 900
-type Step = join(Lane, Bytes) | leave(u8)
+type Step = join(Lane, Bytes) | search(u8, u8) | leave(u8)
 
 fn need(lane: Lane, search: Size, section: Size = 0) -> Need { Need { lane, section, search } }
 
 // Joins as a call on a connection of its own does.
 fn join_alone(asked: Need) -> Place { Memory.join(asked, new_caller()) }
 
+unique type Call { place: Place, asked: Need, turns_taken: Size = 0 }
+
+fn Call.is_running(self) -> Bool { @place.wait_for_room(0s) }
+
+fn Call.is_awkward(self) -> Bool { @asked.lane is :heavy or @turns_taken >= 128 }
+
 test "searches never overfill memory, and only wait when they have to" (steps: List<Step>) {
   with Memory = Ledger(limit) {
-    var places = List<(Place, Need)>()
+    var calls = List<Call>()
     for step in steps {
       match step {
         :join(lane, bytes) => {
@@ -25,32 +32,48 @@ test "searches never overfill memory, and only wait when they have to" (steps: L
           }
 
           expect bytes <= 800
-          places.push((place, asked))
+          calls.push(Call { place, asked })
         }
-        :leave(which) => if places.size > 0 { _ = places.remove(Size(which) % places.size) }
+        :search(which, turns) => if calls.size > 0 {
+          edit call = calls[Size(which) % calls.size]
+          if call.is_running() { call.turns_taken += Size(turns) }
+        }
+        :leave(which) => if calls.size > 0 { _ = calls.remove(Size(which) % calls.size) }
       }
 
-      expect_fair(places.map(((place, asked)) => (asked, place.wait_for_room(0s))))
+      expect_within_budget(calls)
+      while calls.first_where(call => call.place.is_in_the_way(call.turns_taken)) is some(call) {
+        call.place.give_way()
+        expect_within_budget(calls)
+      }
+
+      expect_fair(calls)
     }
   }
 }
 
-// `calls` has each call's need and whether it's running, oldest first.
-fn expect_fair(calls: [(Need, Bool)]) {
-  held = calls.sum(((asked, is_running)) => if is_running { asked.search } else { 0 })
-  expect held <= 1100
-  expect calls.size == 0 or held > 0
+fn running_bytes(calls: [Call], counts: fn(Call) -> Bool) -> Int {
+  calls.sum(call => if call.is_running() and counts(call) { call.asked.search } else { 0 })
+}
 
-  for index, (asked, is_running) in calls {
-    if is_running { continue }
-    expect not calls[index..].any(
-      ((later, has_started)) => has_started and later.lane == asked.lane
-    )
+fn expect_within_budget(calls: [Call]) { expect running_bytes(calls, _ => true) <= budget }
 
-    // A small search never waits just for those of heavier lanes.
-    if asked.search <= 100 and asked.lane is :light | :medium {
-      expect calls.count(((other, _)) => Int(other.lane) <= Int(asked.lane)) > 1
-    }
+// `calls` are oldest first.
+fn expect_fair(calls: [Call]) {
+  expect calls.is_empty() or running_bytes(calls, _ => true) > 0
+
+  // If a call that may be easy is waiting, there's one that wouldn't fit with no awkward ones.
+  left = budget - running_bytes(calls, call => not call.is_awkward())
+  waiting = calls.filter_map(call => {
+    if call.is_running() or call.is_awkward() { none } else { some(call.asked.search) }
+  })
+
+  expect waiting.is_empty() or waiting.any(bytes => bytes > left)
+
+  // Large sections start in the order that they came.
+  for index, call in calls {
+    if call.asked.lane is not :heavy or call.is_running() { continue }
+    expect not calls[index..].any(later => later.asked.lane is :heavy and later.is_running())
   }
 }
 
@@ -68,7 +91,23 @@ test "calls that come at once take turns, and an easy one goes past them" {
       waited
     })
 
-    expect waits == [0s, 10s, 13s, 3s]  // The third only fits once the easy one has gone too.
+    expect waits == [0s, 10s, 10s, 3s]
+  }
+}
+
+test "a search only gives way to one that has had far fewer turns, and then goes first again" {
+  (turns, is_asked) = each((3, false), (4, true), (128, true))
+  with Memory = Ledger(limit) {
+    first = join_alone(need(:medium, 700))
+    expect not first.is_in_the_way(turns)
+    (large, second) = (join_alone(need(:heavy, 700)), join_alone(need(:medium, 700)))
+    expect first.is_in_the_way(turns) == is_asked and not second.wait_for_room(0s)
+    if not is_asked { return }
+
+    first.give_way()
+    expect second.wait_for_room(0s) and not first.wait_for_room(0s)
+    _ = take second
+    expect first.wait_for_room(0s) and not large.wait_for_room(0s)
   }
 }
 
@@ -83,6 +122,24 @@ test "a full queue turns away a call that would have to wait, and no other" {
     _ = waiting.pop()
     expect join_alone(need(:heavy, 1)) succeeds
     expect running.wait_for_room(0s)
+  }
+}
+
+test "a full queue only turns away a smaller section once it's awkward, and if it came later" {
+  with Memory = Ledger(limit) {
+    early = join_alone(need(:medium, 400))
+    expect not early.is_in_the_way(128)
+    var waiting = List<Place>()
+    for _ in 0..4 { waiting.push(join_alone(need(:heavy, 300, section: 100))) }
+
+    late = join_alone(need(:medium, 600))
+    expect early.is_in_the_way(128) and not late.wait_for_room(0s)
+    expect early.give_way() succeeds
+
+    easy = join_alone(need(:medium, 600))
+    expect late.is_in_the_way(128)
+    expect late.give_way() fails Refusal.full
+    expect easy.wait_for_room(0s)
   }
 }
 
@@ -176,10 +233,10 @@ test "a line waits up to a minute to be decoded, and holds nobody up meanwhile" 
     running = join_alone(need(:heavy, 800))
     started = Clock.monotonic()
     _ = tasks.all(
-      () => { expect with_room_to_decode(41, () => true) is none },
+      () => { expect with_room_to_decode(61, () => true) is none },
       () => {
         _ = tasks.sleep(1s)
-        expect with_room_to_decode(40, () => Clock.monotonic() - started) == 1s
+        expect with_room_to_decode(60, () => Clock.monotonic() - started) == 1s
         expect join_alone(need(:light, 100)).wait_for_room(0s)
       },
     )
@@ -193,7 +250,7 @@ test "a line goes ahead of waiting searches, and one that would never fit is dec
   with Memory = Ledger(limit) {
     running = join_alone(need(:heavy, 400))
     waiting = join_alone(need(:heavy, 400))
-    line = Memory.join_line(limit)
+    line = Memory.join_line(limit, new_caller())
     expect not line.wait_for_room(0s)
     _ = take running
     expect line.wait_for_room(0s) and not waiting.wait_for_room(0s)
@@ -206,20 +263,19 @@ type MixedStep = search(Lane, Bytes) | line(Bytes) | leave(u8)
 
 test "lines and searches together never overfill memory, or all wait" (steps: List<MixedStep>) {
   with Memory = Ledger(limit) {
-    var places = List<(Place, Size, Bool)>()  // with the bytes, and whether it's a line
+    var places = List<(Place, Size)>()
     for step in steps {
       match step {
         :search(lane, bytes) => {
           place = join_alone(need(lane, Size(bytes))) catch :too_large { continue }
-          places.push((place, Size(bytes), false))
+          places.push((place, Size(bytes)))
         }
-        :line(bytes) => places.push((Memory.join_line(Size(bytes)), Size(bytes), true))
+        :line(bytes) => places.push((Memory.join_line(Size(bytes), new_caller()), Size(bytes)))
         :leave(which) => if places.size > 0 { _ = places.remove(Size(which) % places.size) }
       }
 
-      held = places.sum(((place, bytes, _)) => if place.wait_for_room(0s) { bytes } else { 0 })
-      is_decoding = places.any(((place, _, is_line)) => is_line and place.wait_for_room(0s))
-      expect held <= if is_decoding { 1000 } else { 1100 }
+      held = places.sum(((place, bytes)) => if place.wait_for_room(0s) { bytes } else { 0 })
+      expect held <= budget
       expect places.is_empty() or held > 0
     }
   }

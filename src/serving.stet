@@ -1,7 +1,7 @@
 // Turns one call into the lines of its replies, without knowing how they're sent.
 import tasks
 import ./desk
-import ./memory { Memory, Place }
+import ./memory { Memory }
 import ./protocol { Progress, Reply }
 import ./request { Checked, Request }
 import ./timer { Interruption, Timer }
@@ -65,16 +65,13 @@ fn answer_line<E>(
 // The memory is given back before the reply is sent, since the arbiter may be slow to read it.
 fn answer_with_memory<E>(asked: Request, edit clock: Timer, report: fn(Progress) fails E) -> Reply {
   need = asked.memory_needed() else return desk.answer(asked, edit clock, report)
-  place = Memory.join(need, tasks.current_unit())
+  clock.place = Memory.join(need, tasks.current_unit())
 
   // If the deadline passes during this wait, the desk says so without starting a search.
-  while not place.wait_for_room(min(clock.left(), clock.pace.report_every)) and clock.left() > 0s {
-    if tasks.is_canceled() { fail Interruption.canceled }
-    if clock.take_report_turn() {
-      players = asked.section.players.size
-      report(Progress { stage: :any_pairing, placed: 0, players, elapsed_ms: clock.elapsed().ms() })
-    }
-  }
-
-  desk.answer(asked, edit clock, report)
+  players = asked.section.players.size
+  unstarted = Progress { stage: :any_pairing, placed: 0, players, elapsed_ms: 0 }
+  _ = clock.wait_for_memory(unstarted, report)
+  reply = desk.answer(asked, edit clock, report)
+  clock.place = none
+  reply
 }

@@ -1,6 +1,7 @@
 import random
 import sim
-import ./helpers { color_limit, player }
+import ./helpers { apart, color_limit, player }
+import ./model
 import ./memory { Ledger }
 import ./section { Names }
 import ./timer { Pace }
@@ -49,4 +50,58 @@ test "an easy call is answered at once beside any awkward ones, and all get thei
   expect waited <= 1s
   expect reply == ask(easy)
   expect replies == awkward.map(asked => ask(asked))
+}
+
+// It holds all the memory that a search could have, from when that's free until `time` is up.
+fn crowd_out(time: Duration) {
+  place = Memory.join_line(3 << 20, helpers.new_caller())
+  _ = tasks.sleep(time)
+  expect place.wait_for_room(0s)
+}
+
+test "a call that gives way still reports, keeps its deadline, and offers the round that it had" {
+  sim.set_max_delay(0ms)
+  (pair, crowded_after, stage) = each<(Names?, Duration, protocol.Stage)>(
+    (none, 1s, :best_pairing),
+    (["p0", "p5"], 1s, :best_pairing),
+    (["p0", "p5"], 8s, :best_forced_pairing),
+  )
+  players = List.filled_by(130, at => player("p{at}", 0))
+  asked = Request("A", players, [], pair, 30_000)
+  var reports = List<Progress>()
+  started = Clock.monotonic()
+  ((reply, took), _) = tasks.all(
+    () => (ask_slowly(asked, progress => reports.push(progress)), Clock.monotonic() - started),
+    () => {
+      _ = tasks.sleep(crowded_after)
+      crowd_out(1m)
+    },
+  )
+
+  expect 30s <= took <= 30.1s
+  :out_of_time(late) = reply else panic("it finished without any memory")
+  expect late.stage == stage
+  expect (late.best_so_far is none) == (pair is not none and stage is :best_pairing)
+  if late.best_so_far is some(found) {
+    expect found.boards.size == 65 and (pair is none or model.has_pair(found, "p0", "p5"))
+  }
+
+  paused = reports.filter(report => report.elapsed_ms > crowded_after.ms() + 200)
+  expect paused.size > 150 and paused[0].placed > 0
+  expect paused.all(report => report.stage == stage and report.placed == paused[0].placed)
+}
+
+test "a search for a conflict gives way too, and then blames the same conditions" {
+  sim.set_max_delay(0ms)
+  players = List.filled_by(20, at => player("p{at}", 0))
+  asked = Request("A", players, List.filled_by(19, at => apart("p0 p{at + 1}")), none, 3_600_000)
+  (reply, _) = tasks.all(
+    () => ask_slowly(asked, _ => {}),
+    () => {
+      _ = tasks.sleep(1s)
+      crowd_out(200ms)
+    },
+  )
+
+  expect reply is :conflict(_) and reply == ask(asked)
 }

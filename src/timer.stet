@@ -1,13 +1,15 @@
-// Keeps one call's work to its deadline, and says when to report progress.
+// Keeps one call's work to its deadline and its share of memory, and says when to report progress.
 import tasks
 import ./lane
+import ./memory { Place }
+import ./protocol { Progress }
 
 pub data Pace {
   slice_work: Int = 2_000_000,  // about 10 ms
   report_every: Duration = 250ms,
 }
 
-pub type Timer {
+pub unique type Timer {
   pub readonly pace: Pace,
   started: MonotonicTime,
   allowed: Duration,
@@ -15,6 +17,7 @@ pub type Timer {
   turns_taken: Size = 0,  // on the helper threads
   is_in_inquiry: Bool = false,
   last_report: Duration = 0s,
+  pub place: Place? = none,
 }
 
 pub type Interruption = overloaded | canceled
@@ -41,6 +44,36 @@ pub fn Timer.take_report_turn(edit self) -> Bool {
 }
 
 pub fn Timer.begin_inquiry(edit self) { @is_in_inquiry = true }
+
+// Reports `progress` until the call has its share of memory. Returns false if the deadline comes
+// first.
+pub fn Timer.wait_for_memory<E>(
+  edit self,
+  progress: Progress,
+  report: fn(Progress) fails E,
+) -> Bool {
+  while @place is some(place) and not place.wait_for_room(min(@left(), @pace.report_every)) {
+    if @left() <= 0s { return false }
+    if tasks.is_canceled() { fail Interruption.canceled }
+    if @take_report_turn() { report(Progress { ..progress, elapsed_ms: @elapsed().ms() }) }
+  }
+
+  true
+}
+
+// Whether another call needs this one's memory more.
+pub fn Timer.is_in_the_way(self) -> Bool {
+  @place is some(place) and place.is_in_the_way(@turns_taken)
+}
+
+// Lends the memory to other calls, and waits as `wait_for_memory` does to have it back.
+pub fn Timer.give_way<E>(edit self, progress: Progress, report: fn(Progress) fails E) -> Bool {
+  if @place is some(place) {
+    place.give_way() catch _ { fail Interruption.overloaded }
+  }
+
+  @wait_for_memory(progress, report)
+}
 
 // Runs `work`. Returns none if the deadline comes first, and for no other reason.
 pub fn Timer.compute<R: Copy + Owned>(edit self, work: pure fn() -> R) -> R? fails Interruption {
