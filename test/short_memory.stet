@@ -23,6 +23,19 @@ fn awkward_section(size: Size, deadline: Duration = 10m) -> Text {
   )
 }
 
+// In round r, each even player met the one 2r + 1 places on, and had White if r is even.
+fn played_section(size: Size) -> Text {
+  section_text(easy_pair, List.filled_by(size, at => {
+    games = List.filled_by(9, round => {
+      opponent = (if at % 2 == 0 { at + 2 * round + 1 } else { at - 2 * round - 1 }).floor_mod(size)
+      color = if at % 2 == round % 2 { "white" } else { "black" }
+      "\{\"opponent\":\"p{opponent}\",\"color\":\"{color}\"}"
+    })
+
+    `"score":4.5,"games":[` + games.join(",") + "]"
+  }))
+}
+
 fn send_line(port: net.Port, line: Str) -> Arbiter {
   arbiter = connect(port)
   arbiter.socket.add((line + "\n").bytes)
@@ -114,11 +127,99 @@ fn try_an_awkward_section_to_its_end(port: net.Port) {
   })
 }
 
+const stall_at = 300_000
+
+fn stall(port: net.Port, line: Str) -> Arbiter {
+  arbiter = connect(port)
+  arbiter.socket.add(line.bytes[..stall_at])
+  arbiter
+}
+
+fn Arbiter.send_the_rest(self, line: Str) { @socket.add((line + "\n").bytes[stall_at..]) }
+
+// There's room for them all, so nobody is turned away.
+fn try_behind_stalled_senders(port: net.Port, memory: Setting, count: Size) {
+  easy = played_section(1000)
+  with_server(port, memory, () => {
+    alone = reply_alone(port, easy, "paired")
+    expect_boards(alone, 500)
+    var stalled = List<Arbiter>()
+    for _ in 0..count { stalled.push(stall(port, easy)) }
+    _ = tasks.sleep(500ms)
+    expect_same(reply_alone(port, easy, "paired"), alone)
+
+    _ = tasks.sleep(1s)
+    for edit arbiter in stalled {
+      arbiter.send_the_rest(easy)
+      expect_same(arbiter.final_line(), alone)
+    }
+  })
+}
+
+fn try_a_pause_on_an_idle_server(port: net.Port) {
+  easy = played_section(1000)
+  with_server(port, "128M", () => {
+    var arbiter = stall(port, easy)
+    _ = tasks.sleep(3s)
+    arbiter.send_the_rest(easy)
+    expect_boards(arbiter.final_line(), 500)
+  })
+}
+
+// Each of the batch's `count` calls has to get this reply.
+fn Arbiter.expect_each(edit self, count: Size, alone: Str) {
+  var answered = Set<Int>()
+  for _ in 0..count {
+    line = @final_line()
+    index = json.parse(line).at("index").int()
+    expect_same(line.replace(`"index":` + "{index},", ""), alone)
+    if not answered.add(index) { panic("a call was answered twice") }
+  }
+
+  _ = @expect_answer("done")
+}
+
+fn try_a_long_batch_beside_an_awkward_section(port: net.Port) {
+  easy = played_section(200)
+  with_server(port, "128M", () => {
+    alone = reply_alone(port, easy, "paired")
+    expect_boards(alone, 100)
+    started = Clock.monotonic()
+    var other = send_line(port, awkward_section(1999, deadline: 6s))
+    _ = tasks.sleep(500ms)
+    var batch = call_batch(port, List.filled(100, easy))
+    batch.expect_each(100, alone)
+
+    _ = other.expect_answer("progress")
+    status = json.parse(other.final_line()).at("status").text()
+    if status != "paired" and status != "out_of_time" { panic("an answer has the wrong status") }
+    if Clock.monotonic() - started > 8s { panic("a deadline was missed") }
+  })
+}
+
+fn try_a_long_line_beside_an_awkward_batch(port: net.Port) {
+  easy = played_section(1000)
+  with_server(port, "128M", () => {
+    alone = reply_alone(port, easy, "paired")
+    var batch = call_batch(port, List.filled(48, awkward_section(1999)))
+    _ = tasks.sleep(2s)
+    expect_same(reply_alone(port, easy, "paired"), alone)
+
+    // The batch isn't turned away.
+    while batch.expect_answer("progress").at("elapsed_ms").int() < 4000 {}
+  })
+}
+
 fn try_short_memory(port: net.Port) {
   try_behind_many_awkward_sections(port, memory: "2G")
   try_behind_many_awkward_sections(port, memory: "128M")
   _ = tasks.all(
     () => try_behind_one_awkward_section(port),
     () => try_an_awkward_section_to_its_end(port + 1),
+    () => try_behind_stalled_senders(port + 2, memory: "128M", count: 1),
+    () => try_behind_stalled_senders(port + 3, memory: "2G", count: 16),
+    () => try_a_pause_on_an_idle_server(port + 4),
+    () => try_a_long_batch_beside_an_awkward_section(port + 5),
+    () => try_a_long_line_beside_an_awkward_batch(port + 6),
   )
 }
