@@ -3,7 +3,8 @@ import random
 import sim
 import ./helpers { hold, new_caller, player }
 import ./lane { Lane }
-import ./memory { Ledger, Memory, Need }
+import ./memory { Ledger, Memory }
+import ./plan { Need }
 import ./model
 import ./protocol { BatchCall, Call, Incoming, PairCall, WhatIfCall }
 

@@ -1,15 +1,10 @@
-// Keeps account of the server's memory. A search has a share, which it may be asked to give back
-// for a while, and a long line has its room before it's read, and a share while it's decoded.
+// Keeps account of the server's memory, and of who is waiting for it. plan.stet decides who gets
+// it.
 //
 // The listener's reserve_memory doesn't do for this. It has one queue for easy and awkward sections
 // alike, and a reservation ends with the first progress report.
 import tasks
-import server/slots
-import ./lane { Lane }
-import ./plan { Caller, Entry, Status }
-
-// In bytes. A call that's waiting to search already holds its `section`.
-pub data Need { lane: Lane, section: Size, search: Size }
+import ./plan { Caller, Entry, Need, Status, Work }
 
 pub type Refusal = too_large | full
 
@@ -20,24 +15,33 @@ pub shared port Memory = Ledger {
   join_line,
   count_turns,
   give_way,
+  ask,
+  settle,
   leave,
   status,
-  is_crowded,
-  room_for_lines,
 }
 
-// A call's place in the queue, and its share of memory while it has one. Dropping it gives both up.
-pub unique type Place { ticket: Int } cleanup give_up(ticket)
+// A place in the ledger, for a search or a line. Dropping it gives up its memory.
+pub unique type Place { ticket: Int } cleanup Memory.leave(ticket)
 
-const started = tasks.Notify.new()  // It has a key for each ticket.
-const room_freed = tasks.Notify.new()
+const status_changed = tasks.Notify.new()  // It has a key for each ticket.
 
 pub fn Ledger.new(limit: Size) -> Ledger { Ledger { limit } }
 
 fn Ledger.join(edit self, need: Need, caller: Caller) -> Place fails Refusal {
-  if need.section + need.search > @limit / 2 { fail Refusal.too_large }
-  ticket = @add(caller, :search(need.lane, 0), need.section, need.search)
-  if @is_turned_away(ticket) {
+  // The section was counted with its line until now.
+  for edit entry in @entries {
+    if entry.caller == caller and entry.work is :serving { entry.held -= need.section }
+  }
+
+  ticket = @add(caller, :search(need, 0), need.section)
+  if need.search > 0 and need.section + need.search > @limit / 2 {
+    @leave(ticket)
+    fail Refusal.too_large
+  }
+
+  @ask(ticket, :search(need, 0), need.search)
+  if plan.is_turned_away(@entry(ticket), @entries, @limit) {
     @leave(ticket)
     fail Refusal.full
   }
@@ -45,29 +49,42 @@ fn Ledger.join(edit self, need: Need, caller: Caller) -> Place fails Refusal {
   Place { ticket }
 }
 
-fn Ledger.join_line(edit self, bytes: Size, caller: Caller) -> Place {
-  Place { ticket: @add(caller, :decoding, 0, bytes) }
+fn Ledger.join_line(edit self, caller: Caller) -> Place {
+  Place { ticket: @add(caller, :reading, 0) }
 }
 
-fn Ledger.add(edit self, caller: Caller, work: plan.Work, held: Size, wanted: Size) -> Int {
+fn Ledger.add(edit self, caller: Caller, work: Work, held: Size) -> Int {
   @last_ticket += 1
-  @entries.push(Entry { ticket: @last_ticket, caller, work, held, wanted })
-  @update()
+  @entries.push(Entry { ticket: @last_ticket, caller, work, held })
   @last_ticket
 }
 
 fn Ledger.count_turns(edit self, ticket: Int, turns_taken: Size) {
   edit entry = @entry(ticket)
-  :search(lane, _) = entry.work else panic("only a search takes turns")
-  before = entry.standing()
-  entry.work = :search(lane, turns_taken)
-  if entry.standing() != before { @update() }
+  :search(need, before) = copy entry.work else panic("only a search takes turns")
+  entry.work = :search(need, turns_taken)
+  if plan.standing_after(turns_taken) != plan.standing_after(before) { @update() }
 }
 
 fn Ledger.give_way(edit self, ticket: Int) fails Refusal {
-  @entry(ticket).status = :waiting
+  edit entry = @entry(ticket)
+  :search(need, _) = copy entry.work else panic("only a search gives way and waits")
+  entry.held = need.section + need.bookmark
+  entry.status = :waiting
+  is_awkward = entry.standing() is :awkward
   @update()
-  if @entry(ticket).standing() is :awkward and @is_turned_away(ticket) { fail Refusal.full }
+  if is_awkward and plan.is_turned_away(@entry(ticket), @entries, @limit) { fail Refusal.full }
+}
+
+fn Ledger.ask(edit self, ticket: Int, work: Work, wanted: Size) {
+  edit entry = @entry(ticket)
+  entry = Entry { ..entry, work, wanted, status: if wanted > 0 { :waiting } else { :working } }
+  @update()
+}
+
+fn Ledger.settle(edit self, ticket: Int, work: Work, held: Size) {
+  @entry(ticket).held = held
+  @ask(ticket, work, 0)
 }
 
 fn Ledger.leave(edit self, ticket: Int) {
@@ -82,64 +99,27 @@ fn Ledger.entry(self, ticket: Int) -> edit Entry {
 }
 
 fn Ledger.update(edit self) {
-  plan.update(edit @entries, @limit, ticket => started.derive(ticket).wake_all())
+  plan.update(edit @entries, @limit, ticket => status_changed.derive(ticket).wake_all())
 }
 
-// Only those who came earlier count, so making room for a later call never turns a search away. Nor
-// do a batch's own calls, or a large one would be turned away even by an idle server. A call that
-// may be easy is let in for as long as it can be held.
-fn Ledger.is_turned_away(self, ticket: Int) -> Bool {
-  asking = @entry(ticket)
-  if asking.status is not :waiting { return false }
-  ahead = @held_while_waiting(entry => entry.caller != asking.caller and entry.ticket < ticket)
-  ahead > if asking.standing() is :awkward { @limit / 16 * 3 } else { @limit / 2 }
-}
-
-fn Ledger.held_while_waiting(self, counts: fn(Entry) -> Bool) -> Int {
-  @entries.sum(entry => if entry.status is :waiting and counts(entry) { entry.held } else { 0 })
-}
-
-// Long calls are left unread while it's crowded, so it takes a flood of short ones to fill it.
-fn Ledger.is_crowded(self) -> Bool { @held_while_waiting(_ => true) > @limit / 8 }
-
-fn Ledger.room_for_lines(self) -> Size { @limit / 16 }
-
-fn give_up(ticket: Int) {
-  Memory.leave(ticket)
-  room_freed.wake_all()
-}
+// It's woken when the place gets its memory, or is asked to give way.
+pub fn Place.news(self) -> tasks.Notify { status_changed.derive(@ticket) }
 
 // Returns whether the work may start, after waiting up to `time` for that.
 pub fn Place.wait_for_room(self, time: Duration) -> Bool {
-  started.derive(@ticket).wait_until(time, () => Memory.status(@ticket) is not :waiting)
+  @news().wait_until(time, () => Memory.status(@ticket) is not :waiting)
 }
 
-// A search asks this after each turn.
-pub fn Place.is_in_the_way(self, turns_taken: Size) -> Bool {
-  Memory.count_turns(@ticket, turns_taken)
-  Memory.status(@ticket) is :giving_way
-}
+// Whether another call needs this memory more.
+pub fn Place.is_in_the_way(self) -> Bool { Memory.status(@ticket) is :giving_way }
 
-// Goes back to waiting. The search has to have dropped its graph.
+pub fn Place.count_turns(self, turns_taken: Size) { Memory.count_turns(@ticket, turns_taken) }
+
+// A search goes back to waiting, once it has dropped its graph.
 pub fn Place.give_way(self) fails Refusal { Memory.give_way(@ticket) }
 
-const longest_wait_to_read = 1m
+// A line begins to wait for more memory than it holds.
+pub fn Place.ask(self, work: Work, wanted: Size) { Memory.ask(@ticket, work, wanted) }
 
-// Runs `work` once there's room to read and decode a line of up to `size` bytes. Returns none if
-// that takes too long, or the task is canceled.
-pub fn with_room_to_read<R, E>(size: Size, work: fn() -> R fails E) -> R? fails E {
-  until = Clock.monotonic() + longest_wait_to_read
-  room = Memory.room_for_lines()
-  try slots.run_when_free_by_size("lines of {size}", 4 * size, room, longest_wait_to_read, () => {
-    has_room = room_freed.wait_until(until - Clock.monotonic(), () => not Memory.is_crowded())
-    if has_room { some(work()) } else { none }
-  })
-}
-
-// Runs `work` once decoding a line of `size` bytes fits beside the searches, or none is running.
-// Returns none if that takes too long, or the task is canceled.
-pub fn with_room_to_decode<R, E>(size: Size, work: fn() -> R fails E) -> R? fails E {
-  // The line, its sections and a frozen copy of them were measured at up to 4.8 times its size.
-  place = Memory.join_line(5 * size, tasks.current_unit())
-  if place.wait_for_room(longest_wait_to_read) { some(work()) } else { none }
-}
+// A line says what it holds, and that it wants no more for now.
+pub fn Place.settle(self, work: Work, held: Size) { Memory.settle(@ticket, work, held) }

@@ -1,9 +1,10 @@
 import sim
 import tasks
 import ./helpers { new_caller }
+import ./lane { Lane }
 
 const limit = 1600
-const budget = 1100
+const budget = 1200
 
 type Bytes = u16 where 1 <= it <= 900
 type Step = join(Lane, Bytes) | search(u8, u8) | leave(u8)
@@ -12,6 +13,11 @@ fn need(lane: Lane, search: Size, section: Size = 0) -> Need { Need { lane, sect
 
 // Joins as a call on a connection of its own does.
 fn join_alone(asked: Need) -> Place { Memory.join(asked, new_caller()) }
+
+fn Place.is_in_the_way_after(self, turns_taken: Size) -> Bool {
+  @count_turns(turns_taken)
+  @is_in_the_way()
+}
 
 unique type Call { place: Place, asked: Need, turns_taken: Size = 0 }
 
@@ -42,7 +48,8 @@ test "searches never overfill memory, and only wait when they have to" (steps: L
       }
 
       expect_within_budget(calls)
-      while calls.first_where(call => call.place.is_in_the_way(call.turns_taken)) is some(call) {
+      while calls.first_where(call => call.place.is_in_the_way_after(call.turns_taken))
+          is some(call) {
         call.place.give_way()
         expect_within_budget(calls)
       }
@@ -62,8 +69,8 @@ fn expect_within_budget(calls: [Call]) { expect running_bytes(calls, _ => true) 
 fn expect_fair(calls: [Call]) {
   expect calls.is_empty() or running_bytes(calls, _ => true) > 0
 
-  // If a call that may be easy is waiting, there's one that wouldn't fit with no awkward ones.
-  left = budget - running_bytes(calls, call => not call.is_awkward())
+  // If a call that may be easy is waiting, there's one that would wait with no awkward ones too.
+  left = limit / 8 * 3 - running_bytes(calls, call => not call.is_awkward())
   waiting = calls.filter_map(call => {
     if call.is_running() or call.is_awkward() { none } else { some(call.asked.search) }
   })
@@ -96,12 +103,12 @@ test "calls that come at once take turns, and an easy one goes past them" {
 }
 
 test "a search only gives way to one that has had far fewer turns, and then goes first again" {
-  (turns, is_asked) = each((3, false), (4, true), (128, true))
+  (turns, is_asked) = each((3, false), (15, false), (16, true), (128, true))
   with Memory = Ledger(limit) {
     first = join_alone(need(:medium, 700))
-    expect not first.is_in_the_way(turns)
+    expect not first.is_in_the_way_after(turns)
     (large, second) = (join_alone(need(:heavy, 700)), join_alone(need(:medium, 700)))
-    expect first.is_in_the_way(turns) == is_asked and not second.wait_for_room(0s)
+    expect first.is_in_the_way_after(turns) == is_asked and not second.wait_for_room(0s)
     if not is_asked { return }
 
     first.give_way()
@@ -117,10 +124,10 @@ test "a full queue turns away a call that would have to wait, and no other" {
     var waiting = List<Place>()
     for _ in 0..4 { waiting.push(join_alone(need(:heavy, 300, section: 100))) }
 
-    expect join_alone(need(:heavy, 1)) fails Refusal.full
+    expect join_alone(need(:heavy, 1, section: 1)) fails Refusal.full
     expect join_alone(need(:light, 100)).wait_for_room(0s)
     _ = waiting.pop()
-    expect join_alone(need(:heavy, 1)) succeeds
+    expect join_alone(need(:heavy, 1, section: 1)) succeeds
     expect running.wait_for_room(0s)
   }
 }
@@ -128,16 +135,16 @@ test "a full queue turns away a call that would have to wait, and no other" {
 test "a full queue only turns away a smaller section once it's awkward, and if it came later" {
   with Memory = Ledger(limit) {
     early = join_alone(need(:medium, 400))
-    expect not early.is_in_the_way(128)
+    expect not early.is_in_the_way_after(128)
     var waiting = List<Place>()
     for _ in 0..4 { waiting.push(join_alone(need(:heavy, 300, section: 100))) }
 
-    late = join_alone(need(:medium, 600))
-    expect early.is_in_the_way(128) and not late.wait_for_room(0s)
+    late = join_alone(need(:medium, 600, section: 1))
+    expect early.is_in_the_way_after(128) and not late.wait_for_room(0s)
     expect early.give_way() succeeds
 
     easy = join_alone(need(:medium, 600))
-    expect late.is_in_the_way(128)
+    expect late.is_in_the_way_after(128)
     expect late.give_way() fails Refusal.full
     expect easy.wait_for_room(0s)
   }
@@ -156,102 +163,104 @@ test "a batch that fills the queue turns away other callers, but not its own cal
   }
 }
 
-test "long lines are read a few at a time" {
-  sim.set_max_delay(0ms)
+test "short searches take turns once another has turned out to be long" {
   with Memory = Ledger(limit) {
-    started = Clock.monotonic()
-    begun = tasks.map_index(
-      5,
-      _ => with_room_to_read(12, () => {
-        waited = Clock.monotonic() - started
-        _ = tasks.sleep(1s)
-        waited
-      }) else 1h,
-    )
-
-    expect begun.sorted() == [0s, 0s, 1s, 1s, 2s]
+    long = join_alone(need(:medium, 100))
+    (short, untried) = (join_alone(need(:medium, 500)), join_alone(need(:medium, 500)))
+    expect not short.is_in_the_way_after(4)
+    _ = long.is_in_the_way_after(16)
+    expect short.is_in_the_way()
+    short.give_way()
+    expect untried.wait_for_room(0s)
   }
 }
 
-test "a long line is left unread while the queue is crowded, for up to a minute" {
-  sim.set_max_delay(0ms)
-  crowded_for = each(59s, 61s)
-  with Memory = Ledger(limit) {
-    running = join_alone(need(:heavy, 400))
-    started = Clock.monotonic()
-    (_, read_after) = tasks.all(
-      () => {
-        waiting = join_alone(need(:heavy, 1, section: 201))
-        expect not waiting.wait_for_room(crowded_for)
-      },
-      () => {
-        _ = tasks.sleep(1ms)
-        with_room_to_read(12, () => Clock.monotonic() - started)
-      },
-    )
+// The tests of lines use the real sizes, out of 128 MB.
+const mb = 1 << 20
 
-    expect read_after == if crowded_for < 1m { some(crowded_for) } else { none }
-    expect running.wait_for_room(0s)
+fn line_of(held: Size, work: Work = :reading) -> Place {
+  place = Memory.join_line(new_caller())
+  place.settle(work, held)
+  place
+}
+
+fn Place.gets(self, work: Work, wanted: Size) -> Bool {
+  @ask(work, wanted)
+  @wait_for_room(0s)
+}
+
+test "one long line is read at a time, with shorter ones beside it, unless its sender stalls" {
+  with Memory = Ledger(128 * mb) {
+    (first, second, third, short) = (line_of(mb), line_of(mb), line_of(mb), line_of(mb / 4))
+    expect first.gets(:reading, mb)
+    expect not second.gets(:reading, mb) and not third.gets(:reading, mb)
+    expect short.gets(:reading, mb / 4)
+
+    first.settle(:stalled, 2 * mb)
+    expect third.wait_for_room(0s) and not second.wait_for_room(0s) and not first.is_in_the_way()
+    third.settle(:serving, mb)
+    expect second.wait_for_room(0s)
   }
 }
 
-// Out of 128 MB, these are a line of 15 MB and the search for one of 15 MB or 8 MB. Each of them
-// once ran the built server out of memory.
+test "stalled senders are only turned away for a call that needs the room, the largest first" {
+  with Memory = Ledger(128 * mb) {
+    (small, large) = (line_of(mb, :stalled), line_of(16 * mb, :stalled))
+    modest = line_of(8 * mb)
+    expect modest.gets(:decoding, 30 * mb) and not small.is_in_the_way()
+    expect not large.is_in_the_way()
+    _ = take modest
+
+    needy = line_of(16 * mb)
+    expect not needy.gets(:decoding, 65 * mb) and large.is_in_the_way()
+    _ = take large
+    expect needy.wait_for_room(0s) and not small.is_in_the_way()
+  }
+}
+
+test "a long line only waits for a crowd of large sections while they're quickly answered" {
+  with Memory = Ledger(128 * mb) {
+    var crowd = List<Place>()
+    for _ in 0..20 { crowd.push(join_alone(need(:heavy, 61 * mb, section: mb))) }
+    line = line_of(mb / 4)
+    expect not line.gets(:reading, mb / 4)
+    expect not crowd[0].is_in_the_way_after(63) and not line.wait_for_room(0s)
+    expect not crowd[0].is_in_the_way_after(64) and line.wait_for_room(0s)
+  }
+}
+
+// These are a line of 15 MB and the search for one of 15 MB or 8 MB. Each of them once ran the
+// built server out of memory.
 test "a long line isn't decoded beside a search that leaves no room, nor the other way round" {
-  sim.set_max_delay(0ms)
-  line_after = each(0s, 2s)
-  beside = each(need(:medium, 180, section: 275), need(:medium, 94, section: 140))
-  with Memory = Ledger(limit) {
-    started = Clock.monotonic()
-    begun = tasks.all(
-      () => {
-        _ = tasks.sleep(line_after)
-        with_room_to_decode(187, () => work_for(10s, started)) else 1h
-      },
-      () => {
-        _ = tasks.sleep(1s)
-        place = join_alone(beside)
-        expect place.wait_for_room(1m)
-        work_for(10s, started)
-      },
-    )
+  beside = each(need(:medium, 14 * mb, section: 22 * mb), need(:medium, 8 * mb, section: 11 * mb))
+  with Memory = Ledger(128 * mb) {
+    search = join_alone(beside)
+    line = line_of(16 * mb)
+    if not line.gets(:decoding, 56 * mb) {
+      expect search.is_in_the_way()
+      search.give_way()
+    }
 
-    expect begun == if line_after == 0s { (0s, 10s) } else { (11s, 1s) }
+    expect line.wait_for_room(0s) and not search.wait_for_room(0s)
+    _ = take line
+    expect search.wait_for_room(0s)
   }
 }
 
-// Returns how long after `started` the work began.
-fn work_for(time: Duration, started: MonotonicTime) -> Duration {
-  begun = Clock.monotonic() - started
-  _ = tasks.sleep(time)
-  begun
-}
-
-test "a line waits up to a minute to be decoded, and holds nobody up meanwhile" {
-  sim.set_max_delay(0ms)
-  with Memory = Ledger(limit) {
-    running = join_alone(need(:heavy, 800))
-    started = Clock.monotonic()
-    _ = tasks.all(
-      () => { expect with_room_to_decode(61, () => true) is none },
-      () => {
-        _ = tasks.sleep(1s)
-        expect with_room_to_decode(60, () => Clock.monotonic() - started) == 1s
-        expect join_alone(need(:light, 100)).wait_for_room(0s)
-      },
-    )
-
-    expect Clock.monotonic() - started == 1m
-    expect running.wait_for_room(0s)
+test "a line that waits for other sections holds nobody up meanwhile" {
+  with Memory = Ledger(128 * mb) {
+    running = join_alone(need(:heavy, 30 * mb, section: 10 * mb))
+    (dense, plain) = (line_of(16 * mb), line_of(mb))
+    expect not dense.gets(:decoding, 80 * mb) and not running.is_in_the_way()
+    expect plain.gets(:decoding, 4 * mb) and join_alone(need(:light, mb)).wait_for_room(0s)
   }
 }
 
-test "a line goes ahead of waiting searches, and one that would never fit is decoded alone" {
-  with Memory = Ledger(limit) {
-    running = join_alone(need(:heavy, 400))
-    waiting = join_alone(need(:heavy, 400))
-    line = Memory.join_line(limit, new_caller())
-    expect not line.wait_for_room(0s)
+test "a line goes ahead of searches, and one that would never fit is decoded alone" {
+  with Memory = Ledger(128 * mb) {
+    (running, waiting) = (join_alone(need(:heavy, 32 * mb)), join_alone(need(:heavy, 32 * mb)))
+    line = line_of(16 * mb)
+    expect not line.gets(:decoding, 128 * mb) and running.is_in_the_way()
     _ = take running
     expect line.wait_for_room(0s) and not waiting.wait_for_room(0s)
     _ = take line
@@ -262,15 +271,20 @@ test "a line goes ahead of waiting searches, and one that would never fit is dec
 type MixedStep = search(Lane, Bytes) | line(Bytes) | leave(u8)
 
 test "lines and searches together never overfill memory, or all wait" (steps: List<MixedStep>) {
-  with Memory = Ledger(limit) {
+  scale = 128 * mb / limit
+  with Memory = Ledger(limit * scale) {
     var places = List<(Place, Size)>()
     for step in steps {
       match step {
         :search(lane, bytes) => {
-          place = join_alone(need(lane, Size(bytes))) catch :too_large { continue }
+          place = join_alone(need(lane, Size(bytes) * scale)) catch :too_large { continue }
           places.push((place, Size(bytes)))
         }
-        :line(bytes) => places.push((Memory.join_line(Size(bytes), new_caller()), Size(bytes)))
+        :line(bytes) => {
+          place = line_of(0)
+          place.ask(:decoding, Size(bytes) * scale)
+          places.push((place, Size(bytes)))
+        }
         :leave(which) => if places.size > 0 { _ = places.remove(Size(which) % places.size) }
       }
 

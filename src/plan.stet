@@ -1,15 +1,20 @@
 // Decides who has the server's memory when there isn't enough for everyone.
 //
-// Nobody can tell whether a section is awkward until it has been searched for a while. So whoever
-// has had the fewest turns comes first, and a search that's in their way is asked to give way.
+// Nobody can tell whether a section is awkward until it has been read, and searched for a while. So
+// lines come first, and then whoever has had the fewest turns. A search that's in their way is
+// asked to give way, and so is a sender who has stalled.
 import tasks
 import ./lane { Lane }
 
 // Each connection is a unit of work, which the calls of its batch share.
 pub type Caller = tasks.UnitId
 
-// A search's lane is the one that it starts in.
-pub type Work = decoding | search(Lane, turns_taken: Size)
+// In bytes. A call always holds its `section`, and its `bookmark` once it has given way. Its lane
+// is the one that it starts in.
+pub data Need { lane: Lane, section: Size, search: Size, bookmark: Size = 0 }
+
+// A line that's `serving` holds the sections of its calls until they join.
+pub type Work = reading | stalled | decoding | serving | search(Need, turns_taken: Size)
 
 pub type Status = waiting | working | giving_way
 
@@ -19,93 +24,251 @@ pub data Entry {
   caller: Caller,
   work: Work,
   held: Size,
-  wanted: Size,
-  status: Status = :waiting,
+  wanted: Size = 0,
+  status: Status = :working,
+  is_leading: Bool = false,  // See `may_follow`.
 }
 
-pub type Standing = line | untried | short | longer | longest | awkward
+// A line of up to this size never waits.
+pub const short_line_size = 256 << 10
+
+pub type Standing = line | untried | short | longer | longest | awkward | stalled
 
 // A search takes a turn or two to build its graph again, so it has only a few steps to go down.
-pub table standing(lane: Lane, turns_taken: Size) -> Standing {
-  :heavy | _       => :awkward
-  _      | 0..=3   => :untried
-  _      | 0..=15  => :short
-  _      | 0..=63  => :longer
-  _      | 0..=127 => :longest
-  _      | _       => :awkward
+pub table standing_after(turns_taken: Size) -> Standing {
+  0..=3   => :untried
+  0..=15  => :short
+  0..=63  => :longer
+  0..=127 => :longest
+  _       => :awkward
 }
 
 pub fn Entry.standing(self) -> Standing {
-  if @work is :search(lane, turns_taken) { standing(lane, turns_taken) } else { :line }
+  match @work {
+    :reading | :decoding | :serving => :line
+    :stalled => :stalled
+    :search(_, turns_taken) => if @is_large() { :awkward } else { standing_after(turns_taken) }
+  }
 }
 
 // Awkward searches go in the order that they came. Of the others the newest goes first, or it would
-// have to wait for a whole crowd to be found awkward.
-fn Entry.rank(self) -> (Int, Int, Bool, Int) {
+// have to wait for a whole crowd to be found awkward or stalled. While no search has turned out to
+// be long, short ones are left to finish, which is quicker for them all.
+fn Entry.rank(self, is_any_long: Bool) -> (Int, Int, Bool, Int) {
   is_waiting = @status is :waiting
-  if @standing() is :awkward { return (Int(@standing()), 0, is_waiting, @ticket) }
-  weight = if @work is :search(lane, _) { Int(lane) } else { 0 }
-  (Int(@standing()), weight, is_waiting, -@ticket)
-}
-
-// The runtime begins to stop tasks at three quarters of the limit, and lines that are still
-// arriving aren't counted here.
-fn budget(limit: Size) -> Int { limit / 16 * 11 }
-
-// Puts the entries in order, starts those whose turn it is, and asks those in their way to give
-// way. `on_start` gets the ticket of each one that starts.
-pub fn update(edit entries: List<Entry>, limit: Size, on_start: fn(Int)) {
-  entries.sort_by(entry => entry.rank())
-  chosen = choose(entries, limit)
-  var free: Int = budget(limit)
-  for at, edit entry in entries {
-    free -= entry.held
-    if entry.status is :waiting { continue }
-    entry.status = if chosen[at] { :working } else { :giving_way }
-    free -= entry.wanted
+  standing: Standing = if @standing() is :short and not is_any_long {
+    :untried
+  } else {
+    @standing()
   }
 
+  if standing is :awkward { return (Int(standing), 0, is_waiting, @ticket) }
+  weight = match @work {
+    :search(need, _) => Int(need.lane)
+    :stalled => @held
+    :reading | :decoding | :serving => 0
+  }
+
+  (Int(standing), weight, is_waiting, -@ticket)
+}
+
+fn Entry.in_use(self) -> Int {
+  if @status is :waiting { @held } else { @held + @wanted }
+}
+
+fn Entry.is_large(self) -> Bool { @work is :search(need, _) and need.lane is :heavy }
+
+fn Entry.is_long(self) -> Bool { @standing() is :longer | :longest | :awkward }
+
+fn Entry.has_sections(self) -> Bool { @work is :serving | :search(_, _) }
+
+fn held_by(entries: [Entry], counts: fn(Entry) -> Bool) -> Int {
+  entries.sum(entry => if counts(entry) { entry.held } else { 0 })
+}
+
+// The runtime begins to stop tasks above this.
+fn budget(limit: Size) -> Int { limit / 4 * 3 }
+
+// Only work that runs by itself may use the last of the budget. Estimates can be low, and for a
+// while a connection keeps some of the memory that its line was read into.
+fn margin(entries: [Entry], limit: Size) -> Int {
+  limit / 16 + short_line_size * entries.count(entry => entry.work is not :search(_, _))
+}
+
+// Puts the entries in order, starts those whose turn it is, and asks those in their way to give
+// way. `on_change` gets the ticket of each one whose status changes.
+pub fn update(edit entries: List<Entry>, limit: Size, on_change: fn(Int)) {
+  // Whether a line may start depends on the others, so they start one at a time.
+  var has_line_started = true
+  while has_line_started {
+    is_any_long = entries.any(entry => entry.is_long() and not entry.is_large())
+    entries.sort_by(entry => entry.rank(is_any_long))
+    pass_the_lead(edit entries, limit)
+    chosen = choose(entries, limit)
+    for at, edit entry in entries {
+      status: Status = if chosen[at] { :working } else { :giving_way }
+      if entry.status is :waiting or entry.status == status { continue }
+      entry.status = status
+      on_change(entry.ticket)
+    }
+
+    has_line_started = start_chosen(edit entries, chosen, limit, on_change)
+  }
+}
+
+// Starts those that needn't wait for anyone to give way, and returns whether one was a line.
+fn start_chosen(edit entries: [Entry], chosen: [Bool], limit: Size, on_change: fn(Int)) -> Bool {
   is_clear = not entries.any(entry => entry.status is :giving_way)
+  var free = budget(limit) - margin(entries, limit) - entries.sum(entry => entry.in_use())
   for at, edit entry in entries {
     if entry.status is :waiting and chosen[at] and (is_clear or entry.wanted <= free) {
       entry.status = :working
+      on_change(entry.ticket)
+      if entry.standing() is :line { return true }
       free -= entry.wanted
-      on_start(entry.ticket)
     }
   }
+
+  false
 }
 
 // Says which entries should be working, once the rest have given way.
 fn choose(entries: [Entry], limit: Size) -> List<Bool> {
-  whole_room = budget(limit) - entries.sum(entry => entry.held)
-  var chosen = List<Bool>(), room = whole_room, awkward_share = 0, is_blocked = false
+  stalled = held_by(entries, entry => entry.work is :stalled)
+  whole_room = budget(limit) - held_by(entries, _ => true) + stalled
+  (unused, sections) = (margin(entries, limit), promised_to_sections(entries))
+  lines_wait = is_queue_moving(entries, whole_room, limit)
+
+  var chosen = List<Bool>(), room = whole_room, shares = Shares {}, is_blocked = false
   for entry in entries {
-    is_possible = entry.wanted <= whole_room or may_go_alone(entry, entries, limit)
-    fits = entry.wanted <= room or (room == whole_room and is_possible)
+    is_search = entry.work is :search(_, _)
+    size = if entry.work is :stalled { entry.held } else { entry.wanted }
+    is_possible = size <= whole_room or may_go_alone(entry, entries, limit)
 
-    // Awkward searches leave most of the memory free, so that they seldom have to give way.
-    share = if entry.standing() is :awkward { min(entry.wanted, limit / 4) } else { 0 }
+    // A sender who holds little isn't turned away just so that one more search can run at once.
+    spared = if is_search { min(stalled, limit / 16) } else { 0 }
+    fits = size == 0 or size + spared + unused <= room or (room == whole_room and is_possible)
+    may_line_go = fits and not lines_wait
     is_chosen = match (entry.work, entry.status) {
-      (:decoding, :waiting) => fits
-      (:decoding, _) => true
-      (:search(_, _), :waiting) => fits and not is_blocked and awkward_share + share <= limit / 4
-      (:search(_, _), _) => fits
-    }
-
-    if is_chosen {
-      room -= entry.wanted
-      awkward_share += share
-    } else if entry.work is :search(_, _) and is_possible {
-      is_blocked = true  // Otherwise smaller searches could keep it waiting for ever.
+      (:search(_, _), :waiting) => fits and shares.allow(entry, limit) and not is_blocked
+      (:search(_, _), _) => fits and shares.allow(entry, limit)
+      (:stalled, _) => fits
+      (:decoding, :waiting) => may_line_go and leaves_room_to_search(entry.held, sections, limit)
+      (:reading, :waiting) => may_line_go
+        and leaves_room_to_search(entry.held + size, sections, limit)
+        and (entry.is_leading or may_follow(entry, entries, limit))
+      (:reading | :decoding | :serving, _) => true
     }
 
     chosen.push(is_chosen)
+    if is_chosen { room -= size }
+    if is_search and is_chosen { shares.add(entry) }
+
+    // Otherwise smaller searches could keep it waiting for ever.
+    if is_search and is_possible and not is_chosen { is_blocked = true }
   }
 
   chosen
 }
 
-// What doesn't fit even beside its own sections is tried all the same, since it would never start.
+// The memory of the searches that have been chosen so far.
+data Shares { awkward: Int = 0, others: Int = 0 }
+
+fn Shares.add(edit self, search: Entry) {
+  if search.standing() is :awkward { @awkward += search.wanted } else { @others += search.wanted }
+}
+
+// These are low because, as measured, the helper threads stop running jobs side by side once about
+// half of the limit is in use. It also means that an awkward search seldom has to give way.
+fn Shares.allow(self, search: Entry, limit: Size) -> Bool {
+  if search.standing() is :awkward {
+    search.status is not :waiting or @awkward == 0 or @awkward + search.wanted <= limit / 4
+  } else {
+    @others == 0 or @others + search.wanted <= limit / 8 * 3
+  }
+}
+
+// What doesn't fit is tried all the same if waiting would gain it little. A line can't wait for
+// other lines, since they're waiting for it.
 fn may_go_alone(asking: Entry, entries: [Entry], limit: Size) -> Bool {
-  entries.sum(entry => if entry.caller == asking.caller { 0 } else { entry.held }) <= limit / 32
+  in_the_way = match asking.work {
+    :stalled => return false
+    :search(_, _) => held_by(entries, entry => {
+      entry.work is not :stalled and (entry.caller != asking.caller or entry.work is :serving)
+    })
+    :reading | :decoding | :serving => held_by(entries, entry => entry.has_sections())
+  }
+
+  in_the_way <= limit / 32
+}
+
+// A line's size isn't known until it ends, so lines that all grew at once could fill the memory
+// with none of them whole. Only the leading one can grow freely, and the others share a little
+// room.
+fn may_follow(asking: Entry, entries: [Entry], limit: Size) -> Bool {
+  followers = entries.sum(entry => {
+    growth = if entry.work is :reading and entry.status is :working { entry.wanted } else { 0 }
+    is_follower = entry.work is :reading | :decoding and not entry.is_leading
+    if is_follower and entry.held + growth > short_line_size { entry.held + growth } else { 0 }
+  })
+
+  size = asking.held + asking.wanted
+  size <= limit / 256 and followers + size <= limit / 32
+}
+
+// A line leads until it has been decoded, or its sender stalls.
+fn pass_the_lead(edit entries: List<Entry>, limit: Size) {
+  for edit entry in entries {
+    if entry.work is :stalled | :serving { entry.is_leading = false }
+  }
+
+  if entries.any(entry => entry.is_leading) { return }
+  next = entries.find_where(entry => {
+    entry.work is :reading and entry.status is :waiting and not may_follow(entry, entries, limit)
+  })
+
+  if next is some(at) { entries[at].is_leading = true }
+}
+
+// The memory that sections hold, or soon will. Those that may be easy take turns, so they'll all
+// need their bookmarks.
+fn promised_to_sections(entries: [Entry]) -> Int {
+  entries.sum(entry => match entry.work {
+    :search(need, _) if not entry.is_large() => need.section + need.bookmark
+    :search(_, _) | :serving => entry.held
+    :decoding if entry.status is :working => entry.wanted
+    :decoding | :reading | :stalled => 0
+  })
+}
+
+// Sections can't give way, and nor can a line that has been read. So a line waits if it would leave
+// no room to search them. The longest line fits beside a full queue.
+fn leaves_room_to_search(line_size: Size, sections: Int, limit: Size) -> Bool {
+  sections <= limit / 32 or sections + line_size / 2 <= limit / 16 * 5
+}
+
+// While large sections are quickly being answered, long lines wait for them. Otherwise a day's
+// worth that came at once would overfill the queue, and be turned away.
+fn is_queue_moving(entries: [Entry], whole_room: Int, limit: Size) -> Bool {
+  held_by(entries, Entry.is_large) > limit / 8 and entries.all(entry => match entry.work {
+    :search(_, turns_taken) if entry.is_large() =>
+      standing_after(turns_taken) is :untried | :short | :longer and entry.wanted <= whole_room
+    else => not entry.is_long()
+  })
+}
+
+// The sections of long searches may fill a quarter of the memory, which leaves room for the largest
+// search or for a long line of easy calls. One connection may have more, or a large batch would be
+// turned away even by an idle server. A call that may be easy is let in while it can be held.
+//
+// Only those who came earlier count, so making room for a later call never turns a search away.
+pub fn is_turned_away(asking: Entry, entries: [Entry], limit: Size) -> Bool {
+  if asking.status is not :waiting { return false }
+  ahead = entries.filter(entry => entry.ticket <= asking.ticket and entry.work is :search(_, _))
+  others = ahead.filter(entry => entry.caller != asking.caller)
+  if asking.standing() is not :awkward {
+    return held_by(others, entry => entry.status is :waiting) > limit / 2
+  }
+
+  held_by(ahead, Entry.is_long) > limit / 4 and held_by(others, Entry.is_long) > limit / 32
 }

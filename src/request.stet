@@ -3,7 +3,7 @@ import json
 import ./condition { Condition }
 import ./explanation { Reason, ban_on }
 import ./lane
-import ./memory { Need }
+import ./plan { Need }
 import ./protocol { Call, DeadlineMs, Incoming, SectionName }
 import ./section { Mistake, Names, Player, Section }
 
@@ -158,22 +158,33 @@ fn question_about(names: Names, ranked: Section) -> Question fails Mistake {
   :what_if(names)
 }
 
-// It's none if the call is answered at once, and so holds no memory while others run.
-pub fn Request.memory_needed(self) -> Need? {
+// A call that's answered at once needs no memory to search in, and so never waits for any.
+pub fn Request.memory_needed(self) -> Need {
+  players = @section.players
+  first_lane = lane.for_search(players.size, turns_taken: 0)
   search_count = match @question {
-    :forbidden(_, _) => return none
+    :forbidden(_, _) => 0
+    _ if first_lane is :in_place and @conditions.is_empty() => 0  // It needs no inquiry.
     :best_round => 1
     :what_if(_) => 2
   }
 
-  players = @section.players
-  first_lane = lane.for_search(players.size, turns_taken: 0)
-  if first_lane is :in_place and @conditions.is_empty() { return none }  // It needs no inquiry.
   Need {
-    lane: first_lane,
-    section: players.sum(player => 256 + player.games.sum(game => 48 + game.opponent.size))
-      + @conditions.sum(each => 128 + each.ids().sum(id => 48 + id.size)),
+    lane: if search_count == 0 { :in_place } else { first_lane },
+    section: @section.bytes() + @conditions.sum(each => 128 + each.ids().sum(id => 40 + id.size)),
     // A cost for every two players in each search, and as much again to work in.
     search: search_count * 16 * players.size.pow(2),
+    bookmark: players.sum(player => 128 + player.id.size),  // with the best round so far
   }
+}
+
+pub fn Order.section_bytes(self) -> Size {
+  match self {
+    :alone(call) => call.section_bytes()
+    :batch(calls) => calls.sum(call => call.section_bytes())
+  }
+}
+
+fn Checked.section_bytes(self) -> Size {
+  if self is :sound(asked) { asked.memory_needed().section } else { 0 }
 }

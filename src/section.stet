@@ -126,6 +126,12 @@ pub fn Section.rank_of(self, id: PlayerId) -> Size? fails Mistake {
   rank
 }
 
+// Roughly the memory that it takes, as measured.
+pub fn Section.bytes(self) -> Size {
+  @players.sum(player => 96 + player.id.size + player.games.sum(game => 48 + game.opponent.size))
+    + @inactive.sum(id => 40 + id.size)
+}
+
 // Everyone who is listed, active or not.
 pub fn Section.ids(self) -> Set<PlayerId> {
   claim every id: PlayerId { result.has(id) == knows(self, id) }

@@ -64,8 +64,7 @@ fn answer_line<E>(
 
 // The memory is given back before the reply is sent, since the arbiter may be slow to read it.
 fn answer_with_memory<E>(asked: Request, edit clock: Timer, report: fn(Progress) fails E) -> Reply {
-  need = asked.memory_needed() else return desk.answer(asked, edit clock, report)
-  clock.place = Memory.join(need, tasks.current_unit())
+  clock.place = Memory.join(asked.memory_needed(), tasks.current_unit())
 
   // If the deadline passes during this wait, the desk says so without starting a search.
   players = asked.section.players.size

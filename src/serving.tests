@@ -54,7 +54,8 @@ test "an easy call is answered at once beside any awkward ones, and all get thei
 
 // It holds all the memory that a search could have, from when that's free until `time` is up.
 fn crowd_out(time: Duration) {
-  place = Memory.join_line(3 << 20, helpers.new_caller())
+  place = Memory.join_line(helpers.new_caller())
+  place.ask(:decoding, 3 << 20)
   _ = tasks.sleep(time)
   expect place.wait_for_room(0s)
 }

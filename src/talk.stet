@@ -3,15 +3,11 @@ import net
 import tasks
 import server/listener
 import ./batch
-import ./lane
-import ./memory
 import ./protocol
+import ./reading { max_line_size }
 import ./request { BadCall, Order }
 import ./serving
 import ./timer { Interruption }
-
-const short_line_size = 256 << 10
-const max_line_size = 16 << 20
 
 pub const options: listener.Options = listener.Options {
   // A shutdown_timeout would stop a slice as it cancels it, at times before the goodbye is sent.
@@ -19,7 +15,7 @@ pub const options: listener.Options = listener.Options {
   // A batch's calls share this memory, and with enough cores they all build their graphs at once.
   limits: tasks.Limits { cpu: :per_slice(10s), memory: protocol.max_batch_size * (512 << 20) },
   files_per_connection: 0,
-  request_read_timeout: 5m,  // A long call holds memory that others may need while it arrives.
+  request_read_timeout: reading.longest_arrival,
   // Otherwise an easy section on a new connection waits for seconds behind a flood of awkward ones.
   queues_new_callers: false,
 }
@@ -27,48 +23,16 @@ pub const options: listener.Options = listener.Options {
 pub fn handle_connection(edit connection: listener.Connection) {
   loop {
     connection.mark_idle()  // A shutdown doesn't wait for a connection that is between calls.
-    (order, arrived) = read_order(edit connection, short_line_size) catch BadCall(bad) {
+    arrival = reading.next_order(edit connection) catch BadCall(bad) {
       // A bad line closes the connection, since the client may be speaking some other protocol.
       return connection.send(protocol.error(:bad_call, bad.why).line())
     }
 
-    serve(edit connection, order, arrived) catch Interruption(why) {
+    serve(edit connection, take arrival.order, arrival.at) catch Interruption(why) {
       connection.mark_idle()  // Only whole lines have been sent, so a goodbye can follow.
       fail if why is :overloaded { listener.EndReason.full } else { listener.EndReason.draining }
     }
   }
-}
-
-// A line's size isn't known until it ends, so each time that it outgrows `size`, this waits for
-// room for a longer one. It also returns when the call would have arrived but for those waits.
-fn read_order(
-  edit connection: listener.Connection,
-  size: Size,
-  waited: Duration = 0s,
-) -> (Order, MonotonicTime) fails BadCall | listener.EndReason {
-  line = connection.read_line(size) catch :too_long {
-    if size == max_line_size { fail listener.EndReason.too_long }
-    longer = min(8 * size, max_line_size)
-    paused = Clock.monotonic()
-
-    // allow(may-not-terminate): the size grows until it's max_line_size.
-    return memory.with_room_to_read(longer, () => {
-      read_order(edit connection, longer, waited + (Clock.monotonic() - paused))
-    }) else fail why_turned_away()
-  }
-
-  arrived = Clock.monotonic() - waited
-  if line.size <= short_line_size { return (decode(line), arrived) }
-  order = memory.with_room_to_decode(line.size, () => decode(line)) else fail why_turned_away()
-  (order, arrived)
-}
-
-fn decode(line: [u8]) -> Order fails BadCall | listener.EndReason {
-  lane.for_line(line.size).compute(() => request.decode(line)) else fail why_turned_away()
-}
-
-fn why_turned_away() -> listener.EndReason {
-  if tasks.is_canceled() { :draining } else { :full }
 }
 
 fn serve(edit connection: listener.Connection, take order: Order, arrived: MonotonicTime) {

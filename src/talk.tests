@@ -3,7 +3,8 @@ import random
 import sim
 import server/scenarios { write_bytes }
 import ./helpers { new_caller }
-import ./memory { Ledger, Memory, Need }
+import ./memory { Ledger, Memory }
+import ./plan { Need }
 
 const limit = 32 << 20
 
@@ -30,7 +31,8 @@ with Memory = Ledger(limit)
 fn search_for_ever(need: Need, caller: tasks.UnitId) {
   place = Memory.join(need, caller) catch _ { panic("an awkward call was turned away") }
   while tasks.sleep(50ms) is :woke {
-    if place.is_in_the_way(1000) {
+    place.count_turns(1000)
+    if place.is_in_the_way() {
       place.give_way() catch _ { panic("an awkward call was turned away") }
     }
   }
@@ -73,4 +75,68 @@ test "an easy line of any length is answered at once, beside any stalled senders
       expect Clock.monotonic() - started <= 2s
     },
   )
+}
+
+fn ask(connection: Str, bytes: [u8], timeout: Duration = 5s) -> Text {
+  write_bytes(connection, bytes, timeout).bytes().utf8_lossy().trim()
+}
+
+fn is_error(reply: Str, code: Str) -> Bool {
+  reply.starts_with(`{"status":"error","code":"` + code + `"`)
+}
+
+test "a line is read whole wherever it ends, and the next one after it" with scenarios {
+  (size, ending) = (each(32 << 10, 64 << 10, 256 << 10) + each(0..4), each("\n", "\r\n"))
+  with_server(listener.no_background, () => {
+    lines = concat([line_of(size)[..size - 1], ending, line_of(100)])
+    expect ask("a", lines) == "{paired}\n{paired}"
+  })
+}
+
+test "a stalled sender may go on, unless another call has needed the room" with scenarios {
+  (line, stall_at) = (line_of(7 << 19), 3 << 20)
+  other_count = each(1, 5)
+  with_server(listener.no_background, () => {
+    expect ask("first", line[..stall_at], 50s) == ""
+    for other in 1..other_count { _ = ask("stalled-{other}", line[..stall_at], 1s) }
+    expect ask("easy", line) == paired
+    if other_count == 1 {
+      expect ask("first", line[stall_at..]) == paired
+    } else {
+      expect is_error(ask("first", []), "busy")
+    }
+  })
+}
+
+test "a long line is dropped after a minute's silence, or five minutes in all" with scenarios {
+  (pause, pauses) = each((61s, 1), (50s, 7))
+  with_server(listener.no_background, () => {
+    _ = ask("a", line_of(1 << 20)[..300_000], 10ms)
+    for left in reverse 0..pauses {
+      expect write_bytes("a", " ", pause).is_closed() == (left == 0)
+    }
+  })
+}
+
+test "a shutdown says goodbye to a sender who has stalled" with scenarios {
+  with_server(listener.no_background, () => {
+    _ = ask("a", line_of(1 << 20)[..300_000], 1s)
+    scenarios.send_sigterm()
+    expect is_error(ask("a", []), "shutting_down")
+  })
+}
+
+fn hold_sections() {
+  place = Memory.join_line(new_caller())
+  place.settle(:serving, limit / 2)
+  _ = tasks.sleep(forever)
+}
+
+test "a long line waits a minute for memory, and a short one doesn't wait" with scenarios {
+  with_server(hold_sections, () => {
+    expect ask("short", line_of(256 << 10)) == paired
+    started = Clock.monotonic()
+    expect is_error(ask("long", line_of(260 << 10), 2m), "busy")
+    expect 60s <= Clock.monotonic() - started < 61s
+  })
 }

@@ -61,9 +61,11 @@ pub fn Timer.wait_for_memory<E>(
   true
 }
 
-// Whether another call needs this one's memory more.
+// Whether another call needs this one's memory more, after the turns that it has had.
 pub fn Timer.is_in_the_way(self) -> Bool {
-  @place is some(place) and place.is_in_the_way(@turns_taken)
+  some(place) = @place else return false
+  place.count_turns(@turns_taken)
+  place.is_in_the_way()
 }
 
 // Lends the memory to other calls, and waits as `wait_for_memory` does to have it back.

@@ -284,7 +284,7 @@ fn try_a_deadline_while_waiting_for_memory(port: net.Port) {
   stop(server)
 }
 
-// Each of these lines is short enough to be read at once, but only about 48 sections can wait.
+// Each of these lines is short enough to be read at once, but only about 155 sections can wait.
 fn try_a_flood(port: net.Port) {
   server = start_server(port, memory: "128M")
   awkward = ladder(largest_odd_section, 5)
@@ -297,7 +297,7 @@ fn try_a_flood(port: net.Port) {
 
   players = ladder(largest_odd_section, 0)
   var flood = List<Arbiter>()
-  for _ in 0..60 {
+  for _ in 0..170 {
     flood.push(call(port, `"call":"pair","deadline_ms":600000`, players))
   }
 

@@ -1,0 +1,120 @@
+// Reads a line and decodes it. A long one takes its memory a step at a time, as it arrives.
+import tasks
+import server/listener { Connection, EndReason }
+import ./lane
+import ./memory { Memory, Place }
+import ./plan { Work, short_line_size }
+import ./request { BadCall, Order }
+
+pub const max_line_size = 16 << 20
+
+// A line isn't counted in the ledger until it's this long.
+const uncounted_size = 32 << 10
+
+const least_progress = 8 << 10
+const stall_time = 500ms
+
+const longest_wait = 1m  // for memory, at any one step
+pub const longest_arrival = 5m
+
+// `at` is when the line would have arrived but for its waits for memory. Keep the `place` until the
+// order has been served.
+pub unique data Arrival { order: Order, at: MonotonicTime, place: Place }
+
+pub fn next_order(edit connection: Connection) -> Arrival fails BadCall | EndReason {
+  small: List<u8>? = connection.read_line(uncounted_size) catch :too_long { none }
+  place = Memory.join_line(tasks.current_unit())
+  var (line, waited) = if take small is some(whole) {
+    (whole, 0s)
+  } else {
+    gather(edit connection, place)
+  }
+
+  at = Clock.monotonic() - waited
+  if line.size > short_line_size {
+    wait_for_room(place, :decoding, bytes_to_decode(line))
+    if line.size > 1 << 20 { line.shrink_to_fit() }  // A smaller block wouldn't be freed at once.
+  }
+
+  order = decode(line)
+  place.settle(:serving, order.section_bytes())
+  Arrival { order, at, place }
+}
+
+// Does what read_line does, but in a buffer whose size the ledger knows. It also returns how long
+// it had to wait for memory.
+fn gather(edit connection: Connection, place: Place) -> (List<u8>, Duration) fails EndReason {
+  var line = List<u8>(), room = uncounted_size, waited = 0s, pace = Pace.from(0)
+  began = Clock.monotonic()
+  loop {
+    (size, is_last) = if connection.buffered().find('\n') is some(end) {
+      (end, true)
+    } else {
+      (connection.buffered_size(), false)
+    }
+
+    if line.size + size > max_line_size + 1 { fail EndReason.too_long }  // The one is for a CR.
+    while line.size + size > room {
+      asked_at = Clock.monotonic()
+      more = min(room, max_line_size + 1 - room)
+      if room >= short_line_size { wait_for_room(place, :reading, more) }
+      waited += Clock.monotonic() - asked_at
+      room += more
+      line.reserve(room - line.size)
+      place.settle(:reading, room)
+      pace = Pace.from(line.size)
+    }
+
+    line.extend(connection.buffered()[..size])
+    connection.skip(size + Int(is_last))
+    if is_last { break }
+    if line.size >= pace.size + least_progress { pace = Pace.from(line.size) }
+    if Clock.monotonic() - began - waited > longest_arrival { fail EndReason.idle }
+    wait_for_more(edit connection, place, room, pace)
+  }
+
+  if line.ends_with("\r") { _ = line.pop() }
+  if line.size > max_line_size { fail EndReason.too_long }
+  (line, waited)
+}
+
+fn wait_for_more(edit connection: Connection, place: Place, room: Size, pace: Pace)
+    fails EndReason {
+  left = pace.stalls_at - Clock.monotonic()
+  if left > 0s {
+    place.settle(:reading, room)
+    if connection.wait_for_input_or(place.news(), left, () => false) is :input { return }
+  }
+
+  place.settle(:stalled, room)
+  match connection.wait_for_input_or(
+    place.news(),
+    connection.idle_timeout,
+    () => place.is_in_the_way(),
+  ) {
+    :input => if place.is_in_the_way() { fail EndReason.full }
+    :condition_met => fail EndReason.full
+    :timed_out => fail EndReason.idle
+  }
+}
+
+// A sender has stalled if the line hasn't grown by `least_progress` from this size by this time.
+data Pace { size: Size, stalls_at: MonotonicTime }
+
+fn Pace.from(size: Size) -> Pace { Pace { size, stalls_at: Clock.monotonic() + stall_time } }
+
+// As measured, each item in a list or an object takes up to 36 bytes beyond its text.
+fn bytes_to_decode(line: [u8]) -> Size { line.size + 36 * line.count(byte => byte == ',') }
+
+fn decode(line: [u8]) -> Order fails BadCall | EndReason {
+  lane.for_line(line.size).compute(() => request.decode(line)) else fail why_turned_away()
+}
+
+fn wait_for_room(place: Place, work: Work, bytes: Size) fails EndReason {
+  place.ask(work, bytes)
+  if not place.wait_for_room(longest_wait) { fail why_turned_away() }
+}
+
+fn why_turned_away() -> EndReason {
+  if tasks.is_canceled() { :draining } else { :full }
+}
