@@ -23,6 +23,11 @@ fn awkward_section(size: Size, deadline: Duration = 10m) -> Text {
   )
 }
 
+fn wordy_section(size: Size = 128, condition_count: Size = 200) -> Text {
+  limit = `{"kind":"color_limit","players":` + first_ids(size) + `}`
+  level_section(size, call_under(List.filled(condition_count, limit), easy_pair))
+}
+
 // In round r, each even player met the one 2r + 1 places on, and had White if r is even.
 fn played_section(size: Size) -> Text {
   section_text(easy_pair, List.filled_by(size, at => {
@@ -210,6 +215,27 @@ fn try_a_long_line_beside_an_awkward_batch(port: net.Port) {
   })
 }
 
+fn expect_advice(refusal: json.Doc) {
+  message = refusal.at("message").text()
+  if refusal.at("code").text() != "too_long" { panic("the wrong error") }
+  if not (message.contains("less at once") and message.contains("memory limit")) {
+    panic("a refusal doesn't say what to do")
+  }
+}
+
+fn try_a_batch_that_cannot_be_held(port: net.Port) {
+  wordy = wordy_section()
+  with_server(port, "128M", () => {
+    alone = reply_alone(port, wordy, "paired")
+    var batch = call_batch(port, List.filled(100, wordy))
+    expect_advice(batch.next_reply())
+    if batch.socket.next_line(edit batch.lines) { panic("a line came after the refusal") }
+
+    batch = call_batch(port, List.filled(70, wordy))
+    batch.expect_each(70, alone)
+  })
+}
+
 fn try_short_memory(port: net.Port) {
   try_behind_many_awkward_sections(port, memory: "2G")
   try_behind_many_awkward_sections(port, memory: "128M")
@@ -221,5 +247,6 @@ fn try_short_memory(port: net.Port) {
     () => try_a_pause_on_an_idle_server(port + 4),
     () => try_a_long_batch_beside_an_awkward_section(port + 5),
     () => try_a_long_line_beside_an_awkward_batch(port + 6),
+    () => try_a_batch_that_cannot_be_held(port + 7),
   )
 }
