@@ -4,6 +4,7 @@
 import exec
 import json
 import net
+import random
 import settings
 import streams
 import tasks
@@ -457,5 +458,8 @@ fn main() {
     () => try_long_calls_at_once(port + 2, memory: "128M"),
     () => try_long_calls_at_once(port + 3, memory: "256M"),
     () => try_the_largest_batch(port + 4),
+    () => try_any_batch_on_an_idle_server(port + 5, memory: "32M", seed: 32),
+    () => try_any_batch_on_an_idle_server(port + 6, memory: "64M", seed: 64),
+    () => try_any_batch_on_an_idle_server(port + 7, memory: "128M", seed: 128),
   )
 }

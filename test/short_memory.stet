@@ -236,6 +236,31 @@ fn try_a_batch_that_cannot_be_held(port: net.Port) {
   })
 }
 
+// Its memory is mostly in its conditions, its games, or its players and searches.
+fn random_batch(edit rng: random.Rng) -> List<Text> {
+  section = match rng.below(3) {
+    0 => wordy_section(2 + rng.below(1000), 1 + rng.below(200))
+    1 => played_section(20 + 2 * rng.below(500))
+    else => level_section(rng.below(1500))
+  }
+
+  most = min(100, ((16 << 20) - 100) / (section.size + 1))
+  List.filled(most - rng.below(most) / 2, section)
+}
+
+// Whatever the line, it's answered to the end or is told how to do better.
+fn try_any_batch_on_an_idle_server(port: net.Port, memory: Setting, seed: Int) {
+  var rng = random.new(seed)
+  with_server(port, memory, () => {
+    for _ in 0..8 {
+      var batch = call_batch(port, random_batch(edit rng))
+      while batch.next_reply().at("index").opt_int() is not none {}
+      last = json.parse(batch.lines.line())
+      if last.at("status").text() != "done" { expect_advice(last) }
+    }
+  })
+}
+
 fn try_short_memory(port: net.Port) {
   try_behind_many_awkward_sections(port, memory: "2G")
   try_behind_many_awkward_sections(port, memory: "128M")
