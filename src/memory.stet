@@ -19,6 +19,8 @@ pub shared port Memory = Ledger {
   settle,
   leave,
   status,
+  is_idle,
+  would_endanger_calls,
 }
 
 // A place in the ledger, for a search or a line. Dropping it gives up its memory.
@@ -93,6 +95,12 @@ fn Ledger.leave(edit self, ticket: Int) {
 }
 
 fn Ledger.status(self, ticket: Int) -> Status { @entry(ticket).status }
+
+fn Ledger.is_idle(self) -> Bool { @entries.is_empty() }
+
+fn Ledger.would_endanger_calls(self, bytes: Size) -> Bool {
+  plan.would_endanger_calls(bytes, @entries, @limit)
+}
 
 fn Ledger.entry(self, ticket: Int) -> edit Entry {
   @entries.first_where(entry => entry.ticket == ticket) else panic("every place has an entry")

@@ -294,3 +294,25 @@ test "lines and searches together never overfill memory, or all wait" (steps: Li
     }
   }
 }
+
+test "a line that's almost sure to run out of memory is only tried while there are no calls" {
+  with Memory = Ledger(128 * mb) {
+    expect not Memory.would_endanger_calls(110 * mb)
+    search = join_alone(need(:heavy, mb))
+    expect Memory.would_endanger_calls(110 * mb) and not Memory.would_endanger_calls(100 * mb)
+    expect not Memory.is_idle()
+    _ = take search
+    expect Memory.is_idle()
+  }
+}
+
+test "a line that has to wait for awkward sections lets another be read" {
+  with Memory = Ledger(128 * mb) {
+    awkward = join_alone(need(:heavy, 30 * mb, section: 10 * mb))
+    (dense, plain) = (line_of(8 * mb), line_of(mb))
+    expect dense.gets(:reading, 8 * mb) and not plain.gets(:reading, mb)
+    dense.settle(:reading, 16 * mb)
+    expect not dense.gets(:decoding, 80 * mb) and plain.wait_for_room(0s)
+    expect not awkward.is_in_the_way()
+  }
+}

@@ -202,6 +202,12 @@ fn may_go_alone(asking: Entry, entries: [Entry], limit: Size) -> Bool {
   in_the_way <= limit / 32
 }
 
+// Running out of memory can stop any task, so a line that's almost sure to isn't tried beside
+// other calls.
+pub fn would_endanger_calls(bytes: Size, entries: [Entry], limit: Size) -> Bool {
+  bytes > limit / 16 * 13 and entries.any(entry => entry.has_sections())
+}
+
 // A line's size isn't known until it ends, so lines that all grew at once could fill the memory
 // with none of them whole. Only the leading one can grow freely, and the others share a little
 // room.
@@ -216,10 +222,12 @@ fn may_follow(asking: Entry, entries: [Entry], limit: Size) -> Bool {
   size <= limit / 256 and followers + size <= limit / 32
 }
 
-// A line leads until it has been decoded, or its sender stalls.
+// A line leads until it has been decoded, its sender stalls, or it has to wait for long searches.
 fn pass_the_lead(edit entries: List<Entry>, limit: Size) {
+  lasting = held_by(entries, Entry.is_long)
   for edit entry in entries {
-    if entry.work is :stalled | :serving { entry.is_leading = false }
+    is_stuck = lasting > limit / 32 and entry.held + entry.wanted + lasting > budget(limit)
+    if entry.work is :stalled | :serving or is_stuck { entry.is_leading = false }
   }
 
   if entries.any(entry => entry.is_leading) { return }

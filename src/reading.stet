@@ -17,26 +17,23 @@ const stall_time = 500ms
 const longest_wait = 1m  // for memory, at any one step
 pub const longest_arrival = 5m
 
+pub data OutOfMemory {}
+
 // `at` is when the line would have arrived but for its waits for memory. Keep the `place` until the
 // order has been served.
 pub unique data Arrival { order: Order, at: MonotonicTime, place: Place }
 
-pub fn next_order(edit connection: Connection) -> Arrival fails BadCall | EndReason {
+pub fn next_order(edit connection: Connection) -> Arrival fails BadCall | OutOfMemory | EndReason {
   small: List<u8>? = connection.read_line(uncounted_size) catch :too_long { none }
   place = Memory.join_line(tasks.current_unit())
-  var (line, waited) = if take small is some(whole) {
+  (line, waited) = if take small is some(whole) {
     (whole, 0s)
   } else {
     gather(edit connection, place)
   }
 
   at = Clock.monotonic() - waited
-  if line.size > short_line_size {
-    wait_for_room(place, :decoding, bytes_to_decode(line))
-    if line.size > 1 << 20 { line.shrink_to_fit() }  // A smaller block wouldn't be freed at once.
-  }
-
-  order = decode(line)
+  order = if line.size > short_line_size { decode_long(line, place) } else { decode(line) }
   place.settle(:serving, order.section_bytes())
   Arrival { order, at, place }
 }
@@ -56,7 +53,7 @@ fn gather(edit connection: Connection, place: Place) -> (List<u8>, Duration) fai
     if line.size + size > max_line_size + 1 { fail EndReason.too_long }  // The one is for a CR.
     while line.size + size > room {
       asked_at = Clock.monotonic()
-      more = min(room, max_line_size + 1 - room)
+      more = if 2 * room < max_line_size { room } else { max_line_size + 1 - room }
       if room >= short_line_size { wait_for_room(place, :reading, more) }
       waited += Clock.monotonic() - asked_at
       room += more
@@ -105,6 +102,21 @@ fn Pace.from(size: Size) -> Pace { Pace { size, stalls_at: Clock.monotonic() + s
 
 // As measured, each item in a list or an object takes up to 36 bytes beyond its text.
 fn bytes_to_decode(line: [u8]) -> Size { line.size + 36 * line.count(byte => byte == ',') }
+
+// A line that doesn't seem to fit is still tried, since its estimate may be high. If memory then
+// runs out, only this work is stopped, and the connection can be closed in good order.
+fn decode_long(take line: List<u8>, place: Place) -> Order fails BadCall | OutOfMemory | EndReason {
+  bytes = bytes_to_decode(line)
+  if Memory.would_endanger_calls(line.size + bytes) { fail OutOfMemory {} }
+  wait_for_room(place, :decoding, bytes)
+
+  // This frees the spare room. And near the limit, the runtime stops a task that owns this much.
+  frozen = Frozen.of(take line)
+  tasks.isolated(() => decode(frozen.value)) catch tasks.StopReport(report) {
+    if report.reason is :memory { fail OutOfMemory {} }
+    fail EndReason.stopped(report.reason)
+  }
+}
 
 fn decode(line: [u8]) -> Order fails BadCall | EndReason {
   lane.for_line(line.size).compute(() => request.decode(line)) else fail why_turned_away()

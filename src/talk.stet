@@ -3,8 +3,9 @@ import net
 import tasks
 import server/listener
 import ./batch
-import ./protocol
-import ./reading { max_line_size }
+import ./memory { Memory }
+import ./protocol { Reply }
+import ./reading { OutOfMemory, max_line_size }
 import ./request { BadCall, Order }
 import ./serving
 import ./timer { Interruption }
@@ -23,9 +24,15 @@ pub const options: listener.Options = listener.Options {
 pub fn handle_connection(edit connection: listener.Connection) {
   loop {
     connection.mark_idle()  // A shutdown doesn't wait for a connection that is between calls.
-    arrival = reading.next_order(edit connection) catch BadCall(bad) {
+    arrival = reading.next_order(edit connection) catch why {
       // A bad line closes the connection, since the client may be speaking some other protocol.
-      return connection.send(protocol.error(:bad_call, bad.why).line())
+      reply = match why {
+        BadCall(bad) => protocol.error(:bad_call, bad.why)
+        OutOfMemory(_) => reply_to_no_memory()
+        listener.EndReason(reason) => fail reason
+      }
+
+      return connection.send(reply.line())
     }
 
     serve(edit connection, take arrival.order, arrival.at) catch Interruption(why) {
@@ -56,12 +63,26 @@ fn send_now(edit connection: listener.Connection, line: Str) {
 // The listener calls this whenever a connection ends, unless handle_connection returned normally.
 pub fn send_goodbye(socket: net.Conn, reason: listener.EndReason) {
   reply = match reason {
+    :full => busy()
     // If memory ran out partway through a reply, that line is spoiled whether or not this is sent.
-    :full | :stopped(:memory) => protocol.error(:busy, "the server is full, so try again later")
+    :stopped(:memory) => reply_to_no_memory()
     :too_long => protocol.error(:too_long, "a call can be at most {max_line_size >> 20} MiB")
     :draining => protocol.error(:shutting_down, "the server is shutting down")
     :idle | :stopped(_) | :closed | :aborted => return
   }
 
   _ = Net.write(socket, reply.line())
+}
+
+// The caller has left the ledger by now. If nobody else is in it, trying again wouldn't help.
+fn reply_to_no_memory() -> Reply {
+  if not Memory.is_idle() { return busy() }
+  protocol.error(
+    :too_long,
+    "the server can't hold this line, so send less at once or raise its memory limit",
+  )
+}
+
+fn busy() -> Reply {
+  protocol.error(:busy, "the server is full, so try again later")
 }

@@ -236,6 +236,24 @@ fn try_a_batch_that_cannot_be_held(port: net.Port) {
   })
 }
 
+// Trying to decode it mustn't get anyone else stopped.
+fn try_that_batch_beside_other_calls(port: net.Port) {
+  calls = List.filled(100, wordy_section())
+  with_server(port, "128M", () => {
+    var others = List<Arbiter>()
+    for _ in 0..12 {
+      others.push(send_line(port, awkward_section(1999, deadline: 5s)))
+    }
+
+    for _ in 0..6 {
+      var batch = call_batch(port, calls)
+      _ = batch.expect_answer("error")
+    }
+
+    for edit other in others { _ = other.expect_answer("out_of_time") }
+  })
+}
+
 // Its memory is mostly in its conditions, its games, or its players and searches.
 fn random_batch(edit rng: random.Rng) -> List<Text> {
   section = match rng.below(3) {
@@ -273,5 +291,6 @@ fn try_short_memory(port: net.Port) {
     () => try_a_long_batch_beside_an_awkward_section(port + 5),
     () => try_a_long_line_beside_an_awkward_batch(port + 6),
     () => try_a_batch_that_cannot_be_held(port + 7),
+    () => try_that_batch_beside_other_calls(port + 8),
   )
 }
