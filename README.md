@@ -68,9 +68,11 @@ A conflict's `conditions` are positions in the call's list, from 0, ascending. N
 
 Each call gets its usual replies, progress included, with its position in the list, from 0, as their `index`. **They can come in any order,** since the calls run side by side. `done` comes after every call's final reply, and the connection is then ready for the next line.
 
-Every deadline counts from when the line was read, and the calls share the cores as they would on separate connections. So give large sections more time than they need alone: on four cores, 100 sections of 2,000 players take about a minute, and most finish late in it.
+Every deadline counts from when the line was read, and the calls share the cores as they would on separate connections. So a call's answer is the one that it would get alone unless its time runs out. Give large sections more time than they need alone: on four cores, 100 sections of 2,000 players take about a minute, and most finish late in it.
 
 A `bad_section` or `too_large` is only that call's reply. If any call would be `bad_call` alone, or the list is empty, too long or has a batch in it, the line gets one `bad_call` and nothing in it is answered. The 16 MiB limit is for the whole line. An error that closes the connection has no `index`, and no `done` follows it. Hanging up ends the whole batch.
+
+**Read the replies as they come.** If they go unread for a minute, the connection may be reset, and they're all lost.
 
 ## Replies
 | `status` | |
@@ -82,7 +84,7 @@ A `bad_section` or `too_large` is only that call's reply. If any call would be `
 | `out_of_time` | The deadline came during `stage`. `best_so_far`, if it's there, is a legal round that keeps the conditions but may not be the best. For `what_if` it has the pair |
 | `explained` | The answer to `what_if`, with a `reason` and a `message` |
 | `done` | Each of a batch's `calls` has had its final reply |
-| `error` | A `code` and a `message`. After `bad_section` and `too_large` (for the server's memory limit) the connection stays open. It closes after `bad_call`, `too_long` (over 16 MiB), `busy` and `shutting_down` |
+| `error` | A `code` and a `message`. After `bad_section` and `too_large` (for the server's memory limit) the connection stays open. It closes after `bad_call`, `too_long` (over 16 MiB, or more than the server can hold even when it's idle), `busy` and `shutting_down` |
 
 The stages are `any_pairing` and `best_pairing`, and then for `what_if`, `any_forced_pairing` and `best_forced_pairing`. If only the conditions stand in the way of a round, the last stage is `conflict`, which works out the ones to blame. There `placed` rises and falls as each set of them is tried.
 
@@ -108,9 +110,21 @@ Working out a conflict takes about 25 quick searches if one of 200 conditions is
 ## Busy days
 A section of up to 128 players is paired as soon as it's read. Larger ones, and the search for any section's conflict, take turns on helper threads, in three lanes: up to 512 players, up to 1,024, and the rest. A search that goes on for long moves to a heavier lane, and each only queues behind its own lane. On four cores, beside 48 sections of 1,999 players, one of 129 takes about 5 ms and one of 1,000 about 150 ms.
 
-`STET_MEMORY=2G` sets a memory limit. A search with conditions, or of more than 128 players, waits until its share is free, and each lane leaves room for the lighter ones. A `pair` of 2,000 players needs about 65 MB and a `what_if` twice that. Sections of over 1,024 players get a quarter of the limit between them, so allow 256 MB for each such `pair` that should be searched at the same time.
+## When memory is short
+`STET_MEMORY=2G` sets a memory limit. A search with conditions, or of more than 128 players, waits until its share is free. A `pair` of 2,000 players needs about 65 MB and a `what_if` twice that. Awkward sections get a quarter of the limit between them, so allow 256 MB for each such `pair` that should be searched at the same time.
 
-A line of over 256 KiB also waits for memory before it's read, so while memory is short, a section with that much history, or any in a batch that long, can be delayed by larger ones, or by one that arrives slowly. Decoding it takes five times its size, and waits until that and the running searches fit in five eighths of the limit, or nothing else is running. So at 128 MB, a line of over about 3 MB waits for a search of 2,000 players to end.
+With 128M or more, easy calls go first:
+- **An awkward search gives way** to a call that has had less time, or to a line that needs the room. It keeps its deadline and its best round so far, reports progress, and later goes on from where it was, to the same answer.
+- **A stalled sender holds up nobody.** One who sends under 8 KiB in half a second has stalled, and may go on later. They're turned away as `busy` only if another call needs the room.
+- **An idle server never says `busy`.** If it can't hold a line, it sends `too_long` and closes, so send less at once or raise the limit. Decoding takes about three times a line's size for games, and seven for lists of short ids. At 128M, that allows 16 MiB of games, or about 12 MiB of such lists.
+
+These limits remain. The numbers are for 128M, and those about memory grow with the limit.
+- **A section of over 1,024 players may wait behind awkward ones,** however quick it is.
+- **Easy calls may wait for each other.** Only one line of over 512 KiB is read at a time, so a slow sender who hasn't stalled delays other such lines.
+- **It takes time to find that a section is awkward, or that a sender has stalled.** Until then they share the cores or the reading with easy calls, and 128M only runs two cores. Beside 99 new awkward sections of 1,024, a level section takes about a second, and one that takes 0.1 s alone can take over five. A stalled sender can cost a long line half a second.
+- **The queue is finite.** Awkward sections that are waiting may hold a quarter of the limit, which is 130 of 2,000 players, or 28 with nine rounds played. Past that, another connection's awkward call is `busy`. While large sections hold over an eighth, a line of over 256 KiB waits for them to be answered, until one has been searched for about a second.
+- **A line has to fit beside the sections that are waiting.** One of 16 MiB of games fits beside a full queue, but one of 11 MiB of short ids only beside a few sections. No line of over 256 KiB is read while sections hold 5/16 of the limit, as 60 of 1,024 players with nine rounds do until they're answered or found awkward. A line that waits a minute is `busy`, and so at once is one that could hardly fit even alone.
+- **Hundreds of long lines at once,** or replies that are left unread, can still run the server out of memory. The calls that are stopped get `busy`.
 
 ## What's proved, and what's tested
 **Proved,** for sections of every allowed size, whether a call comes alone or in a batch. The proofs start once a call's JSON has been read, and stop before its reply is written as JSON.
@@ -138,13 +152,15 @@ A line of over 256 KiB also waits for memory before it's read, so while memory i
 - That a call's answer in a batch is the same as alone, byte for byte apart from its `index`, even among equally good rounds. This is compared on about 2,000 random calls.
 - That each call keeps to its own deadline, alone or in a batch.
 - Progress, shutdown, how memory is shared among searches and long lines, and the `busy` reply when too many wait for it.
-- That easy sections don't wait for awkward ones. This is timed on the built server, with sections of up to 520 players beside up to 48 of 1,999, at memory limits from 128 MB up, with one of 10 behind 96 small conflicts or a batch of 100, and with one of 129 in the same batch as the most awkward. It doesn't always hold: when memory is short, an easy section can run out of time behind awkward ones of up to 1,024 players (see REVIEWS.md).
+- That a search which gave way gets the same answer, byte for byte, even among equally good rounds. What's proved above holds of it too.
+- That easy sections don't wait for awkward ones or stalled senders. Random crowds of both are simulated. On the built server, it's timed with sections of up to 1,000 players and batches of up to 7 MiB, beside up to 99 awkward sections or 16 stalled senders, at memory limits from 128M up. It's also timed with one of 10 behind 96 small conflicts or a batch of 100, and with one of 129 in the same batch as the most awkward.
+- That an idle server never says `busy`. This is tried with random batches at 32M, 64M and 128M.
 
-**Not tested:** the `busy` reply to too many connections, to overloaded helper threads, or when memory runs out all the same. Nor is a batch on more than four cores.
+**Not tested:** the `busy` reply to too many connections, to overloaded helper threads, or when memory runs out beside other calls. Nor is a batch on more than four cores.
 
 ## The code
-- src/main.stet, talk.stet, protocol.stet and request.stet serve connections and read calls. serving.stet makes one call's reply lines, and batch.stet runs a batch's calls side by side.
-- src/desk.stet and timer.stet run a search in slices until its deadline. lane.stet decides where each slice waits, and memory.stet when a search may start or a long line be decoded.
+- src/main.stet, talk.stet, reading.stet, protocol.stet and request.stet serve connections and read calls. serving.stet makes one call's reply lines, and batch.stet runs a batch's calls side by side.
+- src/desk.stet and timer.stet run a search in slices until its deadline. lane.stet decides where each slice waits. memory.stet keeps account of the searches' and lines' memory, and plan.stet decides who gets it and who gives way.
 - src/section.stet, colors.stet, measures.stet, seating.stet and round.stet have the rules, and turn a section into a graph.
 - src/condition.stet says what each condition means, and limits.stet takes the edges that would break one out of the graph. inquiry.stet works out which are to blame.
 - src/pairing.stet, shortage.stet, conflict.stet and explanation.stet turn results into the arbiter's terms.
