@@ -1,7 +1,7 @@
 # Notes
 
 ## Open questions
-- **What should give when awkward sections alone fill the memory?** A section that's waiting can't give up the memory that holds it, and nobody can tell that a line is easy without reading it. So lines are read, and an awkward call that comes to a full queue is answered `busy`, where a long one used to wait unread for a minute first. At 128M that's from about the 29th section of 2,000 players with nine rounds, or the 130th with none. README.md lists the waits that remain, under "When memory is short".
+- **What should give when awkward sections alone fill the memory?** A section that's waiting can't give up the memory that holds it, and nobody can tell that a line is easy without reading it. So lines are read, and an awkward call that comes to a full queue is answered `busy`, where a long one used to wait unread for a minute first. At 128M that's from about the 29th section of 2,000 players with nine rounds, or the 160th with none. README.md lists the waits that remain, under "When memory is short".
 
 ## Rules that must always hold
 1. Each active player gets exactly one opponent, or the round's single sit-out.

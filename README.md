@@ -122,7 +122,7 @@ These limits remain. The numbers are for 128M, and those about memory grow with 
 - **A section of over 1,024 players may wait behind awkward ones,** however quick it is.
 - **Easy calls may wait for each other.** Only one line of over 512 KiB is read at a time, so a slow sender who hasn't stalled delays other such lines.
 - **It takes time to find that a section is awkward, or that a sender has stalled.** Until then they share the cores or the reading with easy calls, and 128M only runs two cores. Beside 99 new awkward sections of 1,024, a level section takes about a second, and one that takes 0.1 s alone can take over five. A stalled sender can cost a long line half a second.
-- **The queue is finite.** Awkward sections that are waiting may hold a quarter of the limit, which is 130 of 2,000 players, or 28 with nine rounds played. Past that, another connection's awkward call is `busy`. While large sections hold over an eighth, a line of over 256 KiB waits for them to be answered, until one has been searched for about a second.
+- **The queue is finite.** Awkward sections that are waiting may hold a quarter of the limit, which is about 160 of 2,000 players, or 28 with nine rounds played. Past that, another connection's awkward call is `busy`. While large sections hold over an eighth, a line of over 256 KiB waits for them to be answered, until one has been searched for about a second.
 - **A line has to fit beside the sections that are waiting.** One of 16 MiB of games fits beside a full queue, but one of 11 MiB of short ids only beside a few sections. No line of over 256 KiB is read while sections hold 5/16 of the limit, as 60 of 1,024 players with nine rounds do until they're answered or found awkward. A line that waits a minute is `busy`, and so at once is one that could hardly fit even alone.
 - **Hundreds of long lines at once,** or replies that are left unread, can still run the server out of memory. The calls that are stopped get `busy`.
 

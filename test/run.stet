@@ -317,8 +317,7 @@ fn try_a_flood(port: net.Port) {
   stop(server)
 }
 
-// There isn't room to hold all of these, so some are only read when the others have run out of
-// time.
+// These are enough to crowd the queue, so some have to wait to be read.
 fn try_deadlines_while_waiting_to_be_read(port: net.Port) {
   server = start_server(port, memory: "256M")
   awkward = ladder(largest_odd_section, 5)

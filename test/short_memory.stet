@@ -242,7 +242,7 @@ fn try_that_batch_beside_other_calls(port: net.Port) {
   with_server(port, "128M", () => {
     var others = List<Arbiter>()
     for _ in 0..12 {
-      others.push(send_line(port, awkward_section(1999, deadline: 5s)))
+      others.push(send_line(port, awkward_section(1999, deadline: 3s)))
     }
 
     for _ in 0..6 {
