@@ -70,7 +70,7 @@ Each call gets its usual replies, progress included, with its position in the li
 
 Every deadline counts from when the line was read, and the calls share the cores as they would on separate connections. So a call's answer is the one that it would get alone unless its time runs out. Give large sections more time than they need alone: on four cores, 100 sections of 2,000 players take about a minute, and most finish late in it.
 
-A `bad_section` or `too_large` is only that call's reply. If any call would be `bad_call` alone, or the list is empty, too long or has a batch in it, the line gets one `bad_call` and nothing in it is answered. The 16 MiB limit is for the whole line. An error that closes the connection has no `index`, and no `done` follows it. Hanging up ends the whole batch.
+A `bad_section` or `too_large` is only that call's reply. If any call would be `bad_call` alone, or the list is empty, too long or has a batch in it, the line gets one `bad_call` and nothing in it is answered. The 16 MiB limit is for the whole line. An error that closes the connection, such as `busy` for any one call, has no `index`. No `done` follows it, and the calls that haven't been answered never are. Hanging up ends the whole batch.
 
 **Read the replies as they come.** If they go unread for a minute, the connection may be reset, and they're all lost.
 
@@ -111,12 +111,12 @@ Working out a conflict takes about 25 quick searches if one of 200 conditions is
 A section of up to 128 players is paired as soon as it's read. Larger ones, and the search for any section's conflict, take turns on helper threads, in three lanes: up to 512 players, up to 1,024, and the rest. A search that goes on for long moves to a heavier lane, and each only queues behind its own lane. On four cores, beside 48 sections of 1,999 players, one of 129 takes about 5 ms and one of 1,000 about 150 ms.
 
 ## When memory is short
-`STET_MEMORY=2G` sets a memory limit. A search with conditions, or of more than 128 players, waits until its share is free. A `pair` of 2,000 players needs about 65 MB and a `what_if` twice that. Awkward sections get a quarter of the limit between them, so allow 256 MB for each such `pair` that should be searched at the same time.
+`STET_MEMORY=2G` sets a memory limit. A search of more than 128 players waits until its share is free, and so does one with conditions, however small its section is. A `pair` of 2,000 players needs about 65 MB and a `what_if` twice that. Awkward sections get a quarter of the limit between them, so allow 256 MB for each such `pair` that should be searched at the same time.
 
 With 128M or more, easy calls go first:
 - **An awkward search gives way** to a call that has had less time, or to a line that needs the room. It keeps its deadline and its best round so far, reports progress, and later goes on from where it was, to the same answer.
 - **A stalled sender holds up nobody.** One who sends under 8 KiB in half a second has stalled, and may go on later. They're turned away as `busy` only if another call needs the room.
-- **An idle server never says `busy`.** If it can't hold a line, it sends `too_long` and closes, so send less at once or raise the limit. Decoding takes about three times a line's size for games, and seven for lists of short ids. At 128M, that allows 16 MiB of games, or about 12 MiB of such lists.
+- **An idle server never says `busy`.** If it can't hold a line, it sends `too_long` and closes, so send less at once or raise the limit. Decoding takes about three times a line's size for games, and seven for lists of short ids. At 128M, that allows 16 MiB of games, or about 12 MiB of such lists. At 32M, any line of over 8 MiB may be `too_long`.
 
 These limits remain. The numbers are for 128M, and those about memory grow with the limit.
 - **A section of over 1,024 players may wait behind awkward ones,** however quick it is.
