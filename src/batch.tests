@@ -1,7 +1,7 @@
 import json
 import random
 import sim
-import ./helpers { hold, new_caller, player }
+import ./helpers { hold, new_caller, newcomers, player }
 import ./lane { Lane }
 import ./memory { Ledger, Memory }
 import ./plan { Need }
@@ -20,9 +20,8 @@ fn checked(take calls: List<Call>) -> List<Checked> {
   found
 }
 
-fn newcomers(count: Size, deadline: Duration = 30s) -> Call {
-  players = List.filled_by(count, at => player("p{at}", 0))
-  :pair(PairCall { section: "A", players, deadline_ms: deadline.ms() })
+fn pair_call(player_count: Size, deadline: Duration = 30s) -> Call {
+  :pair(PairCall { section: "A", players: newcomers(player_count), deadline_ms: deadline.ms() })
 }
 
 // One in five has a mistake, and the names repeat.
@@ -87,7 +86,7 @@ test "batches that run at once keep to their own answers, however their tasks ar
 test "calls that have to wait report progress until their own deadlines, and hold up no other" {
   sim.set_max_delay(0ms)
   taken = fill(:heavy)
-  calls = checked([newcomers(1025, 600ms), newcomers(1025, 300ms), newcomers(129), newcomers(2)])
+  calls = checked([pair_call(1025, 600ms), pair_call(1025, 300ms), pair_call(129), pair_call(2)])
   started = Clock.monotonic()
   var seen = List<(Int, Text)>()
   serve(calls, started, line => seen.push(((Clock.monotonic() - started).ms(), gist(line))))
@@ -105,13 +104,13 @@ test "calls that have to wait report progress until their own deadlines, and hol
 }
 
 test "a section that's too large is only that call's reply" {
-  gists = lines_of(checked([newcomers(2000), newcomers(2)])).map(line => gist(line))
+  gists = lines_of(checked([pair_call(2000), pair_call(2)])).map(line => gist(line))
   expect gists.sorted() == ["0 too_large", "1 paired", "done"]
 }
 
 test "a slow reader doesn't use up a call's time, and misses no answer" {
   sim.set_max_delay(0ms)
-  calls = checked([newcomers(2), newcomers(129, 10s), newcomers(129, 10s)])
+  calls = checked([pair_call(2), pair_call(129, 10s), pair_call(129, 10s)])
   var gists = List<Text>(), taken = some(fill(:light))
   serve(calls, Clock.monotonic(), line => {
     _ = tasks.sleep(5s)
@@ -127,7 +126,7 @@ test "a slow reader doesn't use up a call's time, and misses no answer" {
 
 test "hanging up ends every search, and gives back its memory" {
   sim.set_max_delay(0ms)
-  calls = checked([newcomers(1025, 1h), newcomers(1025, 1h)])
+  calls = checked([pair_call(1025, 1h), pair_call(1025, 1h)])
   _ = tasks.all(
     () => {
       _ = tasks.sleep(1s)
@@ -145,7 +144,7 @@ test "a batch that's canceled or turned away has no done" {
   (others_waiting, why) = each((0, Interruption.canceled), (limit / 4, Interruption.overloaded))
   taken = fill(:heavy)
   ahead = Memory.join(Need { lane: :heavy, section: others_waiting, search: 1 }, new_caller())
-  calls = checked([newcomers(2), newcomers(1025)])
+  calls = checked([pair_call(2), pair_call(1025)])
   var gists = List<Text>()
   expect tasks.limit_waits(100ms, () => {
     serve(calls, Clock.monotonic(), line => gists.push(gist(line)))

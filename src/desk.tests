@@ -1,7 +1,7 @@
 import random
 import sim
 import tasks
-import ./helpers { apart, color_limit, hold, player, withdrawn }
+import ./helpers { apart, color_limit, hold, newcomers, player, withdrawn }
 import ./model
 import ./section { Player }
 import ./timer { Pace }
@@ -28,8 +28,6 @@ fn ask_slowly(
 
   (reports, reply)
 }
-
-fn newcomers(count: Size) -> List<Player> { List.filled_by(count, i => player("p{i}", 0)) }
 
 test "an awkward section reports progress until its deadline, and then offers what it has" {
   (reports, reply) = ask_slowly(newcomers(8), 2.5s)

@@ -16,6 +16,9 @@ fn game(word: Str) -> Game {
   Game { opponent: word[2..], color: if word.starts_with("w:") { :white } else { :black } }
 }
 
+// They're named p0, p1 and so on, and have no points or games.
+pub fn newcomers(count: Size) -> List<Player> { List.filled_by(count, at => player("p{at}", 0)) }
+
 pub fn withdrawn(id: Str) -> Player { Player { id, score: 0, is_active: false } }
 
 pub fn apart(ids: Str) -> Condition { :apart(Apart { players: Frozen.of(id_list(ids)) }) }

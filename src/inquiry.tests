@@ -1,5 +1,5 @@
 import random
-import ./helpers { apart, board, color_limit, player, sit_out }
+import ./helpers { apart, board, color_limit, newcomers, player, sit_out }
 import ./model
 
 fn verdict_on(
@@ -46,8 +46,6 @@ test "the blame is as trying every round gives it, with or without a pair, howev
 
   expect [0, 1, 2].all(size => sizes.count(seen => seen == size) > 30) and sizes.has(3)
 }
-
-fn newcomers(count: Size) -> List<Player> { List.filled_by(count, at => player("p{at}", 0)) }
 
 test "of repeated conditions, only one is blamed" {
   conditions = [sit_out("p0"), color_limit(), sit_out("p0"), board("p0", "p1"), board("p0", "p1")]

@@ -159,8 +159,9 @@ test "a shutdown doesn't wait for an idle client" with scenarios {
   })
 }
 
-// Section S of the ticket on conditions. The arguments add fields to ann and cy, and a player.
-fn section_s(ann: Str = "", cy: Str = "", extra: Str = "") -> Text {
+// The leaders, ann and bob, have each had White twice. The arguments add fields to ann and cy, and
+// a player.
+fn leaders_due_black(ann: Str = "", cy: Str = "", extra: Str = "") -> Text {
   two_whites = `"games":[{"opponent":"x","color":"white"},{"opponent":"y","color":"white"}]`
   `"section":"S","players":[`
     + `{"id":"ann","score":2,`
@@ -192,7 +193,7 @@ fn board(white: Str, black: Str) -> Text {
 fn sit_out(id: Str) -> Text { `{"kind":"sit_out","player":"` + id + `"}` }
 
 // It's a what-if if there's a `pair`.
-fn ask(conditions: [Text], pair: Str = "", section: Text = section_s()) -> Text {
+fn ask(conditions: [Text], pair: Str = "", section: Text = leaders_due_black()) -> Text {
   call = if pair == "" { `"pair"` } else { `"what_if","pair":` + json.encode(pair.words().list()) }
   send("a", `{"call":` + call + `,` + section + `,"conditions":[` + conditions.join(",") + `]}`)
 }
@@ -277,10 +278,10 @@ test "a what-if keeps the conditions, or says which stand in its way" with scena
 
 test "the arbiter chooses who sits out, but can't override a rule" with scenarios {
   with_server(() => {
-    reply = ask([sit_out("ann")], section: section_s(extra: eve))
+    reply = ask([sit_out("ann")], section: leaders_due_black(extra: eve))
     expect boards(reply) == "cy-bob dee-eve" and part(reply, "sit_out") == `"ann"`
 
-    has_sat_out = section_s(ann: `,"sat_out":true`, extra: eve)
+    has_sat_out = leaders_due_black(ann: `,"sat_out":true`, extra: eve)
     expect is_conflict(ask([sit_out("ann")], section: has_sat_out), "[0]")
     expect is_conflict(ask([sit_out("ann")]), "[0]")
     expect is_conflict(ask([board("cy", "x")]), "[0]")
@@ -294,13 +295,13 @@ test "conditions aren't blamed for what the rules cause" with scenarios {
     `{"opponent":"dee","color":"white"}`,
   )
   with_server(() => {
-    met_dee = section_s(cy: `,"games":[` + dee + `]`)
+    met_dee = leaders_due_black(cy: `,"games":[` + dee + `]`)
     expect is_conflict(ask([board("cy", "dee")], section: met_dee), "[0]")
     expect part(ask([color_limit], "ann bob", met_dee), "reason") == `"strands_others"`
     expect part(ask([board("cy", "dee")], "cy dee", met_dee), "reason") == `"rematch"`
     expect part(ask([board("cy", "x")], "cy x"), "reason") == `"inactive"`
 
-    met_all = section_s(cy: `,"games":[` + [ann, bob, dee].join(",") + `]`)
+    met_all = leaders_due_black(cy: `,"games":[` + [ann, bob, dee].join(",") + `]`)
     reply = ask([color_limit], section: met_all)
     expect part(reply, "status") == `"impossible"` and reply == ask([], section: met_all)
   })
@@ -323,15 +324,15 @@ test "too short a list of players, or too many conditions, is a bad call" with s
   with_server(() => { expect part(ask(conditions), "code") == `"bad_call"` })
 }
 
-// Calls A and B of the ticket on batches. The argument adds fields to A.
-fn call_a(fields: Str = `"call":"pair"`) -> Text {
+// ann and bob lead, and cy trails. `fields` says what's asked about them.
+fn trio_call(fields: Str = `"call":"pair"`) -> Text {
   `{`
     + fields
     + `,"section":"A","players":[{"id":"ann","score":1},{"id":"bob","score":1},{"id":"cy","score":0}]}`
 }
 
-const call_b: Text = `{"call":"pair","section":"B","players":[{"id":"dee","score":1,"games":[{"opponent":"eve","color":"white"}]},{"id":"eve","score":0}]}`
-const round_a = `"section":"A","boards":[{"white":"ann","black":"bob"}],"sit_out":"cy"}`
+const impossible_call: Text = `{"call":"pair","section":"B","players":[{"id":"dee","score":1,"games":[{"opponent":"eve","color":"white"}]},{"id":"eve","score":0}]}`
+const trio_round = `"section":"A","boards":[{"white":"ann","black":"bob"}],"sit_out":"cy"}`
 
 fn batch_of(calls: [Text]) -> Text { `{"call":"batch","calls":[` + calls.join(",") + `]}` }
 
@@ -349,16 +350,17 @@ fn ask_batch(calls: [Text], connection: Str = "a") -> List<Text> {
 
 test "a batch's replies have an index and end with done, and a lone call's don't" with scenarios {
   with_server(() => {
-    expect send("a", batch_of([call_a()]))
-      == `{"status":"paired","index":0,` + round_a + "\n" + done(1) + "\n"
-    expect send("a", call_a()) == `{"status":"paired",` + round_a + "\n"
+    expect send("a", batch_of([trio_call()]))
+      == `{"status":"paired","index":0,` + trio_round + "\n" + done(1) + "\n"
+    expect send("a", trio_call()) == `{"status":"paired",` + trio_round + "\n"
   })
 }
 
 test "a batch mixes sections and kinds of call" with scenarios {
   with_server(() => {
-    replies = ask_batch([call_a(), call_b, call_a(`"call":"what_if","pair":["ann","cy"]`)])
-    expect replies[0] == `{"status":"paired","index":0,` + round_a
+    replies =
+      ask_batch([trio_call(), impossible_call, trio_call(`"call":"what_if","pair":["ann","cy"]`)])
+    expect replies[0] == `{"status":"paired","index":0,` + trio_round
     expect part(replies[1], "status") == `"impossible"` and part(replies[1], "section") == `"B"`
     expect part(replies[2], "status") == `"explained"`
     expect part(replies[2], "reason") == `"higher_sit_out"`
@@ -368,31 +370,32 @@ test "a batch mixes sections and kinds of call" with scenarios {
 test "each call in a batch has its own conditions" with scenarios {
   under = `"call":"pair","conditions":[` + apart("ann bob")
   with_server(() => {
-    replies = ask_batch([call_a(under + "]"), call_a(under + "," + sit_out("cy") + "]"), call_a()])
+    replies =
+      ask_batch([trio_call(under + "]"), trio_call(under + "," + sit_out("cy") + "]"), trio_call()])
     expect boards(replies[0]) == "ann-cy" and part(replies[0], "sit_out") == `"bob"`
     expect is_conflict(replies[1], "[0,1]")
     expect boards(replies[2]) == "ann-bob" and part(replies[2], "sit_out") == `"cy"`
   })
 }
 
-const call_c: Text =
+const mistaken_call: Text =
   `{"call":"pair","section":"C","players":[{"id":"fay","score":0},{"id":"fay","score":0}]}`
 
 test "a mistake or a deadline in a batch only ends its own call" with scenarios {
   with_server(() => {
-    expect ask_batch([call_c, call_a(`"call":"pair","deadline_ms":0`), call_a()]) == [
+    expect ask_batch([mistaken_call, trio_call(`"call":"pair","deadline_ms":0`), trio_call()]) == [
       `{"status":"error","index":0,"section":"C","code":"bad_section","message":"fay is listed twice"}`,
       `{"status":"out_of_time","index":1,"section":"A","stage":"any_pairing"}`,
-      `{"status":"paired","index":2,` + round_a,
+      `{"status":"paired","index":2,` + trio_round,
     ]
-    expect ask_batch([call_a()]) == [`{"status":"paired","index":0,` + round_a]
+    expect ask_batch([trio_call()]) == [`{"status":"paired","index":0,` + trio_round]
   })
 }
 
 test "a batch may have 100 calls" with scenarios {
   with_server(() => {
-    for index, reply in ask_batch(List.filled(100, call_a())) {
-      expect reply == `{"status":"paired","index":` + "{index}," + round_a
+    for index, reply in ask_batch(List.filled(100, trio_call())) {
+      expect reply == `{"status":"paired","index":` + "{index}," + trio_round
     }
   })
 }
@@ -401,14 +404,14 @@ test "a batch with a bad call or a bad list is refused whole, and closes the con
     with scenarios {
   (line, complaint) = each(
     (batch_of([]), "1 to 100"),
-    (batch_of(List.filled(101, call_a())), "1 to 100"),
-    (batch_of([call_a(), batch_of([call_a()])]), "calls[1]"),
+    (batch_of(List.filled(101, trio_call())), "1 to 100"),
+    (batch_of([trio_call(), batch_of([trio_call()])]), "calls[1]"),
     (
-      batch_of([call_a(), call_a().replace(`"ann","score":1`, `"ann","score":0.25`)]),
+      batch_of([trio_call(), trio_call().replace(`"ann","score":1`, `"ann","score":0.25`)]),
       "calls[1].players[0].score",
     ),
-    (batch_of([call_c, call_a(`"call":"pair","index":1`)]), "calls[1]"),
-    (batch_of([call_a()]).replace(`"calls"`, `"deadline_ms":5,"calls"`), "isn't allowed"),
+    (batch_of([mistaken_call, trio_call(`"call":"pair","index":1`)]), "calls[1]"),
+    (batch_of([trio_call()]).replace(`"calls"`, `"deadline_ms":5,"calls"`), "isn't allowed"),
     (Text(`{"call":"batch","calls":null}`), "calls"),
     (Text(`{"call":"batch"}`), "calls"),
   )
@@ -422,18 +425,18 @@ test "a batch with a bad call or a bad list is refused whole, and closes the con
 
 test "a line that's sent behind a batch is answered after its done" with scenarios {
   with_server(() => {
-    lines = batch_of([call_a(), call_a()]) + "\n" + call_a() + "\n"
+    lines = batch_of([trio_call(), trio_call()]) + "\n" + trio_call() + "\n"
     expect write_bytes("a", lines, 1s)
       .bytes()
       .utf8_lossy()
-      .ends_with(done(2) + "\n" + `{"status":"paired",` + round_a + "\n")
+      .ends_with(done(2) + "\n" + `{"status":"paired",` + trio_round + "\n")
   })
 }
 
 test "arbiters who send batches at once each get their own answers" with scenarios {
   with_server(() => {
     replies = simulate(only: [], () => tasks.map_index(3, i => {
-      ask_batch(List.filled(i + 2, call_a().replace(`"A"`, "\"S{i}\"")), "arbiter-{i}")
+      ask_batch(List.filled(i + 2, trio_call().replace(`"A"`, "\"S{i}\"")), "arbiter-{i}")
     }))
 
     for i, own in replies {

@@ -1,5 +1,5 @@
 import random
-import ./helpers { board, color_limit, player, sit_out, withdrawn }
+import ./helpers { board, color_limit, newcomers, player, sit_out, withdrawn }
 import ./model
 import ./pairing { Board }
 import ./section { Player }
@@ -147,7 +147,7 @@ test "sitting out breaks no color limit" {
 }
 
 test "no round has a place for an inactive player, even if nobody is active" {
-  active = List.filled_by(each(0..4), at => player("p{at}", 0))
+  active = newcomers(each(0..4))
   placing = each(board("x", "y"), sit_out("x"))
   expect outcome_for(active + [withdrawn("x"), withdrawn("y")], [placing]) is :impossible(_)
 }

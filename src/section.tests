@@ -1,4 +1,4 @@
-import ./helpers { player, withdrawn }
+import ./helpers { newcomers, player, withdrawn }
 
 test "active players are ranked by score, and ties keep the arbiter's order" {
   section = Section([player("cy", 0.5), withdrawn("di"), player("bob", 1), player("ann", 0.5)])
@@ -12,6 +12,6 @@ test "a roster with a mistake is refused" {
 }
 
 test "a section may list 2,000 players and no more" {
-  expect Section(List.filled_by(2000, i => player("p{i}", 0))).players.size == 2000
-  expect Section(List.filled_by(2001, i => player("p{i}", 0))) fails :too_many_players
+  expect Section(newcomers(2000)).players.size == 2000
+  expect Section(newcomers(2001)) fails :too_many_players
 }

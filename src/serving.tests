@@ -1,6 +1,6 @@
 import random
 import sim
-import ./helpers { apart, color_limit, player }
+import ./helpers { apart, color_limit, newcomers }
 import ./model
 import ./memory { Ledger }
 import ./section { Names }
@@ -12,8 +12,7 @@ with Memory = Ledger(4 << 20)
 fn random_request(edit rng: random.Rng) -> Request {
   pair: Names? = if rng.below(2) == 0 { ["p0", "p5"] } else { none }
   size = 220 + rng.below(if pair is none { 100 } else { 20 })
-  players = List.filled_by(size, at => player("p{at}", 0))
-  Request("A", players, List.filled(rng.below(2), color_limit()), pair, 3_600_000)
+  Request("A", newcomers(size), List.filled(rng.below(2), color_limit()), pair, 3_600_000)
 }
 
 fn ask(asked: Request) -> Reply {
@@ -67,8 +66,7 @@ test "a call that gives way still reports, keeps its deadline, and offers the ro
     (["p0", "p5"], 1s, :best_pairing),
     (["p0", "p5"], 8s, :best_forced_pairing),
   )
-  players = List.filled_by(130, at => player("p{at}", 0))
-  asked = Request("A", players, [], pair, 30_000)
+  asked = Request("A", newcomers(130), [], pair, 30_000)
   var reports = List<Progress>()
   started = Clock.monotonic()
   ((reply, took), _) = tasks.all(
@@ -94,8 +92,8 @@ test "a call that gives way still reports, keeps its deadline, and offers the ro
 
 test "a search for a conflict gives way too, and then blames the same conditions" {
   sim.set_max_delay(0ms)
-  players = List.filled_by(20, at => player("p{at}", 0))
-  asked = Request("A", players, List.filled_by(19, at => apart("p0 p{at + 1}")), none, 3_600_000)
+  asked =
+    Request("A", newcomers(20), List.filled_by(19, at => apart("p0 p{at + 1}")), none, 3_600_000)
   (reply, _) = tasks.all(
     () => ask_slowly(asked, _ => {}),
     () => {
