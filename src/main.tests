@@ -324,6 +324,115 @@ test "too short a list of players, or too many conditions, is a bad call" with s
   with_server(() => { expect part(ask(conditions), "code") == `"bad_call"` })
 }
 
+// In `games`, "w:bob b:cy" means White against bob, and then Black against cy.
+fn player(id: Str, score: Str = "0", games: Str = "") -> Text {
+  played = games.words().map(word => {
+    color = if word.starts_with("w:") { "white" } else { "black" }
+    `{"opponent":"` + word[2..] + `","color":"` + color + `"}`
+  })
+
+  `{"id":"` + id + `","score":` + score + `,"games":[` + played.join(",") + `]}`
+}
+
+fn section_of(players: [Text], name: Str = "A") -> Text {
+  `"section":"` + name + `","players":[` + players.join(",") + `]`
+}
+
+fn pair_call(section: Str, fields: Str = "") -> Text { `{"call":"pair",` + section + fields + `}` }
+
+fn after_two_draws() -> Text {
+  section_of([
+    player("ann", "0.5", "w:bob"),
+    player("bob", "0.5", "b:ann"),
+    player("cy", "0.5", "w:dee"),
+    player("dee", "0.5", "b:cy"),
+  ])
+}
+
+test "after one round, everyone gets a new opponent and the other color" with scenarios {
+  with_server(() => {
+    expect send("a", pair_call(after_two_draws())) == one_line(`
+      {"status":"paired","section":"A",
+      "boards":[{"white":"dee","black":"ann"},{"white":"bob","black":"cy"}]}
+      `)
+  })
+}
+
+test "a pair that only spoils the colors is worse_colors" with scenarios {
+  with_server(() => {
+    told = ask([], "ann cy", after_two_draws())
+    expect part(told, "reason") == `"worse_colors"`
+    expect boards(told, "forced pairing boards") == "cy-ann bob-dee"
+    expect part(told, "best measures") == `{"squared_gaps":0.00,"color_clashes":0}`
+    expect part(told, "forced measures") == `{"squared_gaps":0.00,"color_clashes":6}`
+
+    changes = json.parse(part(told, "changes"))
+    expect changes.root().items().list().map(change => change.at("player").text()).join(" ")
+      == "ann bob cy dee"
+  })
+}
+
+test "a shortage writes the sit-out as null" with scenarios {
+  all_met = section_of([
+    player("ann", "1", "w:bob"),
+    player("bob", "1", "w:cy"),
+    player("cy", "1", "w:ann"),
+  ])
+  with_server(() => {
+    reply = ask([], section: all_met)
+    expect part(reply, "status") == `"impossible"`
+    expect part(reply, "groups") == `[["ann"],["bob"]]` and part(reply, "outsiders") == "[null]"
+  })
+}
+
+test "a pair that strands others comes with a shortage, and no forced round" with scenarios {
+  section = section_of([player("ann"), player("bob"), player("cy", games: "w:dee"), player("dee")])
+  with_server(() => {
+    told = ask([], "ann bob", section)
+    expect part(told, "reason") == `"strands_others"`
+    expect told.contains(`"best":{"pairing":`) and not told.contains(`"forced"`)
+    expect part(told, "shortage groups") == `[["cy"]]` and part(told, "shortage outsiders") == "[]"
+  })
+}
+
+fn ann_and_bob(name: Str = "A") -> Text { section_of([player("ann"), player("bob")], name) }
+
+// Returns the reply, once it has seen that it's a lone `bad_call` and that the connection closes.
+fn refusal_of(connection: Str, line: [u8]) -> Text {
+  reply = write_bytes(connection, concat([line, "\n"]), 1s)
+  [only] = reply.bytes().utf8_lossy().lines().map(text => Text(text)) else panic("not one line")
+  expect only.starts_with(`{"status":"error","code":"bad_call"`) and reply.is_closed()
+  only
+}
+
+test "an id, a name and a deadline may reach their limits, but not pass them" with scenarios {
+  (id, name) = ("é".repeat(50), "n".repeat(200))
+  with_server(() => {
+    expect part(send("a", pair_call(section_of([player(id)]))), "sit_out") == `"` + id + `"`
+    _ = refusal_of("id", pair_call(section_of([player(id + "x")])))
+
+    expect part(send("a", pair_call(ann_and_bob(name))), "status") == `"paired"`
+    _ = refusal_of("name", pair_call(ann_and_bob(name + "n")))
+
+    expect part(send("a", pair_call(ann_and_bob(), `,"deadline_ms":3600000`)), "status")
+      == `"paired"`
+    _ = refusal_of("late", pair_call(ann_and_bob(), `,"deadline_ms":3600001`))
+    _ = refusal_of("early", pair_call(ann_and_bob(), `,"deadline_ms":-1`))
+  })
+}
+
+test "an empty line, bad Unicode, and a repeated, missing or stray field are bad calls"
+    with scenarios {
+  line = each(
+    List<u8>(),
+    pair_call(section_of([player("#")])).bytes.replace("#", [0xFF]),
+    pair_call(section_of([player("ann", `0,"score":0`)])).into_bytes(),
+    (`{"call":"what_if",` + ann_and_bob() + `}`).into_bytes(),
+    pair_call(ann_and_bob(), `,"pair":["ann","bob"]`).into_bytes(),
+  )
+  with_server(() => { _ = refusal_of("a", line) })
+}
+
 // ann and bob lead, and cy trails. `fields` says what's asked about them.
 fn trio_call(fields: Str = `"call":"pair"`) -> Text {
   `{`
@@ -415,12 +524,7 @@ test "a batch with a bad call or a bad list is refused whole, and closes the con
     (Text(`{"call":"batch","calls":null}`), "calls"),
     (Text(`{"call":"batch"}`), "calls"),
   )
-  with_server(() => {
-    reply = write_bytes("a", line + "\n", 1s)
-    [only] = reply.bytes().utf8_lossy().lines().map(text => Text(text)) else panic("not one line")
-    expect only.starts_with(`{"status":"error","code":"bad_call"`) and only.contains(complaint)
-    expect reply.is_closed()
-  })
+  with_server(() => { expect refusal_of("a", line).contains(complaint) })
 }
 
 test "a line that's sent behind a batch is answered after its done" with scenarios {
