@@ -9,10 +9,11 @@ import settings
 import streams
 import tasks
 
-part server, calls, ample_memory, short_memory
+part server, calls, process, ample_memory, short_memory
 
 fn main() {
   port = settings.port("PORT") else panic("PORT isn't set")
+  try_the_process(port)
   try_with_ample_memory(port)
   try_with_short_memory(port)
 }
