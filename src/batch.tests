@@ -51,7 +51,7 @@ fn gist(line: Str) -> Text {
 }
 
 // Takes all the memory that searches of `lane` may have.
-fn fill(lane: Lane) -> memory.Place {
+fn fill(lane: Lane) -> memory.Reservation {
   Memory.join(Need { lane, section: 0, search: limit / 2 }, new_caller())
 }
 

@@ -51,7 +51,8 @@ pub spec fn is_within(players: [Player], scope: ColorLimit, board: Board) -> Boo
     and not (covers(scope, board.black) and black_need == 9)
 }
 
-// The harm that a color limit is for. The exception is an open question in NOTES.md.
+// The harm that a color limit is for. Someone who is two games behind in a color may get it a third
+// time running, since the other color would put them three behind.
 spec fn is_harmless(games: [Game], next: Color) -> Bool {
   is_third_running = games.size >= 2
     and every game in games[games.size - 2..] { game.color == next }

@@ -1,8 +1,9 @@
 // Works out which conditions are to blame when no round keeps them all, a slice at a time.
 //
-// At first they are all suspects. Each trial looks for a round without a batch of the suspects. If
-// there's still none, those are let off. If there's a round and the batch was a single suspect,
-// that one is needed. Batches grow and shrink so that a few culprits take only a few trials.
+// At first they are all suspects. Each trial looks for a round without some of the suspects, which
+// are then on trial. If there's still none, those are let off. If there's a round and a single
+// suspect was on trial, that one is needed. The number on trial grows and shrinks, so that a few
+// culprits take only a few trials.
 import ./condition { Condition }
 import ./pairing { Pairing }
 import ./round { Bookmark, Round, is_candidate, is_impossible }
@@ -79,23 +80,23 @@ spec fn keeps_those(
   }
 }
 
-// The first `needed` of the positions can't be let off, and the next `batch` are on trial.
-data Suspects { positions: List<Size>, needed: Size, batch: Size }
+// The first `needed` of the positions can't be let off, and the next `on_trial` are being tried.
+data Suspects { positions: List<Size>, needed: Size, on_trial: Size }
 
 fn Suspects.others(self) -> List<Size> {
   claim result == off_trial(self)
 
-  @positions[..@needed] + @positions[@needed + @batch..]
+  @positions[..@needed] + @positions[@needed + @on_trial..]
 }
 
 fn Suspects.after_no_round(self) -> Suspects {
   positions = @others()
-  Suspects { positions, needed: @needed, batch: min(2 * @batch, positions.size - @needed) }
+  Suspects { positions, needed: @needed, on_trial: min(2 * @on_trial, positions.size - @needed) }
 }
 
 fn Suspects.after_a_round(take self) -> Suspects {
-  if @batch > 1 { return Suspects { ..self, batch: @batch / 2 } }
-  Suspects { ..self, needed: @needed + 1, batch: min(1, @positions.size - @needed - 1) }
+  if @on_trial > 1 { return Suspects { ..self, on_trial: @on_trial / 2 } }
+  Suspects { ..self, needed: @needed + 1, on_trial: min(1, @positions.size - @needed - 1) }
 }
 
 pub type Inquiry {
@@ -111,8 +112,8 @@ pub type Inquiry {
 }
   claim is_true(@verdict, @section.players, @conditions, @forced)
   claim are_fairly_suspected(@suspects, @section.players, @conditions, @forced)
-  claim if @verdict is :nothing_yet { @suspects.batch == @suspects.positions.size }
-  claim if @verdict is :nothing_yet | :has_legal_round { @suspects.batch > 0 }
+  claim if @verdict is :nothing_yet { @suspects.on_trial == @suspects.positions.size }
+  claim if @verdict is :nothing_yet | :has_legal_round { @suspects.on_trial > 0 }
   claim if @trial is some(started) {
     identical(started.section, @section)
       and started.forced == @forced
@@ -132,7 +133,7 @@ pub fn Inquiry.new(section: Frozen<Section>, conditions: [Condition], forced: Na
     conditions: copy conditions,
     forced,
     verdict: :nothing_yet,
-    suspects: Suspects { positions, needed: 0, batch: positions.size },
+    suspects: Suspects { positions, needed: 0, on_trial: positions.size },
     trial: none,
     bookmark: none,
     mates: List<Seat?>.filled(section.players.size, none),
@@ -211,7 +212,7 @@ fn Inquiry.narrow_to(edit self, take suspects: Suspects) {
   claim identical(@section, old @section) and @conditions == old @conditions
   claim @forced == old @forced
 
-  @verdict = if suspects.batch == 0 { :conflict(suspects.positions) } else { :has_legal_round }
+  @verdict = if suspects.on_trial == 0 { :conflict(suspects.positions) } else { :has_legal_round }
   @suspects = suspects
 }
 

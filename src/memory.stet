@@ -6,7 +6,7 @@
 import tasks
 import ./plan { Caller, Entry, Need, Status, Work }
 
-pub type Refusal = too_large | full
+pub type NoRoom = too_large | full
 
 pub type Ledger { limit: Size, entries: List<Entry> = [], last_ticket: Int = 0 }
 
@@ -23,14 +23,14 @@ pub shared port Memory = Ledger {
   would_endanger_calls,
 }
 
-// A place in the ledger, for a search or a line. Dropping it gives up its memory.
-pub unique type Place { ticket: Int } cleanup Memory.leave(ticket)
+// A search's or a line's entry in the ledger. Dropping it gives up its memory.
+pub unique type Reservation { ticket: Int } cleanup Memory.leave(ticket)
 
 const status_changed = tasks.Notify.new()  // It has a key for each ticket.
 
 pub fn Ledger.new(limit: Size) -> Ledger { Ledger { limit } }
 
-fn Ledger.join(edit self, need: Need, caller: Caller) -> Place fails Refusal {
+fn Ledger.join(edit self, need: Need, caller: Caller) -> Reservation fails NoRoom {
   // The section was counted with its line until now.
   for edit entry in @entries {
     if entry.caller == caller and entry.work is :serving { entry.held -= need.section }
@@ -39,20 +39,20 @@ fn Ledger.join(edit self, need: Need, caller: Caller) -> Place fails Refusal {
   ticket = @add(caller, :search(need, 0), need.section)
   if need.search > 0 and need.section + need.search > @limit / 2 {
     @leave(ticket)
-    fail Refusal.too_large
+    fail NoRoom.too_large
   }
 
   @ask(ticket, :search(need, 0), need.search)
   if plan.is_turned_away(@entry(ticket), @entries, @limit) {
     @leave(ticket)
-    fail Refusal.full
+    fail NoRoom.full
   }
 
-  Place { ticket }
+  Reservation { ticket }
 }
 
-fn Ledger.join_line(edit self, caller: Caller) -> Place {
-  Place { ticket: @add(caller, :reading, 0) }
+fn Ledger.join_line(edit self, caller: Caller) -> Reservation {
+  Reservation { ticket: @add(caller, :reading, 0) }
 }
 
 fn Ledger.add(edit self, caller: Caller, work: Work, held: Size) -> Int {
@@ -68,14 +68,14 @@ fn Ledger.count_turns(edit self, ticket: Int, turns_taken: Size) {
   if plan.standing_after(turns_taken) != plan.standing_after(before) { @update() }
 }
 
-fn Ledger.give_way(edit self, ticket: Int) fails Refusal {
+fn Ledger.give_way(edit self, ticket: Int) fails NoRoom {
   edit entry = @entry(ticket)
   :search(need, _) = copy entry.work else panic("only a search gives way and waits")
   entry.held = need.section + need.bookmark
   entry.status = :waiting
   is_awkward = entry.standing() is :awkward
   @update()
-  if is_awkward and plan.is_turned_away(@entry(ticket), @entries, @limit) { fail Refusal.full }
+  if is_awkward and plan.is_turned_away(@entry(ticket), @entries, @limit) { fail NoRoom.full }
 }
 
 fn Ledger.ask(edit self, ticket: Int, work: Work, wanted: Size) {
@@ -103,31 +103,31 @@ fn Ledger.would_endanger_calls(self, bytes: Size) -> Bool {
 }
 
 fn Ledger.entry(self, ticket: Int) -> edit Entry {
-  @entries.first_where(entry => entry.ticket == ticket) else panic("every place has an entry")
+  @entries.first_where(entry => entry.ticket == ticket) else panic("every reservation has an entry")
 }
 
 fn Ledger.update(edit self) {
   plan.update(edit @entries, @limit, ticket => status_changed.derive(ticket).wake_all())
 }
 
-// It's woken when the place gets its memory, or is asked to give way.
-pub fn Place.news(self) -> tasks.Notify { status_changed.derive(@ticket) }
+// It's woken when the reservation gets its memory, or is asked to give way.
+pub fn Reservation.news(self) -> tasks.Notify { status_changed.derive(@ticket) }
 
 // Returns whether the work may start, after waiting up to `time` for that.
-pub fn Place.wait_for_room(self, time: Duration) -> Bool {
+pub fn Reservation.wait_for_room(self, time: Duration) -> Bool {
   @news().wait_until(time, () => Memory.status(@ticket) is not :waiting)
 }
 
 // Whether another call needs this memory more.
-pub fn Place.is_in_the_way(self) -> Bool { Memory.status(@ticket) is :giving_way }
+pub fn Reservation.is_in_the_way(self) -> Bool { Memory.status(@ticket) is :giving_way }
 
-pub fn Place.count_turns(self, turns_taken: Size) { Memory.count_turns(@ticket, turns_taken) }
+pub fn Reservation.count_turns(self, turns_taken: Size) { Memory.count_turns(@ticket, turns_taken) }
 
 // A search goes back to waiting, once it has dropped its graph.
-pub fn Place.give_way(self) fails Refusal { Memory.give_way(@ticket) }
+pub fn Reservation.give_way(self) fails NoRoom { Memory.give_way(@ticket) }
 
 // A line begins to wait for more memory than it holds.
-pub fn Place.ask(self, work: Work, wanted: Size) { Memory.ask(@ticket, work, wanted) }
+pub fn Reservation.ask(self, work: Work, wanted: Size) { Memory.ask(@ticket, work, wanted) }
 
 // A line says what it holds, and that it wants no more for now.
-pub fn Place.settle(self, work: Work, held: Size) { Memory.settle(@ticket, work, held) }
+pub fn Reservation.settle(self, work: Work, held: Size) { Memory.settle(@ticket, work, held) }

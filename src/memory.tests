@@ -12,16 +12,16 @@ type Step = join(Lane, Bytes) | search(u8, u8) | leave(u8)
 fn need(lane: Lane, search: Size, section: Size = 0) -> Need { Need { lane, section, search } }
 
 // Joins as a call on a connection of its own does.
-fn join_alone(asked: Need) -> Place { Memory.join(asked, new_caller()) }
+fn join_alone(asked: Need) -> Reservation { Memory.join(asked, new_caller()) }
 
-fn Place.is_in_the_way_after(self, turns_taken: Size) -> Bool {
+fn Reservation.is_in_the_way_after(self, turns_taken: Size) -> Bool {
   @count_turns(turns_taken)
   @is_in_the_way()
 }
 
-unique type Call { place: Place, asked: Need, turns_taken: Size = 0 }
+unique type Call { reservation: Reservation, asked: Need, turns_taken: Size = 0 }
 
-fn Call.is_running(self) -> Bool { @place.wait_for_room(0s) }
+fn Call.is_running(self) -> Bool { @reservation.wait_for_room(0s) }
 
 fn Call.is_awkward(self) -> Bool { @asked.lane is :heavy or @turns_taken >= 128 }
 
@@ -32,13 +32,13 @@ test "searches never overfill memory, and only wait when they have to" (steps: L
       match step {
         :join(lane, bytes) => {
           asked = need(lane, Size(bytes))
-          place = join_alone(asked) catch why {
+          reservation = join_alone(asked) catch why {
             expect why == :too_large and bytes > 800
             continue
           }
 
           expect bytes <= 800
-          calls.push(Call { place, asked })
+          calls.push(Call { reservation, asked })
         }
         :search(which, turns) => if calls.size > 0 {
           edit call = calls[Size(which) % calls.size]
@@ -48,9 +48,9 @@ test "searches never overfill memory, and only wait when they have to" (steps: L
       }
 
       expect_within_budget(calls)
-      while calls.first_where(call => call.place.is_in_the_way_after(call.turns_taken))
+      while calls.first_where(call => call.reservation.is_in_the_way_after(call.turns_taken))
           is some(call) {
-        call.place.give_way()
+        call.reservation.give_way()
         expect_within_budget(calls)
       }
 
@@ -91,8 +91,8 @@ test "calls that come at once take turns, and an easy one goes past them" {
     needs = [need(:heavy, 700), need(:heavy, 300), need(:heavy, 100), need(:light, 100)]
     waits = tasks.map_index(needs.size, index => {
       _ = tasks.sleep(1s * index)
-      place = join_alone(needs[index])
-      expect place.wait_for_room(1m)
+      reservation = join_alone(needs[index])
+      expect reservation.wait_for_room(1m)
       waited = Clock.monotonic() - started
       _ = tasks.sleep(10s)
       waited
@@ -121,10 +121,10 @@ test "a search only gives way to one that has had far fewer turns, and then goes
 test "a full queue turns away a call that would have to wait, and no other" {
   with Memory = Ledger(limit) {
     running = join_alone(need(:heavy, 400))
-    var waiting = List<Place>()
+    var waiting = List<Reservation>()
     for _ in 0..4 { waiting.push(join_alone(need(:heavy, 300, section: 100))) }
 
-    expect join_alone(need(:heavy, 1, section: 1)) fails Refusal.full
+    expect join_alone(need(:heavy, 1, section: 1)) fails NoRoom.full
     expect join_alone(need(:light, 100)).wait_for_room(0s)
     _ = waiting.pop()
     expect join_alone(need(:heavy, 1, section: 1)) succeeds
@@ -136,7 +136,7 @@ test "a full queue only turns away a smaller section once it's awkward, and if i
   with Memory = Ledger(limit) {
     early = join_alone(need(:medium, 400))
     expect not early.is_in_the_way_after(128)
-    var waiting = List<Place>()
+    var waiting = List<Reservation>()
     for _ in 0..4 { waiting.push(join_alone(need(:heavy, 300, section: 100))) }
 
     late = join_alone(need(:medium, 600, section: 1))
@@ -145,7 +145,7 @@ test "a full queue only turns away a smaller section once it's awkward, and if i
 
     easy = join_alone(need(:medium, 600))
     expect late.is_in_the_way_after(128)
-    expect late.give_way() fails Refusal.full
+    expect late.give_way() fails NoRoom.full
     expect easy.wait_for_room(0s)
   }
 }
@@ -153,13 +153,13 @@ test "a full queue only turns away a smaller section once it's awkward, and if i
 test "a batch that fills the queue turns away other callers, but not its own calls" {
   with Memory = Ledger(limit) {
     batch = new_caller()
-    var places = List<Place>()
+    var reservations = List<Reservation>()
     for _ in 0..100 {
-      places.push(Memory.join(need(:heavy, 300, section: 100), batch))
+      reservations.push(Memory.join(need(:heavy, 300, section: 100), batch))
     }
 
-    expect places.count(place => place.wait_for_room(0s)) == 1
-    expect join_alone(need(:heavy, 1)) fails Refusal.full
+    expect reservations.count(reservation => reservation.wait_for_room(0s)) == 1
+    expect join_alone(need(:heavy, 1)) fails NoRoom.full
   }
 }
 
@@ -178,13 +178,13 @@ test "short searches take turns once another has turned out to be long" {
 // The tests of lines use the real sizes, out of 128 MB.
 const mb = 1 << 20
 
-fn line_of(held: Size, work: Work = :reading) -> Place {
-  place = Memory.join_line(new_caller())
-  place.settle(work, held)
-  place
+fn line_of(held: Size, work: Work = :reading) -> Reservation {
+  reservation = Memory.join_line(new_caller())
+  reservation.settle(work, held)
+  reservation
 }
 
-fn Place.gets(self, work: Work, wanted: Size) -> Bool {
+fn Reservation.gets(self, work: Work, wanted: Size) -> Bool {
   @ask(work, wanted)
   @wait_for_room(0s)
 }
@@ -220,7 +220,7 @@ test "stalled senders are only turned away for a call that needs the room, the l
 
 test "a long line only waits for a crowd of large sections while they're quickly answered" {
   with Memory = Ledger(128 * mb) {
-    var crowd = List<Place>()
+    var crowd = List<Reservation>()
     for _ in 0..20 { crowd.push(join_alone(need(:heavy, 61 * mb, section: mb))) }
     line = line_of(mb / 4)
     expect not line.gets(:reading, mb / 4)
@@ -273,24 +273,26 @@ type MixedStep = search(Lane, Bytes) | line(Bytes) | leave(u8)
 test "lines and searches together never overfill memory, or all wait" (steps: List<MixedStep>) {
   scale = 128 * mb / limit
   with Memory = Ledger(limit * scale) {
-    var places = List<(Place, Size)>()
+    var reservations = List<(Reservation, Size)>()
     for step in steps {
       match step {
         :search(lane, bytes) => {
-          place = join_alone(need(lane, Size(bytes) * scale)) catch :too_large { continue }
-          places.push((place, Size(bytes)))
+          reservation = join_alone(need(lane, Size(bytes) * scale)) catch :too_large { continue }
+          reservations.push((reservation, Size(bytes)))
         }
         :line(bytes) => {
-          place = line_of(0)
-          place.ask(:decoding, Size(bytes) * scale)
-          places.push((place, Size(bytes)))
+          reservation = line_of(0)
+          reservation.ask(:decoding, Size(bytes) * scale)
+          reservations.push((reservation, Size(bytes)))
         }
-        :leave(which) => if places.size > 0 { _ = places.remove(Size(which) % places.size) }
+        :leave(which) => if reservations.size > 0 {
+          _ = reservations.remove(Size(which) % reservations.size)
+        }
       }
 
-      held = places.sum(((place, bytes)) => if place.wait_for_room(0s) { bytes } else { 0 })
+      held = reservations.sum(((one, bytes)) => if one.wait_for_room(0s) { bytes } else { 0 })
       expect held <= budget
-      expect places.is_empty() or held > 0
+      expect reservations.is_empty() or held > 0
     }
   }
 }

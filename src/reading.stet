@@ -2,7 +2,7 @@
 import tasks
 import server/listener { Connection, EndReason }
 import ./lane
-import ./memory { Memory, Place }
+import ./memory { Memory, Reservation }
 import ./plan { Work, short_line_size }
 import ./request { BadCall, Order }
 
@@ -19,29 +19,30 @@ pub const longest_arrival = 5m
 
 pub data OutOfMemory {}
 
-// `at` is when the line would have arrived but for its waits for memory. Keep the `place` until the
-// order has been served.
-pub unique data Arrival { order: Order, at: MonotonicTime, place: Place }
+// `at` is when the line would have arrived but for its waits for memory. Keep the `reservation`
+// until the order has been served.
+pub unique data Arrival { order: Order, at: MonotonicTime, reservation: Reservation }
 
 pub fn next_order(edit connection: Connection) -> Arrival fails BadCall | OutOfMemory | EndReason {
   small: List<u8>? = connection.read_line(uncounted_size) catch :too_long { none }
-  place = Memory.join_line(tasks.current_unit())
+  reservation = Memory.join_line(tasks.current_unit())
   (line, waited) = if take small is some(whole) {
     (whole, 0s)
   } else {
-    gather(edit connection, place)
+    gather(edit connection, reservation)
   }
 
   at = Clock.monotonic() - waited
-  order = if line.size > short_line_size { decode_long(line, place) } else { decode(line) }
-  place.settle(:serving, order.section_bytes())
-  Arrival { order, at, place }
+  order = if line.size > short_line_size { decode_long(line, reservation) } else { decode(line) }
+  reservation.settle(:serving, order.section_bytes())
+  Arrival { order, at, reservation }
 }
 
 // Does what read_line does, but in a buffer whose size the ledger knows. It also returns how long
 // it had to wait for memory.
-fn gather(edit connection: Connection, place: Place) -> (List<u8>, Duration) fails EndReason {
-  var line = List<u8>(), room = uncounted_size, waited = 0s, pace = Pace.from(0)
+fn gather(edit connection: Connection, reservation: Reservation) -> (List<u8>, Duration)
+    fails EndReason {
+  var line = List<u8>(), room = uncounted_size, waited = 0s, watch = StallWatch.from(0)
   began = Clock.monotonic()
   loop {
     (size, is_last) = if connection.buffered().find('\n') is some(end) {
@@ -54,20 +55,20 @@ fn gather(edit connection: Connection, place: Place) -> (List<u8>, Duration) fai
     while line.size + size > room {
       asked_at = Clock.monotonic()
       more = if 2 * room < max_line_size { room } else { max_line_size + 1 - room }
-      if room >= short_line_size { wait_for_room(place, :reading, more) }
+      if room >= short_line_size { wait_for_room(reservation, :reading, more) }
       waited += Clock.monotonic() - asked_at
       room += more
       line.reserve(room - line.size)
-      place.settle(:reading, room)
-      pace = Pace.from(line.size)
+      reservation.settle(:reading, room)
+      watch = StallWatch.from(line.size)
     }
 
     line.extend(connection.buffered()[..size])
     connection.skip(size + Int(is_last))
     if is_last { break }
-    if line.size >= pace.size + least_progress { pace = Pace.from(line.size) }
+    if line.size >= watch.size + least_progress { watch = StallWatch.from(line.size) }
     if Clock.monotonic() - began - waited > longest_arrival { fail EndReason.idle }
-    wait_for_more(edit connection, place, room, pace)
+    wait_for_more(edit connection, reservation, room, watch)
   }
 
   if line.ends_with("\r") { _ = line.pop() }
@@ -75,40 +76,47 @@ fn gather(edit connection: Connection, place: Place) -> (List<u8>, Duration) fai
   (line, waited)
 }
 
-fn wait_for_more(edit connection: Connection, place: Place, room: Size, pace: Pace)
-    fails EndReason {
-  left = pace.stalls_at - Clock.monotonic()
+fn wait_for_more(
+  edit connection: Connection,
+  reservation: Reservation,
+  room: Size,
+  watch: StallWatch,
+) fails EndReason {
+  left = watch.stalls_at - Clock.monotonic()
   if left > 0s {
-    place.settle(:reading, room)
-    if connection.wait_for_input_or(place.news(), left, () => false) is :input { return }
+    reservation.settle(:reading, room)
+    if connection.wait_for_input_or(reservation.news(), left, () => false) is :input { return }
   }
 
-  place.settle(:stalled, room)
+  reservation.settle(:stalled, room)
   match connection.wait_for_input_or(
-    place.news(),
+    reservation.news(),
     connection.idle_timeout,
-    () => place.is_in_the_way(),
+    () => reservation.is_in_the_way(),
   ) {
-    :input => if place.is_in_the_way() { fail EndReason.full }
+    :input => if reservation.is_in_the_way() { fail EndReason.full }
     :condition_met => fail EndReason.full
     :timed_out => fail EndReason.idle
   }
 }
 
 // A sender has stalled if the line hasn't grown by `least_progress` from this size by this time.
-data Pace { size: Size, stalls_at: MonotonicTime }
+data StallWatch { size: Size, stalls_at: MonotonicTime }
 
-fn Pace.from(size: Size) -> Pace { Pace { size, stalls_at: Clock.monotonic() + stall_time } }
+fn StallWatch.from(size: Size) -> StallWatch {
+  StallWatch { size, stalls_at: Clock.monotonic() + stall_time }
+}
 
 // As measured, each item in a list or an object takes up to 36 bytes beyond its text.
 fn bytes_to_decode(line: [u8]) -> Size { line.size + 36 * line.count(byte => byte == ',') }
 
 // A line that doesn't seem to fit is still tried, since its estimate may be high. If memory then
 // runs out, only this work is stopped, and the connection can be closed in good order.
-fn decode_long(take line: List<u8>, place: Place) -> Order fails BadCall | OutOfMemory | EndReason {
+fn decode_long(take line: List<u8>, reservation: Reservation) -> Order
+    fails BadCall | OutOfMemory | EndReason {
   bytes = bytes_to_decode(line)
   if Memory.would_endanger_calls(line.size + bytes) { fail OutOfMemory {} }
-  wait_for_room(place, :decoding, bytes)
+  wait_for_room(reservation, :decoding, bytes)
 
   // This frees the spare room. And near the limit, the runtime stops a task that owns this much.
   frozen = Frozen.of(take line)
@@ -122,9 +130,9 @@ fn decode(line: [u8]) -> Order fails BadCall | EndReason {
   lane.for_line(line.size).compute(() => request.decode(line)) else fail why_turned_away()
 }
 
-fn wait_for_room(place: Place, work: Work, bytes: Size) fails EndReason {
-  place.ask(work, bytes)
-  if not place.wait_for_room(longest_wait) { fail why_turned_away() }
+fn wait_for_room(reservation: Reservation, work: Work, bytes: Size) fails EndReason {
+  reservation.ask(work, bytes)
+  if not reservation.wait_for_room(longest_wait) { fail why_turned_away() }
 }
 
 fn why_turned_away() -> EndReason {

@@ -138,9 +138,9 @@ pub fn Round.trial(
   started
 }
 
-pub type Bookmark { usual: List<Seat>, place: search.Bookmark }
+pub type Bookmark { usual: List<Seat>, search: search.Bookmark }
 
-pub fn Round.bookmark(self) -> Bookmark { Bookmark { usual: @usual, place: @search.bookmark() } }
+pub fn Round.bookmark(self) -> Bookmark { Bookmark { usual: @usual, search: @search.bookmark() } }
 
 // Builds a search's graph again, and goes on from where it was.
 pub fn Round.resumed(
@@ -154,7 +154,7 @@ pub fn Round.resumed(
 
   var started = Round(section, conditions)
   if forced is some(pair) { started = started.narrowed_to(pair, mark.usual) }
-  started.search.go_to(mark.place)
+  started.search.go_to(mark.search)
   started
 }
 

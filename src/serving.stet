@@ -34,7 +34,7 @@ pub fn final_line<E>(
 
   match call {
     :unsound(bad) => protocol.error(:bad_section, "{bad.mistake}").line(bad.name, index)
-    :sound(asked) => answer_line(asked, index, arrived, report) catch memory.Refusal(why) {
+    :sound(asked) => answer_line(asked, index, arrived, report) catch memory.NoRoom(why) {
       if why is :full { fail Interruption.overloaded }
       message = "the server's memory limit is too low for this call"
       protocol.error(:too_large, message).line(asked.name, index)
@@ -64,13 +64,13 @@ fn answer_line<E>(
 
 // The memory is given back before the reply is sent, since the arbiter may be slow to read it.
 fn answer_with_memory<E>(asked: Request, edit clock: Timer, report: fn(Progress) fails E) -> Reply {
-  clock.place = Memory.join(asked.memory_needed(), tasks.current_unit())
+  clock.reservation = Memory.join(asked.memory_needed(), tasks.current_unit())
 
   // If the deadline passes during this wait, the desk says so without starting a search.
   players = asked.section.players.size
   unstarted = Progress { stage: :any_pairing, placed: 0, players, elapsed_ms: 0 }
   _ = clock.wait_for_memory(unstarted, report)
   reply = desk.answer(asked, edit clock, report)
-  clock.place = none
+  clock.reservation = none
   reply
 }

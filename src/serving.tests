@@ -53,10 +53,10 @@ test "an easy call is answered at once beside any awkward ones, and all get thei
 
 // It holds all the memory that a search could have, from when that's free until `time` is up.
 fn crowd_out(time: Duration) {
-  place = Memory.join_line(helpers.new_caller())
-  place.ask(:decoding, 3 << 20)
+  reservation = Memory.join_line(helpers.new_caller())
+  reservation.ask(:decoding, 3 << 20)
   _ = tasks.sleep(time)
-  expect place.wait_for_room(0s)
+  expect reservation.wait_for_room(0s)
 }
 
 test "a call that gives way still reports, keeps its deadline, and offers the round that it had" {

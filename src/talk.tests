@@ -29,11 +29,11 @@ with Memory = Ledger(limit)
 
 // A search that never ends, and gives way whenever it's asked.
 fn search_for_ever(need: Need, caller: tasks.UnitId) {
-  place = Memory.join(need, caller) catch _ { panic("an awkward call was turned away") }
+  reservation = Memory.join(need, caller) catch _ { panic("an awkward call was turned away") }
   while tasks.sleep(50ms) is :woke {
-    place.count_turns(1000)
-    if place.is_in_the_way() {
-      place.give_way() catch _ { panic("an awkward call was turned away") }
+    reservation.count_turns(1000)
+    if reservation.is_in_the_way() {
+      reservation.give_way() catch _ { panic("an awkward call was turned away") }
     }
   }
 }
@@ -127,8 +127,8 @@ test "a shutdown says goodbye to a sender who has stalled" with scenarios {
 }
 
 fn hold_sections() {
-  place = Memory.join_line(new_caller())
-  place.settle(:serving, limit / 2)
+  reservation = Memory.join_line(new_caller())
+  reservation.settle(:serving, limit / 2)
   _ = tasks.sleep(forever)
 }
 

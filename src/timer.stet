@@ -1,7 +1,7 @@
 // Keeps one call's work to its deadline and its share of memory, and says when to report progress.
 import tasks
 import ./lane
-import ./memory { Place }
+import ./memory { Reservation }
 import ./protocol { Progress }
 
 pub data Pace {
@@ -17,7 +17,7 @@ pub unique type Timer {
   turns_taken: Size = 0,  // on the helper threads
   is_in_inquiry: Bool = false,
   last_report: Duration = 0s,
-  pub place: Place? = none,
+  pub reservation: Reservation? = none,
 }
 
 pub type Interruption = overloaded | canceled
@@ -52,7 +52,8 @@ pub fn Timer.wait_for_memory<E>(
   progress: Progress,
   report: fn(Progress) fails E,
 ) -> Bool {
-  while @place is some(place) and not place.wait_for_room(min(@left(), @pace.report_every)) {
+  while @reservation is some(reservation)
+      and not reservation.wait_for_room(min(@left(), @pace.report_every)) {
     if @left() <= 0s { return false }
     if tasks.is_canceled() { fail Interruption.canceled }
     if @take_report_turn() { report(Progress { ..progress, elapsed_ms: @elapsed().ms() }) }
@@ -63,15 +64,15 @@ pub fn Timer.wait_for_memory<E>(
 
 // Whether another call needs this one's memory more, after the turns that it has had.
 pub fn Timer.is_in_the_way(self) -> Bool {
-  some(place) = @place else return false
-  place.count_turns(@turns_taken)
-  place.is_in_the_way()
+  some(reservation) = @reservation else return false
+  reservation.count_turns(@turns_taken)
+  reservation.is_in_the_way()
 }
 
 // Lends the memory to other calls, and waits as `wait_for_memory` does to have it back.
 pub fn Timer.give_way<E>(edit self, progress: Progress, report: fn(Progress) fails E) -> Bool {
-  if @place is some(place) {
-    place.give_way() catch _ { fail Interruption.overloaded }
+  if @reservation is some(reservation) {
+    reservation.give_way() catch _ { fail Interruption.overloaded }
   }
 
   @wait_for_memory(progress, report)

@@ -2,9 +2,9 @@
 part of inquiry
 
 spec fn off_trial(suspects: Suspects) -> [Size] {
-  Suspects { positions, needed, batch } = suspects
-  if needed + batch > positions.size { return [] }
-  positions[..needed] + positions[needed + batch..]
+  Suspects { positions, needed, on_trial } = suspects
+  if needed + on_trial > positions.size { return [] }
+  positions[..needed] + positions[needed + on_trial..]
 }
 
 spec fn are_picked(kept: [Condition], conditions: [Condition], positions: [Size]) -> Bool {
@@ -20,8 +20,8 @@ spec fn are_fairly_suspected(
 ) -> Bool {
   positions = suspects.positions
   positions.size > 0
-    and suspects.needed + suspects.batch <= positions.size
-    and (suspects.batch > 0 or suspects.needed == positions.size)
+    and suspects.needed + suspects.on_trial <= positions.size
+    and (suspects.on_trial > 0 or suspects.needed == positions.size)
     and are_positions(positions, conditions)
     and not can_keep(players, conditions, forced, positions, none)
     and every index in 0..suspects.needed {
@@ -53,7 +53,7 @@ proof fn no_round_acquits(
   require after.positions == off_trial(before),
     after.positions.size > 0,
     after.needed == before.needed
-  require after.needed + after.batch <= after.positions.size
-  require after.batch > 0 or after.needed == after.positions.size
+  require after.needed + after.on_trial <= after.positions.size
+  require after.on_trial > 0 or after.needed == after.positions.size
   claim are_fairly_suspected(after, players, conditions, forced)
 }
