@@ -128,11 +128,6 @@ pub spec fn has_players(players: [Player], board: Board) -> Bool {
     and board.white != board.black
 }
 
-pub proof fn board_has_players(players: [Player], pairing: Pairing, own: Board) {
-  require keeps_rules(players, pairing), pairing.boards.has(own)
-  claim has_players(players, own)
-}
-
 pub proof fn has_a_place(players: [Player], pairing: Pairing, seat: Int) {
   require keeps_rules(players, pairing), 0 <= seat < players.size
   claim pairing.sit_out == players[seat].id or any board in pairing.boards {
