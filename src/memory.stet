@@ -5,10 +5,11 @@
 // alike, and a reservation ends with the first progress report.
 import tasks
 import ./plan { Caller, Entry, Need, Status, Work }
+import ./thresholds { Thresholds }
 
 pub type NoRoom = too_large | full
 
-pub type Ledger { limit: Size, entries: List<Entry> = [], last_ticket: Int = 0 }
+pub type Ledger { sizes: Thresholds, entries: List<Entry> = [], last_ticket: Int = 0 }
 
 pub shared port Memory = Ledger {
   join,
@@ -28,7 +29,7 @@ pub unique type Reservation { ticket: Int } cleanup Memory.leave(ticket)
 
 const status_changed = tasks.Notify.new()  // It has a key for each ticket.
 
-pub fn Ledger.new(limit: Size) -> Ledger { Ledger { limit } }
+pub fn Ledger.new(limit: Size) -> Ledger { Ledger { sizes: Thresholds(limit) } }
 
 fn Ledger.join(edit self, need: Need, caller: Caller) -> Reservation fails NoRoom {
   // The section was counted with its line until now.
@@ -37,13 +38,13 @@ fn Ledger.join(edit self, need: Need, caller: Caller) -> Reservation fails NoRoo
   }
 
   ticket = @add(caller, :search(need, 0), need.section)
-  if need.search > 0 and need.section + need.search > @limit / 2 {
+  if plan.is_too_large(need, @sizes) {
     @leave(ticket)
     fail NoRoom.too_large
   }
 
   @ask(ticket, :search(need, 0), need.search)
-  if plan.is_turned_away(@entry(ticket), @entries, @limit) {
+  if plan.is_turned_away(@entry(ticket), @entries, @sizes) {
     @leave(ticket)
     fail NoRoom.full
   }
@@ -75,7 +76,7 @@ fn Ledger.give_way(edit self, ticket: Int) fails NoRoom {
   entry.status = :waiting
   is_awkward = entry.standing() is :awkward
   @update()
-  if is_awkward and plan.is_turned_away(@entry(ticket), @entries, @limit) { fail NoRoom.full }
+  if is_awkward and plan.is_turned_away(@entry(ticket), @entries, @sizes) { fail NoRoom.full }
 }
 
 fn Ledger.ask(edit self, ticket: Int, work: Work, wanted: Size) {
@@ -99,7 +100,7 @@ fn Ledger.status(self, ticket: Int) -> Status { @entry(ticket).status }
 fn Ledger.is_idle(self) -> Bool { @entries.is_empty() }
 
 fn Ledger.would_endanger_calls(self, bytes: Size) -> Bool {
-  plan.would_endanger_calls(bytes, @entries, @limit)
+  plan.would_endanger_calls(bytes, @entries, @sizes)
 }
 
 fn Ledger.entry(self, ticket: Int) -> edit Entry {
@@ -107,7 +108,7 @@ fn Ledger.entry(self, ticket: Int) -> edit Entry {
 }
 
 fn Ledger.update(edit self) {
-  plan.update(edit @entries, @limit, ticket => status_changed.derive(ticket).wake_all())
+  plan.update(edit @entries, @sizes, ticket => status_changed.derive(ticket).wake_all())
 }
 
 // It's woken when the reservation gets its memory, or is asked to give way.

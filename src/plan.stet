@@ -5,6 +5,7 @@
 // asked to give way, and so is a sender who has stalled.
 import tasks
 import ./lane { Lane }
+import ./thresholds { Thresholds, short_line_size }
 
 // Each connection is a unit of work, which the calls of its batch share.
 pub type Caller = tasks.UnitId
@@ -28,9 +29,6 @@ pub data Entry {
   status: Status = :working,
   is_leading: Bool = false,  // See `may_follow`.
 }
-
-// A line of up to this size never waits.
-pub const short_line_size = 256 << 10
 
 pub type Standing = line | untried | short | longer | longest | awkward | stalled
 
@@ -86,25 +84,21 @@ fn held_by(entries: [Entry], counts: fn(Entry) -> Bool) -> Int {
   entries.sum(entry => if counts(entry) { entry.held } else { 0 })
 }
 
-// The runtime begins to stop tasks above this.
-fn budget(limit: Size) -> Int { limit / 4 * 3 }
-
-// Only work that runs by itself may use the last of the budget. Estimates can be low, and for a
-// while a connection keeps some of the memory that its line was read into.
-fn margin(entries: [Entry], limit: Size) -> Int {
-  limit / 16 + short_line_size * entries.count(entry => entry.work is not :search(_, _))
+// For a while, a connection keeps some of the memory that its line was read into.
+fn margin(entries: [Entry], sizes: Thresholds) -> Int {
+  sizes.margin + short_line_size * entries.count(entry => entry.work is not :search(_, _))
 }
 
 // Puts the entries in order, starts those whose turn it is, and asks those in their way to give
 // way. `on_change` gets the ticket of each one whose status changes.
-pub fn update(edit entries: List<Entry>, limit: Size, on_change: fn(Int)) {
+pub fn update(edit entries: List<Entry>, sizes: Thresholds, on_change: fn(Int)) {
   // Whether a line may start depends on the others, so they start one at a time.
   var has_line_started = true
   while has_line_started {
     is_any_long = entries.any(entry => entry.is_long() and not entry.is_large())
     entries.sort_by(entry => entry.rank(is_any_long))
-    pass_the_lead(edit entries, limit)
-    chosen = choose(entries, limit)
+    pass_the_lead(edit entries, sizes)
+    chosen = choose(entries, sizes)
     for at, edit entry in entries {
       status: Status = if chosen[at] { :working } else { :giving_way }
       if entry.status is :waiting or entry.status == status { continue }
@@ -112,14 +106,19 @@ pub fn update(edit entries: List<Entry>, limit: Size, on_change: fn(Int)) {
       on_change(entry.ticket)
     }
 
-    has_line_started = start_chosen(edit entries, chosen, limit, on_change)
+    has_line_started = start_chosen(edit entries, chosen, sizes, on_change)
   }
 }
 
 // Starts those that needn't wait for anyone to give way, and returns whether one was a line.
-fn start_chosen(edit entries: [Entry], chosen: [Bool], limit: Size, on_change: fn(Int)) -> Bool {
+fn start_chosen(
+  edit entries: [Entry],
+  chosen: [Bool],
+  sizes: Thresholds,
+  on_change: fn(Int),
+) -> Bool {
   is_clear = not entries.any(entry => entry.status is :giving_way)
-  var free = budget(limit) - margin(entries, limit) - entries.sum(entry => entry.in_use())
+  var free = sizes.budget - margin(entries, sizes) - entries.sum(entry => entry.in_use())
   for at, edit entry in entries {
     if entry.status is :waiting and chosen[at] and (is_clear or entry.wanted <= free) {
       entry.status = :working
@@ -133,30 +132,30 @@ fn start_chosen(edit entries: [Entry], chosen: [Bool], limit: Size, on_change: f
 }
 
 // Says which entries should be working, once the rest have given way.
-fn choose(entries: [Entry], limit: Size) -> List<Bool> {
+fn choose(entries: [Entry], sizes: Thresholds) -> List<Bool> {
   stalled = held_by(entries, entry => entry.work is :stalled)
-  whole_room = budget(limit) - held_by(entries, _ => true) + stalled
-  (unused, sections) = (margin(entries, limit), promised_to_sections(entries))
-  lines_wait = is_queue_moving(entries, whole_room, limit)
+  whole_room = sizes.budget - held_by(entries, _ => true) + stalled
+  (unused, sections) = (margin(entries, sizes), promised_to_sections(entries))
+  lines_wait = is_queue_moving(entries, whole_room, sizes)
 
   var chosen = List<Bool>(), room = whole_room, shares = Shares {}, is_blocked = false
   for entry in entries {
     is_search = entry.work is :search(_, _)
     size = if entry.work is :stalled { entry.held } else { entry.wanted }
-    is_possible = size <= whole_room or may_go_alone(entry, entries, limit)
+    is_possible = size <= whole_room or may_go_alone(entry, entries, sizes)
 
     // A sender who holds little isn't turned away just so that one more search can run at once.
-    spared = if is_search { min(stalled, limit / 16) } else { 0 }
+    spared = if is_search { min(stalled, sizes.spared_senders) } else { 0 }
     fits = size == 0 or size + spared + unused <= room or (room == whole_room and is_possible)
     may_line_go = fits and not lines_wait
     is_chosen = match (entry.work, entry.status) {
-      (:search(_, _), :waiting) => fits and shares.allow(entry, limit) and not is_blocked
-      (:search(_, _), _) => fits and shares.allow(entry, limit)
+      (:search(_, _), :waiting) => fits and shares.allow(entry, sizes) and not is_blocked
+      (:search(_, _), _) => fits and shares.allow(entry, sizes)
       (:stalled, _) => fits
-      (:decoding, :waiting) => may_line_go and leaves_room_to_search(entry.held, sections, limit)
+      (:decoding, :waiting) => may_line_go and leaves_room_to_search(entry.held, sections, sizes)
       (:reading, :waiting) => may_line_go
-        and leaves_room_to_search(entry.held + size, sections, limit)
-        and (entry.is_leading or may_follow(entry, entries, limit))
+        and leaves_room_to_search(entry.held + size, sections, sizes)
+        and (entry.is_leading or may_follow(entry, entries, sizes))
       (:reading | :decoding | :serving, _) => true
     }
 
@@ -178,19 +177,19 @@ fn Shares.add(edit self, search: Entry) {
   if search.standing() is :awkward { @awkward += search.wanted } else { @others += search.wanted }
 }
 
-// These are low because, as measured, the helper threads stop running jobs side by side once about
-// half of the limit is in use. It also means that an awkward search seldom has to give way.
-fn Shares.allow(self, search: Entry, limit: Size) -> Bool {
+fn Shares.allow(self, search: Entry, sizes: Thresholds) -> Bool {
   if search.standing() is :awkward {
-    search.status is not :waiting or @awkward == 0 or @awkward + search.wanted <= limit / 4
+    search.status is not :waiting
+      or @awkward == 0
+      or @awkward + search.wanted <= sizes.background_searches
   } else {
-    @others == 0 or @others + search.wanted <= limit / 8 * 3
+    @others == 0 or @others + search.wanted <= sizes.easy_searches
   }
 }
 
 // What doesn't fit is tried all the same if waiting would gain it little. A line can't wait for
 // other lines, since they're waiting for it.
-fn may_go_alone(asking: Entry, entries: [Entry], limit: Size) -> Bool {
+fn may_go_alone(asking: Entry, entries: [Entry], sizes: Thresholds) -> Bool {
   in_the_way = match asking.work {
     :stalled => return false
     :search(_, _) => held_by(entries, entry => {
@@ -199,19 +198,19 @@ fn may_go_alone(asking: Entry, entries: [Entry], limit: Size) -> Bool {
     :reading | :decoding | :serving => held_by(entries, entry => entry.has_sections())
   }
 
-  in_the_way <= limit / 32
+  in_the_way <= sizes.negligible
 }
 
 // Running out of memory can stop any task, so a line that's almost sure to isn't tried beside
 // other calls.
-pub fn would_endanger_calls(bytes: Size, entries: [Entry], limit: Size) -> Bool {
-  bytes > limit / 16 * 13 and entries.any(entry => entry.has_sections())
+pub fn would_endanger_calls(bytes: Size, entries: [Entry], sizes: Thresholds) -> Bool {
+  bytes > sizes.hopeless_line and entries.any(entry => entry.has_sections())
 }
 
 // A line's size isn't known until it ends, so lines that all grew at once could fill the memory
 // with none of them whole. Only the leading one can grow freely, and the others share a little
 // room.
-fn may_follow(asking: Entry, entries: [Entry], limit: Size) -> Bool {
+fn may_follow(asking: Entry, entries: [Entry], sizes: Thresholds) -> Bool {
   followers = entries.sum(entry => {
     growth = if entry.work is :reading and entry.status is :working { entry.wanted } else { 0 }
     is_follower = entry.work is :reading | :decoding and not entry.is_leading
@@ -219,20 +218,20 @@ fn may_follow(asking: Entry, entries: [Entry], limit: Size) -> Bool {
   })
 
   size = asking.held + asking.wanted
-  size <= limit / 256 and followers + size <= limit / 32
+  size <= sizes.one_follower and followers + size <= sizes.all_followers
 }
 
 // A line leads until it has been decoded, its sender stalls, or it has to wait for long searches.
-fn pass_the_lead(edit entries: List<Entry>, limit: Size) {
+fn pass_the_lead(edit entries: List<Entry>, sizes: Thresholds) {
   lasting = held_by(entries, Entry.is_long)
   for edit entry in entries {
-    is_stuck = lasting > limit / 32 and entry.held + entry.wanted + lasting > budget(limit)
+    is_stuck = lasting > sizes.negligible and entry.held + entry.wanted + lasting > sizes.budget
     if entry.work is :stalled | :serving or is_stuck { entry.is_leading = false }
   }
 
   if entries.any(entry => entry.is_leading) { return }
   next = entries.find_where(entry => {
-    entry.work is :reading and entry.status is :waiting and not may_follow(entry, entries, limit)
+    entry.work is :reading and entry.status is :waiting and not may_follow(entry, entries, sizes)
   })
 
   if next is some(at) { entries[at].is_leading = true }
@@ -250,33 +249,37 @@ fn promised_to_sections(entries: [Entry]) -> Int {
 }
 
 // Sections can't give way, and nor can a line that has been read. So a line waits if it would leave
-// no room to search them. The longest line fits beside a full queue.
-fn leaves_room_to_search(line_size: Size, sections: Int, limit: Size) -> Bool {
-  sections <= limit / 32 or sections + line_size / 2 <= limit / 16 * 5
+// no room to search them.
+fn leaves_room_to_search(line_size: Size, sections: Int, sizes: Thresholds) -> Bool {
+  sections <= sizes.negligible or sections + line_size / 2 <= sizes.sections_and_line
 }
 
 // While large sections are quickly being answered, long lines wait for them. Otherwise a day's
 // worth that came at once would overfill the queue, and be turned away.
-fn is_queue_moving(entries: [Entry], whole_room: Int, limit: Size) -> Bool {
-  held_by(entries, Entry.is_large) > limit / 8 and entries.all(entry => match entry.work {
+fn is_queue_moving(entries: [Entry], whole_room: Int, sizes: Thresholds) -> Bool {
+  held_by(entries, Entry.is_large) > sizes.crowded_queue and entries.all(entry => match entry.work {
     :search(_, turns_taken) if entry.is_large() =>
       standing_after(turns_taken) is :untried | :short | :longer and entry.wanted <= whole_room
     else => not entry.is_long()
   })
 }
 
-// The sections of long searches may fill a quarter of the memory, which leaves room for the largest
-// search or for a long line of easy calls. One connection may have more, or a large batch would be
-// turned away even by an idle server. A call that may be easy is let in while it can be held.
+pub fn is_too_large(need: Need, sizes: Thresholds) -> Bool {
+  need.search > 0 and need.section + need.search > sizes.largest_call
+}
+
+// One connection may overfill the queue, or a large batch would be turned away even by an idle
+// server. A call that may be easy is let in while it can be held.
 //
 // Only those who came earlier count, so making room for a later call never turns a search away.
-pub fn is_turned_away(asking: Entry, entries: [Entry], limit: Size) -> Bool {
+pub fn is_turned_away(asking: Entry, entries: [Entry], sizes: Thresholds) -> Bool {
   if asking.status is not :waiting { return false }
   ahead = entries.filter(entry => entry.ticket <= asking.ticket and entry.work is :search(_, _))
   others = ahead.filter(entry => entry.caller != asking.caller)
   if asking.standing() is not :awkward {
-    return held_by(others, entry => entry.status is :waiting) > limit / 2
+    return held_by(others, entry => entry.status is :waiting) > sizes.waiting_sections
   }
 
-  held_by(ahead, Entry.is_long) > limit / 4 and held_by(others, Entry.is_long) > limit / 32
+  held_by(ahead, Entry.is_long) > sizes.full_queue
+    and held_by(others, Entry.is_long) > sizes.negligible
 }

@@ -3,8 +3,9 @@ import tasks
 import server/listener { Connection, EndReason }
 import ./lane
 import ./memory { Memory, Reservation }
-import ./plan { Work, short_line_size }
+import ./plan { Work }
 import ./request { BadCall, Order }
+import ./thresholds { short_line_size }
 
 pub const max_line_size = 16 << 20
 
