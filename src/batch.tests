@@ -4,7 +4,7 @@ import sim
 import ./helpers { hold, new_caller, newcomers, player }
 import ./lane { Lane }
 import ./memory { Ledger, Memory }
-import ./plan { Need }
+import ./entry { Need }
 import ./model
 import ./protocol { BatchCall, Call, Incoming, PairCall, WhatIfCall }
 

@@ -4,7 +4,8 @@
 // The listener's reserve_memory doesn't do for this. It has one queue for easy and awkward sections
 // alike, and a reservation ends with the first progress report.
 import tasks
-import ./plan { Caller, Entry, Need, Status, Work }
+import ./entry { Caller, Entry, Need, Status, Work, age_after }
+import ./plan
 import ./thresholds { Thresholds }
 
 pub type NoRoom = too_large | full
@@ -44,7 +45,7 @@ fn Ledger.join(edit self, need: Need, caller: Caller) -> Reservation fails NoRoo
   }
 
   @ask(ticket, :search(need, 0), need.search)
-  if plan.is_turned_away(@entry(ticket), @entries, @sizes) {
+  if plan.is_turned_away_on_joining(@entry(ticket), @entries, @sizes) {
     @leave(ticket)
     fail NoRoom.full
   }
@@ -66,7 +67,7 @@ fn Ledger.count_turns(edit self, ticket: Int, turns_taken: Size) {
   edit entry = @entry(ticket)
   :search(need, before) = copy entry.work else panic("only a search takes turns")
   entry.work = :search(need, turns_taken)
-  if plan.standing_after(turns_taken) != plan.standing_after(before) { @update() }
+  if age_after(turns_taken) != age_after(before) { @update() }
 }
 
 fn Ledger.give_way(edit self, ticket: Int) fails NoRoom {
@@ -74,9 +75,8 @@ fn Ledger.give_way(edit self, ticket: Int) fails NoRoom {
   :search(need, _) = copy entry.work else panic("only a search gives way and waits")
   entry.held = need.section + need.bookmark
   entry.status = :waiting
-  is_awkward = entry.standing() is :awkward
   @update()
-  if is_awkward and plan.is_turned_away(@entry(ticket), @entries, @sizes) { fail NoRoom.full }
+  if plan.is_turned_away_on_giving_way(@entry(ticket), @entries, @sizes) { fail NoRoom.full }
 }
 
 fn Ledger.ask(edit self, ticket: Int, work: Work, wanted: Size) {

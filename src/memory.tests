@@ -23,7 +23,7 @@ unique type Call { reservation: Reservation, asked: Need, turns_taken: Size = 0 
 
 fn Call.is_running(self) -> Bool { @reservation.wait_for_room(0s) }
 
-fn Call.is_awkward(self) -> Bool { @asked.lane is :heavy or @turns_taken >= 128 }
+fn Call.is_in_background(self) -> Bool { @asked.lane is :heavy or @turns_taken >= 128 }
 
 test "searches never overfill memory, and only wait when they have to" (steps: List<Step>) {
   with Memory = Ledger(limit) {
@@ -69,10 +69,10 @@ fn expect_within_budget(calls: [Call]) { expect running_bytes(calls, _ => true) 
 fn expect_fair(calls: [Call]) {
   expect calls.is_empty() or running_bytes(calls, _ => true) > 0
 
-  // If a call that may be easy is waiting, there's one that would wait with no awkward ones too.
-  left = limit / 8 * 3 - running_bytes(calls, call => not call.is_awkward())
+  // If a call that may be easy is waiting, there's one that would wait with none in the background.
+  left = limit / 8 * 3 - running_bytes(calls, call => not call.is_in_background())
   waiting = calls.filter_map(call => {
-    if call.is_running() or call.is_awkward() { none } else { some(call.asked.search) }
+    if call.is_running() or call.is_in_background() { none } else { some(call.asked.search) }
   })
 
   expect waiting.is_empty() or waiting.any(bytes => bytes > left)
@@ -163,14 +163,14 @@ test "a batch that fills the queue turns away other callers, but not its own cal
   }
 }
 
-test "short searches take turns once another has turned out to be long" {
+test "brief searches take turns once another has turned out to be slow" {
   with Memory = Ledger(limit) {
-    long = join_alone(need(:medium, 100))
-    (short, untried) = (join_alone(need(:medium, 500)), join_alone(need(:medium, 500)))
-    expect not short.is_in_the_way_after(4)
-    _ = long.is_in_the_way_after(16)
-    expect short.is_in_the_way()
-    short.give_way()
+    slow = join_alone(need(:medium, 100))
+    (brief, untried) = (join_alone(need(:medium, 500)), join_alone(need(:medium, 500)))
+    expect not brief.is_in_the_way_after(4)
+    _ = slow.is_in_the_way_after(16)
+    expect brief.is_in_the_way()
+    brief.give_way()
     expect untried.wait_for_room(0s)
   }
 }

@@ -2,83 +2,10 @@
 //
 // Nobody can tell whether a section is awkward until it has been read, and searched for a while. So
 // lines come first, and then whoever has had the fewest turns. A search that's in their way is
-// asked to give way, and so is a sender who has stalled.
-import tasks
-import ./lane { Lane }
+// asked to give way, and so is a sender who has stalled. entry.stet has that order and the words
+// that are used here, and thresholds.stet has the sizes.
+import ./entry { Entry, Need, Status, sort_by_rank }
 import ./thresholds { Thresholds, short_line_size }
-
-// Each connection is a unit of work, which the calls of its batch share.
-pub type Caller = tasks.UnitId
-
-// In bytes. A call always holds its `section`, and its `bookmark` once it has given way. Its lane
-// is the one that it starts in.
-pub data Need { lane: Lane, section: Size, search: Size, bookmark: Size = 0 }
-
-// A line that's `serving` holds the sections of its calls until they join.
-pub type Work = reading | stalled | decoding | serving | search(Need, turns_taken: Size)
-
-pub type Status = waiting | working | giving_way
-
-// It has `held` bytes in any case, and the `wanted` ones too unless it's waiting.
-pub data Entry {
-  ticket: Int,
-  caller: Caller,
-  work: Work,
-  held: Size,
-  wanted: Size = 0,
-  status: Status = :working,
-  is_leading: Bool = false,  // See `may_follow`.
-}
-
-pub type Standing = line | untried | short | longer | longest | awkward | stalled
-
-// A search takes a turn or two to build its graph again, so it has only a few steps to go down.
-pub table standing_after(turns_taken: Size) -> Standing {
-  0..=3   => :untried
-  0..=15  => :short
-  0..=63  => :longer
-  0..=127 => :longest
-  _       => :awkward
-}
-
-pub fn Entry.standing(self) -> Standing {
-  match @work {
-    :reading | :decoding | :serving => :line
-    :stalled => :stalled
-    :search(_, turns_taken) => if @is_large() { :awkward } else { standing_after(turns_taken) }
-  }
-}
-
-// Awkward searches go in the order that they came. Of the others the newest goes first, or it would
-// have to wait for a whole crowd to be found awkward or stalled. While no search has turned out to
-// be long, short ones are left to finish, which is quicker for them all.
-fn Entry.rank(self, is_any_long: Bool) -> (Int, Int, Bool, Int) {
-  is_waiting = @status is :waiting
-  standing: Standing = if @standing() is :short and not is_any_long {
-    :untried
-  } else {
-    @standing()
-  }
-
-  if standing is :awkward { return (Int(standing), 0, is_waiting, @ticket) }
-  weight = match @work {
-    :search(need, _) => Int(need.lane)
-    :stalled => @held
-    :reading | :decoding | :serving => 0
-  }
-
-  (Int(standing), weight, is_waiting, -@ticket)
-}
-
-fn Entry.in_use(self) -> Int {
-  if @status is :waiting { @held } else { @held + @wanted }
-}
-
-fn Entry.is_large(self) -> Bool { @work is :search(need, _) and need.lane is :heavy }
-
-fn Entry.is_long(self) -> Bool { @standing() is :longer | :longest | :awkward }
-
-fn Entry.has_sections(self) -> Bool { @work is :serving | :search(_, _) }
 
 fn held_by(entries: [Entry], counts: fn(Entry) -> Bool) -> Int {
   entries.sum(entry => if counts(entry) { entry.held } else { 0 })
@@ -86,7 +13,7 @@ fn held_by(entries: [Entry], counts: fn(Entry) -> Bool) -> Int {
 
 // For a while, a connection keeps some of the memory that its line was read into.
 fn margin(entries: [Entry], sizes: Thresholds) -> Int {
-  sizes.margin + short_line_size * entries.count(entry => entry.work is not :search(_, _))
+  sizes.margin + short_line_size * entries.count(entry => not entry.is_search())
 }
 
 // Puts the entries in order, starts those whose turn it is, and asks those in their way to give
@@ -95,8 +22,7 @@ pub fn update(edit entries: List<Entry>, sizes: Thresholds, on_change: fn(Int)) 
   // Whether a line may start depends on the others, so they start one at a time.
   var has_line_started = true
   while has_line_started {
-    is_any_long = entries.any(entry => entry.is_long() and not entry.is_large())
-    entries.sort_by(entry => entry.rank(is_any_long))
+    sort_by_rank(edit entries)
     pass_the_lead(edit entries, sizes)
     chosen = choose(entries, sizes)
     for at, edit entry in entries {
@@ -140,7 +66,7 @@ fn choose(entries: [Entry], sizes: Thresholds) -> List<Bool> {
 
   var chosen = List<Bool>(), room = whole_room, shares = Shares {}, is_blocked = false
   for entry in entries {
-    is_search = entry.work is :search(_, _)
+    is_search = entry.is_search()
     size = if entry.work is :stalled { entry.held } else { entry.wanted }
     is_possible = size <= whole_room or may_go_alone(entry, entries, sizes)
 
@@ -171,19 +97,23 @@ fn choose(entries: [Entry], sizes: Thresholds) -> List<Bool> {
 }
 
 // The memory of the searches that have been chosen so far.
-data Shares { awkward: Int = 0, others: Int = 0 }
+data Shares { background: Int = 0, easy: Int = 0 }
 
 fn Shares.add(edit self, search: Entry) {
-  if search.standing() is :awkward { @awkward += search.wanted } else { @others += search.wanted }
+  if search.standing() is :background {
+    @background += search.wanted
+  } else {
+    @easy += search.wanted
+  }
 }
 
 fn Shares.allow(self, search: Entry, sizes: Thresholds) -> Bool {
-  if search.standing() is :awkward {
+  if search.standing() is :background {
     search.status is not :waiting
-      or @awkward == 0
-      or @awkward + search.wanted <= sizes.background_searches
+      or @background == 0
+      or @background + search.wanted <= sizes.background_searches
   } else {
-    @others == 0 or @others + search.wanted <= sizes.easy_searches
+    @easy == 0 or @easy + search.wanted <= sizes.easy_searches
   }
 }
 
@@ -221,9 +151,10 @@ fn may_follow(asking: Entry, entries: [Entry], sizes: Thresholds) -> Bool {
   size <= sizes.one_follower and followers + size <= sizes.all_followers
 }
 
-// A line leads until it has been decoded, its sender stalls, or it has to wait for long searches.
+// A line leads until it has been decoded, its sender stalls, or it has to wait for lasting
+// searches.
 fn pass_the_lead(edit entries: List<Entry>, sizes: Thresholds) {
-  lasting = held_by(entries, Entry.is_long)
+  lasting = held_by(entries, Entry.is_lasting)
   for edit entry in entries {
     is_stuck = lasting > sizes.negligible and entry.held + entry.wanted + lasting > sizes.budget
     if entry.work is :stalled | :serving or is_stuck { entry.is_leading = false }
@@ -257,10 +188,9 @@ fn leaves_room_to_search(line_size: Size, sections: Int, sizes: Thresholds) -> B
 // While large sections are quickly being answered, long lines wait for them. Otherwise a day's
 // worth that came at once would overfill the queue, and be turned away.
 fn is_queue_moving(entries: [Entry], whole_room: Int, sizes: Thresholds) -> Bool {
-  held_by(entries, Entry.is_large) > sizes.crowded_queue and entries.all(entry => match entry.work {
-    :search(_, turns_taken) if entry.is_large() =>
-      standing_after(turns_taken) is :untried | :short | :longer and entry.wanted <= whole_room
-    else => not entry.is_long()
+  held_by(entries, Entry.is_large) > sizes.crowded_queue and entries.all(entry => {
+    if not entry.is_large() { return not entry.is_lasting() }
+    entry.age() is :untried | :brief | :slow and entry.wanted <= whole_room
   })
 }
 
@@ -268,18 +198,31 @@ pub fn is_too_large(need: Need, sizes: Thresholds) -> Bool {
   need.search > 0 and need.section + need.search > sizes.largest_call
 }
 
-// One connection may overfill the queue, or a large batch would be turned away even by an idle
-// server. A call that may be easy is let in while it can be held.
-//
-// Only those who came earlier count, so making room for a later call never turns a search away.
-pub fn is_turned_away(asking: Entry, entries: [Entry], sizes: Thresholds) -> Bool {
+// A call that may be easy is let in while it can be held.
+pub fn is_turned_away_on_joining(asking: Entry, entries: [Entry], sizes: Thresholds) -> Bool {
   if asking.status is not :waiting { return false }
-  ahead = entries.filter(entry => entry.ticket <= asking.ticket and entry.work is :search(_, _))
-  others = ahead.filter(entry => entry.caller != asking.caller)
-  if asking.standing() is not :awkward {
-    return held_by(others, entry => entry.status is :waiting) > sizes.waiting_sections
-  }
+  if asking.standing() is :background { return is_queue_full(asking, entries, sizes) }
+  held_by(entries, entry => {
+    is_ahead(entry, asking) and entry.caller != asking.caller and entry.status is :waiting
+  }) > sizes.waiting_sections
+}
 
-  held_by(ahead, Entry.is_long) > sizes.full_queue
-    and held_by(others, Entry.is_long) > sizes.negligible
+pub fn is_turned_away_on_giving_way(asking: Entry, entries: [Entry], sizes: Thresholds) -> Bool {
+  asking.status is :waiting
+    and asking.standing() is :background
+    and is_queue_full(asking, entries, sizes)
+}
+
+// One connection may overfill the queue, or a large batch would be turned away even by an idle
+// server.
+fn is_queue_full(asking: Entry, entries: [Entry], sizes: Thresholds) -> Bool {
+  queue = entries.filter(entry => is_ahead(entry, asking) and entry.is_lasting())
+  held_by(queue, _ => true) > sizes.full_queue
+    and held_by(queue, entry => entry.caller != asking.caller) > sizes.negligible
+}
+
+// Only the asking search and those that came earlier count against it, so making room for a later
+// call never turns a search away.
+fn is_ahead(entry: Entry, asking: Entry) -> Bool {
+  entry.is_search() and entry.ticket <= asking.ticket
 }

@@ -3,7 +3,7 @@ import tasks
 import server/listener { Connection, EndReason }
 import ./lane
 import ./memory { Memory, Reservation }
-import ./plan { Work }
+import ./entry { Work }
 import ./request { BadCall, Order }
 import ./thresholds { short_line_size }
 

@@ -3,7 +3,7 @@ import json
 import ./condition { Condition }
 import ./explanation { Reason, ban_on }
 import ./lane
-import ./plan { Need }
+import ./entry { Need }
 import ./protocol { Call, DeadlineMs, Incoming, SectionName }
 import ./section { Mistake, Names, Player, Section }
 

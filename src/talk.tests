@@ -4,7 +4,7 @@ import sim
 import server/scenarios { write_bytes }
 import ./helpers { new_caller }
 import ./memory { Ledger, Memory }
-import ./plan { Need }
+import ./entry { Need }
 
 const limit = 32 << 20
 

@@ -19,8 +19,8 @@ pub data Thresholds {
   // `full_queue`.
   largest_call: Size,
   // What searches may use at once. These are low because, as measured, the helper threads stop
-  // running jobs side by side once about half of the limit is in use. It also means that an awkward
-  // search seldom has to give way.
+  // running jobs side by side once about half of the limit is in use. It also means that a
+  // background search seldom has to give way.
   background_searches: Size,
   easy_searches: Size,
 
