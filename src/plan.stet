@@ -57,47 +57,76 @@ fn start_chosen(
   false
 }
 
-// Says which entries should be working, once the rest have given way.
+// Says which entries should be working, once the rest have given way. They're in order of rank, and
+// each kind chooses from the room that those before it have left.
 fn choose(entries: [Entry], sizes: Thresholds) -> List<Bool> {
-  stalled = held_by(entries, entry => entry.work is :stalled)
-  whole_room = sizes.budget - held_by(entries, _ => true) + stalled
-  (unused, sections) = (margin(entries, sizes), promised_to_sections(entries))
-  lines_wait = is_queue_moving(entries, whole_room, sizes)
-
-  var chosen = List<Bool>(), room = whole_room, shares = Shares {}, is_blocked = false
-  for entry in entries {
-    is_search = entry.is_search()
-    size = if entry.work is :stalled { entry.held } else { entry.wanted }
-    is_possible = size <= whole_room or may_go_alone(entry, entries, sizes)
-
-    // A sender who holds little isn't turned away just so that one more search can run at once.
-    spared = if is_search { min(stalled, sizes.spared_senders) } else { 0 }
-    fits = size == 0 or size + spared + unused <= room or (room == whole_room and is_possible)
-    may_line_go = fits and not lines_wait
-    is_chosen = match (entry.work, entry.status) {
-      (:search(_, _), :waiting) => fits and shares.allow(entry, sizes) and not is_blocked
-      (:search(_, _), _) => fits and shares.allow(entry, sizes)
-      (:stalled, _) => fits
-      (:decoding, :waiting) => may_line_go and leaves_room_to_search(entry.held, sections, sizes)
-      (:reading, :waiting) => may_line_go
-        and leaves_room_to_search(entry.held + size, sections, sizes)
-        and (entry.is_leading or may_follow(entry, entries, sizes))
-      (:reading | :decoding | :serving, _) => true
-    }
-
-    chosen.push(is_chosen)
-    if is_chosen { room -= size }
-    if is_search and is_chosen { shares.add(entry) }
-
-    // Otherwise smaller searches could keep it waiting for ever.
-    if is_search and is_possible and not is_chosen { is_blocked = true }
-  }
-
+  var room = Room(entries, sizes), chosen = List.filled(entries.size, false)
+  choose_lines(entries, sizes, edit room, edit chosen)
+  choose_searches(entries, sizes, edit room, edit chosen)
+  choose_stalled_senders(entries, edit room, edit chosen)
   chosen
 }
 
-// The memory of the searches that have been chosen so far.
-data Shares { background: Int = 0, easy: Int = 0 }
+// The `whole` room is what would be free if every search gave way, and every stalled sender left.
+data Room { whole: Int, left: Int, margin: Int }
+
+fn Room.new(entries: [Entry], sizes: Thresholds) -> Room {
+  whole = sizes.budget - held_by(entries, entry => entry.work is not :stalled)
+  Room { whole, left: whole, margin: margin(entries, sizes) }
+}
+
+// Whatever comes first only has to be possible. The rest have to leave the margin, and `spared`
+// bytes more.
+fn Room.fits(self, size: Size, is_possible: Bool, spared: Int = 0) -> Bool {
+  size == 0 or size + spared + @margin <= @left or (@left == @whole and is_possible)
+}
+
+// Whether it could have what it wants if it came first.
+fn Room.is_possible(self, asking: Entry, entries: [Entry], sizes: Thresholds) -> Bool {
+  asking.wanted <= @whole or may_go_alone(asking, entries, sizes)
+}
+
+// A line can't give way, so it's only a waiting one that may not be chosen.
+fn choose_lines(entries: [Entry], sizes: Thresholds, edit room: Room, edit chosen: [Bool]) {
+  sections = promised_to_sections(entries)
+  lines_wait = is_queue_moving(entries, room.whole, sizes)
+  for at, line in entries {
+    if line.standing() is not :line { continue }
+    chosen[at] = line.status is not :waiting
+      or (not lines_wait
+        and room.fits(line.wanted, room.is_possible(line, entries, sizes))
+        and may_take_next_step(line, sections, entries, sizes))
+    if chosen[at] { room.left -= line.wanted }
+  }
+}
+
+// A waiting line wants either to be decoded or to grow.
+fn may_take_next_step(line: Entry, sections: Int, entries: [Entry], sizes: Thresholds) -> Bool {
+  if line.work is :decoding { return leaves_room_to_search(line.held, sections, sizes) }
+  leaves_room_to_search(line.held + line.wanted, sections, sizes)
+    and (line.is_leading or may_follow(line, entries, sizes))
+}
+
+fn choose_searches(entries: [Entry], sizes: Thresholds, edit room: Room, edit chosen: [Bool]) {
+  // A sender who holds little isn't turned away just so that one more search can run at once.
+  spared = min(held_by(entries, entry => entry.work is :stalled), sizes.spared_senders)
+
+  var shares = Shares {}
+  for at, search in entries {
+    if not search.is_search() { continue }
+    is_possible = room.is_possible(search, entries, sizes)
+    chosen[at] = room.fits(search.wanted, is_possible, spared) and shares.allow(search, sizes)
+    if chosen[at] {
+      room.left -= search.wanted
+      shares.add(search)
+    } else if is_possible {
+      shares.is_closed = true  // Otherwise smaller searches could keep it waiting for ever.
+    }
+  }
+}
+
+// The memory of the searches that have been chosen so far. Once it's closed, no more may start.
+data Shares { background: Int = 0, easy: Int = 0, is_closed: Bool = false }
 
 fn Shares.add(edit self, search: Entry) {
   if search.standing() is :background {
@@ -108,24 +137,33 @@ fn Shares.add(edit self, search: Entry) {
 }
 
 fn Shares.allow(self, search: Entry, sizes: Thresholds) -> Bool {
+  is_starting = search.status is :waiting
+  if is_starting and @is_closed { return false }
   if search.standing() is :background {
-    search.status is not :waiting
-      or @background == 0
-      or @background + search.wanted <= sizes.background_searches
+    not is_starting or @background == 0 or @background + search.wanted <= sizes.background_searches
   } else {
     @easy == 0 or @easy + search.wanted <= sizes.easy_searches
+  }
+}
+
+// One who isn't chosen is turned away.
+fn choose_stalled_senders(entries: [Entry], edit room: Room, edit chosen: [Bool]) {
+  for at, sender in entries {
+    if sender.work is not :stalled { continue }
+    chosen[at] = room.fits(sender.held, is_possible: sender.held <= room.whole)
+    if chosen[at] { room.left -= sender.held }
   }
 }
 
 // What doesn't fit is tried all the same if waiting would gain it little. A line can't wait for
 // other lines, since they're waiting for it.
 fn may_go_alone(asking: Entry, entries: [Entry], sizes: Thresholds) -> Bool {
-  in_the_way = match asking.work {
-    :stalled => return false
-    :search(_, _) => held_by(entries, entry => {
+  in_the_way = if asking.is_search() {
+    held_by(entries, entry => {
       entry.work is not :stalled and (entry.caller != asking.caller or entry.work is :serving)
     })
-    :reading | :decoding | :serving => held_by(entries, entry => entry.has_sections())
+  } else {
+    held_by(entries, Entry.has_sections)
   }
 
   in_the_way <= sizes.negligible
