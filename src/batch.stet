@@ -4,10 +4,10 @@
 // sends them in the order that they come.
 import queue
 import tasks
+import ./job { Interruption }
 import ./protocol
 import ./request { Checked }
 import ./serving
-import ./timer { Interruption }
 
 type Post = reply(Text) | done(Text) | interrupted(Interruption)
 

@@ -3,13 +3,13 @@ import ./condition { Condition }
 import ./conflict { Conflict }
 import ./explanation
 import ./inquiry { Inquiry, Verdict, is_conflict }
+import ./job { Job }
 import ./pairing { Pairing }
 import ./protocol { OutOfTime, Progress, Reply, Stage }
 import ./request { Request }
 import ./round { Round, is_answer, is_best, is_impossible }
 import ./section { Names, Player, Section }
 import ./shortage { Shortage }
-import ./timer { Timer }
 
 // Rules 1 to 6 and 8 to 10 of NOTES.md. `forced` is the pair that was asked about.
 spec fn is_honest(
@@ -34,14 +34,14 @@ spec fn is_honest(
   }
 }
 
-pub fn answer<E>(asked: Request, edit clock: Timer, report: fn(Progress) fails E) -> Reply {
+pub fn answer<E>(asked: Request, edit job: Job, report: fn(Progress) fails E) -> Reply {
   claim if succeeds {
     is_honest(result, asked.section.players, asked.conditions, request.pair_in(asked.question))
   }
 
   match asked.question {
-    :best_round => pair_round(asked.section, asked.conditions, edit clock, report)
-    :what_if(names) => what_if(asked.section, asked.conditions, names, edit clock, report)
+    :best_round => pair_round(asked.section, asked.conditions, edit job, report)
+    :what_if(names) => what_if(asked.section, asked.conditions, names, edit job, report)
     :forbidden(names, reason) => :explained(explanation.because(reason, names))
   }
 }
@@ -49,13 +49,13 @@ pub fn answer<E>(asked: Request, edit clock: Timer, report: fn(Progress) fails E
 fn pair_round<E>(
   ranked: Frozen<Section>,
   conditions: [Condition],
-  edit clock: Timer,
+  edit job: Job,
   report: fn(Progress) fails E,
 ) -> Reply {
   claim if succeeds { is_honest(result, ranked.players, conditions, none) }
 
-  started = start(ranked, conditions, edit clock) else return out_of_time(:any_pairing)
-  latest = match run(started, edit clock, report) {
+  started = start(ranked, conditions, edit job) else return out_of_time(:any_pairing)
+  latest = match run(started, edit job, report) {
     :in_hand(reached) => reached
     :put_aside(late) => return :out_of_time(late)
   }
@@ -63,7 +63,7 @@ fn pair_round<E>(
   match latest.outcome() {
     :searching(best_so_far) => out_of_time(stage_of(latest), best_so_far)
     :paired(best) => :paired(best)
-    :impossible(why) => reply_to_no_round(conditions, inquire(latest, why, edit clock, report))
+    :impossible(why) => reply_to_no_round(conditions, inquire(latest, why, edit job, report))
   }
 }
 
@@ -79,14 +79,14 @@ fn what_if<E>(
   ranked: Frozen<Section>,
   conditions: [Condition],
   names: Names,
-  edit clock: Timer,
+  edit job: Job,
   report: fn(Progress) fails E,
 ) -> Reply {
   proved require explanation.ban_on(ranked.players, names) is none
   claim if succeeds { is_honest(result, ranked.players, conditions, names) }
 
-  started = start(ranked, conditions, edit clock) else return out_of_time(:any_pairing)
-  usual = match run(started, edit clock, report) {
+  started = start(ranked, conditions, edit job) else return out_of_time(:any_pairing)
+  usual = match run(started, edit job, report) {
     :in_hand(reached) => reached
     :put_aside(late) => return out_of_time(late.stage)
   }
@@ -94,13 +94,12 @@ fn what_if<E>(
   best = match usual.outcome() {
     :searching(_) => return out_of_time(stage_of(usual))  // What it has so far may lack the pair.
     :paired(found) => found
-    :impossible(why) =>
-      return reply_to_no_round(conditions, inquire(usual, why, edit clock, report))
+    :impossible(why) => return reply_to_no_round(conditions, inquire(usual, why, edit job, report))
   }
 
-  narrowed = start_forcing(usual, names, edit clock) else return out_of_time(:any_forced_pairing)
+  narrowed = start_forcing(usual, names, edit job) else return out_of_time(:any_forced_pairing)
   _ = take usual  // An inquiry may need its memory.
-  forced = match run(narrowed, edit clock, report) {
+  forced = match run(narrowed, edit job, report) {
     :in_hand(reached) => reached
     :put_aside(late) => return :out_of_time(late)
   }
@@ -109,7 +108,7 @@ fn what_if<E>(
     :searching(best_so_far) => out_of_time(stage_of(forced), best_so_far)
     :paired(found) => :explained(explanation.comparing(ranked.players, names, best, found))
     :impossible(why) => {
-      verdict = inquire(forced, why, edit clock, report)
+      verdict = inquire(forced, why, edit job, report)
       reply_to_no_forced_round(ranked.players, conditions, names, best, verdict)
     }
   }
@@ -139,7 +138,7 @@ fn reply_to_no_forced_round(
 fn inquire<E>(
   take failed: Round,
   why: Shortage,
-  edit clock: Timer,
+  edit job: Job,
   report: fn(Progress) fails E,
 ) -> Verdict {
   proved require is_impossible(failed.section.players, failed.conditions, failed.forced)
@@ -151,21 +150,21 @@ fn inquire<E>(
   var latest = Inquiry(failed.section, failed.conditions, failed.forced)
   _ = take failed  // The trials need its memory.
 
-  clock.begin_inquiry()
+  job.begin_inquiry()
   loop {
-    latest = advance_inquiry(latest, edit clock) else return latest.verdict
+    latest = advance_inquiry(latest, edit job) else return latest.verdict
     if latest.is_finished() { return latest.verdict }
     progress = Progress {
       stage: stage_after(latest.verdict, latest.forced),
       placed: latest.placed(),
       players: latest.section.players.size,
-      elapsed_ms: clock.elapsed().ms(),
     }
 
-    if clock.take_report_turn() { report(progress) }
-    if clock.is_in_the_way() {
+    job.report_if_due(progress, report)
+    job.record_turns()
+    if job.is_in_the_way() {
       latest.put_aside()
-      if not clock.give_way(progress, report) { return latest.verdict }
+      if not job.give_way(progress, report) { return latest.verdict }
     }
   }
 }
@@ -183,16 +182,17 @@ spec fn goes_on_from(reached: Run, earlier: Round) -> Bool {
   }
 }
 
-fn run<E>(take started: Round, edit clock: Timer, report: fn(Progress) fails E) -> Run {
+fn run<E>(take started: Round, edit job: Job, report: fn(Progress) fails E) -> Run {
   claim if succeeds { goes_on_from(result, old started) }
 
   var latest = started
   loop {
-    latest = advance(latest, edit clock) else return :in_hand(latest)
+    latest = advance(latest, edit job) else return :in_hand(latest)
     if latest.search.is_finished() { return :in_hand(latest) }
-    if clock.take_report_turn() { report(progress_of(latest, clock.elapsed())) }
-    if clock.is_in_the_way() {
-      latest = match give_way(latest, edit clock, report) {
+    job.report_if_due(progress_of(latest), report)
+    job.record_turns()
+    if job.is_in_the_way() {
+      latest = match give_way(latest, edit job, report) {
         :in_hand(resumed) => resumed
         :put_aside(late) => return :put_aside(late)
       }
@@ -200,69 +200,64 @@ fn run<E>(take started: Round, edit clock: Timer, report: fn(Progress) fails E) 
   }
 }
 
-fn give_way<E>(take latest: Round, edit clock: Timer, report: fn(Progress) fails E) -> Run {
+fn give_way<E>(take latest: Round, edit job: Job, report: fn(Progress) fails E) -> Run {
   claim if succeeds { goes_on_from(result, old latest) }
 
   :searching(best_so_far) = latest.outcome() else panic("a finished search doesn't give way")
-  progress = progress_of(latest, clock.elapsed())
+  progress = progress_of(latest)
   late: Run = :put_aside(OutOfTime { stage: progress.stage, best_so_far })
   mark = latest.bookmark()
   (ranked, conditions, forced) = (copy latest.section, copy latest.conditions, copy latest.forced)
   _ = take latest
 
-  if not clock.give_way(progress, report) { return late }
-  :in_hand(clock.compute(() => Round.resumed(ranked, conditions, forced, mark)) else return late)
+  if not job.give_way(progress, report) { return late }
+  :in_hand(job.compute(() => Round.resumed(ranked, conditions, forced, mark)) else return late)
 }
 
 // This and the next three each take one turn of work, and return none if the deadline comes first.
-fn start(ranked: Frozen<Section>, conditions: [Condition], edit clock: Timer) -> Round? {
+fn start(ranked: Frozen<Section>, conditions: [Condition], edit job: Job) -> Round? {
   claim if succeeds and result is some(next) {
     identical(next.section, ranked) and next.conditions == conditions and next.forced is none
   }
 
-  clock.compute(() => Round(ranked, conditions))
+  job.compute(() => Round(ranked, conditions))
 }
 
-fn start_forcing(usual: Round, pair: Names, edit clock: Timer) -> Round? {
+fn start_forcing(usual: Round, pair: Names, edit job: Job) -> Round? {
   claim if succeeds and result is some(next) {
     identical(next.section, usual.section)
       and next.conditions == usual.conditions
       and next.forced == pair
   }
 
-  clock.compute(() => usual.forcing(pair))
+  job.compute(() => usual.forcing(pair))
 }
 
-fn advance(latest: Round, edit clock: Timer) -> Round? {
+fn advance(latest: Round, edit job: Job) -> Round? {
   claim if succeeds and result is some(next) {
     identical(next.section, latest.section)
       and next.conditions == latest.conditions
       and next.forced == latest.forced
   }
 
-  slice_work = clock.pace.slice_work
-  clock.compute(() => latest.advanced(slice_work))
+  slice_work = job.slice_work
+  job.compute(() => latest.advanced(slice_work))
 }
 
-fn advance_inquiry(latest: Inquiry, edit clock: Timer) -> Inquiry? {
+fn advance_inquiry(latest: Inquiry, edit job: Job) -> Inquiry? {
   claim if succeeds and result is some(next) {
     identical(next.section, latest.section)
       and next.conditions == latest.conditions
       and next.forced == latest.forced
   }
 
-  slice_work = clock.pace.slice_work
-  clock.compute(() => latest.advanced(slice_work))
+  slice_work = job.slice_work
+  job.compute(() => latest.advanced(slice_work))
 }
 
-fn progress_of(latest: Round, elapsed: Duration) -> Progress {
+fn progress_of(latest: Round) -> Progress {
   players = latest.section.players.size
-  Progress {
-    stage: stage_of(latest),
-    placed: latest.search.paired_among(players),
-    players,
-    elapsed_ms: elapsed.ms(),
-  }
+  Progress { stage: stage_of(latest), placed: latest.search.paired_among(players), players }
 }
 
 fn stage_of(latest: Round) -> Stage {

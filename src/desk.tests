@@ -1,16 +1,19 @@
 import random
 import sim
 import tasks
-import ./helpers { apart, color_limit, hold, newcomers, player, withdrawn }
+import ./helpers { apart, color_limit, hold, new_job, newcomers, player, withdrawn }
+import ./job { Pace }
+import ./memory { Ledger, Memory }
 import ./model
 import ./section { Player }
-import ./timer { Pace }
+
+with Memory = Ledger(Size.largest())
 
 // Work takes no time in a test. So these use the smallest slices, and take a second over each
 // report. They run on the helper threads, as the largest section does.
-fn slow_timer(allowed: Duration) -> Timer {
+fn slow_job(allowed: Duration) -> Job {
   sim.set_max_delay(0ms)
-  Timer(Clock.monotonic(), allowed, section.max_players, Pace { slice_work: 1, report_every: 0s })
+  new_job(allowed, section.max_players, Pace { slice_work: 1, report_every: 0s })
 }
 
 fn ask_slowly(
@@ -19,9 +22,9 @@ fn ask_slowly(
   pair: Names? = none,
   conditions: [Condition] = [],
 ) -> (List<Progress>, Reply) {
-  var clock = slow_timer(allowed), reports = List<Progress>()
+  var job = slow_job(allowed), reports = List<Progress>()
   asked = Request("A", copy roster, conditions, pair, allowed.ms())
-  reply = answer(asked, edit clock, progress => {
+  reply = answer(asked, edit job, progress => {
     reports.push(progress)
     _ = tasks.sleep(1s)
   })
@@ -116,8 +119,8 @@ test "a what-if that runs out of time only offers a round that has the pair" {
 }
 
 fn ask(roster: [Player], pair: Names? = none, conditions: [Condition] = []) -> Reply {
-  var clock = Timer(Clock.monotonic(), 1h, roster.size)
-  answer(Request("A", copy roster, conditions, pair, 3_600_000), edit clock, _ => {})
+  var job = new_job(1h, roster.size)
+  answer(Request("A", copy roster, conditions, pair, 3_600_000), edit job, _ => {})
 }
 
 test "a shortage can be checked by hand, with or without a forced pair" {

@@ -3,9 +3,13 @@ import cores
 import tasks
 import server/slots
 import ./condition { Apart, ColorLimit, Condition, SitOut }
+import ./entry { Need }
+import ./job { Job, Pace }
 import ./lane { Lane }
+import ./memory { Memory }
 import ./pairing { Board }
 import ./section { Game, Player, PlayerId, Score }
+import ./timer { Deadline }
 
 // In `games`, "w:bob b:cy" means White against bob, and then Black against cy.
 pub fn player(id: Str, score: Score, games: Str = "", has_sat_out: Bool = false) -> Player {
@@ -44,4 +48,16 @@ pub fn hold(full: Lane, time: Duration) {
 // Stands for another connection.
 pub fn new_caller() -> tasks.UnitId {
   tasks.isolated(() => tasks.current_unit()) catch _ { panic("nothing can stop this") }
+}
+
+// It starts now, and asks for no memory, so it never waits for any.
+pub fn new_job(allowed: Duration, player_count: Size, pace: Pace = Pace {}) -> Job {
+  reservation = Memory.join(
+    Need { lane: :in_place, section: 0, search: 0 },
+    tasks.current_unit(),
+  ) catch _ {
+    panic("a job that needs nothing was turned away")
+  }
+
+  Job(Deadline(Clock.monotonic(), allowed), player_count, reservation, pace)
 }

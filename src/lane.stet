@@ -23,8 +23,21 @@ pub table for_search(players: Size, turns_taken: Size) -> Lane {
 }
 
 // An inquiry may take hundreds of searches, so even a small section's is too long to do in place.
-pub fn for_inquiry(players: Size, turns_taken: Size) -> Lane {
+fn for_inquiry(players: Size, turns_taken: Size) -> Lane {
   for_search(max(players, 129), turns_taken)
+}
+
+// Picks the lane for each of one call's turns. Only those on the helper threads count as `taken`.
+pub type Turns { players: Size, pub readonly taken: Size = 0, is_in_inquiry: Bool = false }
+
+pub fn Turns.new(players: Size) -> Turns { Turns { players } }
+
+pub fn Turns.begin_inquiry(edit self) { @is_in_inquiry = true }
+
+pub fn Turns.take_next(edit self) -> Lane {
+  chosen = if @is_in_inquiry { for_inquiry(@players, @taken) } else { for_search(@players, @taken) }
+  if chosen is not :in_place { @taken += 1 }
+  chosen
 }
 
 // Returns none if the task is canceled or past its deadline, or the helpers have too much to do.

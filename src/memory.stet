@@ -15,7 +15,7 @@ pub type Ledger { sizes: Thresholds, entries: List<Entry> = [], last_ticket: Int
 pub shared port Memory = Ledger {
   join,
   join_line,
-  count_turns,
+  record_turns,
   give_way,
   ask,
   settle,
@@ -63,7 +63,7 @@ fn Ledger.add(edit self, caller: Caller, work: Work, held: Size) -> Int {
   @last_ticket
 }
 
-fn Ledger.count_turns(edit self, ticket: Int, turns_taken: Size) {
+fn Ledger.record_turns(edit self, ticket: Int, turns_taken: Size) {
   edit entry = @entry(ticket)
   :search(need, before) = copy entry.work else panic("only a search takes turns")
   entry.work = :search(need, turns_taken)
@@ -122,7 +122,9 @@ pub fn Reservation.wait_for_room(self, time: Duration) -> Bool {
 // Whether another call needs this memory more.
 pub fn Reservation.is_in_the_way(self) -> Bool { Memory.status(@ticket) is :giving_way }
 
-pub fn Reservation.count_turns(self, turns_taken: Size) { Memory.count_turns(@ticket, turns_taken) }
+pub fn Reservation.record_turns(self, turns_taken: Size) {
+  Memory.record_turns(@ticket, turns_taken)
+}
 
 // A search goes back to waiting, once it has dropped its graph.
 pub fn Reservation.give_way(self) fails NoRoom { Memory.give_way(@ticket) }

@@ -15,7 +15,7 @@ fn need(lane: Lane, search: Size, section: Size = 0) -> Need { Need { lane, sect
 fn join_alone(asked: Need) -> Reservation { Memory.join(asked, new_caller()) }
 
 fn Reservation.is_in_the_way_after(self, turns_taken: Size) -> Bool {
-  @count_turns(turns_taken)
+  @record_turns(turns_taken)
   @is_in_the_way()
 }
 

@@ -46,7 +46,7 @@ pub data Refusal { code: ErrorCode, message: Text }
 pub type Stage = any_pairing | best_pairing | any_forced_pairing | best_forced_pairing | conflict
 
 // `placed` counts up to `players` in each stage.
-pub data Progress { stage: Stage, placed: Int, players: Int, elapsed_ms: Int }
+pub data Progress { stage: Stage, placed: Int, players: Int, elapsed_ms: Int = 0 }
 
 pub data OutOfTime { stage: Stage, best_so_far: Pairing? }
 

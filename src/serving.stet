@@ -1,10 +1,11 @@
 // Turns one call into the lines of its replies, without knowing how they're sent.
 import tasks
 import ./desk
+import ./job { Interruption, Job, Pace }
 import ./memory { Memory }
 import ./protocol { Progress, Reply }
 import ./request { Checked, Request }
-import ./timer { Interruption, Timer }
+import ./timer { Deadline }
 
 // Gives each line of progress to `report`, and returns the line that ends the call. `index` is the
 // call's position in its batch, if it's in one.
@@ -53,24 +54,26 @@ fn answer_line<E>(
     name == asked.name and (sent is :progress(_) or desk.answer(asked, _, _) returned sent)
   }
 
-  var clock = Timer(arrived, asked.deadline, asked.section.players.size)
-
-  reply = answer_with_memory(asked, edit clock, progress => {
+  reply = answer_with_memory(asked, arrived, Pace {}, progress => {
     report(Reply.progress(progress).line(asked.name, index))
   })
 
   reply.line(asked.name, index)
 }
 
-// The memory is given back before the reply is sent, since the arbiter may be slow to read it.
-fn answer_with_memory<E>(asked: Request, edit clock: Timer, report: fn(Progress) fails E) -> Reply {
-  clock.reservation = Memory.join(asked.memory_needed(), tasks.current_unit())
+// The job ends here, and gives back its memory before the reply is sent, since the arbiter may be
+// slow to read it.
+fn answer_with_memory<E>(
+  asked: Request,
+  arrived: MonotonicTime,
+  pace: Pace,
+  report: fn(Progress) fails E,
+) -> Reply {
+  players = asked.section.players.size
+  reservation = Memory.join(asked.memory_needed(), tasks.current_unit())
+  var job = Job(Deadline(arrived, asked.deadline), players, reservation, pace)
 
   // If the deadline passes during this wait, the desk says so without starting a search.
-  players = asked.section.players.size
-  unstarted = Progress { stage: :any_pairing, placed: 0, players, elapsed_ms: 0 }
-  _ = clock.wait_for_memory(unstarted, report)
-  reply = desk.answer(asked, edit clock, report)
-  clock.reservation = none
-  reply
+  _ = job.wait_for_memory(Progress { stage: :any_pairing, placed: 0, players }, report)
+  desk.answer(asked, edit job, report)
 }

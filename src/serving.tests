@@ -4,7 +4,6 @@ import ./helpers { apart, color_limit, newcomers }
 import ./model
 import ./memory { Ledger }
 import ./section { Names }
-import ./timer { Pace }
 
 // The sections are small, so that the tests are quick. Each takes a fifth to a half of this.
 with Memory = Ledger(4 << 20)
@@ -16,17 +15,16 @@ fn random_request(edit rng: random.Rng) -> Request {
 }
 
 fn ask(asked: Request) -> Reply {
-  var clock = Timer(Clock.monotonic(), asked.deadline, asked.section.players.size)
-  answer_with_memory(asked, edit clock, _ => {})
+  answer_with_memory(asked, Clock.monotonic(), Pace {}, _ => {})
 }
 
 // Work takes no time in a test. So this makes a search awkward by giving it the smallest slices,
 // and a pause after each. It then takes over ten seconds.
 fn ask_slowly(asked: Request, report: fn(Progress)) -> Reply {
   pace = Pace { slice_work: 1, report_every: 10ms }
-  var clock = Timer(Clock.monotonic(), asked.deadline, asked.section.players.size, pace)
+  arrived = Clock.monotonic()
   _ = tasks.sleep(10ms)
-  answer_with_memory(asked, edit clock, progress => {
+  answer_with_memory(asked, arrived, pace, progress => {
     report(progress)
     _ = tasks.sleep(100ms)
   })

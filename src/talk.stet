@@ -3,12 +3,12 @@ import net
 import tasks
 import server/listener
 import ./batch
+import ./job { Interruption }
 import ./memory { Memory }
 import ./protocol { Reply }
 import ./reading { OutOfMemory, max_line_size }
 import ./request { BadCall, Order }
 import ./serving
-import ./timer { Interruption }
 
 pub const options: listener.Options = listener.Options {
   // A shutdown_timeout would stop a slice as it cancels it, at times before the goodbye is sent.

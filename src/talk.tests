@@ -31,7 +31,7 @@ with Memory = Ledger(limit)
 fn search_for_ever(need: Need, caller: tasks.UnitId) {
   reservation = Memory.join(need, caller) catch _ { panic("an awkward call was turned away") }
   while tasks.sleep(50ms) is :woke {
-    reservation.count_turns(1000)
+    reservation.record_turns(1000)
     if reservation.is_in_the_way() {
       reservation.give_way() catch _ { panic("an awkward call was turned away") }
     }
