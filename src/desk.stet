@@ -7,8 +7,8 @@ import ./job { Job }
 import ./pairing { Pairing }
 import ./protocol { OutOfTime, Progress, Reply, Stage }
 import ./request { Request }
-import ./round { Round, is_answer, is_best, is_impossible }
-import ./section { Names, Player, Section }
+import ./round { Problem, Round, is_answer, is_best, is_impossible }
+import ./section { Names, Player }
 import ./shortage { Shortage }
 
 // Rules 1 to 6 and 8 to 10 of NOTES.md. `forced` is the pair that was asked about.
@@ -39,22 +39,21 @@ pub fn answer<E>(asked: Request, edit job: Job, report: fn(Progress) fails E) ->
     is_honest(result, asked.section.players, asked.conditions, request.pair_in(asked.question))
   }
 
+  problem = Problem { section: asked.section, conditions: asked.conditions }
   match asked.question {
-    :best_round => pair_round(asked.section, asked.conditions, edit job, report)
-    :what_if(names) => what_if(asked.section, asked.conditions, names, edit job, report)
+    :best_round => pair_round(problem, edit job, report)
+    :what_if(names) => what_if(problem, names, edit job, report)
     :forbidden(names, reason) => :explained(explanation.because(reason, names))
   }
 }
 
-fn pair_round<E>(
-  ranked: Frozen<Section>,
-  conditions: [Condition],
-  edit job: Job,
-  report: fn(Progress) fails E,
-) -> Reply {
-  claim if succeeds { is_honest(result, ranked.players, conditions, none) }
+fn pair_round<E>(problem: Problem, edit job: Job, report: fn(Progress) fails E) -> Reply {
+  proved require problem.forced is none
+  claim if succeeds {
+    is_honest(result, problem.section.players, problem.conditions, none)
+  }
 
-  started = start(ranked, conditions, edit job) else return out_of_time(:any_pairing)
+  started = start(problem, edit job) else return out_of_time(:any_pairing)
   latest = match run(started, edit job, report) {
     :in_hand(reached) => reached
     :put_aside(late) => return :out_of_time(late)
@@ -63,7 +62,8 @@ fn pair_round<E>(
   match latest.outcome() {
     :searching(best_so_far) => out_of_time(stage_of(latest), best_so_far)
     :paired(best) => :paired(best)
-    :impossible(why) => reply_to_no_round(conditions, inquire(latest, why, edit job, report))
+    :impossible(why) =>
+      reply_to_no_round(problem.conditions, inquire(latest, why, edit job, report))
   }
 }
 
@@ -76,16 +76,17 @@ fn reply_to_no_round(conditions: [Condition], verdict: Verdict) -> Reply {
 }
 
 fn what_if<E>(
-  ranked: Frozen<Section>,
-  conditions: [Condition],
+  problem: Problem,
   names: Names,
   edit job: Job,
   report: fn(Progress) fails E,
 ) -> Reply {
-  proved require explanation.ban_on(ranked.players, names) is none
-  claim if succeeds { is_honest(result, ranked.players, conditions, names) }
+  proved require problem.forced is none, explanation.ban_on(problem.section.players, names) is none
+  claim if succeeds {
+    is_honest(result, problem.section.players, problem.conditions, names)
+  }
 
-  started = start(ranked, conditions, edit job) else return out_of_time(:any_pairing)
+  started = start(problem, edit job) else return out_of_time(:any_pairing)
   usual = match run(started, edit job, report) {
     :in_hand(reached) => reached
     :put_aside(late) => return out_of_time(late.stage)
@@ -94,7 +95,8 @@ fn what_if<E>(
   best = match usual.outcome() {
     :searching(_) => return out_of_time(stage_of(usual))  // What it has so far may lack the pair.
     :paired(found) => found
-    :impossible(why) => return reply_to_no_round(conditions, inquire(usual, why, edit job, report))
+    :impossible(why) =>
+      return reply_to_no_round(problem.conditions, inquire(usual, why, edit job, report))
   }
 
   narrowed = start_forcing(usual, names, edit job) else return out_of_time(:any_forced_pairing)
@@ -106,30 +108,30 @@ fn what_if<E>(
 
   match forced.outcome() {
     :searching(best_so_far) => out_of_time(stage_of(forced), best_so_far)
-    :paired(found) => :explained(explanation.comparing(ranked.players, names, best, found))
+    :paired(found) => :explained(explanation.comparing(problem.section.players, names, best, found))
     :impossible(why) => {
       verdict = inquire(forced, why, edit job, report)
-      reply_to_no_forced_round(ranked.players, conditions, names, best, verdict)
+      reply_to_no_forced_round(problem, names, best, verdict)
     }
   }
 }
 
 fn reply_to_no_forced_round(
-  players: [Player],
-  conditions: [Condition],
+  problem: Problem,
   names: Names,
   best: Pairing,
   verdict: Verdict,
 ) -> Reply {
-  proved require players.all_distinct(player => player.id),
-    explanation.ban_on(players, names) is none
-  proved require is_best(players, conditions, none, best)
-  proved require inquiry.is_true(verdict, players, conditions, names)
-  claim is_honest(result, players, conditions, names)
+  proved require problem.forced is none, explanation.ban_on(problem.section.players, names) is none
+  proved require problem.has_best(best),
+    inquiry.is_true(verdict, Problem { ..problem, forced: names })
+  claim is_honest(result, problem.section.players, problem.conditions, names)
 
+  players = problem.section.players
   match verdict {
     :nothing_yet | :has_legal_round => out_of_time(stage_after(verdict, names))
-    :conflict(blamed) => :explained(explanation.blaming(players, conditions, names, best, blamed))
+    :conflict(blamed) =>
+      :explained(explanation.blaming(players, problem.conditions, names, best, blamed))
     :impossible(why) => :explained(explanation.stranding(players, names, best, why))
   }
 }
@@ -141,13 +143,11 @@ fn inquire<E>(
   edit job: Job,
   report: fn(Progress) fails E,
 ) -> Verdict {
-  proved require is_impossible(failed.section.players, failed.conditions, failed.forced)
-  claim if succeeds {
-    inquiry.is_true(result, old failed.section.players, old failed.conditions, old failed.forced)
-  }
+  proved require failed.problem.has_no_round()
+  claim if succeeds { inquiry.is_true(result, old failed.problem) }
 
-  if failed.conditions.is_empty() { return :impossible(why) }
-  var latest = Inquiry(failed.section, failed.conditions, failed.forced)
+  if failed.problem.conditions.is_empty() { return :impossible(why) }
+  var latest = Inquiry(failed.problem)
   _ = take failed  // The trials need its memory.
 
   job.begin_inquiry()
@@ -155,9 +155,9 @@ fn inquire<E>(
     latest = advance_inquiry(latest, edit job) else return latest.verdict
     if latest.is_finished() { return latest.verdict }
     progress = Progress {
-      stage: stage_after(latest.verdict, latest.forced),
+      stage: stage_after(latest.verdict, latest.problem.forced),
       placed: latest.placed(),
-      players: latest.section.players.size,
+      players: latest.problem.section.players.size,
     }
 
     job.report_if_due(progress, report)
@@ -174,11 +174,12 @@ type Run = in_hand(Round) | put_aside(OutOfTime)
 
 spec fn goes_on_from(reached: Run, earlier: Round) -> Bool {
   match reached {
-    :in_hand(latest) => identical(latest.section, earlier.section)
-      and latest.conditions == earlier.conditions
-      and latest.forced == earlier.forced
-    :put_aside(late) =>
-      is_honest(:out_of_time(late), earlier.section.players, earlier.conditions, earlier.forced)
+    :in_hand(latest) => identical(latest.problem, earlier.problem)
+    :put_aside(late) => if late.best_so_far is some(found) {
+      earlier.problem.has_answer(found)
+    } else {
+      true
+    }
   }
 }
 
@@ -207,61 +208,49 @@ fn give_way<E>(take latest: Round, edit job: Job, report: fn(Progress) fails E) 
   progress = progress_of(latest)
   late: Run = :put_aside(OutOfTime { stage: progress.stage, best_so_far })
   mark = latest.bookmark()
-  (ranked, conditions, forced) = (copy latest.section, copy latest.conditions, copy latest.forced)
+  problem = copy latest.problem
   _ = take latest
 
   if not job.give_way(progress, report) { return late }
-  :in_hand(job.compute(() => Round.resumed(ranked, conditions, forced, mark)) else return late)
+  :in_hand(job.compute(() => Round.resumed(problem, mark)) else return late)
 }
 
 // This and the next three each take one turn of work, and return none if the deadline comes first.
-fn start(ranked: Frozen<Section>, conditions: [Condition], edit job: Job) -> Round? {
-  claim if succeeds and result is some(next) {
-    identical(next.section, ranked) and next.conditions == conditions and next.forced is none
-  }
+fn start(problem: Problem, edit job: Job) -> Round? {
+  claim if succeeds and result is some(next) { identical(next.problem, problem) }
 
-  job.compute(() => Round(ranked, conditions))
+  job.compute(() => Round(problem))
 }
 
 fn start_forcing(usual: Round, pair: Names, edit job: Job) -> Round? {
   claim if succeeds and result is some(next) {
-    identical(next.section, usual.section)
-      and next.conditions == usual.conditions
-      and next.forced == pair
+    identical(next.problem, Problem { ..usual.problem, forced: pair })
   }
 
   job.compute(() => usual.forcing(pair))
 }
 
 fn advance(latest: Round, edit job: Job) -> Round? {
-  claim if succeeds and result is some(next) {
-    identical(next.section, latest.section)
-      and next.conditions == latest.conditions
-      and next.forced == latest.forced
-  }
+  claim if succeeds and result is some(next) { identical(next.problem, latest.problem) }
 
   slice_work = job.slice_work
   job.compute(() => latest.advanced(slice_work))
 }
 
 fn advance_inquiry(latest: Inquiry, edit job: Job) -> Inquiry? {
-  claim if succeeds and result is some(next) {
-    identical(next.section, latest.section)
-      and next.conditions == latest.conditions
-      and next.forced == latest.forced
-  }
+  claim if succeeds and result is some(next) { identical(next.problem, latest.problem) }
 
   slice_work = job.slice_work
   job.compute(() => latest.advanced(slice_work))
 }
 
 fn progress_of(latest: Round) -> Progress {
-  players = latest.section.players.size
+  players = latest.problem.section.players.size
   Progress { stage: stage_of(latest), placed: latest.search.paired_among(players), players }
 }
 
 fn stage_of(latest: Round) -> Stage {
-  match (latest.forced, latest.search.finding is :nothing_yet) {
+  match (latest.problem.forced, latest.search.finding is :nothing_yet) {
     (none, true) => :any_pairing
     (none, false) => :best_pairing
     (some(_), true) => :any_forced_pairing

@@ -8,7 +8,8 @@ import ./job { Job, Pace }
 import ./lane { Lane }
 import ./memory { Memory }
 import ./pairing { Board }
-import ./section { Game, Player, PlayerId, Score }
+import ./round { Problem }
+import ./section { Game, Names, Player, PlayerId, Score, Section }
 import ./timer { Deadline }
 
 // In `games`, "w:bob b:cy" means White against bob, and then Black against cy.
@@ -37,6 +38,18 @@ pub fn board(white: Str, black: Str) -> Condition { :board(Board { white, black 
 pub fn sit_out(id: Str) -> Condition { :sit_out(SitOut { player: id }) }
 
 fn id_list(ids: Str) -> List<PlayerId> { ids.words().map(id => PlayerId(id)) }
+
+pub fn problem_for(
+  roster: [Player],
+  conditions: [Condition] = [],
+  forced: Names? = none,
+) -> Problem {
+  Problem {
+    section: Frozen.of(Section(copy roster)),
+    conditions: Frozen.of(copy conditions),
+    forced,
+  }
+}
 
 // Takes all of a lane's places for a while, as long searches would.
 pub fn hold(full: Lane, time: Duration) {

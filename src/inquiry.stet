@@ -6,9 +6,9 @@
 // culprits take only a few trials.
 import ./condition { Condition }
 import ./pairing { Pairing }
-import ./round { Bookmark, Round, is_candidate, is_impossible }
+import ./round { Bookmark, Problem, Round, is_candidate, is_impossible }
 import ./seating { Seat }
-import ./section { Names, Player, Section }
+import ./section { Names, Player }
 import ./shortage { Shortage }
 
 part proofs/inquiry
@@ -19,12 +19,9 @@ pub type Verdict =
   | conflict(List<Size>)  // their positions
   | impossible(Shortage)  // even with no conditions
 
-pub spec fn is_true(
-  verdict: Verdict,
-  players: [Player],
-  conditions: [Condition],
-  forced: Names?,
-) -> Bool {
+pub spec fn is_true(verdict: Verdict, problem: Problem) -> Bool {
+  (players, conditions, forced) =
+    (problem.section.players, problem.conditions.value, problem.forced)
   match verdict {
     :nothing_yet => true
     :has_legal_round => not is_impossible(players, [], forced)
@@ -100,9 +97,7 @@ fn Suspects.after_a_round(take self) -> Suspects {
 }
 
 pub type Inquiry {
-  pub readonly section: Frozen<Section>,
-  pub readonly conditions: List<Condition>,
-  pub readonly forced: Names?,
+  pub readonly problem: Problem,
   pub readonly verdict: Verdict,
   suspects: Suspects,
   // It's dropped once it's settled, since there may not be memory for two graphs.
@@ -110,33 +105,26 @@ pub type Inquiry {
   bookmark: Bookmark?,  // It stands in for a trial that has been put aside.
   mates: List<Seat?>,   // those of the latest trial
 }
-  claim is_true(@verdict, @section.players, @conditions, @forced)
-  claim are_fairly_suspected(@suspects, @section.players, @conditions, @forced)
+  claim is_true(@verdict, @problem)
+  claim are_fairly_suspected(@suspects, @problem)
   claim if @verdict is :nothing_yet { @suspects.on_trial == @suspects.positions.size }
   claim if @verdict is :nothing_yet | :has_legal_round { @suspects.on_trial > 0 }
-  claim if @trial is some(started) {
-    identical(started.section, @section)
-      and started.forced == @forced
-      and are_picked(started.conditions, @conditions, off_trial(@suspects))
-  }
+  claim if @trial is some(started) { is_trial_of(started.problem, @problem, off_trial(@suspects)) }
 
 // The first trial has no conditions, so a shortage is the one that a call without them gets.
-pub fn Inquiry.new(section: Frozen<Section>, conditions: [Condition], forced: Names?) -> Inquiry {
-  require conditions.size > 0
-  proved require is_impossible(section.players, conditions, forced)
-  claim identical(result.section, section) and result.conditions == conditions
-  claim result.forced == forced and result.verdict is :nothing_yet
+pub fn Inquiry.new(problem: Problem) -> Inquiry {
+  require problem.conditions.size > 0
+  proved require problem.has_no_round()
+  claim identical(result.problem, problem) and result.verdict is :nothing_yet
 
-  positions = List<Size>.filled_by(conditions.size, at => at)
+  positions = List<Size>.filled_by(problem.conditions.size, at => at)
   Inquiry {
-    section,
-    conditions: copy conditions,
-    forced,
+    problem,
     verdict: :nothing_yet,
     suspects: Suspects { positions, needed: 0, on_trial: positions.size },
     trial: none,
     bookmark: none,
-    mates: List<Seat?>.filled(section.players.size, none),
+    mates: List<Seat?>.filled(problem.section.players.size, none),
   }
 }
 
@@ -144,28 +132,26 @@ pub fn Inquiry.is_finished(self) -> Bool { @verdict is :conflict(_) | :impossibl
 
 // How many players have a place in the latest trial.
 pub fn Inquiry.placed(self) -> Size {
-  @mates[..@section.players.size].count(mate => mate is not none)
+  @mates[..@problem.section.players.size].count(mate => mate is not none)
 }
 
 // Frees the trial's graph, which the next slice builds again.
 pub fn Inquiry.put_aside(edit self) {
-  claim identical(@section, old @section) and @conditions == old @conditions
-  claim @forced == old @forced
+  claim identical(@problem, old @problem)
 
   if @trial.take() is some(started) { @bookmark = started.bookmark() }
 }
 
 // It works on a copy, so that a slice which is cut off leaves the inquiry as it was.
 pub fn Inquiry.advanced(self, work_limit: Int) -> Inquiry {
-  claim identical(result.section, @section) and result.conditions == @conditions
-  claim result.forced == @forced
+  claim identical(result.problem, @problem)
 
   var next = self, work = 0
   while work < work_limit and not next.is_finished() {
     next.step(work_limit, edit work)
 
     // This is counted ahead, so that a large graph is only built at the start of a slice.
-    work += work_to_start(@section.players, @conditions)
+    work += work_to_start(@problem.section.players, @problem.conditions)
   }
 
   next
@@ -173,44 +159,37 @@ pub fn Inquiry.advanced(self, work_limit: Int) -> Inquiry {
 
 fn Inquiry.step(edit self, work_limit: Int, edit work: Int) {
   proved require not @is_finished()
-  claim identical(@section, old @section) and @conditions == old @conditions
-  claim @forced == old @forced
+  claim identical(@problem, old @problem)
 
   var trial = @trial.take() else {
-    kept = @suspects.others().map(at => @conditions[at])
+    kept = @suspects.others().map(at => @problem.conditions[at])
+    eased = Problem { ..@problem, conditions: Frozen.of(kept) }
     if @bookmark.take() is some(mark) {
-      Round.resumed(@section, kept, @forced, mark)
+      Round.resumed(eased, mark)
     } else {
-      Round.trial(@section, kept, @forced, @mates)
+      Round.trial(eased, @mates)
     }
   }
 
   trial.look_for_any(work_limit, edit work)
   @mates = trial.search.mates_so_far()
-  proof trial_decides(
-    @section.players,
-    @conditions,
-    @forced,
-    off_trial(@suspects),
-    trial.conditions,
-  )
+  proof trial_decides(@problem, off_trial(@suspects), trial.problem)
   match trial.outcome() {
     :searching(none) => @trial = trial
     :searching(some(_)) | :paired(_) => @narrow_to(@suspects.after_a_round())
-    :impossible(why) if trial.conditions.is_empty() => @verdict = :impossible(why)
+    :impossible(why) if trial.problem.conditions.is_empty() => @verdict = :impossible(why)
     :impossible(_) => {
       next = @suspects.after_no_round()
-      proof no_round_acquits(@section.players, @conditions, @forced, @suspects, next)
+      proof no_round_acquits(@problem, @suspects, next)
       @narrow_to(next)
     }
   }
 }
 
 fn Inquiry.narrow_to(edit self, take suspects: Suspects) {
-  proved require @trial is none, not is_impossible(@section.players, [], @forced)
-  proved require are_fairly_suspected(suspects, @section.players, @conditions, @forced)
-  claim identical(@section, old @section) and @conditions == old @conditions
-  claim @forced == old @forced
+  proved require @trial is none, not is_impossible(@problem.section.players, [], @problem.forced)
+  proved require are_fairly_suspected(suspects, @problem)
+  claim identical(@problem, old @problem)
 
   @verdict = if suspects.on_trial == 0 { :conflict(suspects.positions) } else { :has_legal_round }
   @suspects = suspects

@@ -1,5 +1,5 @@
 import random
-import ./helpers { apart, board, color_limit, newcomers, player, sit_out }
+import ./helpers { apart, board, color_limit, newcomers, player, problem_for, sit_out }
 import ./model
 
 fn verdict_on(
@@ -9,7 +9,7 @@ fn verdict_on(
   work_limit: Int = Int.max_value(),
   is_put_aside: Bool = false,  // after every slice
 ) -> Verdict {
-  var latest = Inquiry(Frozen.of(Section(copy roster)), conditions, forced)
+  var latest = Inquiry(problem_for(roster, conditions, forced))
   while not latest.is_finished() {
     latest = latest.advanced(work_limit)
     if is_put_aside { latest.put_aside() }

@@ -10,7 +10,7 @@ import ./section { Mistake, Names, Player, Section }
 pub type Request {
   pub readonly name: SectionName,
   pub readonly section: Frozen<Section>,
-  pub readonly conditions: List<Condition>,
+  pub readonly conditions: Frozen<List<Condition>>,
   pub readonly question: Question,
   pub readonly deadline: Duration,
 }
@@ -37,7 +37,7 @@ spec fn asks(
 ) -> Bool {
   request.name == name
     and is_permutation(request.section.players, roster.filter(player => player.is_active))
-    and request.conditions == conditions
+    and request.conditions.value == conditions
     and pair_in(request.question) == pair
     and request.deadline == Duration.from_ms(deadline_ms)
 }
@@ -141,7 +141,7 @@ pub fn Request.new(
     Request {
       name,
       section: Frozen.of(ranked),
-      conditions: copy conditions,
+      conditions: Frozen.of(copy conditions),
       question,
       deadline: Duration.from_ms(deadline_ms),
     }

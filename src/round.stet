@@ -11,18 +11,23 @@ import ./seating { Seat, is_legal, tie_scale, twice_cost }
 import ./section { Names, Player, Section, has_both, seat_of }
 import ./shortage { Shortage }
 
+// What a search is to solve. It stays the same through every slice, and after giving way.
+pub data Problem {
+  section: Frozen<Section>,
+  conditions: Frozen<List<Condition>>,
+  forced: Names? = none,
+}
+
 pub type Round {
-  pub readonly section: Frozen<Section>,
-  pub readonly conditions: List<Condition>,
-  pub readonly forced: Names?,
+  pub readonly problem: Problem,
   usual: List<Seat>,  // If a pair is forced, ties go to the round that changes these mates least.
   seat_limits: Frozen<List<Limit>>,
   pub readonly search: Search,
 }
-  claim limits.are_limits_for(@seat_limits.value, @section.players, @conditions)
+  claim limits.are_limits_for(@seat_limits.value, @problem.section.players, @problem.conditions)
   claim every mates: List<Seat> {
     is_perfect(@search.graph.value, mates)
-      == is_allowed(@section.players, @conditions, @forced, mates)
+      == is_allowed(@problem.section.players, @problem.conditions, @problem.forced, mates)
   }
 
   // The graph has the section's costs, apart from what breaks a tie between forced rounds.
@@ -30,8 +35,8 @@ pub type Round {
     if is_perfect(@search.graph.value, mates) {
       is_scaled(
         twice_total(@search.graph.value, mates),
-        twice_cost(@section.players, mates),
-        @forced,
+        twice_cost(@problem.section.players, mates),
+        @problem.forced,
       )
     }
   }
@@ -91,15 +96,32 @@ pub spec fn is_best(
   }
 }
 
+pub spec fn Problem.has_candidate(self, round: Pairing) -> Bool {
+  is_candidate(@section.players, @conditions, @forced, round)
+}
+
+pub spec fn Problem.has_no_round(self) -> Bool {
+  is_impossible(@section.players, @conditions, @forced)
+}
+
+pub spec fn Problem.has_answer(self, found: Pairing) -> Bool {
+  is_answer(@section.players, @conditions, @forced, found)
+}
+
+pub spec fn Problem.has_best(self, found: Pairing) -> Bool {
+  is_best(@section.players, @conditions, @forced, found)
+}
+
 pub type Outcome = searching(best_so_far: Pairing?) | paired(Pairing) | impossible(Shortage)
 
-pub fn Round.new(section: Frozen<Section>, conditions: [Condition]) -> Round {
-  claim identical(result.section, section) and result.conditions == conditions
-  claim result.forced is none
+pub fn Round.new(problem: Problem) -> Round {
+  require problem.forced is none
+  claim identical(result.problem, problem)
 
-  seat_limits = Frozen.of(limits.for_seats(section.players, conditions))
-  search = Search(limits.graph_for(section.players, conditions, seat_limits.value))
-  Round { section, conditions: copy conditions, forced: none, usual: [], seat_limits, search }
+  players = problem.section.players
+  seat_limits = Frozen.of(limits.for_seats(players, problem.conditions))
+  search = Search(limits.graph_for(players, problem.conditions, seat_limits.value))
+  Round { problem, usual: [], seat_limits, search }
 }
 
 // The seats' mates in the best round, once the search has found it.
@@ -109,31 +131,18 @@ pub fn Round.best(self) -> [Seat]? {
 
 // Starts a search for the best round that has `pair`, and otherwise changes this one the least.
 pub fn Round.forcing(self, pair: Names) -> Round {
-  require @forced is none
-  claim identical(result.section, @section) and result.conditions == @conditions
-  claim result.forced == pair
+  require @problem.forced is none
+  claim identical(result.problem, Problem { ..@problem, forced: pair })
 
   @narrowed_to(pair, @best() else panic("a pair is only forced on a round that has been paired"))
 }
 
 // Starts a search that's only meant to settle whether there's any such round. It begins with the
 // mates that an `earlier` trial found.
-pub fn Round.trial(
-  section: Frozen<Section>,
-  conditions: [Condition],
-  forced: Names?,
-  earlier: [Seat?],
-) -> Round {
-  claim identical(result.section, section) and result.conditions == conditions
-  claim result.forced == forced
+pub fn Round.trial(problem: Problem, earlier: [Seat?]) -> Round {
+  claim identical(result.problem, problem)
 
-  var started = Round(section, conditions)
-  if forced is some(pair) {
-    // Nobody has a usual opponent, so no tie is broken.
-    usual = List<Seat>.filled_by(started.search.graph.value.size(), seat => seat)
-    started = started.narrowed_to(pair, usual)
-  }
-
+  var started = Round.with_usual(problem, none)
   started.search.start_from(earlier)
   started
 }
@@ -143,32 +152,32 @@ pub type Bookmark { usual: List<Seat>, search: search.Bookmark }
 pub fn Round.bookmark(self) -> Bookmark { Bookmark { usual: @usual, search: @search.bookmark() } }
 
 // Builds a search's graph again, and goes on from where it was.
-pub fn Round.resumed(
-  section: Frozen<Section>,
-  conditions: [Condition],
-  forced: Names?,
-  mark: Bookmark,
-) -> Round {
-  claim identical(result.section, section) and result.conditions == conditions
-  claim result.forced == forced
+pub fn Round.resumed(problem: Problem, mark: Bookmark) -> Round {
+  claim identical(result.problem, problem)
 
-  var started = Round(section, conditions)
-  if forced is some(pair) { started = started.narrowed_to(pair, mark.usual) }
+  var started = Round.with_usual(problem, mark.usual)
   started.search.go_to(mark.search)
   started
 }
 
+// Starts a search for any problem. With no `usual` mates, no tie between forced rounds is broken.
+fn Round.with_usual(problem: Problem, usual: [Seat]?) -> Round {
+  claim identical(result.problem, problem)
+
+  unforced = Round(Problem { ..problem, forced: none })
+  pair = problem.forced else return unforced
+  themselves = List<Seat>.filled_by(unforced.search.graph.value.size(), seat => seat)
+  unforced.narrowed_to(pair, usual else themselves)
+}
+
 fn Round.narrowed_to(self, pair: Names, usual: [Seat]) -> Round {
-  require @forced is none
-  claim identical(result.section, @section) and result.conditions == @conditions
-  claim result.forced == pair
+  require @problem.forced is none
+  claim identical(result.problem, Problem { ..@problem, forced: pair })
 
   (one, other) = (@seat_for(pair[0]), @seat_for(pair[1]))
-  narrowed = seating.forcing(@search.graph.value, one, other, usual, @section.players.size)
+  narrowed = seating.forcing(@search.graph.value, one, other, usual, @problem.section.players.size)
   Round {
-    section: @section,
-    conditions: copy @conditions,
-    forced: pair,
+    problem: Problem { ..@problem, forced: pair },
     usual: copy usual,
     seat_limits: @seat_limits,
     search: Search(narrowed),
@@ -176,14 +185,13 @@ fn Round.narrowed_to(self, pair: Names, usual: [Seat]) -> Round {
 }
 
 fn Round.seat_for(self, id: Str) -> Seat {
-  @section.players.find_where(player => player.id == id)
+  @problem.section.players.find_where(player => player.id == id)
     else panic("only active players are forced")
 }
 
 // It works on a copy, so that a slice which is cut off leaves the round as it was.
 pub fn Round.advanced(self, work_limit: Int) -> Round {
-  claim identical(result.section, @section) and result.conditions == @conditions
-  claim result.forced == @forced
+  claim identical(result.problem, @problem)
 
   var next = @search
   next.advance(work_limit)
@@ -191,28 +199,25 @@ pub fn Round.advanced(self, work_limit: Int) -> Round {
 }
 
 pub fn Round.look_for_any(edit self, work_limit: Int, edit work: Int) {
-  claim identical(@section, old @section) and @conditions == old @conditions
-  claim @forced == old @forced
+  claim identical(@problem, old @problem)
 
   @search.look_for_any(work_limit, edit work)
 }
 
 pub fn Round.outcome(self) -> Outcome {
-  claim if result is :paired(found) { is_best(@section.players, @conditions, @forced, found) }
-  claim if result is :searching(some(found)) {
-    is_answer(@section.players, @conditions, @forced, found)
-  }
+  claim if result is :paired(found) { @problem.has_best(found) }
+  claim if result is :searching(some(found)) { @problem.has_answer(found) }
 
-  claim if result is :impossible(_) { is_impossible(@section.players, @conditions, @forced) }
+  claim if result is :impossible(_) { @problem.has_no_round() }
 
-  players = @section.players
+  players = @problem.section.players
   match @search.finding {
     :nothing_yet => :searching(none)
     :possible(mates) => :searching(@pairing_of(mates))
     :cheapest(mates) => {
       found = @pairing_of(mates)
       prove every other: Pairing {
-        if is_candidate(players, @conditions, @forced, other) { is_no_worse(players, found, other) }
+        if @problem.has_candidate(other) { is_no_worse(players, found, other) }
       } by {
         cheapest_is_no_worse(self, mates, found, other)
       }
@@ -221,7 +226,7 @@ pub fn Round.outcome(self) -> Outcome {
     }
     :impossible(why) => {
       prove every other: Pairing {
-        if is_candidate(players, @conditions, @forced, other) { false }
+        if @problem.has_candidate(other) { false }
       } by {
         candidate_is_matching(self, other)
       }
@@ -233,33 +238,38 @@ pub fn Round.outcome(self) -> Outcome {
 
 fn Round.pairing_of(self, mates: List<Seat>) -> Pairing {
   proved require is_perfect(@search.graph.value, mates)
-  claim is_answer(@section.players, @conditions, @forced, result)
-  claim is_seated_as(@section.players, result, mates)
+  claim @problem.has_answer(result)
+  claim is_seated_as(@problem.section.players, result, mates)
 
-  found = Pairing(@section.players, mates, @seat_limits.value)
+  found = Pairing(@problem.section.players, mates, @seat_limits.value)
   proof limits.limits_keep_conditions(
-    @section.players, @conditions, @seat_limits.value, mates, found,
+    @problem.section.players, @problem.conditions, @seat_limits.value, mates, found,
   )
   found
 }
 
 proof fn candidate_is_matching(round: Round, other: Pairing) {
-  require is_candidate(round.section.players, round.conditions, round.forced, other)
-  claim is_perfect(round.search.graph.value, mates_in(round.section.players, other))
+  require round.problem.has_candidate(other)
+  claim is_perfect(round.search.graph.value, mates_in(round.problem.section.players, other))
 
-  players = round.section.players
+  players = round.problem.section.players
   has_legal_mates(players, other)
-  limits.kept_conditions_are_respected(players, round.conditions, mates_in(players, other), other)
+  limits.kept_conditions_are_respected(
+    players,
+    round.problem.conditions,
+    mates_in(players, other),
+    other,
+  )
 }
 
 proof fn cheapest_is_no_worse(round: Round, mates: List<Seat>, found: Pairing, other: Pairing) {
   require round.search.finding == :cheapest(mates),
-    is_seated_as(round.section.players, found, mates)
-  require is_answer(round.section.players, round.conditions, none, found),
-    is_candidate(round.section.players, round.conditions, round.forced, other)
-  claim is_no_worse(round.section.players, found, other)
+    is_seated_as(round.problem.section.players, found, mates)
+  require is_answer(round.problem.section.players, round.problem.conditions, none, found),
+    round.problem.has_candidate(other)
+  claim is_no_worse(round.problem.section.players, found, other)
 
-  players = round.section.players
+  players = round.problem.section.players
   rival = mates_in(players, other)
   has_legal_mates(players, other)
   candidate_is_matching(round, other)
@@ -268,5 +278,5 @@ proof fn cheapest_is_no_worse(round: Round, mates: List<Seat>, found: Pairing, o
   prove twice_cost(players, mates) <= twice_cost(players, rival) + 1
   measures.cost_by_seats(players, found, mates)
   measures.cost_by_seats(players, other, rival)  // The rival is counted the same way.
-  measures.cheaper_is_no_worse(players, round.conditions, found, other)
+  measures.cheaper_is_no_worse(players, round.problem.conditions, found, other)
 }

@@ -1,11 +1,11 @@
 import random
-import ./helpers { board, color_limit, newcomers, player, sit_out, withdrawn }
+import ./helpers { board, color_limit, newcomers, player, problem_for, sit_out, withdrawn }
 import ./model
 import ./pairing { Board }
 import ./section { Player }
 
 fn outcome_for(roster: List<Player>, conditions: [Condition] = []) -> Outcome {
-  Round(Frozen.of(Section(roster)), conditions).advanced(Int.max_value()).outcome()
+  Round(problem_for(roster, conditions)).advanced(Int.max_value()).outcome()
 }
 
 test "it finds a round as good as the best of all the legal ones, or there are none" {
@@ -63,9 +63,9 @@ test "a forced pair gets the best round that has it, and of those the one that c
   var rng = random.new(5), possible = 0
   for _ in 0..1500 {
     roster = model.random_roster(edit rng)
-    usual = Round(Frozen.of(Section(roster)), []).advanced(Int.max_value())
+    usual = Round(problem_for(roster)).advanced(Int.max_value())
     :paired(before) = usual.outcome() else continue
-    ids = usual.section.players.map(entry => entry.id)
+    ids = usual.problem.section.players.map(entry => entry.id)
     if ids.is_empty() { continue }
 
     pair = [ids[rng.below(ids.size)], ids[rng.below(ids.size)]]
@@ -94,7 +94,7 @@ test "of many tied rounds, the forced one changes the fewest boards, and then ke
       player("p{at}", 0, games)
     })
 
-    usual = Round(Frozen.of(Section(roster)), []).advanced(Int.max_value())
+    usual = Round(problem_for(roster)).advanced(Int.max_value())
     :paired(before) = usual.outcome() else continue
     ranked = model.legal_rounds(roster)
       .sorted_by(round => (model.badness(roster, round), model.novelty(before, round)))
@@ -156,7 +156,7 @@ test "no round has a place for an inactive player, even if nobody is active" {
 fn resumed_throughout(take started: Round) -> Round {
   var latest = started
   while not latest.search.is_finished() {
-    resumed = Round.resumed(latest.section, latest.conditions, latest.forced, latest.bookmark())
+    resumed = Round.resumed(latest.problem, latest.bookmark())
     expect resumed.outcome() == latest.outcome()
     latest = resumed.advanced(1)
   }
@@ -168,11 +168,11 @@ test "a round that's resumed from bookmarks has the same outcome, with or withou
   var rng = random.new(16), forced_count = 0
   for _ in 0..600 {
     roster = model.random_roster(edit rng)
-    started = Round(Frozen.of(Section(roster)), model.random_conditions(edit rng, roster, 1))
+    started = Round(problem_for(roster, model.random_conditions(edit rng, roster, 1)))
     usual = started.advanced(Int.max_value())
     expect resumed_throughout(started).outcome() == usual.outcome()
 
-    players = usual.section.players
+    players = usual.problem.section.players
     if usual.best() is none or players.size < 2 { continue }
     forced = usual.forcing([players[0].id, players[players.size - 1].id])
     expect resumed_throughout(forced).outcome() == forced.advanced(Int.max_value()).outcome()

@@ -12,12 +12,15 @@ spec fn are_picked(kept: [Condition], conditions: [Condition], positions: [Size]
     and every index, at in positions { at < conditions.size and kept[index] == conditions[at] }
 }
 
-spec fn are_fairly_suspected(
-  suspects: Suspects,
-  players: [Player],
-  conditions: [Condition],
-  forced: Names?,
-) -> Bool {
+// Whether `trial` is the same problem, with only the conditions at these positions.
+spec fn is_trial_of(trial: Problem, problem: Problem, positions: [Size]) -> Bool {
+  identical(trial, Problem { ..problem, conditions: trial.conditions })
+    and are_picked(trial.conditions, problem.conditions, positions)
+}
+
+spec fn are_fairly_suspected(suspects: Suspects, problem: Problem) -> Bool {
+  (players, conditions, forced) =
+    (problem.section.players, problem.conditions.value, problem.forced)
   positions = suspects.positions
   positions.size > 0
     and suspects.needed + suspects.on_trial <= positions.size
@@ -29,31 +32,25 @@ spec fn are_fairly_suspected(
     }
 }
 
-proof fn trial_decides(
-  players: [Player],
-  conditions: [Condition],
-  forced: Names?,
-  positions: [Size],
-  kept: [Condition],
-) {
-  require are_picked(kept, conditions, positions)
-  claim can_keep(players, conditions, forced, positions, none)
-    == not is_impossible(players, kept, forced)
+proof fn trial_decides(problem: Problem, positions: [Size], trial: Problem) {
+  require is_trial_of(trial, problem, positions)
+  claim can_keep(problem.section.players, problem.conditions, problem.forced, positions, none)
+    == not trial.has_no_round()
 }
 
-proof fn no_round_acquits(
-  players: [Player],
-  conditions: [Condition],
-  forced: Names?,
-  before: Suspects,
-  after: Suspects,
-) {
-  require are_fairly_suspected(before, players, conditions, forced)
-  require not can_keep(players, conditions, forced, off_trial(before), none)
+proof fn no_round_acquits(problem: Problem, before: Suspects, after: Suspects) {
+  require are_fairly_suspected(before, problem)
+  require not can_keep(
+    problem.section.players,
+    problem.conditions,
+    problem.forced,
+    off_trial(before),
+    none,
+  )
   require after.positions == off_trial(before),
     after.positions.size > 0,
     after.needed == before.needed
   require after.needed + after.on_trial <= after.positions.size
   require after.on_trial > 0 or after.needed == after.positions.size
-  claim are_fairly_suspected(after, players, conditions, forced)
+  claim are_fairly_suspected(after, problem)
 }
