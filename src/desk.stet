@@ -1,8 +1,9 @@
-// Answers a call by running its search a slice at a time, until it ends or the deadline comes.
+// Answers a call, from what its searches find before the deadline.
+import ./attempt { Attempt }
 import ./condition { Condition }
 import ./conflict { Conflict }
 import ./explanation
-import ./inquiry { Inquiry, Verdict, is_conflict }
+import ./inquiry { Inquiry, is_conflict }
 import ./job { Job }
 import ./pairing { Pairing }
 import ./protocol { OutOfTime, Progress, Reply, Stage }
@@ -10,6 +11,7 @@ import ./request { Request }
 import ./round { Problem, Round, is_answer, is_best, is_impossible }
 import ./section { Names, Player }
 import ./shortage { Shortage }
+import ./slices
 
 // Rules 1 to 6 and 8 to 10 of NOTES.md. `forced` is the pair that was asked about.
 spec fn is_honest(
@@ -54,24 +56,10 @@ fn pair_round<E>(problem: Problem, edit job: Job, report: fn(Progress) fails E) 
   }
 
   started = start(problem, edit job) else return out_of_time(:any_pairing)
-  latest = match run(started, edit job, report) {
-    :in_hand(reached) => reached
-    :put_aside(late) => return :out_of_time(late)
-  }
-
-  match latest.outcome() {
-    :searching(best_so_far) => out_of_time(stage_of(latest), best_so_far)
-    :paired(best) => :paired(best)
-    :impossible(why) =>
-      reply_to_no_round(problem.conditions, inquire(latest, why, edit job, report))
-  }
-}
-
-fn reply_to_no_round(conditions: [Condition], verdict: Verdict) -> Reply {
-  match verdict {
-    :nothing_yet | :has_legal_round => out_of_time(stage_after(verdict, none))
-    :conflict(blamed) => :conflict(Conflict(conditions, blamed))
-    :impossible(why) => :impossible(why)
+  match solve(started, edit job, report) {
+    :paired(_, best) => :paired(best)
+    :no_round(cause) => reply_to_no_round(problem, cause)
+    :late(late) => :out_of_time(late)
   }
 }
 
@@ -87,135 +75,34 @@ fn what_if<E>(
   }
 
   started = start(problem, edit job) else return out_of_time(:any_pairing)
-  usual = match run(started, edit job, report) {
-    :in_hand(reached) => reached
-    :put_aside(late) => return out_of_time(late.stage)
-  }
-
-  best = match usual.outcome() {
-    :searching(_) => return out_of_time(stage_of(usual))  // What it has so far may lack the pair.
-    :paired(found) => found
-    :impossible(why) =>
-      return reply_to_no_round(problem.conditions, inquire(usual, why, edit job, report))
+  (usual, best) = match take solve(started, edit job, report) {
+    :paired(solved, found) => (solved, found)
+    :no_round(cause) => return reply_to_no_round(problem, cause)
+    :late(late) => return out_of_time(late.stage)  // What it has so far may lack the pair.
   }
 
   narrowed = start_forcing(usual, names, edit job) else return out_of_time(:any_forced_pairing)
   _ = take usual  // An inquiry may need its memory.
-  forced = match run(narrowed, edit job, report) {
-    :in_hand(reached) => reached
-    :put_aside(late) => return :out_of_time(late)
-  }
-
-  match forced.outcome() {
-    :searching(best_so_far) => out_of_time(stage_of(forced), best_so_far)
-    :paired(found) => :explained(explanation.comparing(problem.section.players, names, best, found))
-    :impossible(why) => {
-      verdict = inquire(forced, why, edit job, report)
-      reply_to_no_forced_round(problem, names, best, verdict)
-    }
-  }
-}
-
-fn reply_to_no_forced_round(
-  problem: Problem,
-  names: Names,
-  best: Pairing,
-  verdict: Verdict,
-) -> Reply {
-  proved require problem.forced is none, explanation.ban_on(problem.section.players, names) is none
-  proved require problem.has_best(best),
-    inquiry.is_true(verdict, Problem { ..problem, forced: names })
-  claim is_honest(result, problem.section.players, problem.conditions, names)
-
   players = problem.section.players
-  match verdict {
-    :nothing_yet | :has_legal_round => out_of_time(stage_after(verdict, names))
-    :conflict(blamed) =>
+  match solve(narrowed, edit job, report) {
+    :paired(_, found) => :explained(explanation.comparing(players, names, best, found))
+    :no_round(:conditions(blamed)) =>
       :explained(explanation.blaming(players, problem.conditions, names, best, blamed))
-    :impossible(why) => :explained(explanation.stranding(players, names, best, why))
+    :no_round(:shortage(why)) => :explained(explanation.stranding(players, names, best, why))
+    :late(late) => :out_of_time(late)
   }
 }
 
-// Finds what's to blame for a search that had no round, or as much as it can by the deadline.
-fn inquire<E>(
-  take failed: Round,
-  why: Shortage,
-  edit job: Job,
-  report: fn(Progress) fails E,
-) -> Verdict {
-  proved require failed.problem.has_no_round()
-  claim if succeeds { inquiry.is_true(result, old failed.problem) }
-
-  if failed.problem.conditions.is_empty() { return :impossible(why) }
-  var latest = Inquiry(failed.problem)
-  _ = take failed  // The trials need its memory.
-
-  job.begin_inquiry()
-  loop {
-    latest = advance_inquiry(latest, edit job) else return latest.verdict
-    if latest.is_finished() { return latest.verdict }
-    progress = Progress {
-      stage: stage_after(latest.verdict, latest.problem.forced),
-      placed: latest.placed(),
-      players: latest.problem.section.players.size,
-    }
-
-    job.report_if_due(progress, report)
-    job.record_turns()
-    if job.is_in_the_way() {
-      latest.put_aside()
-      if not job.give_way(progress, report) { return latest.verdict }
-    }
+fn reply_to_no_round(problem: Problem, cause: Cause) -> Reply {
+  match cause {
+    :conditions(blamed) => :conflict(Conflict(problem.conditions, blamed))
+    :shortage(why) => :impossible(why)
   }
 }
 
-// A search whose deadline comes while it's giving way has no graph, and only knows what to reply.
-type Run = in_hand(Round) | put_aside(OutOfTime)
+fn out_of_time(stage: Stage) -> Reply { :out_of_time(OutOfTime { stage, best_so_far: none }) }
 
-spec fn goes_on_from(reached: Run, earlier: Round) -> Bool {
-  match reached {
-    :in_hand(latest) => identical(latest.problem, earlier.problem)
-    :put_aside(late) => if late.best_so_far is some(found) {
-      earlier.problem.has_answer(found)
-    } else {
-      true
-    }
-  }
-}
-
-fn run<E>(take started: Round, edit job: Job, report: fn(Progress) fails E) -> Run {
-  claim if succeeds { goes_on_from(result, old started) }
-
-  var latest = started
-  loop {
-    latest = advance(latest, edit job) else return :in_hand(latest)
-    if latest.search.is_finished() { return :in_hand(latest) }
-    job.report_if_due(progress_of(latest), report)
-    job.record_turns()
-    if job.is_in_the_way() {
-      latest = match give_way(latest, edit job, report) {
-        :in_hand(resumed) => resumed
-        :put_aside(late) => return :put_aside(late)
-      }
-    }
-  }
-}
-
-fn give_way<E>(take latest: Round, edit job: Job, report: fn(Progress) fails E) -> Run {
-  claim if succeeds { goes_on_from(result, old latest) }
-
-  :searching(best_so_far) = latest.outcome() else panic("a finished search doesn't give way")
-  progress = progress_of(latest)
-  late: Run = :put_aside(OutOfTime { stage: progress.stage, best_so_far })
-  mark = latest.bookmark()
-  problem = copy latest.problem
-  _ = take latest
-
-  if not job.give_way(progress, report) { return late }
-  :in_hand(job.compute(() => Round.resumed(problem, mark)) else return late)
-}
-
-// This and the next three each take one turn of work, and return none if the deadline comes first.
+// This and the next each take one turn of work, and return none if the deadline comes first.
 fn start(problem: Problem, edit job: Job) -> Round? {
   claim if succeeds and result is some(next) { identical(next.problem, problem) }
 
@@ -230,40 +117,56 @@ fn start_forcing(usual: Round, pair: Names, edit job: Job) -> Round? {
   job.compute(() => usual.forcing(pair))
 }
 
-fn advance(latest: Round, edit job: Job) -> Round? {
-  claim if succeeds and result is some(next) { identical(next.problem, latest.problem) }
+// A paired one keeps its search, so that a pair can be forced on it.
+type Solution = paired(Round, Pairing) | no_round(Cause) | late(OutOfTime)
 
-  slice_work = job.slice_work
-  job.compute(() => latest.advanced(slice_work))
-}
+type Cause = conditions(List<Size>) | shortage(Shortage)
 
-fn advance_inquiry(latest: Inquiry, edit job: Job) -> Inquiry? {
-  claim if succeeds and result is some(next) { identical(next.problem, latest.problem) }
-
-  slice_work = job.slice_work
-  job.compute(() => latest.advanced(slice_work))
-}
-
-fn progress_of(latest: Round) -> Progress {
-  players = latest.problem.section.players.size
-  Progress { stage: stage_of(latest), placed: latest.search.paired_among(players), players }
-}
-
-fn stage_of(latest: Round) -> Stage {
-  match (latest.problem.forced, latest.search.finding is :nothing_yet) {
-    (none, true) => :any_pairing
-    (none, false) => :best_pairing
-    (some(_), true) => :any_forced_pairing
-    (some(_), false) => :best_forced_pairing
+spec fn is_solution(solution: Solution, problem: Problem) -> Bool {
+  match solution {
+    :paired(solved, found) => identical(solved.problem, problem) and problem.has_best(found)
+    :no_round(:conditions(blamed)) => inquiry.is_true(:conflict(blamed), problem)
+    :no_round(:shortage(why)) => inquiry.is_true(:impossible(why), problem)
+    :late(late) => if late.best_so_far is some(found) { problem.has_answer(found) } else { true }
   }
 }
 
-// Conditions aren't to blame until there's known to be a round without them.
-fn stage_after(verdict: Verdict, forced: Names?) -> Stage {
-  if verdict is not :nothing_yet { return :conflict }
-  if forced is none { :any_pairing } else { :any_forced_pairing }
+fn solve<E>(take started: Round, edit job: Job, report: fn(Progress) fails E) -> Solution {
+  claim if succeeds { is_solution(result, old started.problem) }
+
+  var search: Attempt = :running(started)
+  slices.run(edit search, edit job, report)
+  stage = slices.search_stage(search)
+  match take search {
+    :paused(paused) => :late(OutOfTime { stage, best_so_far: paused.best_so_far })
+    :running(latest) => match latest.outcome() {
+      :searching(best_so_far) => :late(OutOfTime { stage, best_so_far })
+      :paired(best) => :paired(latest, best)
+      :impossible(why) => inquire(take latest, why, edit job, report)
+    }
+  }
 }
 
-fn out_of_time(stage: Stage, best_so_far: Pairing? = none) -> Reply {
-  :out_of_time(OutOfTime { stage, best_so_far })
+// Finds what's to blame for a search that had no round.
+fn inquire<E>(
+  take failed: Round,
+  why: Shortage,
+  edit job: Job,
+  report: fn(Progress) fails E,
+) -> Solution {
+  proved require failed.problem.has_no_round()
+  claim if succeeds { is_solution(result, old failed.problem) }
+
+  if failed.problem.conditions.is_empty() { return :no_round(:shortage(why)) }
+  var latest = Inquiry(failed.problem)
+  _ = take failed  // The trials need its memory.
+
+  job.begin_inquiry()
+  slices.run(edit latest, edit job, report)
+  match latest.verdict {
+    :conflict(blamed) => :no_round(:conditions(blamed))
+    :impossible(shortage) => :no_round(:shortage(shortage))
+    :nothing_yet | :has_legal_round =>
+      :late(OutOfTime { stage: slices.inquiry_stage(latest), best_so_far: none })
+  }
 }

@@ -4,9 +4,10 @@
 // are then on trial. If there's still none, those are let off. If there's a round and a single
 // suspect was on trial, that one is needed. The number on trial grows and shrinks, so that a few
 // culprits take only a few trials.
+import ./attempt { Attempt }
 import ./condition { Condition }
 import ./pairing { Pairing }
-import ./round { Bookmark, Problem, Round, is_candidate, is_impossible }
+import ./round { Problem, Round, is_candidate, is_impossible }
 import ./seating { Seat }
 import ./section { Names, Player }
 import ./shortage { Shortage }
@@ -101,15 +102,16 @@ pub type Inquiry {
   pub readonly verdict: Verdict,
   suspects: Suspects,
   // It's dropped once it's settled, since there may not be memory for two graphs.
-  trial: Round?,
-  bookmark: Bookmark?,  // It stands in for a trial that has been put aside.
-  mates: List<Seat?>,   // those of the latest trial
+  trial: Attempt?,
+  mates: List<Seat?>,  // those of the latest trial
 }
   claim is_true(@verdict, @problem)
   claim are_fairly_suspected(@suspects, @problem)
   claim if @verdict is :nothing_yet { @suspects.on_trial == @suspects.positions.size }
   claim if @verdict is :nothing_yet | :has_legal_round { @suspects.on_trial > 0 }
-  claim if @trial is some(started) { is_trial_of(started.problem, @problem, off_trial(@suspects)) }
+  claim if @trial is some(started) {
+    is_trial_of(started.problem(), @problem, off_trial(@suspects))
+  }
 
 // The first trial has no conditions, so a shortage is the one that a call without them gets.
 pub fn Inquiry.new(problem: Problem) -> Inquiry {
@@ -123,7 +125,6 @@ pub fn Inquiry.new(problem: Problem) -> Inquiry {
     verdict: :nothing_yet,
     suspects: Suspects { positions, needed: 0, on_trial: positions.size },
     trial: none,
-    bookmark: none,
     mates: List<Seat?>.filled(problem.section.players.size, none),
   }
 }
@@ -139,7 +140,7 @@ pub fn Inquiry.placed(self) -> Size {
 pub fn Inquiry.put_aside(edit self) {
   claim identical(@problem, old @problem)
 
-  if @trial.take() is some(started) { @bookmark = started.bookmark() }
+  if edit @trial is some(started) { started.put_aside() }
 }
 
 // It works on a copy, so that a slice which is cut off leaves the inquiry as it was.
@@ -161,21 +162,18 @@ fn Inquiry.step(edit self, work_limit: Int, edit work: Int) {
   proved require not @is_finished()
   claim identical(@problem, old @problem)
 
-  var trial = @trial.take() else {
+  var trial = if @trial.take() is some(started) {
+    started.into_round()
+  } else {
     kept = @suspects.others().map(at => @problem.conditions[at])
-    eased = Problem { ..@problem, conditions: Frozen.of(kept) }
-    if @bookmark.take() is some(mark) {
-      Round.resumed(eased, mark)
-    } else {
-      Round.trial(eased, @mates)
-    }
+    Round.trial(Problem { ..@problem, conditions: Frozen.of(kept) }, @mates)
   }
 
   trial.look_for_any(work_limit, edit work)
   @mates = trial.search.mates_so_far()
   proof trial_decides(@problem, off_trial(@suspects), trial.problem)
   match trial.outcome() {
-    :searching(none) => @trial = trial
+    :searching(none) => @trial = :running(trial)
     :searching(some(_)) | :paired(_) => @narrow_to(@suspects.after_a_round())
     :impossible(why) if trial.problem.conditions.is_empty() => @verdict = :impossible(why)
     :impossible(_) => {

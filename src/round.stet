@@ -2,7 +2,7 @@
 import ./condition { Condition, keeps_all }
 import ./limits { Limit }
 import ./matching/graph { is_perfect, twice_total }
-import ./matching/search { Search }
+import ./matching/search { Bookmark, Search }
 import ./measures { is_no_worse }
 import ./pairing {
   Pairing, has_board, has_right_colors, keeps_rules, is_seated_as, mates_in, has_legal_mates,
@@ -147,16 +147,38 @@ pub fn Round.trial(problem: Problem, earlier: [Seat?]) -> Round {
   started
 }
 
-pub type Bookmark { usual: List<Seat>, search: search.Bookmark }
+// How many players have a place in the round that's being built.
+pub fn Round.placed(self) -> Size { @search.paired_among(@problem.section.players.size) }
 
-pub fn Round.bookmark(self) -> Bookmark { Bookmark { usual: @usual, search: @search.bookmark() } }
+// An unfinished search without its graph. It still knows what to reply if its deadline comes.
+pub type PausedRound {
+  pub readonly problem: Problem,
+  pub readonly best_so_far: Pairing?,
+  pub readonly placed: Size,
+  usual: List<Seat>,
+  bookmark: Bookmark,
+}
+  claim if @best_so_far is some(found) { @problem.has_answer(found) }
 
-// Builds a search's graph again, and goes on from where it was.
-pub fn Round.resumed(problem: Problem, mark: Bookmark) -> Round {
-  claim identical(result.problem, problem)
+pub fn Round.paused(self) -> PausedRound {
+  claim identical(result.problem, @problem)
 
-  var started = Round.with_usual(problem, mark.usual)
-  started.search.go_to(mark.search)
+  :searching(best_so_far) = @outcome() else panic("a finished search isn't paused")
+  PausedRound {
+    problem: @problem,
+    best_so_far,
+    placed: @placed(),
+    usual: @usual,
+    bookmark: @search.bookmark(),
+  }
+}
+
+// Builds the graph again, and goes on from where it was.
+pub fn PausedRound.resumed(self) -> Round {
+  claim identical(result.problem, @problem)
+
+  var started = Round.with_usual(@problem, @usual)
+  started.search.go_to(@bookmark)
   started
 }
 

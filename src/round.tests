@@ -156,7 +156,7 @@ test "no round has a place for an inactive player, even if nobody is active" {
 fn resumed_throughout(take started: Round) -> Round {
   var latest = started
   while not latest.search.is_finished() {
-    resumed = Round.resumed(latest.problem, latest.bookmark())
+    resumed = latest.paused().resumed()
     expect resumed.outcome() == latest.outcome()
     latest = resumed.advanced(1)
   }
