@@ -43,40 +43,80 @@ pub fn next_order(edit connection: Connection) -> Arrival fails BadCall | OutOfM
 // it had to wait for memory.
 fn gather(edit connection: Connection, reservation: Reservation) -> (List<u8>, Duration)
     fails EndReason {
-  var line = List<u8>(), room = uncounted_size, waited = 0s, watch = StallWatch.from(0)
-  began = Clock.monotonic()
+  var line = LineBuffer {}, clock = SendingClock.start(), watch = StallWatch.from(0)
   loop {
-    (size, is_last) = if connection.buffered().find('\n') is some(end) {
-      (end, true)
-    } else {
-      (connection.buffered_size(), false)
+    (size, is_last) = next_piece(connection.buffered())
+    if size > line.spare_room() {
+      clock.leave_out(() => line.make_room_for(size, reservation))
+      watch = StallWatch.from(line.bytes.size)  // That wait wasn't the sender's doing.
     }
 
-    if line.size + size > max_line_size + 1 { fail EndReason.too_long }  // The one is for a CR.
-    while line.size + size > room {
-      asked_at = Clock.monotonic()
-      more = if 2 * room < max_line_size { room } else { max_line_size + 1 - room }
-      if room >= short_line_size { wait_for_room(reservation, :reading, more) }
-      waited += Clock.monotonic() - asked_at
-      room += more
-      line.reserve(room - line.size)
-      reservation.settle(:reading, room)
-      watch = StallWatch.from(line.size)
-    }
-
-    line.extend(connection.buffered()[..size])
+    line.bytes.extend(connection.buffered()[..size])
     connection.skip(size + Int(is_last))
-    if is_last { break }
-    if line.size >= watch.size + least_progress { watch = StallWatch.from(line.size) }
-    if Clock.monotonic() - began - waited > longest_arrival { fail EndReason.idle }
-    wait_for_more(edit connection, reservation, room, watch)
-  }
+    if is_last { return (line.finish(), clock.waited) }
 
-  if line.ends_with("\r") { _ = line.pop() }
-  if line.size > max_line_size { fail EndReason.too_long }
-  (line, waited)
+    watch.see(line.bytes.size)
+    if clock.elapsed() > longest_arrival { fail EndReason.idle }
+    wait_for_more(edit connection, reservation, line.room, watch)
+  }
 }
 
+// Returns how much of the input belongs to this line, and whether a newline follows that.
+fn next_piece(input: [u8]) -> (Size, Bool) {
+  if input.find('\n') is some(end) { (end, true) } else { (input.size, false) }
+}
+
+// `room` is what the ledger has allowed for it.
+data LineBuffer { bytes: List<u8> = [], room: Size = uncounted_size }
+
+const most_room = max_line_size + 1  // The one is for a CR.
+
+fn LineBuffer.spare_room(self) -> Int { @room - @bytes.size }
+
+// Doubles the room until `size` more bytes fit. A long line may have to wait for each step.
+fn LineBuffer.make_room_for(edit self, size: Size, reservation: Reservation) fails EndReason {
+  if @bytes.size + size > most_room { fail EndReason.too_long }
+  while size > @spare_room() {
+    more = if 2 * @room < max_line_size { @room } else { most_room - @room }
+    if @room >= short_line_size { wait_for_room(reservation, :reading, more) }
+    @room += more
+    @bytes.reserve(@spare_room())
+    reservation.settle(:reading, @room)
+  }
+}
+
+fn LineBuffer.finish(take self) -> List<u8> fails EndReason {
+  var line = take @bytes
+  if line.ends_with("\r") { _ = line.pop() }
+  if line.size > max_line_size { fail EndReason.too_long }
+  line
+}
+
+// Times the sender, and so leaves out the time that the line has `waited` for memory.
+data SendingClock { began: MonotonicTime, waited: Duration = 0s }
+
+fn SendingClock.start() -> SendingClock { SendingClock { began: Clock.monotonic() } }
+
+fn SendingClock.leave_out<E>(edit self, wait: fn() fails E) {
+  before = Clock.monotonic()
+  wait()
+  @waited += Clock.monotonic() - before
+}
+
+fn SendingClock.elapsed(self) -> Duration { Clock.monotonic() - @began - @waited }
+
+// A sender has stalled if the line hasn't grown by `least_progress` from this size by this time.
+data StallWatch { size: Size, stalls_at: MonotonicTime }
+
+fn StallWatch.from(size: Size) -> StallWatch {
+  StallWatch { size, stalls_at: Clock.monotonic() + stall_time }
+}
+
+fn StallWatch.see(edit self, line_size: Size) {
+  if line_size >= @size + least_progress { self = StallWatch.from(line_size) }
+}
+
+// Once the sender has stalled, the ledger may have them turned away.
 fn wait_for_more(
   edit connection: Connection,
   reservation: Reservation,
@@ -99,13 +139,6 @@ fn wait_for_more(
     :condition_met => fail EndReason.full
     :timed_out => fail EndReason.idle
   }
-}
-
-// A sender has stalled if the line hasn't grown by `least_progress` from this size by this time.
-data StallWatch { size: Size, stalls_at: MonotonicTime }
-
-fn StallWatch.from(size: Size) -> StallWatch {
-  StallWatch { size, stalls_at: Clock.monotonic() + stall_time }
 }
 
 // As measured, each item in a list or an object takes up to 36 bytes beyond its text.
