@@ -4,27 +4,31 @@
 // for each core, and the rest wait in the lane, where they delay nobody in the other lanes.
 import cores
 import server/slots
+import ./thresholds { short_line_size }
 
 // Work that's done `in_place` takes about a millisecond, and needs no helper thread.
 pub type Lane = in_place | light | medium | heavy
 
 pub fn for_line(size: Size) -> Lane {
   if size <= 64 << 10 { return :in_place }
-  if size <= 256 << 10 { return :light }
+  if size <= short_line_size { return :light }
   if size <= 512 << 10 { :medium } else { :heavy }
 }
 
-// A search that takes more turns than an ordinary one of its size moves to a heavier lane.
-pub table for_search(players: Size, turns_taken: Size) -> Lane {
-  0..=128  | _      => :in_place
-  0..=512  | 0..=3  => :light
-  0..=1024 | 0..=15 => :medium
-  _        | _      => :heavy
+const most_players_in_place = 128
+
+pub fn for_search(players: Size, turns_taken: Size) -> Lane {
+  if players <= most_players_in_place { :in_place } else { on_helpers(players, turns_taken) }
 }
 
 // An inquiry may take hundreds of searches, so even a small section's is too long to do in place.
-fn for_inquiry(players: Size, turns_taken: Size) -> Lane {
-  for_search(max(players, 129), turns_taken)
+fn for_inquiry(players: Size, turns_taken: Size) -> Lane { on_helpers(players, turns_taken) }
+
+// Work that takes more turns than an ordinary search of its size moves to a heavier lane.
+table on_helpers(players: Size, turns_taken: Size) -> Lane {
+  0..=512  | 0..=3  => :light
+  0..=1024 | 0..=15 => :medium
+  _        | _      => :heavy
 }
 
 // Picks the lane for each of one call's turns. Only those on the helper threads count as `taken`.

@@ -1,9 +1,10 @@
 // Reads a line and decodes it. A long one takes its memory a step at a time, as it arrives.
 import tasks
 import server/listener { Connection, EndReason }
+import ./entry { Work }
+import ./estimates
 import ./lane
 import ./memory { Memory, Reservation }
-import ./entry { Work }
 import ./request { BadCall, Order }
 import ./thresholds { short_line_size }
 
@@ -141,14 +142,11 @@ fn wait_for_more(
   }
 }
 
-// As measured, each item in a list or an object takes up to 36 bytes beyond its text.
-fn bytes_to_decode(line: [u8]) -> Size { line.size + 36 * line.count(byte => byte == ',') }
-
 // A line that doesn't seem to fit is still tried, since its estimate may be high. If memory then
 // runs out, only this work is stopped, and the connection can be closed in good order.
 fn decode_long(take line: List<u8>, reservation: Reservation) -> Order
     fails BadCall | OutOfMemory | EndReason {
-  bytes = bytes_to_decode(line)
+  bytes = estimates.for_decoding(line)
   if Memory.would_endanger_calls(line.size + bytes) { fail OutOfMemory {} }
   wait_for_room(reservation, :decoding, bytes)
 

@@ -1,9 +1,10 @@
 // Calls that have been read and checked.
 import json
 import ./condition { Condition }
-import ./explanation { Reason, ban_on }
-import ./lane
 import ./entry { Need }
+import ./estimates
+import ./explanation { Reason, ban_on }
+import ./lane { Lane }
 import ./protocol { Call, DeadlineMs, Incoming, SectionName }
 import ./section { Mistake, Names, Player, Section }
 
@@ -158,25 +159,31 @@ fn question_about(names: Names, ranked: Section) -> Question fails Mistake {
   :what_if(names)
 }
 
-// A call that's answered at once needs no memory to search in, and so never waits for any.
 pub fn Request.memory_needed(self) -> Need {
   players = @section.players
-  first_lane = lane.for_search(players.size, turns_taken: 0)
-  search_count = match @question {
-    :forbidden(_, _) => 0
-    _ if first_lane is :in_place and @conditions.is_empty() => 0  // It needs no inquiry.
-    :best_round => 1
-    :what_if(_) => 2
+  (held, bookmark) = (@section_bytes(), estimates.for_bookmark(players))
+  if @is_answered_at_once() {
+    return Need { lane: :in_place, section: held, search: 0, bookmark }
   }
 
+  search_count = if @question is :what_if(_) { 2 } else { 1 }
   Need {
-    lane: if search_count == 0 { :in_place } else { first_lane },
-    section: @section.bytes() + @conditions.sum(each => 128 + each.ids().sum(id => 40 + id.size)),
-    // A cost for every two players in each search, and as much again to work in.
-    search: search_count * 16 * players.size.pow(2),
-    bookmark: players.sum(player => 128 + player.id.size),  // with the best round so far
+    lane: @first_lane(),
+    section: held,
+    search: search_count * estimates.for_search(players),
+    bookmark,
   }
 }
+
+// Such a call needs no lane and no memory to search in, and so never waits for either. Conditions
+// may need an inquiry, however small the section is.
+fn Request.is_answered_at_once(self) -> Bool {
+  @question is :forbidden(_, _) or (@first_lane() is :in_place and @conditions.is_empty())
+}
+
+fn Request.first_lane(self) -> Lane { lane.for_search(@section.players.size, turns_taken: 0) }
+
+fn Request.section_bytes(self) -> Size { estimates.for_section(@section, @conditions) }
 
 pub fn Order.section_bytes(self) -> Size {
   match self {
@@ -186,5 +193,5 @@ pub fn Order.section_bytes(self) -> Size {
 }
 
 fn Checked.section_bytes(self) -> Size {
-  if self is :sound(asked) { asked.memory_needed().section } else { 0 }
+  if self is :sound(asked) { asked.section_bytes() } else { 0 }
 }

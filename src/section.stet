@@ -56,7 +56,7 @@ pub fn Player.has_met(self, other: Player) -> Bool {
 }
 
 // `players` has the active ones, highest score first.
-pub type Section { pub readonly players: List<Player>, inactive: List<PlayerId> }
+pub type Section { pub readonly players: List<Player>, pub readonly inactive: List<PlayerId> }
   claim @players.size <= max_players and @players.all_distinct(player => player.id)
   claim every rank in 1..@players.size { @players[rank - 1].score >= @players[rank].score }
 
@@ -124,12 +124,6 @@ pub fn Section.rank_of(self, id: PlayerId) -> Size? fails Mistake {
   rank = @players.find_where(player => player.id == id)
   if rank is none and not @inactive.has(id) { fail Mistake.not_listed(id) }
   rank
-}
-
-// Roughly the memory that it takes, as measured.
-pub fn Section.bytes(self) -> Size {
-  @players.sum(player => 96 + player.id.size + player.games.sum(game => 48 + game.opponent.size))
-    + @inactive.sum(id => 40 + id.size)
 }
 
 // Everyone who is listed, active or not.
