@@ -19,6 +19,8 @@ fn margin(entries: [Entry], sizes: Thresholds) -> Int {
 // Puts the entries in order, starts those whose turn it is, and asks those in their way to give
 // way. `on_change` gets the ticket of each one whose status changes.
 pub fn update(edit entries: List<Entry>, sizes: Thresholds, on_change: fn(Int)) {
+  if entries.all(is_settled) { return }  // That's usual while only small calls are answered.
+
   // Whether a line may start depends on the others, so they start one at a time.
   var has_line_started = true
   while has_line_started {
@@ -34,6 +36,14 @@ pub fn update(edit entries: List<Entry>, sizes: Thresholds, on_change: fn(Int)) 
 
     has_line_started = start_chosen(edit entries, chosen, sizes, on_change)
   }
+}
+
+// Whether it wants nothing, and has nothing that it could be asked to give up.
+fn is_settled(entry: Entry) -> Bool {
+  entry.status is :working
+    and entry.wanted == 0
+    and entry.work is not :stalled
+    and not entry.is_leading
 }
 
 // Starts those that needn't wait for anyone to give way, and returns whether one was a line.
