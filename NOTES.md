@@ -26,12 +26,11 @@ There are none.
 - A `what_if` on a section with no legal round is answered `impossible`, and one whose conditions can't be kept `conflict`, unless the pair is a rematch or has an inactive player.
 - A mistake in a condition is refused even if the pair is a rematch or has an inactive player. A `null` in place of a list is `bad_call`.
 - The `conflict` stage only begins once a legal round is known to exist. Until then the stage is `any_pairing` or `any_forced_pairing`, and `placed` may start again from 0.
-- An easy section is one of up to 1,024 players whose search is short: under 128 turns, which is about 0.7 s. Among calls that may be easy, the lighter lane and then the newest goes first. Awkward ones go in the order that they came.
+- A search is awkward after 128 turns on the helper threads. Among calls that may be easy and have had about as many turns, the lighter lane and then the newest goes first. Large and awkward ones go in the order that they came.
 - A deadline counts from when the whole line has been read, so a call that's queued behind another on its connection starts later. A wait for memory to read or decode it counts too, but has no progress reports. If a call couldn't be read and decoded in time, its `out_of_time` comes late.
 - A connection is closed if it's silent for a minute, between calls or partway through a line, or if a line takes five minutes to arrive. A last line with no newline gets no reply.
-- Only calls that came earlier count toward a full queue, and never a batch's own calls alone. A section of over 1,024 players is turned away as it comes, and a smaller one once it's found awkward and would have to wait.
+- Only calls that came earlier count toward a full queue, and never a batch's own calls alone. A large section is turned away as it comes, and a smaller one once it's found awkward and would have to wait.
 - When stalled senders have to be turned away, the one who holds the most goes first.
-- A call that needs over half of the memory limit is answered `too_large` at once.
 - A search waits for its share of memory until its deadline, and meanwhile reports progress, with nobody placed if it hasn't started.
 - A batch's searches go on while its replies are unread, and progress reports that would pile up are skipped.
 - A shutdown gives searches about three seconds to finish, and answers the rest with `shutting_down`, once for each connection.

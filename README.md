@@ -1,20 +1,42 @@
 # Tournament Pairing Desk
 
-A TCP server that pairs the next round of chess tournament sections, under the arbiter's conditions if there are any, and explains why two players weren't paired. Each call brings the whole section, and the server keeps nothing. It has no sign-in or encryption, so listen where only arbiters can reach it.
+This is a server for chess arbiters. You send it a section's players, with their scores and past games, and it pairs the next round. It matches players with similar scores, balances their colors and never allows a rematch. It can also keep conditions that you set, and explain why two players weren't paired.
+
+## Pair a round
+Run these lines in bash, from this folder. They build the server, start it in the background, and define `ask`, which sends it one call and prints the reply.
 
     stet build
-    tmp/main --listen 127.0.0.1:9000
+    tmp/main --listen 127.0.0.1:9000 &
+    server=$!
+    sleep 1
 
-Each call and each reply is one line of JSON. From bash:
+    ask() {
+      exec 3<>/dev/tcp/127.0.0.1/9000
+      echo "${1//$'\n'/}" >&3   # A call has to be on one line.
+      head -n "${2:-1}" <&3     # The second argument says how many replies to print.
+      exec 3>&-
+    }
 
-    exec 3<>/dev/tcp/127.0.0.1/9000
-    players='[{"id":"ann","score":1},{"id":"bob","score":1},{"id":"cy","score":0}]'
-    echo '{"call":"pair","section":"A","players":'$players'}' >&3; head -n 1 <&3
-    # {"status":"paired","section":"A","boards":[{"white":"ann","black":"bob"}],"sit_out":"cy"}
-    echo '{"call":"what_if","section":"A","pair":["ann","cy"],"players":'$players'}' >&3; head -n 1 <&3
-    # {"status":"explained","section":"A","reason":"higher_sit_out",…
+In the first round, ann had White against bob, cy had White against dee, and both games were drawn. This call pairs the second round.
 
-A connection's lines are answered in order. **To pair many sections at once, send them as a [batch](#batches),** or open a connection for each. Hanging up ends a search.
+    players='[
+      {"id":"ann","score":0.5,"games":[{"opponent":"bob","color":"white"}]},
+      {"id":"bob","score":0.5,"games":[{"opponent":"ann","color":"black"}]},
+      {"id":"cy","score":0.5,"games":[{"opponent":"dee","color":"white"}]},
+      {"id":"dee","score":0.5,"games":[{"opponent":"cy","color":"black"}]}]'
+    ask '{"call":"pair","section":"A","players":'"$players"'}'
+    # {"status":"paired","section":"A","boards":[{"white":"dee","black":"ann"},{"white":"bob","black":"cy"}]}
+
+The line after `#` is the reply. It gives dee White against ann, and bob White against cy, so everyone has a new opponent and the other color. To learn why ann wasn't paired with cy, send a `what_if`. Its reply goes on to show both rounds, and what would change for each player.
+
+    ask '{"call":"what_if","section":"A","pair":["ann","cy"],"players":'"$players"'}'
+    # {"status":"explained","section":"A","reason":"worse_colors",…
+
+The later examples go on from here. When you've finished, stop the server with `kill $server`.
+
+Each call and each reply is one line of JSON, sent over TCP. A call brings the whole section, because the server keeps nothing. It has no sign-in or encryption, so have it listen where only arbiters can reach it.
+
+A connection's lines are answered in order, and hanging up ends a search. **To pair many sections at once, send them as a [batch](#batches),** or open a connection for each.
 
 ## Calls
 | Field | |
@@ -42,13 +64,15 @@ A connection's lines are answered in order. **To pair many sections at once, sen
 | `{"kind":"board","white":"ann","black":"bob"}` | These two play each other, with these colors |
 | `{"kind":"sit_out","player":"cy"}` | This player sits out |
 
-Going on from the example above:
+If ann and dee are kept apart, ann plays cy. If ann is kept from cy too, no round is left, and the reply names the two conditions that are to blame.
 
-    apart='{"kind":"apart","players":["ann","bob"]}' limit='{"kind":"color_limit"}' rest='{"kind":"sit_out","player":"cy"}'
-    echo '{"call":"pair","section":"A","players":'$players',"conditions":['$apart,$limit']}' >&3; head -n 1 <&3
-    # {"status":"paired","section":"A","boards":[{"white":"ann","black":"cy"}],"sit_out":"bob"}
-    echo '{"call":"pair","section":"A","players":'$players',"conditions":['$apart,$limit,$rest']}' >&3; head -n 1 <&3
-    # {"status":"conflict","section":"A","message":"No legal round keeps these conditions together: ann and bob are kept apart; cy sits out.","conditions":[0,2]}
+    no_dee='{"kind":"apart","players":["ann","dee"]}'
+    no_cy='{"kind":"apart","players":["ann","cy"]}'
+    limit='{"kind":"color_limit"}'
+    ask '{"call":"pair","section":"A","players":'"$players"',"conditions":['"$no_dee,$limit"']}'
+    # {"status":"paired","section":"A","boards":[{"white":"cy","black":"ann"},{"white":"bob","black":"dee"}]}
+    ask '{"call":"pair","section":"A","players":'"$players"',"conditions":['"$no_dee,$limit,$no_cy"']}'
+    # {"status":"conflict","section":"A","message":"No legal round keeps these conditions together: ann and dee are kept apart; ann and cy are kept apart.","conditions":[0,2]}
 
 Conditions may overlap or repeat, and a `players` list may have inactive players, so the same one can be sent all season. An id that isn't in the section, or is named twice in one condition, is `bad_section`. An unknown kind or field, too short a list or too many conditions is `bad_call`.
 
@@ -57,13 +81,13 @@ A condition never overrides a rule. So a fixed rematch, a board or sit-out for a
 A conflict's `conditions` are positions in the call's list, from 0, ascending. No legal round keeps all of those, but take any one away and some legal round keeps the rest of them. The list may have other conflicts too, so call again after mending one.
 
 ## Batches
-`{"call":"batch","calls":[…]}` has 1 to 100 `pair` or `what_if` calls, each written as it is alone, with its own conditions and deadline. Two may name the same section. Going on from the first example:
+`{"call":"batch","calls":[…]}` has 1 to 100 `pair` or `what_if` calls, each written as it is alone, with its own conditions and deadline. Two may name the same section. This batch pairs the section above and a new one, in which a player has to sit out.
 
-    a='{"call":"pair","section":"A","players":'$players'}'
-    b='{"call":"pair","section":"B","players":[{"id":"dee","score":0},{"id":"eve","score":0}]}'
-    echo '{"call":"batch","calls":['$a,$b']}' >&3; head -n 3 <&3
-    # {"status":"paired","index":0,"section":"A","boards":[{"white":"ann","black":"bob"}],"sit_out":"cy"}
-    # {"status":"paired","index":1,"section":"B","boards":[{"white":"dee","black":"eve"}]}
+    a='{"call":"pair","section":"A","players":'"$players"'}'
+    b='{"call":"pair","section":"B","players":[{"id":"eve","score":1},{"id":"fay","score":1},{"id":"gus","score":0}]}'
+    ask '{"call":"batch","calls":['"$a,$b"']}' 3
+    # {"status":"paired","index":0,"section":"A","boards":[{"white":"dee","black":"ann"},{"white":"bob","black":"cy"}]}
+    # {"status":"paired","index":1,"section":"B","boards":[{"white":"eve","black":"fay"}],"sit_out":"gus"}
     # {"status":"done","calls":2}
 
 Each call gets its usual replies, progress included, with its position in the list, from 0, as their `index`. **They can come in any order,** since the calls run side by side. `done` comes after every call's final reply, and the connection is then ready for the next line.
@@ -111,23 +135,45 @@ Working out a conflict takes about 25 quick searches if one of 200 conditions is
 A section of up to 128 players is paired as soon as it's read. Larger ones, and the search for any section's conflict, take turns on helper threads, in three lanes: up to 512 players, up to 1,024, and the rest. A search that goes on for long moves to a heavier lane, and each only queues behind its own lane. On four cores, beside 48 sections of 1,999 players, one of 129 takes about 5 ms and one of 1,000 about 150 ms.
 
 ## When memory is short
-`STET_MEMORY=2G` sets a memory limit. A search of more than 128 players waits until its share is free, and so does one with conditions, however small its section is. A `pair` of 2,000 players needs about 65 MB and a `what_if` twice that. Awkward sections get a quarter of the limit between them, so allow 256 MB for each such `pair` that should be searched at the same time.
+### What limit to choose
+Set the limit when you start the server, as in `STET_MEMORY=256M tmp/main --listen 127.0.0.1:9000`. If you don't, it's the container's limit or the machine's whole memory.
 
-With 128M or more, easy calls go first:
-- **An awkward search gives way** to a call that has had less time, or to a line that needs the room. It keeps its deadline and its best round so far, reports progress, and later goes on from where it was, to the same answer.
-- **A stalled sender holds up nobody.** One who sends under 8 KiB in half a second has stalled, and may go on later. They're turned away as `busy` only if another call needs the room.
-- **An idle server never says `busy`.** If it can't hold a line, it sends `too_long` and closes, so send less at once or raise the limit. Decoding takes about three times a line's size for games, and seven for lists of short ids. At 128M, that allows 16 MiB of games, or about 12 MiB of such lists. At 32M, any line of over 8 MiB may be `too_long`.
+- **Give it at least 128M.** With less, easy calls aren't promised to go first. That's also enough to pair the largest section.
+- **Give it 256M to ask a `what_if` about the largest section.** A call that needs over half of the limit is answered `too_large` at once. A `pair` of 2,000 players needs about 65 MB, and a `what_if` twice that.
+- **To pair several sections of 2,000 at the same time, allow 256M for each.** Large and awkward searches share a quarter of the limit, and the rest of them wait their turn.
 
-These limits remain. The numbers are for 128M, and those about memory grow with the limit.
-- **A section of over 1,024 players may wait behind awkward ones,** however quick it is.
-- **Easy calls may wait for each other.** Only one line of over 512 KiB is read at a time, so a slow sender who hasn't stalled delays other such lines.
-- **It takes time to find that a section is awkward, or that a sender has stalled.** Until then they share the cores or the reading with easy calls, and 128M only runs two cores. Beside 99 new awkward sections of 1,024, a level section takes about a second, and one that takes 0.1 s alone can take over five. A stalled sender can cost a long line half a second.
-- **The queue is finite.** Awkward sections that are waiting may hold a quarter of the limit, which is about 160 of 2,000 players, or 28 with nine rounds played. Past that, another connection's awkward call is `busy`. While large sections hold over an eighth, a line of over 256 KiB waits for them to be answered, until one has been searched for about a second.
-- **A line has to fit beside the sections that are waiting.** One of 16 MiB of games fits beside a full queue, but one of 11 MiB of short ids only beside a few sections. No line of over 256 KiB is read while sections hold 5/16 of the limit, as 60 of 1,024 players with nine rounds do until they're answered or found awkward. A line that waits a minute is `busy`, and so at once is one that could hardly fit even alone.
-- **Hundreds of long lines at once,** or replies that are left unread, can still run the server out of memory. The calls that are stopped get `busy`.
+Here a section is *large* if it has over 1,024 players, and *awkward* once its search has gone on for about 0.7 s. Any other is *easy*.
+
+### What happens when it's full
+A search waits until there's memory for it. Only a section of up to 128 players, with no conditions, never has to. With 128M or more, easy calls go first.
+
+- **An awkward search pauses** when a call that has had less time needs its memory, or when a line does. So does a large one. It keeps its deadline and its best round so far, and still reports progress. Later it goes on from where it was, to the same answer.
+- **A sender who stalls holds up nobody.** A sender has stalled if under 8 KiB of their line arrives in half a second. They may go on later, and are only turned away as `busy` if another call needs the room.
+- **An idle server never says `busy`.** If it can't hold a line, it says `too_long` and closes the connection. Then send less at once, or raise the limit.
+
+### The limits that remain
+These numbers are for 128M, except where they say otherwise. Those that measure memory grow with the limit.
+
+An easy call can still be delayed.
+- **It may wait for other easy calls.** Only one line of over 512 KiB is read at a time, so a sender who is slow, but hasn't stalled, delays other lines of that size.
+- **It shares the cores with new sections until they're found to be awkward,** and at 128M the server only uses two cores. Beside 99 new awkward sections of 1,024 players, a section with equal scores takes about a second. One that takes 0.1 s alone can take over five.
+- **It takes half a second to notice that a sender has stalled,** and a long line may have to wait that long.
+- **A line of over 256 KiB waits while large sections hold over an eighth of the limit.** The wait ends when they've been answered, or when one of them has been searched for about a second.
+- **Such a line also waits while sections of any size hold 5/16 of the limit.** Sixty sections of 1,024 players with nine rounds played hold that much, until they're answered or found to be awkward.
+
+Large and awkward sections wait in a queue.
+- **A large section may wait behind awkward ones,** however quick it would be.
+- **The queue is full when its sections hold a quarter of the limit.** That's about 160 sections of 2,000 players, or 28 with nine rounds played. A large or awkward call from another connection is then answered `busy`.
+
+A long line may not fit.
+- **Reading a line takes several times its size:** about three times for games, and seven for lists of short ids. So an idle server can hold 16 MiB of games, or about 12 MiB of such lists. At 32M, any line of over 8 MiB may be `too_long`.
+- **A line has to fit beside the sections that are waiting.** A line with 16 MiB of games fits beside a full queue, but one with 11 MiB of short ids only fits beside a few sections.
+- **A line that has waited a minute for memory is answered `busy`.** One that could hardly fit even alone gets `busy` at once, if other calls are under way.
+
+Hundreds of long lines at once, or replies that are left unread, can still run the server out of memory. The calls that it then stops are answered `busy`.
 
 ## What's proved, and what's tested
-**Proved,** for sections of every allowed size, whether a call comes alone or in a batch. The proofs start once a call's JSON has been read, and stop before its reply is written as JSON.
+**These things are proved** for sections of every allowed size, whether a call comes alone or in a batch. The proofs start once a call's JSON has been read, and stop before its reply is written as JSON.
 - A call gets `bad_section` only if there's a mistake in its players, its conditions or its `pair`.
 - In every round, only the active players take part. Each has exactly one opponent or the single sit-out. Nobody meets a past opponent, nobody sits out again, and every condition is kept.
 - A section, or a forced pair, is said to have no legal round only if it has none even with no conditions. So running out of time never gives that answer.
@@ -140,29 +186,34 @@ These limits remain. The numbers are for 128M, and those about memory grow with 
 - Each call in a batch is answered from its own section and conditions, and its replies have its own `index`.
 - `done` has the number of calls, and is only queued for sending after exactly one final reply to each.
 
-**Checked on every call.** The search itself isn't proved. The proofs about rounds hold because each of its results comes with evidence, and a proved check has to accept that. If a check ever failed or a cost overflowed, that connection would close with no answer. The proofs also allow `out_of_time` for any search.
+**The search itself isn't proved, but it's checked on every call.** The proofs about rounds hold because each of its results comes with evidence, and a proved check has to accept that. If a check ever failed or a cost overflowed, that connection would close with no answer. The proofs also allow `out_of_time` for any search.
 
-**Only tested:**
-- That the search finishes and passes its checks. It's compared with a model that tries every round of thousands of sections of up to eight players, with and without conditions. It's also run on whole tournaments of up to 41 players, and on a few sections of up to 1,999.
-- That a forced round changes the fewest boards, the order of the boards, and that tied players are ranked in the call's order.
-- The names in a shortage, that they ignore the conditions, and the words of each `message`.
-- That the same call always blames the same conditions.
-- Reading and writing JSON, passing a line's calls on unchanged and in order, and that a reply goes to the connection that asked.
-- That a batch's replies are all sent, in the order that they were queued, and that `done` does come.
-- That a call's answer in a batch is the same as alone, byte for byte apart from its `index`, even among equally good rounds. This is compared on about 2,000 random calls.
-- That each call keeps to its own deadline, alone or in a batch.
-- Progress, shutdown, how memory is shared among searches and long lines, and the `busy` reply when too many wait for it.
-- That a search which gave way gets the same answer, byte for byte, even among equally good rounds. What's proved above holds of it too.
-- That easy sections don't wait for awkward ones or stalled senders. Random crowds of both are simulated. On the built server, it's timed with sections of up to 1,000 players and batches of up to 7 MiB, beside up to 99 awkward sections or 16 stalled senders, at memory limits from 128M up. It's also timed with one of 10 behind 96 small conflicts or a batch of 100, and with one of 129 in the same batch as the most awkward.
-- That an idle server never says `busy`. This is tried with random batches at 32M, 64M and 128M.
+**These things are only tested.**
+- The search finishes and passes its checks. It's compared with a model that tries every round of thousands of sections of up to eight players, with and without conditions. It's also run on whole tournaments of up to 41 players, and on a few sections of up to 1,999.
+- A forced round changes the fewest boards. The boards are listed in order, and tied players are ranked in the call's order.
+- A shortage names the right players and ignores the conditions, and each `message` has the right words.
+- The same call always blames the same conditions.
+- JSON is read and written correctly, a line's calls are passed on unchanged and in order, and a reply goes to the connection that asked.
+- A batch's replies are all sent, in the order that they were queued, and `done` does come.
+- A call's answer in a batch is the same as alone, byte for byte apart from its `index`, even among equally good rounds. This is compared on about 2,000 random calls.
+- Each call keeps to its own deadline, alone or in a batch.
+- Progress is reported, a shutdown is orderly, memory is shared as described above, and a call gets `busy` when too many wait for it.
+- A search that paused gets the same answer, byte for byte, even among equally good rounds. What's proved above holds of such a search too.
+- Easy sections don't wait for awkward ones or stalled senders. Random crowds of both are simulated. On the built server, this is timed with sections of up to 1,000 players and batches of up to 7 MiB, beside up to 99 awkward sections or 16 stalled senders, at memory limits from 128M up. It's also timed with a section of 10 behind 96 small conflicts or a batch of 100, and with one of 129 in the same batch as the most awkward.
+- An idle server never says `busy`. This is tried with random batches at 32M, 64M and 128M.
+- The program exits with code 2 if it has no `--listen`, and with 1 if the port is taken.
 
-**Not tested:** the `busy` reply to too many connections, to overloaded helper threads, or when memory runs out beside other calls. Nor is a batch on more than four cores.
+**A few things aren't tested.** No test covers the `busy` reply to too many connections, to overloaded helper threads, or when memory runs out beside other calls. Nor does any run a batch on more than four cores.
+
+To check all this, run `stet prove --thorough` and then `stet test --thorough --scripts`.
 
 ## The code
 - src/main.stet, talk.stet, reading.stet, protocol.stet and request.stet serve connections and read calls. serving.stet makes one call's reply lines, and batch.stet runs a batch's calls side by side.
-- src/desk.stet and timer.stet run a search in slices until its deadline. lane.stet decides where each slice waits. memory.stet keeps account of the searches' and lines' memory, and plan.stet decides who gets it and who gives way.
+- src/desk.stet decides which searches a call needs, and what to reply. slices.stet runs each a slice at a time, and attempt.stet lets one be put aside. job.stet gives it a deadline from timer.stet, a lane from lane.stet and its memory.
+- src/memory.stet keeps account of the searches' and lines' memory, by the sizes in estimates.stet. plan.stet decides who gets it and who gives way, by the order in entry.stet and the sizes in thresholds.stet.
 - src/section.stet, colors.stet, measures.stet, seating.stet and round.stet have the rules, and turn a section into a graph.
 - src/condition.stet says what each condition means, and limits.stet takes the edges that would break one out of the graph. inquiry.stet works out which are to blame.
 - src/pairing.stet, shortage.stet, conflict.stet and explanation.stet turn results into the arbiter's terms.
 - src/proofs/ has the lemmas that carry the search's findings to the boards of a round. `is_honest` in desk.stet states what's proved of a reply.
 - src/matching/ knows nothing of chess. It has the search, and the checks of its evidence in obstacle.stet and bound.stet.
+- test/run.stet tries the built server. Its trials write their calls with test/calls.stet, and send them with test/server.stet.
