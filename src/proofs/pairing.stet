@@ -145,6 +145,7 @@ pub proof fn board_is_alone(players: [Player], pairing: Pairing, own: Board) {
     if board.white == own.white or board.black == own.black { board == own }
   }
 
+  // Each of its players has one place, so no other board has the same White or the same Black.
   match_is_unique(pairing.boards, own, board => board.white == own.white)
   match_is_unique(pairing.boards, own, board => board.black == own.black)
 }
